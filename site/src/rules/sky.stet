@@ -1,0 +1,64 @@
+// A sky is scattered once from its recipe. Other files can read its stars but can't write them, and
+// no function here changes a Sky, so nothing can move a star.
+import fnv
+import random
+import ./band { Band, Position }
+import ./star { Magnitude, Star }
+
+pub const min_density = 400
+pub const max_density = 2000
+
+// The number of stars in the open sky, to which the band adds its own.
+pub type Density = Int where min_density <= it <= max_density
+
+pub data Recipe { seed: Text, density: Density, band: Band }
+
+pub type Sky { pub readonly recipe: Recipe, pub readonly stars: List<Star> }
+
+// A seed stands for two endless lists of stars, and the density says how many to take from each.
+// All those from the first list shine. The second has faint ones, which show only where the band
+// lights them. So the density and the band change which stars are seen, and never where they are.
+pub fn Sky.new(recipe: Recipe) -> Sky {
+  claim result.recipe == recipe
+
+  Sky { recipe, stars: open_stars(recipe) + band_stars(recipe) }
+}
+
+// Each use of the seed has random numbers of its own, so that none disturbs another.
+pub type Purpose = open_stars | band_stars
+
+pub fn numbers_for(seed: Str, purpose: Purpose, variation: Int = 0) -> random.Rng {
+  random.stream(fnv.hash_64("{seed} {variation}"), Int(purpose))
+}
+
+fn open_stars(recipe: Recipe) -> List<Star> {
+  var rng = numbers_for(recipe.seed, :open_stars)
+  List.filled_by(recipe.density, id => scatter(edit rng, id, natural_magnitude(rng.float())))
+}
+
+fn band_stars(recipe: Recipe) -> List<Star> {
+  var rng = numbers_for(recipe.seed, :band_stars), lit = List<Star>()
+  for id in max_density..max_density + 3 * recipe.density {
+    magnitude = 550 + rng.below(100)
+    star = scatter(edit rng, id, magnitude)
+    if rng.float() < recipe.band.glow_at(position_of(star)) { lit.push(star) }
+  }
+
+  lit
+}
+
+// Puts a star anywhere on the sphere, with no place likelier than another.
+fn scatter(edit rng: random.Rng, id: Int, magnitude: Magnitude) -> Star {
+  longitude = rng.below(3600)
+  latitude = ((2.0 * rng.float() - 1.0).asin().to_degrees() * 10.0).round()
+  Star { id, longitude, latitude: latitude.to_int_clamped(-900, 900), magnitude }
+}
+
+// As in our own sky, each magnitude has two or three times as many stars as the one before.
+fn natural_magnitude(chance: F64) -> Magnitude {
+  (600.0 + 270.0 * (0.006 + 0.994 * chance).log10()).to_int_clamped(0, 600)
+}
+
+fn position_of(star: Star) -> Position {
+  Position { longitude: F64(star.longitude) / 10.0, latitude: F64(star.latitude) / 10.0 }
+}
