@@ -1,0 +1,35 @@
+// How a figure is described in the kit, before it's bent to any stars. A sketch fills a square of
+// 100 units, and its strokes are SVG paths that use only M, L, Q, C and Z.
+import ../rules/plane { Point, point }
+
+// A point that has to land on a star. The star index calls that star by its `part`.
+pub data KeyPoint { at: Point, part: Text }
+
+// A `body` and an `accent` are shapes in two tints, which are shaded and hide what's behind them.
+// A `line` is a detail, and `ink` is a small solid shape such as an eye.
+pub type Pen = body | accent | line | ink
+
+pub data Stroke { pen: Pen, path: Text }
+
+// Each of the `links` is a run of key points, whose stars the chart joins with straight lines.
+pub data Sketch { keys: List<KeyPoint>, links: List<List<Int>>, strokes: List<Stroke> }
+
+pub fn key_point(x: F64, y: F64, part: Str) -> KeyPoint { KeyPoint { at: point(x, y), part } }
+
+pub fn body(path: Str) -> Stroke { Stroke { pen: :body, path } }
+pub fn accent(path: Str) -> Stroke { Stroke { pen: :accent, path } }
+pub fn line(path: Str) -> Stroke { Stroke { pen: :line, path } }
+pub fn ink(path: Str) -> Stroke { Stroke { pen: :ink, path } }
+
+pub fn circle(x: F64, y: F64, radius: F64) -> Text { oval(x, y, radius, radius) }
+
+pub fn oval(x: F64, y: F64, half_width: F64, half_height: F64) -> Text {
+  (left, right, top, bottom) = (x - half_width, x + half_width, y - half_height, y + half_height)
+
+  // Handles of this length make a curve that's all but a quarter of a circle.
+  (dx, dy) = (half_width * 0.55, half_height * 0.55)
+  "M {left} {y} C {left} {y - dy} {x - dx} {top} {x} {top} "
+    + "C {x + dx} {top} {right} {y - dy} {right} {y} "
+    + "C {right} {y + dy} {x + dx} {bottom} {x} {bottom} "
+    + "C {x - dx} {bottom} {left} {y + dy} {left} {y} Z"
+}
