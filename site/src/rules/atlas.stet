@@ -1,0 +1,54 @@
+// A sky and the figures that have been placed in it. The claims on Atlas hold for every atlas that
+// the page can have, however its figures were found, since only this file can change one.
+import ../kit/figures { Figure }
+import ./fit { Fit, Limit }
+import ./sky { Sky }
+import ./star { Star }
+
+pub type Atlas { pub readonly sky: Sky, pub readonly limit: Limit, pub readonly fits: List<Fit> }
+  // A figure stands on bright stars of this very sky, and passes the distortion limit.
+  claim every fit in @fits { stands_in(fit, @sky) and fit.distortion() <= @limit * 10 }
+  // No figure is placed twice, and no star serves two figures.
+  claim every i, a in @fits {
+    every j, b in @fits { i == j or are_apart(a, b) }
+  }
+
+// Whether each key point has a bright star of its own, all in one hemisphere of the sky.
+pub fn stands_in(fit: Fit, sky: Sky) -> Bool {
+  fit.stars.size == fit.figure.sketch().keys.size
+    and fit.stars.all(star => sky.stars.has(star) and star.is_bright())
+    and fit.stars.all(star => star.hemisphere() == fit.stars[0].hemisphere())
+    and fit.stars.all(star => fit.stars.count(other => other == star) == 1)
+}
+
+spec fn are_apart(a: Fit, b: Fit) -> Bool {
+  a.figure != b.figure and every star in a.stars { not b.stars.has(star) }
+}
+
+pub fn Atlas.new(take sky: Sky, limit: Limit) -> Atlas {
+  claim result.sky == sky and result.limit == limit and result.fits.is_empty()
+
+  Atlas { sky, limit, fits: [] }
+}
+
+pub fn Atlas.fit_of(self, figure: Figure) -> read Fit? {
+  @fits.first_where(fit => fit.figure == figure)
+}
+
+// This is the only way in for a figure. It returns false, and changes nothing, for a fit that would
+// break a rule.
+pub fn Atlas.place(edit self, fit: Fit) -> ignorable Bool {
+  spec is_free = every other in old @fits { are_apart(other, fit) }
+  claim result == (stands_in(fit, @sky) and fit.distortion() <= @limit * 10 and is_free)
+  claim @fits == if result { old @fits + [fit] } else { old @fits }
+  claim identical(self, Atlas { ..old self, fits: @fits })
+
+  if not stands_in(fit, @sky) or fit.distortion() > @limit * 10 { return false }
+  if @fits.any(other => clash(other, fit)) { return false }
+  @fits.push(fit)
+  true
+}
+
+fn clash(a: Fit, b: Fit) -> Bool {
+  a.figure == b.figure or a.stars.any(star => b.stars.has(star))
+}

@@ -1,0 +1,39 @@
+// A match between a figure's key points and some stars, and how much it distorts the figure.
+import ../kit/figures { Figure }
+import ./plane { Point, point }
+import ./pose
+import ./star { Hemisphere, Star }
+
+pub const min_limit = 4
+pub const max_limit = 30
+
+// The most distortion that's allowed, in percent.
+pub type Limit = Int where min_limit <= it <= max_limit
+
+// A distortion is in tenths of a percent.
+pub type Distortion = Int where 0 <= it <= 1000
+
+// There's a star for each of the figure's key points, in their order. A figure may face either way.
+pub data Fit { key figure: Figure, is_mirrored: Bool, stars: List<Star> }
+
+pub fn Fit.hemisphere(self) -> Hemisphere { @stars[0].hemisphere() }
+
+pub fn Fit.points(self) -> List<Point> { @stars.map(star => star.point()) }
+
+pub fn Fit.distortion(self) -> Distortion {
+  to_distortion(pose.misfit(key_points(@figure, @is_mirrored), @points()))
+}
+
+// This rounds up, so that rounding never lets a fit under the limit.
+pub fn to_distortion(misfit: F64) -> Distortion {
+  (misfit * 1000.0).ceil().to_int(0, 1000) else 1000
+}
+
+pub fn key_points(figure: Figure, is_mirrored: Bool) -> List<Point> {
+  figure.sketch().keys.map(key => faced(key.at, is_mirrored))
+}
+
+// A point of a sketch, once the sketch faces the chosen way.
+pub fn faced(at: Point, is_mirrored: Bool) -> Point {
+  if is_mirrored { point(100.0 - at.x, at.y) } else { at }
+}

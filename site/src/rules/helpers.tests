@@ -1,0 +1,24 @@
+// Skies and fits for the tests of the rules.
+import ../kit/figures { Figure }
+import ./band { Band }
+import ./fit { Fit, key_points }
+import ./plane { Point, distance }
+import ./sky { Recipe, Sky }
+import ./star { Star }
+
+pub const usual_recipe = Recipe {
+  seed: "first light",
+  density: 1000,
+  band: Band { tilt: 60, crossing: 40 },
+}
+
+// Lays a large figure on the northern hemisphere, and takes the bright star nearest each key point.
+pub fn rough_fit(sky: Sky, figure: Figure, corner: Point) -> Fit {
+  bright = sky.stars.filter(star => star.is_bright() and star.hemisphere() == :north)
+  stars = key_points(figure, false).map(at => nearest(bright, corner + at * 3.0))
+  Fit { figure, is_mirrored: false, stars }
+}
+
+fn nearest(stars: [Star], at: Point) -> Star {
+  stars.min_by(star => distance(star.point(), at)) else panic("the sky has bright stars")
+}
