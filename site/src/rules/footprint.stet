@@ -1,0 +1,64 @@
+// The convex patch of chart that a figure covers, which keeps the drawings off each other.
+import ../kit/figures { Figure }
+import ../kit/trace { trace }
+import ./fit { Fit, faced, key_points }
+import ./plane { Point, polar }
+import ./pose
+
+const side_count = 24
+
+// Directions round half of the compass, along each of which a footprint is measured.
+const axes: List<Point> =
+  List.filled_by(side_count / 2, i => polar(1.0, 360.0 * F64(i) / F64(side_count)))
+
+data Span { low: F64, high: F64 }
+
+pub type Footprint { spans: List<Span>, pub readonly reach: F64 }
+
+// `reach` is the distance from the pole to the farthest point.
+pub fn Footprint.new(points: [Point]) -> Footprint {
+  Footprint {
+    spans: axes.map(axis => span_along(axis, points)),
+    reach: points.map(at => at.length()).max() else 0.0,
+  }
+}
+
+fn span_along(axis: Point, points: [Point]) -> Span {
+  var span = Span { low: F64.infinity(), high: -F64.infinity() }
+  for at in points {
+    span = Span { low: min(span.low, at.dot(axis)), high: max(span.high, at.dot(axis)) }
+  }
+
+  span
+}
+
+// Whether a straight lane of at least this width runs between the two.
+pub fn Footprint.is_clear_of(self, other: Footprint, gap: F64) -> Bool {
+  for i, span in @spans {
+    if span.high + gap <= other.spans[i].low or other.spans[i].high + gap <= span.low {
+      return true
+    }
+  }
+
+  false
+}
+
+pub fn Footprint.covers(self, at: Point) -> Bool {
+  for i, span in @spans {
+    if not span.low <= at.dot(axes[i]) <= span.high { return false }
+  }
+
+  true
+}
+
+// The outermost points of a figure's sketch, in order round it.
+pub fn silhouette(figure: Figure) -> List<Point> {
+  points = figure.sketch().strokes.flat_map(stroke => trace(stroke.path).flat_map(run => run))
+  (axes + axes.map(axis => -axis)).filter_map(axis => points.max_by(at => at.dot(axis)))
+}
+
+// The silhouette is passed in, since a search tries it on many fits.
+pub fn footprint_of(fit: Fit, silhouette: [Point]) -> Footprint {
+  (keys, stars) = (key_points(fit.figure, fit.is_mirrored), fit.points())
+  Footprint(stars + silhouette.map(at => pose.bend(faced(at, fit.is_mirrored), keys, stars)))
+}

@@ -1,0 +1,156 @@
+// Looks for a figure among the stars. This only proposes a fit, and the Atlas decides on it.
+//
+// Any two bright stars fix a pose for the sketch, by standing for its two farthest key points. Each
+// other key point then takes the star that's nearest to where it falls.
+import math
+import random
+import ../kit/figures { Figure }
+import ./fit { Fit, Limit, key_points, to_distortion }
+import ./footprint { Footprint, footprint_of, silhouette }
+import ./plane { Point, distance }
+import ./pose { Pose, misfit }
+import ./sky { Sky }
+import ./star { Hemisphere, chart_radius }
+import ./star_grid { Spot, StarGrid }
+
+// The least room between two drawings, and between a drawing and the equator.
+const gap = 16.0
+const margin = 8.0
+
+// The share of the sky that the drawings aim to cover between them.
+const coverage = 0.42
+
+// `size` is a share of the ideal one, and `lean` is the most degrees from upright. Each pair of
+// stars has only a `chance` of being tried, which is what makes each search turn out differently.
+data Attempt { size: F64, lean: F64, chance: F64 }
+
+// The search grows less choosy as it goes on.
+const attempts = [
+  Attempt { size: 1.0, lean: 45.0, chance: 0.5 },
+  Attempt { size: 0.8, lean: 60.0, chance: 0.7 },
+  Attempt { size: 0.8, lean: 180.0, chance: 1.0 },
+  Attempt { size: 0.6, lean: 180.0, chance: 1.0 },
+]
+
+// `company` is the number of figures that will share the sky. If the figure has just left a
+// `former` place, it goes back there only when nothing else turns up.
+pub data Request { figure: Figure, limit: Limit, company: Int, former: Fit? = none }
+
+// What's left of a hemisphere, around the figures that it has.
+data Room { taken: List<Footprint>, free: StarGrid }
+
+data Candidate { fit: Fit, cost: F64 }
+
+pub fn find(sky: Sky, placed: [Fit], request: Request, edit rng: random.Rng) -> Fit? {
+  var rooms = Hemisphere.all.map(hemisphere => room_in(hemisphere, sky, placed))
+  rng.shuffle(edit rooms)
+  rooms.sort_by(room => room.taken.size)
+  outline = silhouette(request.figure)
+  scale = ideal_scale(outline, request.company)
+  var fallback: Fit? = none
+  for attempt in attempts {
+    for room in rooms {
+      for candidate in candidates(room.free, request, scale, attempt, edit rng) {
+        if not room.has_space_for(footprint_of(candidate.fit, outline)) { continue }
+        if not is_near_former(candidate.fit, request) { return candidate.fit }
+        if fallback is none { fallback = candidate.fit }
+      }
+    }
+  }
+
+  fallback
+}
+
+fn is_near_former(fit: Fit, request: Request) -> Bool {
+  request.former is some(former) and fit.stars.count(star => former.stars.has(star)) > 1
+}
+
+fn room_in(hemisphere: Hemisphere, sky: Sky, placed: [Fit]) -> Room {
+  here = placed.filter(fit => fit.hemisphere() == hemisphere)
+  taken = here.map(fit => footprint_of(fit, silhouette(fit.figure)))
+  bright = sky.stars.filter(star => star.is_bright() and star.hemisphere() == hemisphere)
+  spots = bright.map(star => Spot { star, at: star.point() })
+  free = spots.filter(spot => not taken.any(footprint => footprint.covers(spot.at)))
+  Room { taken, free: StarGrid(free) }
+}
+
+fn Room.has_space_for(self, footprint: Footprint) -> Bool {
+  footprint.reach <= chart_radius - margin and @taken.all(it => it.is_clear_of(footprint, gap))
+}
+
+// The scale at which a figure takes its share of the sky. A small company doesn't get giants.
+fn ideal_scale(outline: [Point], company: Int) -> F64 {
+  share = coverage * 2.0 * math.pi * chart_radius * chart_radius / F64(max(company, 8))
+  var area = 0.0
+  for i, corner in outline { area += corner.cross(outline[(i + 1) % outline.size]) / 2.0 }
+  (share / area.abs()).sqrt()
+}
+
+// The fits that pass the limit, with the most pleasing first.
+fn candidates(
+  free: StarGrid,
+  request: Request,
+  scale: F64,
+  attempt: Attempt,
+  edit rng: random.Rng,
+) -> List<Candidate> {
+  var found = List<Candidate>()
+  for is_mirrored in [false, true] {
+    keys = key_points(request.figure, is_mirrored)
+    for pose in poses(free, keys, scale * attempt.size, attempt.lean) {
+      if not rng.chance(attempt.chance) { continue }
+      spots = snap(free, keys, pose, request.limit) else continue
+      missed = misfit(keys, spots.map(spot => spot.at))
+      if to_distortion(missed) > request.limit * 10 { continue }
+      fit = Fit { figure: request.figure, is_mirrored, stars: spots.map(spot => spot.star) }
+      found.push(Candidate { fit, cost: cost_of(fit, missed, pose) })
+    }
+  }
+
+  found.sorted_by(candidate => candidate.cost)
+}
+
+// Stars that are a whole magnitude brighter are worth three points of distortion, and standing
+// upright rather than on its side is worth two.
+fn cost_of(fit: Fit, missed: F64, pose: Pose) -> F64 {
+  magnitude = F64(fit.stars.sum(star => star.magnitude)) / F64(100 * fit.stars.size)
+  lean = pose.turn.y.atan2(pose.turn.x).abs().to_degrees()
+  100.0 * missed + 3.0 * magnitude + lean / 45.0
+}
+
+// Every pose of about this scale that puts the two farthest key points on stars.
+fn poses(free: StarGrid, keys: [Point], scale: F64, lean: F64) -> List<Pose> {
+  (first, last) = farthest_pair(keys)
+  span = last - first
+  (least, most) = ((span * scale * 0.87).length_squared(), (span * scale * 1.15).length_squared())
+  upright = lean.to_radians().cos()
+  var found = List<Pose>()
+  for start in free.spots {
+    for end in free.spots {
+      stride = end.at - start.at
+      if not least <= stride.length_squared() <= most { continue }
+      turn = Point { x: span.dot(stride), y: span.cross(stride) } / span.length_squared()
+      if turn.x >= upright * turn.length() { found.push(Pose { from: first, to: start.at, turn }) }
+    }
+  }
+
+  found
+}
+
+fn farthest_pair(keys: [Point]) -> (Point, Point) {
+  pairs = keys.flat_map(a => keys.map(b => (a, b)))
+  pairs.max_by(((a, b)) => distance(a, b)) else panic("a figure has key points")
+}
+
+// Gives each key point the nearest star. One that has none nearby can't pass, so this stops there.
+fn snap(free: StarGrid, keys: [Point], pose: Pose, limit: Limit) -> List<Spot>? {
+  reach = pose.turn.length() * F64(limit)
+  var chosen = List<Int>()
+  for key in keys {
+    nearest = try free.nearest(pose.apply(key), reach)
+    if chosen.has(nearest) { return none }
+    chosen.push(nearest)
+  }
+
+  chosen.map(i => free.spots[i])
+}

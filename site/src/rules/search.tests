@@ -1,0 +1,26 @@
+import ./atlas { Atlas }
+import ./helpers { usual_recipe }
+import ./sky { Density, Recipe }
+
+fn find_duck(sky: Sky, limit: Limit, former: Fit? = none) -> Fit? {
+  var rng = random.new(1)
+  find(sky, [], Request { figure: :duck, limit, company: 12, former }, edit rng)
+}
+
+test "the search finds a duck in any sky, and the atlas accepts it" (seed: u8, density: Density) {
+  sky = Sky(Recipe { ..usual_recipe, seed: "{seed}", density })
+  var atlas = Atlas(sky, 18)
+  expect find_duck(sky, 18) is some(fit) and atlas.place(fit)
+}
+
+test "the search comes back empty when the limit is too strict for a thin sky" {
+  expect find_duck(Sky(Recipe { ..usual_recipe, density: 400 }), 4) is none
+}
+
+test "a figure that has just left a place is found somewhere else" {
+  sky = Sky(usual_recipe)
+  first = find_duck(sky, 15) else panic("there's a duck")
+  expect find_duck(sky, 15) == first
+  expect find_duck(sky, 15, former: first) is some(second)
+    and second.stars.count(star => first.stars.has(star)) <= 1
+}
