@@ -5,12 +5,23 @@ import ./fit { Fit, Limit }
 import ./sky { Sky }
 import ./star { Star }
 
-pub type Atlas { pub readonly sky: Sky, pub readonly limit: Limit, pub readonly fits: List<Fit> }
+// A figure that's `chosen` but has no fit is one that the search couldn't place.
+pub type Atlas {
+  pub readonly sky: Sky,
+  pub readonly limit: Limit,
+  pub readonly fits: List<Fit> = [],
+  pub readonly locked: Set<Figure> = Set(),
+  pub chosen: Set<Figure> = Set(),
+}
   // A figure stands on bright stars of this very sky, and passes the distortion limit.
   claim every fit in @fits { stands_in(fit, @sky) and fit.distortion() <= @limit * 10 }
   // No figure is placed twice, and no star serves two figures.
   claim every i, a in @fits {
     every j, b in @fits { i == j or are_apart(a, b) }
+  }
+  // Only a figure that's in the sky can be locked.
+  claim every figure in @locked {
+    any fit in @fits { fit.figure == figure }
   }
 
 // Whether each key point has a bright star of its own, all in one hemisphere of the sky.
@@ -26,9 +37,10 @@ spec fn are_apart(a: Fit, b: Fit) -> Bool {
 }
 
 pub fn Atlas.new(take sky: Sky, limit: Limit) -> Atlas {
-  claim result.sky == sky and result.limit == limit and result.fits.is_empty()
+  claim identical(result.sky, sky) and result.limit == limit
+  claim result.fits.is_empty() and result.locked.is_empty()
 
-  Atlas { sky, limit, fits: [] }
+  Atlas { sky, limit }
 }
 
 pub fn Atlas.fit_of(self, figure: Figure) -> read Fit? {
@@ -51,4 +63,33 @@ pub fn Atlas.place(edit self, fit: Fit) -> ignorable Bool {
 
 fn clash(a: Fit, b: Fit) -> Bool {
   a.figure == b.figure or a.stars.any(star => b.stars.has(star))
+}
+
+// Takes a figure out of the sky, unless it's locked.
+pub fn Atlas.lift(edit self, figure: Figure) {
+  claim @fits == (old @fits).filter(fit => fit.figure != figure or @locked.has(figure))
+  claim identical(self, Atlas { ..old self, fits: @fits })
+
+  if not @locked.has(figure) { @fits.retain(fit => fit.figure != figure) }
+}
+
+pub fn Atlas.lock(edit self, figure: Figure) {
+  claim @locked.has(figure) == any fit in @fits { fit.figure == figure }
+  claim every other: Figure {
+    other == figure or @locked.has(other) == (old @locked).has(other)
+  }
+
+  claim identical(self, Atlas { ..old self, locked: @locked })
+
+  if @fits.any(fit => fit.figure == figure) { _ = @locked.add(figure) }
+}
+
+pub fn Atlas.unlock(edit self, figure: Figure) {
+  claim every other: Figure {
+    @locked.has(other) == (other != figure and (old @locked).has(other))
+  }
+
+  claim identical(self, Atlas { ..old self, locked: @locked })
+
+  _ = @locked.swap_remove(figure)
 }

@@ -1,7 +1,9 @@
 // Skies and fits for the tests of the rules.
 import ../kit/figures { Figure }
+import ./atlas { Atlas }
 import ./band { Band }
-import ./fit { Fit, key_points }
+import ./finding
+import ./fit { Fit, Limit, key_points }
 import ./plane { Point, distance }
 import ./sky { Recipe, Sky }
 import ./star { Star }
@@ -21,4 +23,12 @@ pub fn rough_fit(sky: Sky, figure: Figure, corner: Point) -> Fit {
 
 fn nearest(stars: [Star], at: Point) -> Star {
   stars.min_by(star => distance(star.point(), at)) else panic("the sky has bright stars")
+}
+
+// An atlas in which the whole kit has been searched for.
+pub fn full_atlas(recipe: Recipe = usual_recipe, limit: Limit = 15) -> Atlas {
+  var atlas = Atlas(Sky(recipe), limit)
+  atlas.chosen = Set.of(Figure.all)
+  finding.search_again(edit atlas, Figure.all, 0)
+  atlas
 }

@@ -1,0 +1,108 @@
+// What a storyteller does to an atlas that sets off a search. Each function takes a `variation`,
+// and a different one gives different finds.
+import ../kit/figures { Figure }
+import ./atlas { Atlas, stands_in }
+import ./fit { Fit, Limit }
+import ./search { Request }
+import ./sky { Sky, numbers_for }
+
+// The stars and the locks are as they were, and so is every locked figure.
+spec fn respects(before: Atlas, after: Atlas) -> Bool {
+  identical(after.sky, before.sky)
+    and after.limit == before.limit
+    and identical(after.locked, before.locked)
+    and every fit in before.fits {
+      if before.locked.has(fit.figure) { after.fits.has(fit) }
+    }
+}
+
+// Finds new places for these figures, apart from any that are locked.
+pub fn search_again(edit atlas: Atlas, figures: [Figure], variation: Int) {
+  claim respects(old atlas, atlas)
+  claim every fit in old atlas.fits { figures.has(fit.figure) or atlas.fits.has(fit) }
+
+  former = copy atlas.fits
+  for figure in figures { atlas.lift(figure) }
+  place_missing(edit atlas, figures, former, variation)
+}
+
+// Adds a figure from the kit, and leaves the others where they are.
+pub fn choose(edit atlas: Atlas, figure: Figure, variation: Int) {
+  claim respects(old atlas, atlas)
+  claim every fit in old atlas.fits { atlas.fits.has(fit) }
+
+  _ = atlas.chosen.add(figure)
+  place_missing(edit atlas, [figure], [], variation)
+}
+
+pub fn put_away(edit atlas: Atlas, figure: Figure) {
+  claim identical(atlas.sky, old atlas.sky)
+  claim atlas.fits == (old atlas.fits).filter(fit => fit.figure != figure)
+
+  atlas.unlock(figure)
+  atlas.lift(figure)
+  _ = atlas.chosen.swap_remove(figure)
+}
+
+spec fn survives(fit: Fit, sky: Sky, limit: Limit) -> Bool {
+  stands_in(fit, sky) and fit.distortion() <= limit * 10
+}
+
+// The atlas for another sky or limit. A figure stays where it is, with its lock, if it still has
+// its stars and passes the limit. The others are searched for afresh.
+pub fn carried_to(atlas: Atlas, sky: Sky, limit: Limit, variation: Int) -> Atlas {
+  claim identical(result.sky, sky) and result.limit == limit
+  claim every fit in atlas.fits {
+    if survives(fit, sky, limit) { result.fits.has(fit) }
+  }
+
+  claim every fit in atlas.fits {
+    if survives(fit, sky, limit) and atlas.locked.has(fit.figure) { result.locked.has(fit.figure) }
+  }
+
+  var next = Atlas(sky, limit)
+  next.chosen = atlas.chosen
+  for at, fit in atlas.fits {
+    invariant identical(next.sky, sky) and next.limit == limit
+    invariant every kept in next.fits {
+      any i in 0..at { atlas.fits[i] == kept }
+    }
+
+    invariant every done in atlas.fits[..at] {
+      if survives(done, sky, limit) { next.fits.has(done) }
+    }
+
+    invariant every done in atlas.fits[..at] {
+      if survives(done, sky, limit) and atlas.locked.has(done.figure) {
+        next.locked.has(done.figure)
+      }
+    }
+
+    if next.place(fit) and atlas.locked.has(fit.figure) { next.lock(fit.figure) }
+  }
+
+  place_missing(edit next, Figure.all, [], variation)
+  next
+}
+
+// Searches for each of these figures that's chosen and isn't in the sky.
+fn place_missing(edit atlas: Atlas, figures: [Figure], former: [Fit], variation: Int) {
+  claim respects(old atlas, atlas)
+  claim every fit in old atlas.fits { atlas.fits.has(fit) }
+
+  var rng = numbers_for(atlas.sky.recipe.seed, :search, variation: variation)
+  var missing = figures.filter(figure => atlas.chosen.has(figure) and atlas.fit_of(figure) is none)
+
+  // Whoever goes first gets the pick of the sky, so it shouldn't always be the duck.
+  rng.shuffle(edit missing)
+  for figure in missing {
+    request = Request {
+      figure,
+      limit: atlas.limit,
+      company: atlas.chosen.size,
+      former: former.first_where(fit => fit.figure == figure),
+    }
+
+    if search.find(atlas.sky, atlas.fits, request, edit rng) is some(fit) { atlas.place(fit) }
+  }
+}

@@ -1,0 +1,45 @@
+import ./band { Band }
+import ./helpers { full_atlas, usual_recipe }
+import ./sky { Recipe }
+
+test "the whole kit finds a place at the usual settings" {
+  atlas = full_atlas(recipe: Recipe { ..usual_recipe, seed: "sky {each(0..6)}" })
+  expect atlas.fits.size == Figure.all.size
+}
+
+test "searching again moves every figure but the locked one" {
+  before = full_atlas()
+  var after = copy before
+  after.lock(:duck)
+  search_again(edit after, Figure.all, 1)
+  expect after.fits.filter(fit => before.fits.has(fit)).map(fit => fit.figure) == [:duck]
+  expect after.fits.size == before.fits.size
+}
+
+test "a figure that's put away loses its lock, and a search doesn't bring it back" {
+  var atlas = full_atlas()
+  atlas.lock(:egg)
+  put_away(edit atlas, :egg)
+  search_again(edit atlas, Figure.all, 1)
+  expect atlas.fit_of(:egg) is none and atlas.locked.is_empty()
+  choose(edit atlas, :egg, 2)
+  expect atlas.fit_of(:egg) is not none
+}
+
+test "more stars, another band and a looser limit leave every figure and lock alone" {
+  var atlas = full_atlas()
+  atlas.lock(:ladle)
+  recipe = Recipe { ..usual_recipe, density: 1500, band: Band { tilt: 10, crossing: 300 } }
+  next = carried_to(atlas, Sky(recipe), 25, 1)
+  expect next.fits == atlas.fits and next.locked == atlas.locked
+}
+
+test "a locked figure is let go when it no longer passes the limit, or loses its stars" {
+  var atlas = full_atlas()
+  atlas.lock(:duck)
+  duck = atlas.fit_of(:duck) else panic("there's a duck")
+  stricter = carried_to(atlas, atlas.sky, (duck.distortion() - 1) / 10, 1)
+  expect not stricter.fits.has(duck) and stricter.locked.is_empty()
+  elsewhere = carried_to(atlas, Sky(Recipe { ..usual_recipe, seed: "other" }), 15, 1)
+  expect elsewhere.fit_of(:duck) is not none and elsewhere.locked.is_empty()
+}
