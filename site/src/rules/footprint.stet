@@ -58,7 +58,11 @@ pub fn silhouette(figure: Figure) -> List<Point> {
 }
 
 // The silhouette is passed in, since a search tries it on many fits.
-pub fn footprint_of(fit: Fit, silhouette: [Point]) -> Footprint {
+pub fn bent_silhouette(fit: Fit, silhouette: [Point]) -> List<Point> {
   (keys, stars) = (key_points(fit.figure, fit.is_mirrored), fit.points())
-  Footprint(stars + silhouette.map(at => pose.bend(faced(at, fit.is_mirrored), keys, stars)))
+  silhouette.map(at => pose.bend(faced(at, fit.is_mirrored), keys, stars))
+}
+
+pub fn footprint_of(fit: Fit, silhouette: [Point]) -> Footprint {
+  Footprint(fit.points() + bent_silhouette(fit, silhouette))
 }

@@ -1,0 +1,49 @@
+// Dividing the sky. Each figure sets out landmarks round its drawing, and every place in its
+// hemisphere goes to the figure whose landmark is nearest.
+import ../kit/figures { Figure }
+import ./fit { Fit }
+import ./footprint { bent_silhouette, silhouette }
+import ./plane { Point, distance }
+import ./star { Hemisphere, Star }
+
+// A hemisphere that has no figures is one territory.
+pub type Territory = figure(Figure) | uncharted(Hemisphere)
+
+pub data Landmark { figure: Figure, at: Point }
+
+// This is less than the gap between drawings, so each drawing lies within its own territory.
+const landmark_spacing = 14.0
+
+pub fn landmarks_of(fits: [Fit], hemisphere: Hemisphere) -> List<Landmark> {
+  fits.filter(fit => fit.hemisphere() == hemisphere).flat_map(fit => {
+    points = fit.points() + spaced_out(bent_silhouette(fit, silhouette(fit.figure)))
+    points.map(at => Landmark { figure: fit.figure, at })
+  })
+}
+
+// Evenly spaced points round a polygon.
+fn spaced_out(corners: [Point]) -> List<Point> {
+  var points = List<Point>(), along = 0.0
+  for i, from in corners {
+    to = corners[(i + 1) % corners.size]
+    length = distance(from, to)
+    while along < length {
+      points.push(from.mix(to, along / length))
+      along += landmark_spacing
+    }
+
+    along -= length
+  }
+
+  points
+}
+
+// The landmarks are those of the star's hemisphere.
+pub fn territory_of(star: Star, fits: [Fit], landmarks: [Landmark]) -> Territory {
+  if fits.first_where(fit => fit.stars.has(star)) is some(fit) { return :figure(fit.figure) }
+  at = star.point()
+  match landmarks.min_by(landmark => (landmark.at - at).length_squared()) {
+    some(nearest) => :figure(nearest.figure)
+    none => :uncharted(star.hemisphere())
+  }
+}
