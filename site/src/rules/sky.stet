@@ -25,7 +25,7 @@ pub fn Sky.new(recipe: Recipe) -> Sky {
 }
 
 // Each use of the seed has random numbers of its own, so that none disturbs another.
-pub type Purpose = open_stars | band_stars | search
+pub type Purpose = open_stars | band_stars | search | band_clouds
 
 pub fn numbers_for(seed: Str, purpose: Purpose, variation: Int = 0) -> random.Rng {
   random.stream(fnv.hash_64("{seed} {variation}"), Int(purpose))

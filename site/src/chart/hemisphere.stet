@@ -1,0 +1,32 @@
+// One half of the sky, drawn round its pole.
+import ../drawing/glyphs { glyphs_of }
+import ../drawing/milky_band { draw_band }
+import ../rules/star { Hemisphere, chart_radius }
+import ../workshop
+import ./rim { Graticule, Rim }
+
+pub view HemisphereChart(hemisphere: Hemisphere) {
+  <g class="hemisphere {hemisphere.name}">
+    <circle class="night" r={chart_radius}/>
+    <g clip-path="url(#inside-rim)"><MilkyBand hemisphere={hemisphere}/></g>
+    <Graticule/>
+    <Rim hemisphere={hemisphere}/>
+    <Stars hemisphere={hemisphere}/>
+  </g>
+}
+
+view MilkyBand(hemisphere: Hemisphere) {
+  live drawing = draw_band(workshop.recipe.seed, workshop.recipe.band, hemisphere)
+
+  for i, cloud in @drawing.clouds key i { <path class="cloud" d={cloud}/> }
+  <path class="stipple" d={@drawing.stipple}/>
+}
+
+// There are thousands of stars, so each class of them is a single path.
+view Stars(hemisphere: Hemisphere) {
+  live stars = workshop.sky.stars.filter(star => star.hemisphere() == hemisphere)
+
+  for class in reverse 1..=6 {
+    <path class="stars class-{class}" d={glyphs_of(@stars.filter(star => star.class() == class))}/>
+  }
+}

@@ -1,0 +1,31 @@
+import test_tabs { open_tab }
+import ../helpers { drawn_runs, middle_of }
+import ../rules/plane { distance, point }
+import ../rules/band { Band }
+import ../rules/sky { Recipe, Sky }
+
+with test_tabs
+
+const first_recipe = Recipe {
+  seed: "first light",
+  density: 1000,
+  band: Band { tilt: 62, crossing: 40 },
+}
+
+test "every star is drawn once, where its longitude and latitude say, with its class's sign" {
+  tab = open_tab("/")
+  sky = Sky(first_recipe)
+  for (side, sign) in [("north", 1.0), ("south", -1.0)] {
+    for (class, corners) in [(1, 16), (2, 12), (3, 10), (4, 8), (5, 1), (6, 1)] {
+      signs = drawn_runs(tab, ".{side} .stars.class-{class}")
+      stars = sky.stars.filter(star => star.class() == class and star.hemisphere().name == side)
+      expect signs.size == stars.size and stars.size > 0
+      for i, star in stars {
+        radius = 450.0 - F64(star.latitude.abs()) / 2.0
+        angle = (F64(star.longitude) / 10.0).to_radians()
+        expect signs[i].size == corners
+        expect distance(middle_of(signs[i]), point(sign * angle.cos(), angle.sin()) * radius) < 0.1
+      }
+    }
+  }
+}

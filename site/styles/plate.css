@@ -1,0 +1,40 @@
+/* The engraved sheet. Lengths are in the chart's own units. */
+
+.plate {
+  --paper: #f0e2c0;
+  --night: #f8efd8;
+  --ink: #35271a;
+  --red: #9c3420;
+  --gold: #d7a53c;
+  --gilt: #e6c67e;
+  --cloud: #6f8fb0;
+
+  display: block;
+  width: 100%;
+  font-family: var(--serif);
+  fill: var(--ink);
+  stroke-linejoin: round;
+  text-anchor: middle;
+  text-rendering: geometricPrecision;
+  user-select: none;
+}
+
+.paper { fill: var(--paper) }
+.night { fill: var(--night) }
+.unseen { fill: none }
+.rule { fill: none; stroke: var(--ink); stroke-width: 1.1 }
+.rule.heavy { stroke-width: 3 }
+
+.graticule :is(circle, path) { fill: none; stroke: var(--ink); stroke-width: 0.6; opacity: 0.3 }
+.graticule text { font-size: 11px; font-style: italic; text-anchor: start; opacity: 0.6 }
+
+.rim .gilt { fill: none; stroke: var(--gilt); stroke-width: 35 }
+.rim .checkers { fill: none; stroke: var(--red); stroke-width: 8; stroke-dasharray: 5 5 }
+.rim .ticks { stroke: var(--ink); stroke-width: 0.8 }
+.rim text { font-size: 17px }
+.rim .hemisphere-name { font-size: 33px; letter-spacing: 9px; text-transform: uppercase }
+
+.cloud { fill: var(--cloud); opacity: 0.11 }
+.stipple { stroke: var(--cloud); stroke-width: 1.2; stroke-linecap: round; opacity: 0.7 }
+
+.stars:is(.class-1, .class-2, .class-3) { fill: var(--gold); stroke: var(--ink); stroke-width: 0.9 }
