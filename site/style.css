@@ -1,4 +1,5 @@
 @import "stet/look";
+@import "./styles/engraving.css";
 @import "./styles/plate.css";
 
 @palette { color: #d9ad55; gray: cool }

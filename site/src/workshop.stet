@@ -8,6 +8,7 @@ import ./rules/sky { Recipe, Sky }
 pub var atlas = first_atlas()
 
 pub live sky = @atlas.sky
+pub live fits = @atlas.fits
 pub live recipe = @sky.recipe
 
 fn first_atlas() -> Atlas {

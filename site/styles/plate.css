@@ -38,3 +38,6 @@
 .stipple { stroke: var(--cloud); stroke-width: 1.2; stroke-linecap: round; opacity: 0.7 }
 
 .stars:is(.class-1, .class-2, .class-3) { fill: var(--gold); stroke: var(--ink); stroke-width: 0.9 }
+
+.links { fill: none; stroke: var(--red); stroke-width: 1.1; stroke-dasharray: 5 3; opacity: 0.8 }
+.halos { fill: var(--night); fill-opacity: 0.85; stroke: var(--red); stroke-width: 1.2 }

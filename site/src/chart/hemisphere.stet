@@ -3,6 +3,7 @@ import ../drawing/glyphs { glyphs_of }
 import ../drawing/milky_band { draw_band }
 import ../rules/star { Hemisphere, chart_radius }
 import ../workshop
+import ./figure { PlacedFigure }
 import ./rim { Graticule, Rim }
 
 pub view HemisphereChart(hemisphere: Hemisphere) {
@@ -10,6 +11,7 @@ pub view HemisphereChart(hemisphere: Hemisphere) {
     <circle class="night" r={chart_radius}/>
     <g clip-path="url(#inside-rim)"><MilkyBand hemisphere={hemisphere}/></g>
     <Graticule/>
+    for fit in workshop.fits if fit.hemisphere() == hemisphere { <PlacedFigure fit={fit}/> }
     <Rim hemisphere={hemisphere}/>
     <Stars hemisphere={hemisphere}/>
   </g>

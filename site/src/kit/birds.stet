@@ -2,13 +2,14 @@
 import ./sketch { Sketch, accent, body, circle, ink, key_point, line }
 
 pub const duck = Sketch {
+  tints: (:ochre, :teal),
   keys: [
     key_point(3, 33, "the tip of the bill"),
     key_point(29, 16, "the crown of the head"),
     key_point(17, 63, "the breast"),
     key_point(46, 56, "the shoulder"),
     key_point(97, 41, "the tip of the tail"),
-    key_point(68, 79, "the paddling foot"),
+    key_point(68, 79, "the waterline"),
   ],
   links: [[0, 1, 3, 4, 5, 2, 3]],
   strokes: [
@@ -35,6 +36,7 @@ pub const duck = Sketch {
 }
 
 pub const egg = Sketch {
+  tints: (:cream, :rose),
   keys: [
     key_point(50, 6, "the narrow end"),
     key_point(82, 60, "the swell of the shell"),

@@ -2,6 +2,7 @@
 import ./sketch { Sketch, accent, body, key_point, line, oval }
 
 pub const ladle = Sketch {
+  tints: (:rust, :umber),
   keys: [
     key_point(96, 17, "the hook"),
     key_point(78, 17, "the grip"),

@@ -11,8 +11,27 @@ pub type Pen = body | accent | line | ink
 
 pub data Stroke { pen: Pen, path: Text }
 
-// Each of the `links` is a run of key points, whose stars the chart joins with straight lines.
-pub data Sketch { keys: List<KeyPoint>, links: List<List<Int>>, strokes: List<Stroke> }
+// The colorist's watercolors.
+pub table Tint | color: Literal {
+  cream        | "#ecd9a8"
+  ochre        | "#e2ab3c"
+  rust         | "#d2733a"
+  rose         | "#d0605e"
+  plum         | "#9a6aa2"
+  indigo       | "#5b84b8"
+  teal         | "#4fa09a"
+  moss         | "#7b9c48"
+  umber        | "#a47a4e"
+}
+
+// The `tints` are for the body and the accents. Each of the `links` is a run of key points, whose
+// stars the chart joins with straight lines.
+pub data Sketch {
+  tints: (Tint, Tint),
+  keys: List<KeyPoint>,
+  links: List<List<Int>>,
+  strokes: List<Stroke>,
+}
 
 pub fn key_point(x: F64, y: F64, part: Str) -> KeyPoint { KeyPoint { at: point(x, y), part } }
 
