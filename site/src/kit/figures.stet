@@ -1,13 +1,26 @@
 // The kit of figures that a storyteller chooses from.
+import ./beasts
 import ./birds
 import ./hearth
 import ./sketch { Sketch }
+import ./waters
 
 // A star is called by its number and its figure's Latin genitive, as in "3 Anatis".
-pub table Figure | title: Str  | latin: Str | genitive: Str {
-  duck           | "The Duck"  | "Anas"     | "Anatis"
-  egg            | "The Egg"   | "Ovum"     | "Ovi"
-  ladle          | "The Ladle" | "Trulla"   | "Trullae"
+pub table Figure | title: Str     | latin: Str | genitive: Str {
+  duck           | "The Duck"     | "Anas"     | "Anatis"
+  egg            | "The Egg"      | "Ovum"     | "Ovi"
+  ladle          | "The Ladle"    | "Trulla"   | "Trullae"
+  owl            | "The Owl"      | "Noctua"   | "Noctuae"
+  cockerel       | "The Cockerel" | "Gallus"   | "Galli"
+  hare           | "The Hare"     | "Lepus"    | "Leporis"
+  fox            | "The Fox"      | "Vulpes"   | "Vulpis"
+  tortoise       | "The Tortoise" | "Testudo"  | "Testudinis"
+  serpent        | "The Serpent"  | "Anguis"   | "Anguis"
+  snail          | "The Snail"    | "Cochlea"  | "Cochleae"
+  moth           | "The Moth"     | "Phalaena" | "Phalaenae"
+  whale          | "The Whale"    | "Balaena"  | "Balaenae"
+  fish           | "The Fish"     | "Piscis"   | "Piscis"
+  boat           | "The Boat"     | "Navis"    | "Navis"
 }
 
 pub fn Figure.sketch(self) -> read Sketch {
@@ -15,5 +28,16 @@ pub fn Figure.sketch(self) -> read Sketch {
     :duck => birds.duck
     :egg => birds.egg
     :ladle => hearth.ladle
+    :owl => birds.owl
+    :cockerel => birds.cockerel
+    :hare => beasts.hare
+    :fox => beasts.fox
+    :tortoise => beasts.tortoise
+    :serpent => beasts.serpent
+    :snail => beasts.snail
+    :moth => beasts.moth
+    :whale => waters.whale
+    :fish => waters.fish
+    :boat => waters.boat
   }
 }

@@ -1,5 +1,6 @@
 // Sketches of things from the kitchen and the house.
-import ./sketch { Sketch, accent, body, key_point, line, oval }
+import ./motifs { oval }
+import ./sketch { Sketch, accent, body, key_point, line }
 
 pub const ladle = Sketch {
   tints: (:rust, :umber),

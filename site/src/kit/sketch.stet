@@ -39,16 +39,3 @@ pub fn body(path: Str) -> Stroke { Stroke { pen: :body, path } }
 pub fn accent(path: Str) -> Stroke { Stroke { pen: :accent, path } }
 pub fn line(path: Str) -> Stroke { Stroke { pen: :line, path } }
 pub fn ink(path: Str) -> Stroke { Stroke { pen: :ink, path } }
-
-pub fn circle(x: F64, y: F64, radius: F64) -> Text { oval(x, y, radius, radius) }
-
-pub fn oval(x: F64, y: F64, half_width: F64, half_height: F64) -> Text {
-  (left, right, top, bottom) = (x - half_width, x + half_width, y - half_height, y + half_height)
-
-  // Handles of this length make a curve that's all but a quarter of a circle.
-  (dx, dy) = (half_width * 0.55, half_height * 0.55)
-  "M {left} {y} C {left} {y - dy} {x - dx} {top} {x} {top} "
-    + "C {x + dx} {top} {right} {y - dy} {right} {y} "
-    + "C {right} {y + dy} {x + dx} {bottom} {x} {bottom} "
-    + "C {x - dx} {bottom} {left} {y + dy} {left} {y} Z"
-}

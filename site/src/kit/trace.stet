@@ -51,7 +51,10 @@ fn number_count(letter: Str) -> Int {
 fn follow_curve(controls: [Point]) -> List<Point> {
   var length = 0.0
   for i in 1..controls.size { length += distance(controls[i - 1], controls[i]) }
-  steps = (length / longest_step).ceil().to_int_clamped(0, 200)
+
+  // Even the smallest curve gets a few steps, or an eye would come out square.
+  fewest = if controls.size > 2 { 3 } else { 0 }
+  steps = (length / longest_step).ceil().to_int_clamped(fewest, 200)
   List.filled_by(steps, i => point_on_curve(controls, F64(i + 1) / F64(steps)))
 }
 

@@ -1,4 +1,4 @@
-import ./sketch { circle }
+import ./motifs { circle }
 
 test "a line is cut into short steps, and each M starts a run" {
   expect trace("M 0 0 L 3 0 M 5 5 L 5 6")

@@ -93,8 +93,10 @@ fn place_missing(edit atlas: Atlas, figures: [Figure], former: [Fit], variation:
   var rng = numbers_for(atlas.sky.recipe.seed, :search, variation: variation)
   var missing = figures.filter(figure => atlas.chosen.has(figure) and atlas.fit_of(figure) is none)
 
-  // Whoever goes first gets the pick of the sky, so it shouldn't always be the duck.
+  // Whoever goes first gets the pick of the sky, so it shouldn't always be the duck. Those
+  // with the fewest key points go last, since they're the easiest to find in a small gap.
   rng.shuffle(edit missing)
+  missing.sort_by(figure => -figure.sketch().keys.size)
   for figure in missing {
     request = Request {
       figure,

@@ -43,12 +43,15 @@ pub fn Footprint.is_clear_of(self, other: Footprint, gap: F64) -> Bool {
   false
 }
 
-pub fn Footprint.covers(self, at: Point) -> Bool {
+// Roughly how far a point is outside the footprint. It's negative for one that's inside.
+pub fn Footprint.distance_to(self, at: Point) -> F64 {
+  var farthest = -F64.infinity()
   for i, span in @spans {
-    if not span.low <= at.dot(axes[i]) <= span.high { return false }
+    along = at.dot(axes[i])
+    farthest = max(farthest, max(span.low - along, along - span.high))
   }
 
-  true
+  farthest
 }
 
 // The outermost points of a figure's sketch, in order round it.

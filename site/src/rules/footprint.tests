@@ -11,8 +11,8 @@ test "two footprints are clear only if the whole gap lies between them" {
   expect not square(0.0, 0.0).is_clear_of(Footprint([point(15.0, 20.0)]), 0.0)
 }
 
-test "a footprint covers what's inside it, and reaches to its farthest corner" {
-  expect square(0.0, 0.0).covers(point(29.0, 39.0))
-  expect not square(0.0, 0.0).covers(point(31.0, 20.0))
+test "a footprint measures from its edge, and reaches to its farthest corner" {
+  expect square(0.0, 0.0).distance_to(point(29.0, 20.0)).is_near(-1.0, 1e-9)
+  expect square(0.0, 0.0).distance_to(point(15.0, -7.0)).is_near(7.0, 1e-9)
   expect square(0.0, 0.0).reach == 50.0
 }

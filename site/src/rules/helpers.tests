@@ -10,7 +10,7 @@ import ./star { Star }
 
 pub const usual_recipe = Recipe {
   seed: "first light",
-  density: 1000,
+  density: 1200,
   band: Band { tilt: 60, crossing: 40 },
 }
 

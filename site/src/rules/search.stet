@@ -7,18 +7,18 @@ import random
 import ../kit/figures { Figure }
 import ./fit { Fit, Limit, key_points, to_distortion }
 import ./footprint { Footprint, footprint_of, silhouette }
-import ./plane { Point, distance }
+import ./plane { Point, distance, point }
 import ./pose { Pose, misfit }
 import ./sky { Sky }
 import ./star { Hemisphere, chart_radius }
 import ./star_grid { Spot, StarGrid }
 
 // The least room between two drawings, and between a drawing and the equator.
-const gap = 16.0
+const gap = 15.0
 const margin = 8.0
 
 // The share of the sky that the drawings aim to cover between them.
-const coverage = 0.42
+const coverage = 0.38
 
 // `size` is a share of the ideal one, and `lean` is the most degrees from upright. Each pair of
 // stars has only a `chance` of being tried, which is what makes each search turn out differently.
@@ -50,7 +50,7 @@ pub fn find(sky: Sky, placed: [Fit], request: Request, edit rng: random.Rng) -> 
   var fallback: Fit? = none
   for attempt in attempts {
     for room in rooms {
-      for candidate in candidates(room.free, request, scale, attempt, edit rng) {
+      for candidate in candidates(room, request, scale, attempt, edit rng) {
         if not room.has_space_for(footprint_of(candidate.fit, outline)) { continue }
         if not is_near_former(candidate.fit, request) { return candidate.fit }
         if fallback is none { fallback = candidate.fit }
@@ -70,12 +70,19 @@ fn room_in(hemisphere: Hemisphere, sky: Sky, placed: [Fit]) -> Room {
   taken = here.map(fit => footprint_of(fit, silhouette(fit.figure)))
   bright = sky.stars.filter(star => star.is_bright() and star.hemisphere() == hemisphere)
   spots = bright.map(star => Spot { star, at: star.point() })
-  free = spots.filter(spot => not taken.any(footprint => footprint.covers(spot.at)))
+  free = spots.filter(spot => not taken.any(footprint => footprint.distance_to(spot.at) < gap))
   Room { taken, free: StarGrid(free) }
 }
 
 fn Room.has_space_for(self, footprint: Footprint) -> Bool {
   footprint.reach <= chart_radius - margin and @taken.all(it => it.is_clear_of(footprint, gap))
+}
+
+// The distances to the two nearest obstacles, counting the rim. It's least in a corner.
+fn Room.slack_at(self, at: Point) -> F64 {
+  to_rim = chart_radius - at.length()
+  distances = ([to_rim] + @taken.map(footprint => footprint.distance_to(at))).sorted()
+  distances[0] + distances[min(1, distances.size - 1)]
 }
 
 // The scale at which a figure takes its share of the sky. A small company doesn't get giants.
@@ -88,7 +95,7 @@ fn ideal_scale(outline: [Point], company: Int) -> F64 {
 
 // The fits that pass the limit, with the most pleasing first.
 fn candidates(
-  free: StarGrid,
+  room: Room,
   request: Request,
   scale: F64,
   attempt: Attempt,
@@ -97,26 +104,30 @@ fn candidates(
   var found = List<Candidate>()
   for is_mirrored in [false, true] {
     keys = key_points(request.figure, is_mirrored)
-    for pose in poses(free, keys, scale * attempt.size, attempt.lean) {
+    for pose in poses(room.free, keys, scale * attempt.size, attempt.lean) {
       if not rng.chance(attempt.chance) { continue }
-      spots = snap(free, keys, pose, request.limit) else continue
+      spots = snap(room.free, keys, pose, request.limit) else continue
       missed = misfit(keys, spots.map(spot => spot.at))
       if to_distortion(missed) > request.limit * 10 { continue }
       fit = Fit { figure: request.figure, is_mirrored, stars: spots.map(spot => spot.star) }
-      found.push(Candidate { fit, cost: cost_of(fit, missed, pose) })
+      waste = room.slack_at(pose.apply(point(50.0, 50.0))) * thrift(request.company)
+      found.push(Candidate { fit, cost: ugliness(fit, missed, pose) + waste })
     }
   }
 
   found.sorted_by(candidate => candidate.cost)
 }
 
-// Stars that are a whole magnitude brighter are worth three points of distortion, and standing
-// upright rather than on its side is worth two.
-fn cost_of(fit: Fit, missed: F64, pose: Pose) -> F64 {
+// This is in points of distortion. Stars that are a whole magnitude brighter are worth three, and
+// standing upright rather than sideways is worth two.
+fn ugliness(fit: Fit, missed: F64, pose: Pose) -> F64 {
   magnitude = F64(fit.stars.sum(star => star.magnitude)) / F64(100 * fit.stars.size)
   lean = pose.turn.y.atan2(pose.turn.x).abs().to_degrees()
   100.0 * missed + 3.0 * magnitude + lean / 45.0
 }
+
+// What a unit of slack costs. A few figures can spread out, but a crowd has to pack in snugly.
+fn thrift(company: Int) -> F64 { F64((company - 6).clamp(0, 6)) * 0.03 }
 
 // Every pose of about this scale that puts the two farthest key points on stars.
 fn poses(free: StarGrid, keys: [Point], scale: F64, lean: F64) -> List<Pose> {
@@ -144,7 +155,7 @@ fn farthest_pair(keys: [Point]) -> (Point, Point) {
 
 // Gives each key point the nearest star. One that has none nearby can't pass, so this stops there.
 fn snap(free: StarGrid, keys: [Point], pose: Pose, limit: Limit) -> List<Spot>? {
-  reach = pose.turn.length() * F64(limit)
+  reach = 1.3 * pose.turn.length() * F64(limit)
   var chosen = List<Int>()
   for key in keys {
     nearest = try free.nearest(pose.apply(key), reach)

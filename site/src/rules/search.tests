@@ -1,6 +1,6 @@
 import ./atlas { Atlas }
 import ./helpers { usual_recipe }
-import ./sky { Density, Recipe }
+import ./sky { Density, Recipe, min_density }
 
 fn find_duck(sky: Sky, limit: Limit, former: Fit? = none) -> Fit? {
   var rng = random.new(1)
@@ -14,7 +14,7 @@ test "the search finds a duck in any sky, and the atlas accepts it" (seed: u8, d
 }
 
 test "the search comes back empty when the limit is too strict for a thin sky" {
-  expect find_duck(Sky(Recipe { ..usual_recipe, density: 400 }), 4) is none
+  expect find_duck(Sky(Recipe { ..usual_recipe, density: min_density }), 4) is none
 }
 
 test "a figure that has just left a place is found somewhere else" {

@@ -5,8 +5,8 @@ import random
 import ./band { Band, Position }
 import ./star { Magnitude, Star }
 
-pub const min_density = 400
-pub const max_density = 2000
+pub const min_density = 600
+pub const max_density = 2400
 
 // The number of stars in the open sky, to which the band adds its own.
 pub type Density = Int where min_density <= it <= max_density
@@ -56,7 +56,7 @@ fn scatter(edit rng: random.Rng, id: Int, magnitude: Magnitude) -> Star {
 
 // As in our own sky, each magnitude has two or three times as many stars as the one before.
 fn natural_magnitude(chance: F64) -> Magnitude {
-  (600.0 + 270.0 * (0.006 + 0.994 * chance).log10()).to_int_clamped(0, 600)
+  (550.0 + 230.0 * (0.004 + 0.996 * chance).log10()).to_int_clamped(0, 549)
 }
 
 fn position_of(star: Star) -> Position {

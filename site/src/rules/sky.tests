@@ -22,14 +22,14 @@ test "the band changes no bright star" (band: Band) {
   expect bright == Sky(usual).stars.filter(star => star.is_bright())
 }
 
-test "the open sky is evenly filled, and about a quarter of its stars are bright" {
+test "the open sky is evenly filled, and about three eighths of its stars are bright" {
   stars = open_stars(Recipe { ..usual, density: 2000 })
   expect stars.size == 2000
 
   // Half of a sphere lies within 30 degrees of its equator.
   expect 920 < stars.count(star => star.latitude.abs() < 300) < 1080
   expect 920 < stars.count(star => star.hemisphere() == :north) < 1080
-  expect 480 < stars.count(star => star.is_bright()) < 640
+  expect 660 < stars.count(star => star.is_bright()) < 820
 }
 
 test "the band's stars crowd along it" {
