@@ -13,7 +13,7 @@ pub live recipe = @sky.recipe
 
 fn first_atlas() -> Atlas {
   band = Band { tilt: 62, crossing: 40 }
-  var first = Atlas(Sky(Recipe { seed: "first light", density: 1200, band }), 15)
+  var first = Atlas(Sky(Recipe { seed: "first light", density: 1400, band }), 18)
   first.chosen = Set.of(Figure.all)
   finding.search_again(edit first, Figure.all, 0)
   first

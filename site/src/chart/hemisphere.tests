@@ -8,7 +8,7 @@ with test_tabs
 
 const first_recipe = Recipe {
   seed: "first light",
-  density: 1200,
+  density: 1400,
   band: Band { tilt: 62, crossing: 40 },
 }
 

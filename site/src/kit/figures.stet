@@ -3,6 +3,7 @@ import ./beasts
 import ./birds
 import ./hearth
 import ./sketch { Sketch }
+import ./treasures
 import ./waters
 
 // A star is called by its number and its figure's Latin genitive, as in "3 Anatis".
@@ -21,6 +22,12 @@ pub table Figure | title: Str     | latin: Str | genitive: Str {
   whale          | "The Whale"    | "Balaena"  | "Balaenae"
   fish           | "The Fish"     | "Piscis"   | "Piscis"
   boat           | "The Boat"     | "Navis"    | "Navis"
+  kettle         | "The Kettle"   | "Cucuma"   | "Cucumae"
+  lantern        | "The Lantern"  | "Lanterna" | "Lanternae"
+  key            | "The Key"      | "Clavis"   | "Clavis"
+  crown          | "The Crown"    | "Corona"   | "Coronae"
+  harp           | "The Harp"     | "Cithara"  | "Citharae"
+  tree           | "The Tree"     | "Arbor"    | "Arboris"
 }
 
 pub fn Figure.sketch(self) -> read Sketch {
@@ -39,5 +46,11 @@ pub fn Figure.sketch(self) -> read Sketch {
     :whale => waters.whale
     :fish => waters.fish
     :boat => waters.boat
+    :kettle => hearth.kettle
+    :lantern => hearth.lantern
+    :key => treasures.key
+    :crown => treasures.crown
+    :harp => treasures.harp
+    :tree => treasures.tree
   }
 }

@@ -40,6 +40,6 @@ test "a locked figure is let go when it no longer passes the limit, or loses its
   duck = atlas.fit_of(:duck) else panic("there's a duck")
   stricter = carried_to(atlas, atlas.sky, (duck.distortion() - 1) / 10, 1)
   expect not stricter.fits.has(duck) and stricter.locked.is_empty()
-  elsewhere = carried_to(atlas, Sky(Recipe { ..usual_recipe, seed: "other" }), 15, 1)
+  elsewhere = carried_to(atlas, Sky(Recipe { ..usual_recipe, seed: "other" }), 18, 1)
   expect elsewhere.fit_of(:duck) is not none and elsewhere.locked.is_empty()
 }

@@ -10,7 +10,7 @@ import ./star { Star }
 
 pub const usual_recipe = Recipe {
   seed: "first light",
-  density: 1200,
+  density: 1400,
   band: Band { tilt: 60, crossing: 40 },
 }
 
@@ -26,7 +26,7 @@ fn nearest(stars: [Star], at: Point) -> Star {
 }
 
 // An atlas in which the whole kit has been searched for.
-pub fn full_atlas(recipe: Recipe = usual_recipe, limit: Limit = 15) -> Atlas {
+pub fn full_atlas(recipe: Recipe = usual_recipe, limit: Limit = 18) -> Atlas {
   var atlas = Atlas(Sky(recipe), limit)
   atlas.chosen = Set.of(Figure.all)
   finding.search_again(edit atlas, Figure.all, 0)

@@ -30,6 +30,8 @@ const attempts = [
   Attempt { size: 0.8, lean: 60.0, chance: 0.7 },
   Attempt { size: 0.8, lean: 180.0, chance: 1.0 },
   Attempt { size: 0.6, lean: 180.0, chance: 1.0 },
+  Attempt { size: 0.46, lean: 180.0, chance: 1.0 },
+  Attempt { size: 1.1, lean: 180.0, chance: 1.0 },
 ]
 
 // `company` is the number of figures that will share the sky. If the figure has just left a
