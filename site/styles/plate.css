@@ -41,3 +41,6 @@
 
 .links { fill: none; stroke: var(--red); stroke-width: 1.1; stroke-dasharray: 5 3; opacity: 0.8 }
 .halos { fill: var(--night); fill-opacity: 0.85; stroke: var(--red); stroke-width: 1.2 }
+
+.wash { fill: currentColor; fill-opacity: 0.07; stroke: currentColor; stroke-width: 15; stroke-opacity: 0.3 }
+.frontiers { fill: none; stroke: var(--ink); stroke-width: 1.7; stroke-dasharray: 0 5; stroke-linecap: round }

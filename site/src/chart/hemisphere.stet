@@ -5,11 +5,15 @@ import ../rules/star { Hemisphere, chart_radius }
 import ../workshop
 import ./figure { PlacedFigure }
 import ./rim { Graticule, Rim }
+import ./territories { Territories }
 
 pub view HemisphereChart(hemisphere: Hemisphere) {
   <g class="hemisphere {hemisphere.name}">
     <circle class="night" r={chart_radius}/>
-    <g clip-path="url(#inside-rim)"><MilkyBand hemisphere={hemisphere}/></g>
+    <g clip-path="url(#inside-rim)">
+      <MilkyBand hemisphere={hemisphere}/>
+      <Territories hemisphere={hemisphere}/>
+    </g>
     <Graticule/>
     for fit in workshop.fits if fit.hemisphere() == hemisphere { <PlacedFigure fit={fit}/> }
     <Rim hemisphere={hemisphere}/>

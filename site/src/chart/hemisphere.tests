@@ -1,5 +1,5 @@
 import test_tabs { open_tab }
-import ../helpers { drawn_runs, middle_of }
+import ../reading { drawn_runs, middle_of }
 import ../rules/plane { distance, point }
 import ../rules/band { Band }
 import ../rules/sky { Recipe, Sky }

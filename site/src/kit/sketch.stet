@@ -33,6 +33,11 @@ pub data Sketch {
   strokes: List<Stroke>,
 }
 
+// Cream would be lost against the paper.
+pub fn Sketch.boldest_tint(self) -> Tint {
+  if @tints.0 == :cream { @tints.1 } else { @tints.0 }
+}
+
 pub fn key_point(x: F64, y: F64, part: Str) -> KeyPoint { KeyPoint { at: point(x, y), part } }
 
 pub fn body(path: Str) -> Stroke { Stroke { pen: :body, path } }

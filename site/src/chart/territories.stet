@@ -1,0 +1,22 @@
+// The territories of one hemisphere, each with a wash of its figure's color along its border.
+import ../drawing/borders { regions }
+import ../rules/star { Hemisphere }
+import ../rules/territory { landmarks_of }
+import ../workshop
+
+pub view Territories(hemisphere: Hemisphere) {
+  live drawn = regions(landmarks_of(workshop.fits, hemisphere))
+
+  for region in @drawn {
+    number = Int(region.figure)
+    <g
+      class="territory"
+      data-figure={region.figure.name}
+      style.color={region.figure.sketch().boldest_tint().color}
+    >
+      <clipPath id="territory-{number}"><path d={region.outline}/></clipPath>
+      <path class="wash" d={region.outline} clip-path="url(#territory-{number})"/>
+    </g>
+  }
+  <path class="frontiers" d={@drawn.map(region => region.frontier).join("")}/>
+}

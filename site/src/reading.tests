@@ -1,0 +1,46 @@
+// Reading the page back, for its tests.
+import test_tabs { BrowserTab, css }
+import ./rules/plane { Point, point, polar }
+
+pub fn drawn_runs(tab: BrowserTab, selector: Str) -> List<List<Point>> {
+  runs_of(tab.attribute(css(selector), "d") else panic("the element is a path"))
+}
+
+fn read_point(pair: Str) -> Point {
+  [x, y] = pair.words().list().filter_map(word => word.to_float()) else panic("it's a point")
+  point(x, y)
+}
+
+pub fn middle_of(points: [Point]) -> Point {
+  var sum = point(0.0, 0.0)
+  for at in points { sum += at }
+  sum / F64(points.size)
+}
+
+// The runs of points in some path data. Only moves and straight lines are read.
+pub fn runs_of(path: Str) -> List<List<Point>> {
+  path.split('M').list()[1..].map(run => {
+    run.cut('m').0.cut('h').0.replace("Z", "").split('L').list().map(read_point)
+  })
+}
+
+pub fn encloses(outlines: [List<Point>], at: Point) -> Bool {
+  var is_inside = false
+  for outline in outlines {
+    for i, from in outline {
+      to = outline[(i + 1) % outline.size]
+      if (from.y > at.y) != (to.y > at.y)
+          and at.x < from.mix(to, (at.y - from.y) / (to.y - from.y)).x {
+        is_inside = not is_inside
+      }
+    }
+  }
+
+  is_inside
+}
+
+// Paths are rounded to a tenth of a unit, so a point that's closer to a border may be on either
+// side.
+pub fn nearly_encloses(outlines: [List<Point>], at: Point) -> Bool {
+  encloses(outlines, at) or any i in 0..8 { encloses(outlines, at + polar(0.15, 45.0 * F64(i))) }
+}
