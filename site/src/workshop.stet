@@ -2,6 +2,7 @@
 import ./kit/figures { Figure }
 import ./rules/atlas { Atlas }
 import ./rules/band { Band }
+import ./rules/catalog { catalog }
 import ./rules/finding
 import ./rules/sky { Recipe, Sky }
 
@@ -10,6 +11,7 @@ pub var atlas = first_atlas()
 pub live sky = @atlas.sky
 pub live fits = @atlas.fits
 pub live recipe = @sky.recipe
+pub live entries = catalog(@atlas)
 
 fn first_atlas() -> Atlas {
   band = Band { tilt: 62, crossing: 40 }

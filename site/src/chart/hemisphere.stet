@@ -4,6 +4,7 @@ import ../drawing/milky_band { draw_band }
 import ../rules/star { Hemisphere, chart_radius }
 import ../workshop
 import ./figure { PlacedFigure }
+import ./lettering { Names, Numbers }
 import ./rim { Graticule, Rim }
 import ./territories { Territories }
 
@@ -18,6 +19,8 @@ pub view HemisphereChart(hemisphere: Hemisphere) {
     for fit in workshop.fits if fit.hemisphere() == hemisphere { <PlacedFigure fit={fit}/> }
     <Rim hemisphere={hemisphere}/>
     <Stars hemisphere={hemisphere}/>
+    <Numbers hemisphere={hemisphere}/>
+    <Names hemisphere={hemisphere}/>
   </g>
 }
 

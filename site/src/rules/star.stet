@@ -4,9 +4,9 @@ import ./plane { Point, point, polar }
 // The radius of a hemisphere on the chart, which gives five units to a degree of latitude.
 pub const chart_radius = 450.0
 
-pub table Hemisphere | title: Str            | latin: Str {
-  north              | "Northern hemisphere" | "Hemisphærium Boreale"
-  south              | "Southern hemisphere" | "Hemisphærium Australe"
+pub table Hemisphere | title: Str | latin: Str              | uncharted: Str {
+  north              | "Northern" | "Hemisphærium Boreale"  | "The Uncharted North"
+  south              | "Southern" | "Hemisphærium Australe" | "The Uncharted South"
 }
 
 // Angles are in tenths of a degree.

@@ -1,0 +1,47 @@
+// The figures' names and the stars' numbers.
+import ../drawing/glyphs { glyph_radius }
+import ../drawing/labels { Label, place_labels }
+import ../rules/catalog { Entry }
+import ../rules/star { Hemisphere }
+import ../workshop
+
+pub view Names(hemisphere: Hemisphere) {
+  live fits = workshop.fits.filter(fit => fit.hemisphere() == hemisphere)
+  live labels = place_labels(@fits, figure => figure.title)
+
+  for label in @labels { <Name label={label}/> }
+  if @fits.is_empty() {
+    <text class="uncharted" y="-100">{hemisphere.uncharted}</text>
+  }
+}
+
+view Name(label: Label) {
+  <g
+    class="label"
+    data-figure={label.figure.name}
+    transform="translate({label.middle.x.round()} {label.middle.y.round()})"
+  >
+    <text class="name" y="-3" font-size={label.font_size.round_to(1)}>{label.name}</text>
+    <text class="latin" y="14">{label.figure.latin}</text>
+  </g>
+}
+
+// Numbering every star would bury the drawings, so the faint ones go without.
+pub view Numbers(hemisphere: Hemisphere) {
+  live key_stars = Set.of(workshop.fits.flat_map(fit => fit.stars))
+  live shown =
+    workshop.entries.filter(entry => entry.star.hemisphere() == hemisphere and is_numbered(entry))
+
+  fn is_numbered(entry: Entry) -> Bool { entry.star.class() <= 3 or @key_stars.has(entry.star) }
+
+  <g class="numbers">
+    for entry in @shown key entry.star.id {
+      at = entry.star.point()
+      reach = 0.7
+        * max(glyph_radius(entry.star.class()), if @key_stars.has(entry.star) { 9.0 } else { 3.0 })
+      <text x={(at.x + reach).round_to(1)} y={(at.y - reach).round_to(1)} data-star={entry.star.id}>
+        "{entry.number}"
+      </text>
+    }
+  </g>
+}

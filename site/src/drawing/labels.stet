@@ -1,0 +1,81 @@
+// Finds a clear spot for each figure's name, close to its drawing.
+import ../kit/figures { Figure }
+import ../rules/fit { Fit }
+import ../rules/footprint { Footprint, bent_silhouette, footprint_of, silhouette }
+import ../rules/plane { Point, point }
+import ../rules/star { chart_radius }
+
+// The name is drawn at `font_size`, in a box that reaches `half` each way from its middle.
+pub data Label { key figure: Figure, name: Text, font_size: F64, middle: Point, half: Point }
+
+// Spaced capitals are about this wide for their size.
+const letter_width = 0.76
+const widest_name = 190.0
+
+// The fits are those of one hemisphere.
+pub fn place_labels(fits: [Fit], name_of: fn(Figure) -> Text) -> List<Label> {
+  footprints = fits.map(fit => footprint_of(fit, silhouette(fit.figure)))
+  var labels = List<Label>()
+  for own, fit in fits {
+    label = unplaced(fit.figure, name_of(fit.figure))
+    options = spots_round(fit, label.half).map(middle => Label { ..label, middle })
+    best = options.min_by(option => clutter(option, own, footprints, labels))
+    labels.push(best else panic("a silhouette has points"))
+  }
+
+  labels
+}
+
+// A long name is set smaller.
+fn unplaced(figure: Figure, name: Str) -> Label {
+  letters = F64(max(name.char_count(), 7)) * letter_width
+  font_size = min(18.0, widest_name / letters)
+  Label {
+    figure,
+    name,
+    font_size,
+    middle: point(0.0, 0.0),
+    half: point(letters * font_size / 2.0, 19.0),
+  }
+}
+
+// The middles of the boxes that touch the figure's outermost points, on each side.
+fn spots_round(fit: Fit, half: Point) -> List<Point> {
+  bent_silhouette(fit, silhouette(fit.figure))
+    .flat_map(at => { box_points(at, half + 4.0) + box_points(at, half + 20.0) })
+}
+
+// Points along the top and bottom of a box, and at its two ends.
+fn box_points(middle: Point, half: Point) -> List<Point> {
+  var points: List<Point> = [middle - point(half.x, 0.0), middle + point(half.x, 0.0)]
+  for share in [-1.0, -0.5, 0.0, 0.5, 1.0] {
+    points.extend([middle + point(share * half.x, -half.y), middle + point(share * half.x, half.y)])
+  }
+
+  points
+}
+
+fn clutter(label: Label, own: Int, footprints: [Footprint], placed: [Label]) -> F64 {
+  crowding = box_points(label.middle, label.half).sum(at => intrusion(at, own, footprints))
+  collisions = F64(placed.count(other => overlap(label, other)))
+  crowding + 400.0 * collisions + 0.4 * footprints[own].distance_to(label.middle).abs()
+}
+
+// What it costs for a label to cover this point. Leaving the chart is worst, then covering a
+// drawing, and then straying toward a neighbor, whose name it might be taken for.
+fn intrusion(at: Point, own: Int, footprints: [Footprint]) -> F64 {
+  from_own = footprints[own].distance_to(at)
+  var cost = 20.0 * max(0.0, at.length() + 6.0 - chart_radius) + 1.5 * max(0.0, 5.0 - from_own)
+  for i, footprint in footprints {
+    if i == own { continue }
+    from_other = footprint.distance_to(at)
+    cost += 3.0 * max(0.0, 8.0 - from_other) + 0.3 * max(0.0, from_own - from_other)
+  }
+
+  cost
+}
+
+fn overlap(a: Label, b: Label) -> Bool {
+  apart = (a.middle - b.middle).abs()
+  apart.x < a.half.x + b.half.x and apart.y < a.half.y + b.half.y
+}
