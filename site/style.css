@@ -1,4 +1,6 @@
 @import "stet/look";
+@import "./styles/desk.css";
+@import "./styles/instruments.css";
 @import "./styles/engraving.css";
 @import "./styles/plate.css";
 
@@ -6,4 +8,11 @@
 
 :root {
   --serif: "Iowan Old Style", "Palatino Linotype", Palatino, "Book Antiqua", Georgia, "Liberation Serif", serif;
+  --font-heading: var(--serif);
+  --radius: 5px;
+  --brass: #e6c67e;
+  --background: #111829;
+  --card: #19223a;
+  --popover: #19223a;
+  --border: #2b3652;
 }

@@ -1,6 +1,16 @@
 // Reading the page back, for its tests.
 import test_tabs { BrowserTab, css }
+import ./kit/figures { Figure }
 import ./rules/plane { Point, point, polar }
+
+pub fn placed_figures(tab: BrowserTab) -> List<Figure> {
+  Figure.all.filter(figure => tab.count(css(".figure[data-figure={figure.name}]")) == 1)
+}
+
+// Where the chart rings a figure's stars, in the order of its key points.
+pub fn stars_of(tab: BrowserTab, figure: Figure) -> List<Point> {
+  drawn_runs(tab, ".figure[data-figure={figure.name}] .halos").map(run => run[0])
+}
 
 pub fn drawn_runs(tab: BrowserTab, selector: Str) -> List<List<Point>> {
   runs_of(tab.attribute(css(selector), "d") else panic("the element is a path"))

@@ -52,3 +52,14 @@
 .label .name { font-weight: 600; letter-spacing: 0.08em; text-transform: uppercase }
 .label .latin { fill: var(--red); font-size: 16px; font-style: italic }
 .uncharted { font-size: 40px; font-style: italic; letter-spacing: 4px; opacity: 0.6 }
+
+.padlock { cursor: pointer; outline: none; color: var(--ink); opacity: 0.72 }
+.padlock .reach { fill: transparent }
+.padlock .seal { fill: var(--night); stroke: currentColor; stroke-width: 1 }
+.padlock .shackle { fill: none; stroke: currentColor; stroke-width: 1.8; stroke-linecap: round }
+.padlock rect { fill: currentColor }
+.padlock:is(:hover, :focus-visible, [aria-pressed="true"]) { opacity: 1 }
+.padlock:is(:hover, :focus-visible) .reach { fill: var(--gold); fill-opacity: 0.4 }
+.padlock:focus-visible .reach { stroke: var(--ink); stroke-width: 2 }
+.padlock[aria-pressed="true"] { color: var(--night) }
+.padlock[aria-pressed="true"] .seal { fill: var(--red); stroke: var(--gold); stroke-width: 2.5 }

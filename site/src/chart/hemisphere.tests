@@ -1,20 +1,13 @@
 import test_tabs { open_tab }
 import ../reading { drawn_runs, middle_of }
 import ../rules/plane { distance, point }
-import ../rules/band { Band }
-import ../rules/sky { Recipe, Sky }
+import ../rules/opening { opening_atlas }
 
 with test_tabs
 
-const first_recipe = Recipe {
-  seed: "first light",
-  density: 1400,
-  band: Band { tilt: 62, crossing: 40 },
-}
-
 test "every star is drawn once, where its longitude and latitude say, with its class's sign" {
   tab = open_tab("/")
-  sky = Sky(first_recipe)
+  sky = opening_atlas().sky
   for (side, sign) in [("north", 1.0), ("south", -1.0)] {
     for (class, corners) in [(1, 16), (2, 12), (3, 10), (4, 8), (5, 1), (6, 1)] {
       signs = drawn_runs(tab, ".{side} .stars.class-{class}")

@@ -4,6 +4,7 @@ import ../drawing/labels { Label, place_labels }
 import ../rules/catalog { Entry }
 import ../rules/star { Hemisphere }
 import ../workshop
+import ./padlock { Padlock }
 
 pub view Names(hemisphere: Hemisphere) {
   live fits = workshop.fits.filter(fit => fit.hemisphere() == hemisphere)
@@ -21,8 +22,14 @@ view Name(label: Label) {
     data-figure={label.figure.name}
     transform="translate({label.middle.x.round()} {label.middle.y.round()})"
   >
-    <text class="name" y="-3" font-size={label.font_size.round_to(1)}>{label.name}</text>
-    <text class="latin" y="14">{label.figure.latin}</text>
+    <text class="name" y="-5" font-size={label.font_size.round_to(1)}>{label.name}</text>
+    <text class="latin" x="-14" y="15">{label.figure.latin}</text>
+    <Padlock
+      figure={label.figure}
+      name={label.name}
+      x={3.7 * F64(label.figure.latin.size) + 3.0}
+      y={13.0}
+    />
   </g>
 }
 

@@ -1,24 +1,20 @@
 // Draws a sketch as an engraver would, with hatching on the side that faces away from the light.
 import ../kit/sketch { Pen, Sketch }
 import ../kit/trace { trace }
-import ../rules/fit { Fit, faced, key_points }
+import ../rules/fit { Fit }
 import ../rules/plane { Point, polar }
-import ../rules/pose
 import ./paths { line_through, segment }
 
 // One stroke of a sketch, as path data.
 pub data Cut { pen: Pen, outline: Text, hatching: Text }
 
 // The figure as it's drawn on the chart, bent so that each key point lies on its star.
-pub fn engrave_fit(fit: Fit) -> List<Cut> {
-  (keys, stars) = (key_points(fit.figure, fit.is_mirrored), fit.points())
-  engrave(fit.figure.sketch(), at => pose.bend(faced(at, fit.is_mirrored), keys, stars))
-}
+pub fn engrave_fit(fit: Fit) -> List<Cut> { engrave(fit.figure.sketch(), run => fit.bend(run)) }
 
 // The shading is worked out after the points are placed, so the light falls on every figure alike.
-pub fn engrave(sketch: Sketch, place: fn(Point) -> Point) -> List<Cut> {
+pub fn engrave(sketch: Sketch, place: fn([Point]) -> List<Point>) -> List<Cut> {
   sketch.strokes.map(stroke => {
-    runs = trace(stroke.path).map(run => run.map(at => place(at)))
+    runs = trace(stroke.path).map(run => place(run))
     is_shaded = stroke.pen is :body | :accent
     Cut {
       pen: stroke.pen,

@@ -1,7 +1,8 @@
 // Finds a clear spot for each figure's name, close to its drawing.
 import ../kit/figures { Figure }
+import ../kit/trace { traced_points }
 import ../rules/fit { Fit }
-import ../rules/footprint { Footprint, bent_silhouette, footprint_of, silhouette }
+import ../rules/footprint { Footprint, footprint_of, silhouette }
 import ../rules/plane { Point, point }
 import ../rules/star { chart_radius }
 
@@ -19,7 +20,11 @@ pub fn place_labels(fits: [Fit], name_of: fn(Figure) -> Text) -> List<Label> {
   for own, fit in fits {
     label = unplaced(fit.figure, name_of(fit.figure))
     options = spots_round(fit, label.half).map(middle => Label { ..label, middle })
-    best = options.min_by(option => clutter(option, own, footprints, labels))
+    ink = ink_of(fit)
+    best = options.min_by(option => {
+      clutter(option, own, footprints, labels) + 6.0 * F64(ink.count(at => option.covers(at)))
+    })
+
     labels.push(best else panic("a silhouette has points"))
   }
 
@@ -35,14 +40,24 @@ fn unplaced(figure: Figure, name: Str) -> Label {
     name,
     font_size,
     middle: point(0.0, 0.0),
-    half: point(letters * font_size / 2.0, 19.0),
+    half: point(letters * font_size / 2.0, 22.0),
   }
 }
 
 // The middles of the boxes that touch the figure's outermost points, on each side.
 fn spots_round(fit: Fit, half: Point) -> List<Point> {
-  bent_silhouette(fit, silhouette(fit.figure))
+  fit.bend(silhouette(fit.figure))
     .flat_map(at => { box_points(at, half + 4.0) + box_points(at, half + 20.0) })
+}
+
+// A sample of the points on a figure's lines. Much of its footprint is empty, and can take a name.
+fn ink_of(fit: Fit) -> List<Point> {
+  points = traced_points(fit.figure.sketch())
+  fit.bend(points.chunks(4).map(four => four[0]))
+}
+
+fn Label.covers(self, at: Point) -> Bool {
+  (at.x - @middle.x).abs() < @half.x and (at.y - @middle.y).abs() < @half.y
 }
 
 // Points along the top and bottom of a box, and at its two ends.
@@ -58,14 +73,17 @@ fn box_points(middle: Point, half: Point) -> List<Point> {
 fn clutter(label: Label, own: Int, footprints: [Footprint], placed: [Label]) -> F64 {
   crowding = box_points(label.middle, label.half).sum(at => intrusion(at, own, footprints))
   collisions = F64(placed.count(other => overlap(label, other)))
-  crowding + 400.0 * collisions + 0.4 * footprints[own].distance_to(label.middle).abs()
+  from_own = footprints[own].distance_to(label.middle)
+  nearer_figures =
+    F64(footprints.count(footprint => footprint.distance_to(label.middle) < from_own))
+  crowding + 400.0 * (collisions + nearer_figures) + 0.4 * from_own.abs()
 }
 
 // What it costs for a label to cover this point. Leaving the chart is worst, then covering a
 // drawing, and then straying toward a neighbor, whose name it might be taken for.
 fn intrusion(at: Point, own: Int, footprints: [Footprint]) -> F64 {
   from_own = footprints[own].distance_to(at)
-  var cost = 20.0 * max(0.0, at.length() + 6.0 - chart_radius) + 1.5 * max(0.0, 5.0 - from_own)
+  var cost = 20.0 * max(0.0, at.length() + 6.0 - chart_radius) + 0.8 * max(0.0, 5.0 - from_own)
   for i, footprint in footprints {
     if i == own { continue }
     from_other = footprint.distance_to(at)

@@ -1,5 +1,6 @@
 // Turns a sketch's paths into runs of closely spaced points, which can be bent one at a time.
 import ../rules/plane { Point, distance, point }
+import ./sketch { Sketch }
 
 // The longest step between two points, in a sketch's units.
 const longest_step = 1.6
@@ -19,6 +20,10 @@ pub fn trace(path: Str) -> List<List<Point>> {
   }
 
   runs
+}
+
+pub fn traced_points(sketch: Sketch) -> List<Point> {
+  sketch.strokes.flat_map(stroke => trace(stroke.path).flat_map(run => run))
 }
 
 fn commands(path: Str) -> List<(Text, List<Point>)> {

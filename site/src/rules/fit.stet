@@ -24,6 +24,12 @@ pub fn Fit.distortion(self) -> Distortion {
   to_distortion(pose.misfit(key_points(@figure, @is_mirrored), @points()))
 }
 
+// Carries points of the figure's sketch onto the chart, so that each key point lands on its star.
+pub fn Fit.bend(self, points: [Point]) -> List<Point> {
+  (keys, stars) = (key_points(@figure, @is_mirrored), @points())
+  points.map(at => pose.bend(faced(at, @is_mirrored), keys, stars))
+}
+
 // This rounds up, so that rounding never lets a fit under the limit.
 pub fn to_distortion(misfit: F64) -> Distortion {
   (misfit * 1000.0).ceil().to_int(0, 1000) else 1000
@@ -34,6 +40,6 @@ pub fn key_points(figure: Figure, is_mirrored: Bool) -> List<Point> {
 }
 
 // A point of a sketch, once the sketch faces the chosen way.
-pub fn faced(at: Point, is_mirrored: Bool) -> Point {
+fn faced(at: Point, is_mirrored: Bool) -> Point {
   if is_mirrored { point(100.0 - at.x, at.y) } else { at }
 }

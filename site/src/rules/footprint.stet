@@ -1,9 +1,8 @@
 // The convex patch of chart that a figure covers, which keeps the drawings off each other.
 import ../kit/figures { Figure }
-import ../kit/trace { trace }
-import ./fit { Fit, faced, key_points }
+import ../kit/trace { traced_points }
+import ./fit { Fit }
 import ./plane { Point, polar }
-import ./pose
 
 const side_count = 24
 
@@ -56,16 +55,11 @@ pub fn Footprint.distance_to(self, at: Point) -> F64 {
 
 // The outermost points of a figure's sketch, in order round it.
 pub fn silhouette(figure: Figure) -> List<Point> {
-  points = figure.sketch().strokes.flat_map(stroke => trace(stroke.path).flat_map(run => run))
+  points = traced_points(figure.sketch())
   (axes + axes.map(axis => -axis)).filter_map(axis => points.max_by(at => at.dot(axis)))
 }
 
 // The silhouette is passed in, since a search tries it on many fits.
-pub fn bent_silhouette(fit: Fit, silhouette: [Point]) -> List<Point> {
-  (keys, stars) = (key_points(fit.figure, fit.is_mirrored), fit.points())
-  silhouette.map(at => pose.bend(faced(at, fit.is_mirrored), keys, stars))
-}
-
 pub fn footprint_of(fit: Fit, silhouette: [Point]) -> Footprint {
-  Footprint(fit.points() + bent_silhouette(fit, silhouette))
+  Footprint(fit.points() + fit.bend(silhouette))
 }

@@ -129,7 +129,7 @@ fn ugliness(fit: Fit, missed: F64, pose: Pose) -> F64 {
 }
 
 // What a unit of slack costs. A few figures can spread out, but a crowd has to pack in snugly.
-fn thrift(company: Int) -> F64 { F64((company - 6).clamp(0, 6)) * 0.03 }
+fn thrift(company: Int) -> F64 { F64(max(company - 9, 0)) * 0.016 }
 
 // Every pose of about this scale that puts the two farthest key points on stars.
 fn poses(free: StarGrid, keys: [Point], scale: F64, lean: F64) -> List<Pose> {

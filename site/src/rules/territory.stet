@@ -2,7 +2,7 @@
 // hemisphere goes to the figure whose landmark is nearest.
 import ../kit/figures { Figure }
 import ./fit { Fit }
-import ./footprint { bent_silhouette, silhouette }
+import ./footprint { silhouette }
 import ./plane { Point, distance }
 import ./star { Hemisphere, Star }
 
@@ -16,7 +16,7 @@ const landmark_spacing = 14.0
 
 pub fn landmarks_of(fits: [Fit], hemisphere: Hemisphere) -> List<Landmark> {
   fits.filter(fit => fit.hemisphere() == hemisphere).flat_map(fit => {
-    points = fit.points() + spaced_out(bent_silhouette(fit, silhouette(fit.figure)))
+    points = fit.points() + spaced_out(fit.bend(silhouette(fit.figure)))
     points.map(at => Landmark { figure: fit.figure, at })
   })
 }

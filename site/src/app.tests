@@ -1,0 +1,50 @@
+import test_tabs { css, open_tab }
+import ./reading { drawn_runs, placed_figures, stars_of }
+
+with test_tabs
+
+test "the page opens with a sky full of figures" {
+  tab = open_tab("/")
+  expect placed_figures(tab).size == 14 and tab.count(css(".territory")) == 14
+  expect tab.is_visible("14 of 20 chosen")
+  expect tab.is_visible("Lock the finds you love, then search again for the rest.")
+}
+
+test "searching again moves the figures that aren't locked, and never a star" {
+  tab = open_tab("/")
+  (duck, egg) = (stars_of(tab, :duck), stars_of(tab, :egg))
+  sky = drawn_runs(tab, ".north .stars.class-4")
+  tab.click("Lock The Duck")
+  tab.click("Search again")
+  expect stars_of(tab, :duck) == duck and stars_of(tab, :egg) != egg
+  expect drawn_runs(tab, ".north .stars.class-4") == sky
+  expect tab.has_text(css(".tally"), "stars, 1 locked")
+
+  tab.press_in("Lock The Duck", "enter")
+  tab.click("Search again")
+  expect stars_of(tab, :duck) != duck
+}
+
+test "a figure from the kit joins the others without moving them, and can be put away" {
+  tab = open_tab("/")
+  duck = stars_of(tab, :duck)
+  tab.click("Harp")
+  expect placed_figures(tab).has(:harp) and stars_of(tab, :duck) == duck
+  expect tab.is_visible("15 of 20 chosen")
+  tab.click("Harp")
+  expect not placed_figures(tab).has(:harp) and tab.count(css(".territory")) == 14
+}
+
+test "with everything locked there's nothing to search for" {
+  tab = open_tab("/")
+  for figure in placed_figures(tab) { tab.click("Lock {figure.title}") }
+  expect tab.is_disabled("Search again")
+  expect tab.is_visible("Every figure is locked. Your atlas is ready to print.")
+}
+
+test "with nothing chosen, both hemispheres are uncharted" {
+  tab = open_tab("/")
+  for figure in placed_figures(tab) { tab.click(css(".tile[data-figure={figure.name}]")) }
+  expect tab.texts(css(".uncharted")) == ["The Uncharted North", "The Uncharted South"]
+  expect tab.is_visible("Choose a figure from the kit, and it will be looked for.")
+}

@@ -1,0 +1,33 @@
+// The button beside a figure's name that locks it in place.
+import ../kit/figures { Figure }
+import ../workshop
+
+pub view Padlock(figure: Figure, name: Str, x: F64, y: F64) {
+  is_locked = workshop.is_locked(figure)
+
+  <g
+    class="padlock"
+    transform="translate({x} {y})"
+    role="button"
+    tabindex="0"
+    aria-label="Lock {name}"
+    aria-pressed={is_locked}
+    on.click={workshop.toggle_lock(figure)}
+    on.keydown.enter={workshop.toggle_lock(figure)}
+    on.keydown.space.prevent={workshop.toggle_lock(figure)}
+  >
+    <circle class="reach" r="24"/>
+    <circle class="seal" r="12"/>
+    <path
+      class="shackle"
+      d={
+        if is_locked {
+          "M-3.4 -1V-3.6A3.4 3.4 0 0 1 3.4 -3.6V-1"
+        } else {
+          "M-3.4 -1V-4.6A3.4 3.4 0 0 1 3.2 -5.8"
+        }
+      }
+    />
+    <rect x="-5.4" y="-1" width="10.8" height="8" rx="1.4"/>
+  </g>
+}

@@ -1,0 +1,9 @@
+// How the page writes its lists and measurements.
+
+pub fn in_prose(items: [Text]) -> Text {
+  if items.size < 2 { return items.join("") }
+  "{items[..items.size - 1].join(", ")} and {items[items.size - 1]}"
+}
+
+expect in_prose(["The Egg"]) == "The Egg"
+expect in_prose(["A", "B", "C"]) == "A, B and C"

@@ -1,0 +1,66 @@
+/* The side panel, with the sky's settings and the kit. */
+
+.instruments {
+  grid-area: instruments;
+  position: sticky;
+  top: var(--masthead);
+  display: grid;
+  align-content: start;
+  gap: 1.1rem;
+  max-height: calc(100dvh - var(--masthead));
+  padding: 1rem 1.25rem;
+  overflow-y: auto;
+  scrollbar-width: thin;
+}
+
+.desk .instruments h2 {
+  display: flex;
+  align-items: baseline;
+  justify-content: space-between;
+  margin-bottom: 0.5rem;
+  color: var(--brass);
+  font-size: 1.15rem;
+}
+
+.instruments h2 small { color: var(--muted-foreground); font: 0.78rem var(--font-sans) }
+
+.tiles { display: grid; grid-template-columns: repeat(auto-fill, minmax(3.1rem, 1fr)); gap: 0.25rem }
+
+.tile {
+  --ink: #8d97ad;
+  --night: var(--card);
+  --wash: 8%;
+
+  position: relative;
+  display: grid;
+  gap: 0;
+  padding: 0.25rem 0.15rem 0.1rem;
+  border: 1px solid var(--border);
+  border-radius: var(--radius);
+  background: var(--night);
+  color: var(--muted-foreground);
+  font: 0.74rem var(--serif);
+  text-align: center;
+  cursor: pointer;
+}
+
+.tile[aria-pressed="true"] { --ink: #35271a; --night: #f0e2c0; --wash: 75%; color: var(--ink) }
+.tile:hover { border-color: var(--brass) }
+.tile .emblem { width: 100%; height: auto }
+.tile .engraving { stroke-width: 2 }
+.tile .hatching { opacity: 0.3 }
+
+.tile .mark {
+  position: absolute;
+  top: -0.2rem;
+  right: -0.2rem;
+  width: 1.15rem;
+  height: 1.15rem;
+  padding: 0.18rem;
+  border-radius: 50%;
+  background: #9c3420;
+  color: #fff;
+}
+
+.tile .mark.unplaced { background: #35271a; color: #ffd479 }
+.tile:has(.unplaced) { --wash: 0%; --night: #b9b09c }
