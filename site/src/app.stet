@@ -1,13 +1,21 @@
 // An Atlas of New Heavens, which finds a storyteller's figures among the stars of a made-up sky.
 import icons { Icon }
 import extra/zoomable { Zoomable }
+import widgets/shortcuts
+import widgets/toasts
 import ./chart/plate { Plate }
 import ./panels/kit { Kit }
 import ./panels/report { Report }
-import ./workshop
+import ./panels/settings { Settings }
+import ./panels/toolbar { Toolbar }
 
 view Page() {
-  <div class="desk dark">
+  var keys = shortcuts.Listener()
+
+  <div
+    class="desk dark"
+    on.keydown={if @keys.press(event, toolbar.commands) is some(tool) { toolbar.run(tool) }}
+  >
     <header class="masthead">
       <h1><Icon name={icons.sparkles}/>"An Atlas of New Heavens"</h1>
       <Report/>
@@ -16,18 +24,7 @@ view Page() {
     <main>
       <div class="easel"><Zoomable label="Star chart"><Plate/></Zoomable></div>
     </main>
-    <aside class="instruments" aria-label="Instruments"><Kit/></aside>
-  </div>
-}
-
-view Toolbar() {
-  <div class="toolbar">
-    <button
-      class="primary"
-      disabled={workshop.unlocked.is_empty()}
-      on.click={workshop.search_again(workshop.unlocked)}
-    >
-      <Icon name={icons.telescope}/>"Search again"
-    </button>
+    <aside class="instruments" aria-label="Instruments"><Kit/><Settings/></aside>
+    <toasts.ToastList/>
   </div>
 }

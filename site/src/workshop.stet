@@ -1,20 +1,32 @@
 // The atlas that's being worked on. The views read it here, and change it through these functions.
+import extra/undo { History }
 import ./kit/figures { Figure }
 import ./rules/atlas { Atlas }
+import ./rules/band { Band }
 import ./rules/catalog { catalog }
 import ./rules/finding
+import ./rules/fit { Limit }
 import ./rules/opening { opening_atlas }
+import ./rules/sky { Recipe, Sky }
 
 pub var atlas = opening_atlas()
+var history = History<Atlas>.new(max_steps: 100)
+
+// While a slider is held, the band is drawn where it would go.
+var trial_band: Band? = none
 
 pub live sky = @atlas.sky
 pub live recipe = @sky.recipe
+pub live drawn_band = @trial_band else @recipe.band
 pub live fits = @atlas.fits
 pub live entries = catalog(@atlas)
 
 pub live chosen = Figure.all.filter(figure => @atlas.chosen.has(figure))
 pub live unplaced = @chosen.filter(figure => @atlas.fit_of(figure) is none)
 pub live unlocked = @chosen.filter(figure => not is_locked(figure))
+
+pub live can_undo = @history.can_undo()
+pub live can_redo = @history.can_redo()
 
 pub fn is_locked(figure: Figure) -> Bool { @atlas.locked.has(figure) }
 
@@ -38,10 +50,25 @@ pub fn toggle_chosen(figure: Figure) {
   })
 }
 
+pub fn try_band(band: Band?) { @trial_band = band }
+
+// Changes the sky or the limit, and returns the locked figures that couldn't stay where they were.
+pub fn resettle(recipe: Recipe, limit: Limit) -> List<Figure> {
+  if recipe == @recipe and limit == @atlas.limit { return [] }
+  were_locked = Figure.all.filter(figure => is_locked(figure))
+  variation = fresh_variation()
+  change(atlas => atlas = finding.carried_to(atlas, Sky(recipe), limit, variation))
+  were_locked.filter(figure => not is_locked(figure))
+}
+
+pub fn undo() { @history.undo(edit @atlas) }
+
+pub fn redo() { @history.redo(edit @atlas) }
+
 fn change(make_change: fn(edit Atlas)) {
   var next = copy @atlas
   make_change(edit next)
-  @atlas = next
+  if next != @atlas { @history.record(replace(edit @atlas, next)) }
 }
 
 fn fresh_variation() -> Int { Random.below(1_000_000_000) }

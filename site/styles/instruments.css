@@ -64,3 +64,15 @@
 
 .tile .mark.unplaced { background: #35271a; color: #ffd479 }
 .tile:has(.unplaced) { --wash: 0%; --night: #b9b09c }
+
+.settings { display: grid; gap: 0.55rem; font-size: 0.85rem }
+.desk .settings h2 { margin-bottom: 0 }
+.settings label { font-size: inherit; font-weight: 400 }
+.hint { color: var(--muted-foreground); font-size: 0.78rem; line-height: 1.35 }
+
+.seed { display: grid; grid-template-columns: auto 1fr auto; align-items: center; gap: 0.5rem }
+.seed input { min-width: 0; font: italic 1rem var(--serif) }
+
+.slider { grid-template-columns: auto 1fr; gap: 0.1rem }
+.slider .reading { color: var(--brass); font-variant-numeric: tabular-nums; text-align: end }
+.slider input { grid-column: 1 / -1; width: 100%; margin: 0 }

@@ -25,7 +25,7 @@ pub view HemisphereChart(hemisphere: Hemisphere) {
 }
 
 view MilkyBand(hemisphere: Hemisphere) {
-  live drawing = draw_band(workshop.recipe.seed, workshop.recipe.band, hemisphere)
+  live drawing = draw_band(workshop.recipe.seed, workshop.drawn_band, hemisphere)
 
   for i, cloud in @drawing.clouds key i { <path class="cloud" d={cloud}/> }
   <path class="stipple" d={@drawing.stipple}/>

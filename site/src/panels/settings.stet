@@ -1,0 +1,124 @@
+// The settings that make the sky, and the distortion limit.
+import icons { Icon }
+import unicode
+import widgets/toasts
+import ../rules/band { Band }
+import ../rules/fit { Limit, max_limit, min_limit }
+import ../rules/sky { Recipe, max_density, min_density }
+import ../wording { in_prose }
+import ../workshop
+import ./slider { Slider }
+
+pub view Settings() {
+  recipe = workshop.recipe
+
+  <section class="settings" aria-labelledby="sky-heading">
+    <h2 id="sky-heading">"The sky"</h2>
+    <Seed/>
+    <Slider
+      label="Density"
+      unit=" in the open sky"
+      current={recipe.density}
+      low={min_density}
+      high={max_density}
+      step={100}
+      on.choose={change_sky(Recipe { ..workshop.recipe, density: value })}
+    />
+    <BandSliders band={recipe.band}/>
+    <Slider
+      label="Distortion limit"
+      unit="%"
+      current={workshop.atlas.limit}
+      low={min_limit}
+      high={max_limit}
+      on.choose={resettle(workshop.recipe, value)}
+    />
+    <p class="hint">"A figure may bend this far to reach its stars. The stars never move."</p>
+  </section>
+}
+
+view BandSliders(band: Band) {
+  <Slider
+    label="Tilt of the milky band"
+    unit="°"
+    current={band.tilt}
+    low={0}
+    high={90}
+    on.slide={workshop.try_band(value.map(tilt => Band { ..band, tilt }))}
+    on.choose={change_sky(Recipe { ..workshop.recipe, band: Band { ..band, tilt: value } })}
+  />
+  <Slider
+    label="Where the band rises"
+    unit="°"
+    current={band.crossing}
+    low={0}
+    high={360}
+    step={5}
+    on.slide={workshop.try_band(value.map(crossing => Band { ..band, crossing }))}
+    on.choose={change_sky(Recipe { ..workshop.recipe, band: Band { ..band, crossing: value } })}
+  />
+}
+
+view Seed() {
+  <div class="seed">
+    <label for="seed">"Seed"</label>
+    <input
+      id="seed"
+      maxlength="40"
+      autocomplete="off"
+      spellcheck="false"
+      value={workshop.recipe.seed}
+      on.change={sow(value)}
+    />
+    <button
+      class="icon"
+      aria-label="Scatter a new sky"
+      title="Scatter a new sky"
+      on.click={sow(random_seed())}
+    >
+      <Icon name={icons.dices}/>
+    </button>
+  </div>
+}
+
+// A blank seed is turned down, and the field goes back to the one that it had.
+fn sow(typed: Str) {
+  seed = unicode.trim(typed)
+  if not seed.is_empty() { change_sky(Recipe { ..workshop.recipe, seed }) }
+}
+
+const seed_moods =
+  "amber distant drowsy first frosted hidden hollow patient salt silver velvet wandering"
+
+const seed_things =
+  "bramble cradle ember ferry harvest honey lullaby morning orchard river thimble winter"
+
+fn random_seed() -> Text {
+  loop {
+    seed = "{any_word_of(seed_moods)} {any_word_of(seed_things)}"
+    if seed != workshop.recipe.seed { return seed }
+  }
+}
+
+fn any_word_of(text: Str) -> Text {
+  words = text.words().list()
+  words[Random.below(words.size)]
+}
+
+fn change_sky(recipe: Recipe) { resettle(recipe, workshop.atlas.limit) }
+
+fn resettle(recipe: Recipe, limit: Limit) {
+  reason = if limit < workshop.atlas.limit {
+    "bent past the new limit"
+  } else {
+    "stood on stars that have gone"
+  }
+
+  released = workshop.resettle(recipe, limit).map(figure => Text(figure.title))
+  if released.is_empty() { return }
+  toasts.show(
+    "Unlocked {in_prose(released)}, which {reason}. Undo brings everything back.",
+    kind: :warning,
+    duration: 10s,
+  )
+}

@@ -1,0 +1,48 @@
+// The buttons along the top of the page, and their keys.
+import icons { Icon }
+import widgets/shortcuts { Command }
+import ../workshop
+
+pub type Tool = undo | redo
+
+pub const commands: List<Command<Tool>> = [
+  Command { id: Tool.undo, label: "Undo", keys: "mod+z" },
+  Command { id: Tool.redo, label: "Redo", keys: "mod+shift+z" },
+]
+
+pub fn run(tool: Tool) {
+  match tool {
+    :undo => workshop.undo()
+    :redo => workshop.redo()
+  }
+}
+
+pub view Toolbar() {
+  <div class="toolbar">
+    <button
+      class="ghost icon"
+      aria-label="Undo"
+      title="Undo"
+      disabled={not workshop.can_undo}
+      on.click={workshop.undo()}
+    >
+      <Icon name={icons.undo_2}/>
+    </button>
+    <button
+      class="ghost icon"
+      aria-label="Redo"
+      title="Redo"
+      disabled={not workshop.can_redo}
+      on.click={workshop.redo()}
+    >
+      <Icon name={icons.redo_2}/>
+    </button>
+    <button
+      class="primary"
+      disabled={workshop.unlocked.is_empty()}
+      on.click={workshop.search_again(workshop.unlocked)}
+    >
+      <Icon name={icons.telescope}/>"Search again"
+    </button>
+  </div>
+}
