@@ -1,4 +1,5 @@
 // The atlas that's being worked on. The views read it here, and change it through these functions.
+import storage
 import extra/undo { History }
 import ./kit/figures { Figure }
 import ./rules/atlas { Atlas }
@@ -7,9 +8,12 @@ import ./rules/catalog { catalog }
 import ./rules/finding
 import ./rules/fit { Limit }
 import ./rules/opening { opening_atlas }
+import ./rules/record { Record, record_of }
 import ./rules/sky { Recipe, Sky }
 
-pub var atlas = opening_atlas()
+live saved = storage.slot<Record?>("atlas", none, on.outside_change: follow_other_tab())
+
+pub var atlas = saved_atlas()
 var history = History<Atlas>.new(max_steps: 100)
 
 // While a slider is held, the band is drawn where it would go.
@@ -61,14 +65,30 @@ pub fn resettle(recipe: Recipe, limit: Limit) -> List<Figure> {
   were_locked.filter(figure => not is_locked(figure))
 }
 
-pub fn undo() { @history.undo(edit @atlas) }
+pub fn undo() {
+  if @history.undo(edit @atlas) { save() }
+}
 
-pub fn redo() { @history.redo(edit @atlas) }
+pub fn redo() {
+  if @history.redo(edit @atlas) { save() }
+}
 
 fn change(make_change: fn(edit Atlas)) {
   var next = copy @atlas
   make_change(edit next)
-  if next != @atlas { @history.record(replace(edit @atlas, next)) }
+  if next == @atlas { return }
+  @history.record(replace(edit @atlas, next))
+  save()
+}
+
+fn save() { @saved.set(record_of(@atlas)) }
+
+fn saved_atlas() -> Atlas { @saved.value?.restore() else opening_atlas() }
+
+// The history is dropped, or Undo would erase the other tab's work.
+fn follow_other_tab() {
+  @atlas = saved_atlas()
+  @history.clear()
 }
 
 fn fresh_variation() -> Int { Random.below(1_000_000_000) }

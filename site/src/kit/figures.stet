@@ -1,4 +1,5 @@
 // The kit of figures that a storyteller chooses from.
+import json { Json }
 import ./beasts
 import ./birds
 import ./hearth
@@ -29,6 +30,8 @@ pub table Figure | title: Str     | latin: Str | genitive: Str {
   harp           | "The Harp"     | "Cithara"  | "Citharae"
   tree           | "The Tree"     | "Arbor"    | "Arboris"
 }
+
+pub Figure is Json
 
 pub fn Figure.sketch(self) -> read Sketch {
   match self {

@@ -1,4 +1,5 @@
 // The milky band, which follows a great circle round the sky.
+import json { Json }
 import vectors { Vec3, vec3 }
 
 // Both are in degrees. The band is tilted from the equator, and rises across it at its crossing.
@@ -6,6 +7,7 @@ pub type Tilt = Int where 0 <= it <= 90
 pub type Crossing = Int where 0 <= it <= 360
 
 pub data Band { tilt: Tilt, crossing: Crossing }
+pub Band is Json
 
 // At this many degrees from its middle, the band has faded to about a third.
 pub const half_width = 9.0

@@ -1,6 +1,7 @@
 // A sky is scattered once from its recipe. Other files can read its stars but can't write them, and
 // no function here changes a Sky, so nothing can move a star.
 import fnv
+import json { Json }
 import random
 import ./band { Band, Position }
 import ./star { Magnitude, Star }
@@ -12,6 +13,7 @@ pub const max_density = 2400
 pub type Density = Int where min_density <= it <= max_density
 
 pub data Recipe { seed: Text, density: Density, band: Band }
+pub Recipe is Json
 
 pub type Sky { pub readonly recipe: Recipe, pub readonly stars: List<Star> }
 
