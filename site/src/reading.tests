@@ -4,12 +4,12 @@ import ./kit/figures { Figure }
 import ./rules/plane { Point, point, polar }
 
 pub fn placed_figures(tab: BrowserTab) -> List<Figure> {
-  Figure.all.filter(figure => tab.count(css(".figure[data-figure={figure.name}]")) == 1)
+  Figure.all.filter(figure => tab.count(css(".plate .figure[data-figure={figure.name}]")) == 1)
 }
 
 // Where the chart rings a figure's stars, in the order of its key points.
 pub fn stars_of(tab: BrowserTab, figure: Figure) -> List<Point> {
-  drawn_runs(tab, ".figure[data-figure={figure.name}] .halos").map(run => run[0])
+  drawn_runs(tab, ".plate .figure[data-figure={figure.name}] .halos").map(run => run[0])
 }
 
 pub fn drawn_runs(tab: BrowserTab, selector: Str) -> List<List<Point>> {

@@ -34,5 +34,5 @@ test "a damaged save gives the opening sky" {
   tab = open_tab("/")
   tab.store(:local, "atlas", `{"recipe":{"seed":"x","density":-5}}`)
   tab.reload()
-  expect tab.value("Seed") == "first light" and tab.count(css(".figure")) == 14
+  expect tab.value("Seed") == "first light" and tab.count(css(".plate .figure")) == 14
 }

@@ -1,14 +1,6 @@
 /* The engraved sheet. Lengths are in the chart's own units. */
 
 .plate {
-  --paper: #f0e2c0;
-  --night: #f8efd8;
-  --ink: #35271a;
-  --red: #9c3420;
-  --gold: #d7a53c;
-  --gilt: #e6c67e;
-  --cloud: #6f8fb0;
-
   display: block;
   width: 100%;
   font-family: var(--serif);

@@ -3,12 +3,14 @@ import ../drawing/glyphs { glyph_radius }
 import ../drawing/labels { Label, place_labels }
 import ../rules/catalog { Entry }
 import ../rules/star { Hemisphere }
+import ../telling
 import ../workshop
 import ./padlock { Padlock }
 
 pub view Names(hemisphere: Hemisphere) {
   live fits = workshop.fits.filter(fit => fit.hemisphere() == hemisphere)
-  live labels = place_labels(@fits, figure => figure.title)
+  live names = @fits.map(fit => telling.name_of(fit.figure))
+  live labels = place_labels(@fits, @names)
 
   for label in @labels { <Name label={label}/> }
   if @fits.is_empty() {

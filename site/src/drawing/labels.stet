@@ -13,12 +13,12 @@ pub data Label { key figure: Figure, name: Text, font_size: F64, middle: Point, 
 const letter_width = 0.76
 const widest_name = 190.0
 
-// The fits are those of one hemisphere.
-pub fn place_labels(fits: [Fit], name_of: fn(Figure) -> Text) -> List<Label> {
+// The fits are those of one hemisphere, and there's a name for each.
+pub fn place_labels(fits: [Fit], names: [Text]) -> List<Label> {
   footprints = fits.map(fit => footprint_of(fit, silhouette(fit.figure)))
   var labels = List<Label>()
   for own, fit in fits {
-    label = unplaced(fit.figure, name_of(fit.figure))
+    label = unplaced(fit.figure, names[own])
     options = spots_round(fit, label.half).map(middle => Label { ..label, middle })
     ink = ink_of(fit)
     best = options.min_by(option => {

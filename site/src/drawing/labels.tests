@@ -6,7 +6,7 @@ test "in a crowded sky, names stay on the chart, off each other, and beside thei
   atlas = full_atlas(recipe: Recipe { ..usual_recipe, seed: "labels {each(0..4)}" })
   for hemisphere in Hemisphere.all {
     fits = atlas.fits.filter(fit => fit.hemisphere() == hemisphere)
-    labels = place_labels(fits, figure => figure.title)
+    labels = place_labels(fits, fits.map(fit => Text(fit.figure.title)))
     for label in labels {
       expect box_points(label.middle, label.half).all(at => at.length() < chart_radius)
       expect labels.count(other => overlap(label, other)) == 1

@@ -1,4 +1,5 @@
 // What the last search found, and what to try if it fell short.
+import ../telling
 import ../wording { in_prose }
 import ../workshop
 
@@ -26,7 +27,7 @@ fn advice() -> Text {
     return "Lock the finds you love, then search again for the rest."
   }
 
-  names = workshop.unplaced.map(figure => Text(figure.title))
+  names = workshop.unplaced.map(figure => telling.name_of(figure))
   who = if names.size > 3 { "{names.size} figures" } else { in_prose(names) }
   "No place was found for {who}. Search again, add stars or allow more distortion."
 }

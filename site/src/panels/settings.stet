@@ -5,6 +5,7 @@ import widgets/toasts
 import ../rules/band { Band }
 import ../rules/fit { Limit, max_limit, min_limit }
 import ../rules/sky { Recipe, max_density, min_density }
+import ../telling
 import ../wording { in_prose }
 import ../workshop
 import ./slider { Slider }
@@ -114,7 +115,7 @@ fn resettle(recipe: Recipe, limit: Limit) {
     "stood on stars that have gone"
   }
 
-  released = workshop.resettle(recipe, limit).map(figure => Text(figure.title))
+  released = workshop.resettle(recipe, limit).map(figure => telling.name_of(figure))
   if released.is_empty() { return }
   toasts.show(
     "Unlocked {in_prose(released)}, which {reason}. Undo brings everything back.",

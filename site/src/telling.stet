@@ -1,0 +1,14 @@
+// The tale that's being told, which is saved as it's typed.
+import storage
+import ./kit/figures { Figure }
+import ./rules/tale { Tale }
+
+live saved = storage.slot("tale", Tale {})
+
+pub live tale = @saved.value
+
+pub fn name_of(figure: Figure) -> Text { @tale.name_of(figure) }
+
+pub fn set_name(figure: Figure, name: Str) { @saved.change(it => it.names[figure] = name) }
+
+pub fn set_legend(figure: Figure, legend: Str) { @saved.change(it => it.legends[figure] = legend) }
