@@ -4,8 +4,8 @@ import extra/zoomable { Zoomable }
 import widgets/shortcuts
 import widgets/toasts
 import ./chart/plate { Plate }
-import ./panels/constellation { Constellations }
 import ./panels/kit { Kit }
+import ./panels/leaves { Leaves }
 import ./panels/report { Report }
 import ./panels/settings { Settings }
 import ./panels/toolbar { Toolbar }
@@ -24,7 +24,7 @@ view Page() {
     </header>
     <main>
       <div class="easel"><Zoomable label="Star chart"><Plate/></Zoomable></div>
-      <section class="leaves" aria-label="The tale"><Constellations/></section>
+      <Leaves/>
     </main>
     <aside class="instruments" aria-label="Instruments"><Kit/><Settings/></aside>
     <toasts.ToastList/>

@@ -11,3 +11,16 @@ expect in_prose(["A", "B", "C"]) == "A, B and C"
 pub fn percent(tenths: Int) -> Text { "{tenths / 10}.{tenths % 10}%" }
 
 expect percent(7) == "0.7%" and percent(180) == "18.0%"
+
+pub fn magnitude_text(hundredths: Int) -> Text {
+  "{hundredths / 100}.{(hundredths % 100).zero_pad(2)}"
+}
+
+pub fn longitude_text(tenths: Int) -> Text { "{tenths / 10}.{tenths % 10}°" }
+
+pub fn latitude_text(tenths: Int) -> Text {
+  "{longitude_text(tenths.abs())} {if tenths >= 0 { "N" } else { "S" }}"
+}
+
+expect magnitude_text(305) == "3.05" and magnitude_text(7) == "0.07"
+expect latitude_text(-4) == "0.4° S" and latitude_text(0) == "0.0° N"

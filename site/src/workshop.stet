@@ -7,6 +7,7 @@ import ./rules/band { Band }
 import ./rules/catalog { catalog }
 import ./rules/finding
 import ./rules/fit { Limit }
+import ./rules/index
 import ./rules/opening { opening_atlas }
 import ./rules/record { Record, record_of }
 import ./rules/sky { Recipe, Sky }
@@ -24,6 +25,7 @@ pub live recipe = @sky.recipe
 pub live drawn_band = @trial_band else @recipe.band
 pub live fits = @atlas.fits
 pub live entries = catalog(@atlas)
+pub live chapters = index.chapters(@entries)
 
 pub live chosen = Figure.all.filter(figure => @atlas.chosen.has(figure))
 pub live unplaced = @chosen.filter(figure => @atlas.fit_of(figure) is none)

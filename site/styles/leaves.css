@@ -38,3 +38,7 @@
 .constellation footer { display: flex; flex-wrap: wrap; gap: 0.4rem; margin-top: 0.35rem }
 .constellation .lock { min-width: 5.6rem }
 .constellation .lock.locked { border-color: transparent; background: #9c3420; color: #fff }
+
+.leaves [role="tab"] { font: 1.15rem var(--serif) }
+.leaves [role="tabpanel"] { min-height: 70dvh; padding-top: 1rem }
+.star-index td { white-space: nowrap }

@@ -1,0 +1,53 @@
+// The catalog as a reader meets it, a territory at a time.
+import ./catalog { Entry }
+import ./fit { Fit }
+import ./territory { Territory }
+
+pub data Chapter { key territory: Territory, entries: List<Entry> }
+
+// The chapters are in the kit's order, and an uncharted hemisphere comes last.
+pub fn chapters(entries: [Entry]) -> List<Chapter> {
+  claim every chapter in result {
+    chapter.entries == entries.filter(entry => entry.territory == chapter.territory)
+  }
+
+  // Every entry's territory has a chapter, and none has two.
+  claim every entry in entries {
+    any chapter in result { chapter.territory == entry.territory }
+  }
+
+  claim every i, a in result {
+    every j, b in result { i == j or a.territory != b.territory }
+  }
+
+  territories = Set.of(entries.map(entry => entry.territory)).keys().sorted_by(rank)
+  territories.map(territory => Chapter {
+    territory,
+    entries: entries.filter(entry => entry.territory == territory),
+  })
+}
+
+fn rank(territory: Territory) -> (Int, Int) {
+  match territory {
+    :figure(figure) => (0, Int(figure))
+    :uncharted(hemisphere) => (1, Int(hemisphere))
+  }
+}
+
+// A star's name, such as "3 Anatis" for the third brightest in the Duck.
+pub fn designation(entry: Entry) -> Text {
+  match entry.territory {
+    :figure(figure) => "{entry.number} {figure.genitive}"
+    :uncharted(:north) => "{entry.number} Boreae"
+    :uncharted(:south) => "{entry.number} Austri"
+  }
+}
+
+// The part of a figure that a star stands for, or nothing if it's at no key point.
+pub fn part_played(entry: Entry, fits: [Fit]) -> Text {
+  for fit in fits {
+    if fit.stars.find(entry.star) is some(i) { return fit.figure.sketch().keys[i].part }
+  }
+
+  ""
+}
