@@ -4,6 +4,7 @@
 @import "./styles/leaves.css";
 @import "./styles/engraving.css";
 @import "./styles/plate.css";
+@import "./styles/ornament.css";
 
 @palette { color: #d9ad55; gray: cool }
 
@@ -12,14 +13,20 @@
   --font-heading: var(--serif);
   --radius: 5px;
   --brass: #e6c67e;
-  --background: #111829;
-  --card: #19223a;
-  --popover: #19223a;
-  --border: #2b3652;
+
+  /* The desk is dark, and a printout is light. */
+  --background: light-dark(#fff, #111829);
+  --card: light-dark(#fff, #19223a);
+  --popover: var(--card);
+  --border: light-dark(#ddd, #2b3652);
+  --secondary: light-dark(#eee, #242f4b);
+  --muted: var(--secondary);
+  --accent: var(--secondary);
 
   /* The chart's paper and inks. */
   --paper: #f0e2c0;
   --night: #f8efd8;
+  --ground: #b9c9c6;
   --ink: #35271a;
   --red: #9c3420;
   --gold: #d7a53c;

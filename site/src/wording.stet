@@ -24,3 +24,17 @@ pub fn latitude_text(tenths: Int) -> Text {
 
 expect magnitude_text(305) == "3.05" and magnitude_text(7) == "0.07"
 expect latitude_text(-4) == "0.4° S" and latitude_text(0) == "0.0° N"
+
+// Breaks a text that's over `most` letters at the space that's nearest its middle.
+pub fn in_two_lines(text: Str, most: Int) -> List<Text> {
+  words = text.words().list()
+  if text.char_count() <= most or words.size < 2 { return [text] }
+  splits = List.filled_by(words.size - 1, i => (words[..i + 1].join(" "), words[i + 1..].join(" ")))
+  (first, second) =
+    splits.min_by(((a, b)) => max(a.char_count(), b.char_count())) else return [text]
+  [first, second]
+}
+
+expect in_two_lines("An Atlas of New Heavens", 18) == ["An Atlas of", "New Heavens"]
+expect in_two_lines("Duck Soup", 18) == ["Duck Soup"]
+expect in_two_lines("Supercalifragilistic", 18) == ["Supercalifragilistic"]

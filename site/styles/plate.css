@@ -11,7 +11,6 @@
   user-select: none;
 }
 
-.paper { fill: var(--paper) }
 .night { fill: var(--night) }
 .unseen { fill: none }
 .rule { fill: none; stroke: var(--ink); stroke-width: 1.1 }
@@ -24,9 +23,9 @@
 .rim .checkers { fill: none; stroke: var(--red); stroke-width: 8; stroke-dasharray: 5 5 }
 .rim .ticks { stroke: var(--ink); stroke-width: 0.8 }
 .rim text { font-size: 17px }
-.rim .hemisphere-name { font-size: 33px; letter-spacing: 9px; text-transform: uppercase }
+.rim .hemisphere-name { font-size: 28px; letter-spacing: 6px; text-transform: uppercase }
 
-.cloud { fill: var(--cloud); opacity: 0.11 }
+.cloud { fill: var(--cloud); opacity: 0.14 }
 .stipple { stroke: var(--cloud); stroke-width: 1.2; stroke-linecap: round; opacity: 0.7 }
 
 .stars:is(.class-1, .class-2, .class-3) { fill: var(--gold); stroke: var(--ink); stroke-width: 0.9 }
@@ -34,7 +33,7 @@
 .links { fill: none; stroke: var(--red); stroke-width: 1.1; stroke-dasharray: 5 3; opacity: 0.8 }
 .halos { fill: var(--night); fill-opacity: 0.85; stroke: var(--red); stroke-width: 1.2 }
 
-.wash { fill: currentColor; fill-opacity: 0.07; stroke: currentColor; stroke-width: 15; stroke-opacity: 0.3 }
+.wash { fill: currentColor; fill-opacity: 0.055; stroke: currentColor; stroke-width: 15; stroke-opacity: 0.3 }
 .frontiers { fill: none; stroke: var(--ink); stroke-width: 1.7; stroke-dasharray: 0 5; stroke-linecap: round }
 
 /* Lettering is edged with the ground's color, so that it can be read over anything. */

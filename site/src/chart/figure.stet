@@ -5,7 +5,7 @@ import ../kit/sketch { Tint }
 import ../rules/fit { Fit }
 
 pub view Engraving(cuts: [Cut], tints: (Tint, Tint)) {
-  <g class="engraving" style.--body={tints.0.color} style.--accent={tints.1.color}>
+  <g class="engraving" style.--body-tint={tints.0.color} style.--accent-tint={tints.1.color}>
     for i, cut in cuts key i {
       if cut.hatching.is_empty() {
         <path class={cut.pen.name} d={cut.outline}/>

@@ -1,16 +1,16 @@
 // One half of the sky, drawn round its pole.
 import ../drawing/glyphs { glyphs_of }
 import ../drawing/milky_band { draw_band }
-import ../rules/star { Hemisphere, chart_radius }
+import ../rules/star { Hemisphere }
 import ../workshop
 import ./figure { PlacedFigure }
 import ./lettering { Names, Numbers }
-import ./rim { Graticule, Rim }
+import ./rim { Graticule, Rim, rim_radius }
 import ./territories { Territories }
 
 pub view HemisphereChart(hemisphere: Hemisphere) {
   <g class="hemisphere {hemisphere.name}">
-    <circle class="night" r={chart_radius}/>
+    <circle class="night" r={rim_radius}/>
     <g clip-path="url(#inside-rim)">
       <MilkyBand hemisphere={hemisphere}/>
       <Territories hemisphere={hemisphere}/>

@@ -71,4 +71,4 @@ fn ribs_of(spine: Str, radius: F64, end_radius: F64) -> List<(Point, Point)> {
 
 fn through(points: [Point]) -> Text { "M " + points.map(spelled).join(" L ") }
 
-fn spelled(at: Point) -> Text { "{at.x.round_to(1)} {at.y.round_to(1)}" }
+pub fn spelled(at: Point) -> Text { "{at.x.round_to(1)} {at.y.round_to(1)}" }
