@@ -33,3 +33,16 @@
   --gilt: #e6c67e;
   --cloud: #6f8fb0;
 }
+
+.midnight {
+  --paper: #0d1730;
+  --night: #0f1b3d;
+  --ground: #172a58;
+  --ink: #efd48c;
+  --red: #f4a77c;
+  --gold: #fff6d6;
+  --gilt: #1f3468;
+  --cloud: #7595d6;
+  --wash: 24%;
+  --underlay: #1a3478;
+}

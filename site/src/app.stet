@@ -9,12 +9,13 @@ import ./panels/leaves { Leaves }
 import ./panels/report { Report }
 import ./panels/settings { Settings }
 import ./panels/toolbar { Toolbar }
+import ./telling
 
 view Page() {
   var keys = shortcuts.Listener()
 
   <div
-    class="desk dark"
+    class="desk dark {telling.tale.coloring.name}"
     on.keydown={if @keys.press(event, toolbar.commands) is some(tool) { toolbar.run(tool) }}
   >
     <header class="masthead">

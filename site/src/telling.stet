@@ -1,13 +1,17 @@
 // The tale that's being told, which is saved as it's typed.
 import storage
 import ./kit/figures { Figure }
-import ./rules/tale { Tale }
+import ./rules/tale { Coloring, Tale }
 
 live saved = storage.slot("tale", Tale {})
 
 pub live tale = @saved.value
 
 pub fn name_of(figure: Figure) -> Text { @tale.name_of(figure) }
+
+pub fn set_title(title: Str) { @saved.change(it => it.title = title) }
+
+pub fn set_coloring(coloring: Coloring) { @saved.change(it => it.coloring = coloring) }
 
 pub fn set_name(figure: Figure, name: Str) { @saved.change(it => it.names[figure] = name) }
 

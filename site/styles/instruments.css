@@ -30,6 +30,7 @@
   --ink: #8d97ad;
   --night: var(--card);
   --wash: 8%;
+  --underlay: var(--night);
 
   position: relative;
   display: grid;

@@ -42,3 +42,7 @@
 .leaves [role="tab"] { font: 1.15rem var(--serif) }
 .leaves [role="tabpanel"] { min-height: 70dvh; padding-top: 1rem }
 .star-index td { white-space: nowrap }
+
+.frontispiece { display: flex; flex-wrap: wrap; align-items: end; gap: 0.75rem 1rem; margin-bottom: 1rem }
+.frontispiece .title-field { flex: 1 1 16rem }
+.frontispiece input { font: 1.1rem var(--serif) }

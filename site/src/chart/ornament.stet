@@ -1,6 +1,7 @@
 // The frame of the plate, its title and its key. The style sheet says where each piece goes.
 import ../drawing/engraving { engrave }
 import ../drawing/glyphs { glyph }
+import ../drawing/labels { width_in_ems }
 import ../kit/ornaments
 import ../kit/sketch { Sketch }
 import ../rules/plane { point }
@@ -47,8 +48,8 @@ type Band = margin | gilding | beads
 pub view Cartouche() {
   live lines = in_two_lines(telling.tale.shown_title(), 18)
 
-  longest = F64(@lines.map(line => line.char_count()).max() else 1)
-  size = min(if @lines.size == 1 { 60.0 } else { 48.0 }, 720.0 / longest)
+  widest = @lines.map(line => width_in_ems(line)).max() else 1.0
+  size = min(if @lines.size == 1 { 60.0 } else { 48.0 }, 460.0 / widest)
   figures = workshop.fits.size.with_noun("figure", "figures")
 
   <g class="cartouche">

@@ -9,8 +9,6 @@ import ../rules/star { chart_radius }
 // The name is drawn at `font_size`, in a box that reaches `half` each way from its middle.
 pub data Label { key figure: Figure, name: Text, font_size: F64, middle: Point, half: Point }
 
-// Spaced capitals are about this wide for their size.
-const letter_width = 0.76
 const widest_name = 190.0
 
 // The fits are those of one hemisphere, and there's a name for each.
@@ -33,15 +31,29 @@ pub fn place_labels(fits: [Fit], names: [Text]) -> List<Label> {
 
 // A long name is set smaller.
 fn unplaced(figure: Figure, name: Str) -> Label {
-  letters = F64(max(name.char_count(), 7)) * letter_width
-  font_size = min(18.0, widest_name / letters)
+  ems = max(width_in_ems(name), 5.5)
+  font_size = min(18.0, widest_name / ems)
   Label {
     figure,
     name,
     font_size,
     middle: point(0.0, 0.0),
-    half: point(letters * font_size / 2.0, 22.0),
+    half: point(ems * font_size / 2.0, 22.0),
   }
+}
+
+// About how wide a text is in spaced capitals, as a multiple of its size.
+pub fn width_in_ems(text: Str) -> F64 {
+  var width = 0.0
+  for letter in text.chars {
+    width += match letter {
+      ' ' | 'I' | 'i' | '.' | ',' | '’' => 0.42
+      'M' | 'm' | 'W' | 'w' => 1.08
+      else => if Int(letter) < 0x2e80 { 0.79 } else { 1.15 }
+    }
+  }
+
+  width
 }
 
 // The middles of the boxes that touch the figure's outermost points, on each side.

@@ -1,6 +1,7 @@
 // The two leaves below the chart.
 import widgets/tabs
 import ./constellation { Constellations }
+import ./frontispiece { Frontispiece }
 import ./star_index { StarIndex }
 
 table Leaf | title: Str {
@@ -23,7 +24,10 @@ pub view Leaves() {
     </tabs.Tabs>
     <tabs.Panel id="leaves">
       match @open {
-        :tale => <Constellations/>
+        :tale => {
+          <Frontispiece/>
+          <Constellations/>
+        }
         :index => <StarIndex/>
       }
     </tabs.Panel>

@@ -1,4 +1,5 @@
-// The storyteller's own words. They outlast any sky, and a figure keeps them while it's put away.
+// The storyteller's own words, and how she wants them shown. They outlast any sky, and a figure
+// keeps its words while it's put away.
 import json { Json }
 import unicode
 import ../kit/figures { Figure }
@@ -7,9 +8,17 @@ import ./territory { Territory }
 
 pub const first_title = "An Atlas of New Heavens"
 
-// These hold just what has been typed.
+pub table Coloring | title: Str {
+  parchment        | "Parchment"
+  midnight         | "Midnight"
+}
+
+pub Coloring is Json
+
+// The texts are just what has been typed.
 pub data Tale {
   title: Text = "",
+  coloring: Coloring = :parchment,
   names: Map<Figure, Text> = Map(),
   legends: Map<Figure, Text> = Map(),
 }

@@ -1,0 +1,27 @@
+// The atlas's title and its coloring.
+import ../rules/tale { Coloring, first_title }
+import ../telling
+
+pub view Frontispiece() {
+  <div class="frontispiece">
+    <label class="title-field">
+      "Title"
+      <input
+        maxlength="44"
+        placeholder={first_title}
+        value={telling.tale.title}
+        on.input={telling.set_title(value)}
+      />
+    </label>
+    <div class="segmented" role="group" aria-label="Coloring">
+      for coloring in Coloring.all {
+        <button
+          aria-pressed={telling.tale.coloring == coloring}
+          on.click={telling.set_coloring(coloring)}
+        >
+          {coloring.title}
+        </button>
+      }
+    </div>
+  </div>
+}
