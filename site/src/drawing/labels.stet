@@ -13,20 +13,30 @@ const widest_name = 190.0
 
 // The fits are those of one hemisphere, and there's a name for each.
 pub fn place_labels(fits: [Fit], names: [Text]) -> List<Label> {
-  footprints = fits.map(fit => footprint_of(fit, silhouette(fit.figure)))
+  footprints = fits.map(fit => footprint_of(fit))
   var labels = List<Label>()
-  for own, fit in fits {
-    label = unplaced(fit.figure, names[own])
-    options = spots_round(fit, label.half).map(middle => Label { ..label, middle })
-    ink = ink_of(fit)
-    best = options.min_by(option => {
-      clutter(option, own, footprints, labels) + 6.0 * F64(ink.count(at => option.covers(at)))
-    })
-
-    labels.push(best else panic("a silhouette has points"))
+  for i, fit in fits {
+    neighbors = footprints[..i] + footprints[i + 1..]
+    labels.push(place(unplaced(fit.figure, names[i]), fit, neighbors, labels))
   }
 
   labels
+}
+
+fn place(label: Label, fit: Fit, neighbors: [Footprint], placed: [Label]) -> Label {
+  (own, ink) = (footprint_of(fit), ink_of(fit))
+  var best = label, least = F64.infinity()
+  for middle in spots_round(fit, label.half) {
+    option = Label { ..label, middle }
+    at_home = cost_at_home(option, own, ink)
+
+    // Most spots are ruled out already, and looking at the neighbors is the slow part.
+    if at_home >= least { continue }
+    cost = at_home + cost_to_neighbors(option, own, neighbors, placed)
+    if cost < least { (best, least) = (option, cost) }
+  }
+
+  best
 }
 
 // A long name is set smaller.
@@ -58,8 +68,8 @@ pub fn width_in_ems(text: Str) -> F64 {
 
 // The middles of the boxes that touch the figure's outermost points, on each side.
 fn spots_round(fit: Fit, half: Point) -> List<Point> {
-  fit.bend(silhouette(fit.figure))
-    .flat_map(at => { box_points(at, half + 4.0) + box_points(at, half + 20.0) })
+  outermost = fit.bend(silhouette(fit.figure))
+  outermost.flat_map(at => box_points(at, half + 4.0) + box_points(at, half + 20.0))
 }
 
 // A sample of the points on a figure's lines. Much of its footprint is empty, and can take a name.
@@ -82,27 +92,29 @@ fn box_points(middle: Point, half: Point) -> List<Point> {
   points
 }
 
-fn clutter(label: Label, own: Int, footprints: [Footprint], placed: [Label]) -> F64 {
-  crowding = box_points(label.middle, label.half).sum(at => intrusion(at, own, footprints))
-  collisions = F64(placed.count(other => overlap(label, other)))
-  from_own = footprints[own].distance_to(label.middle)
-  nearer_figures =
-    F64(footprints.count(footprint => footprint.distance_to(label.middle) < from_own))
-  crowding + 400.0 * (collisions + nearer_figures) + 0.4 * from_own.abs()
+// A name should be on the chart, off its own drawing, and close beside that.
+fn cost_at_home(label: Label, own: Footprint, ink: [Point]) -> F64 {
+  intrusion = box_points(label.middle, label.half).sum(at => {
+    20.0 * max(0.0, at.length() + 6.0 - chart_radius) + 0.8 * max(0.0, 5.0 - own.distance_to(at))
+  })
+
+  intrusion
+    + 6.0 * F64(ink.count(at => label.covers(at)))
+    + 0.4 * own.distance_to(label.middle).abs()
 }
 
-// What it costs for a label to cover this point. Leaving the chart is worst, then covering a
-// drawing, and then straying toward a neighbor, whose name it might be taken for.
-fn intrusion(at: Point, own: Int, footprints: [Footprint]) -> F64 {
-  from_own = footprints[own].distance_to(at)
-  var cost = 20.0 * max(0.0, at.length() + 6.0 - chart_radius) + 0.8 * max(0.0, 5.0 - from_own)
-  for i, footprint in footprints {
-    if i == own { continue }
-    from_other = footprint.distance_to(at)
-    cost += 3.0 * max(0.0, 8.0 - from_other) + 0.3 * max(0.0, from_own - from_other)
-  }
+// Nor should it cover another drawing or name, or be so near a neighbor that it seems to be theirs.
+fn cost_to_neighbors(label: Label, own: Footprint, neighbors: [Footprint], placed: [Label]) -> F64 {
+  intrusion = box_points(label.middle, label.half).sum(at => {
+    from_own = own.distance_to(at)
+    neighbors.sum(neighbor => {
+      from_neighbor = neighbor.distance_to(at)
+      3.0 * max(0.0, 8.0 - from_neighbor) + 0.3 * max(0.0, from_own - from_neighbor)
+    })
+  })
 
-  cost
+  nearer = neighbors.count(it => it.distance_to(label.middle) < own.distance_to(label.middle))
+  intrusion + 400.0 * F64(nearer + placed.count(other => overlap(label, other)))
 }
 
 fn overlap(a: Label, b: Label) -> Bool {

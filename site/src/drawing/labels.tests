@@ -10,8 +10,7 @@ test "in a crowded sky, names stay on the chart, off each other, and beside thei
     for label in labels {
       expect box_points(label.middle, label.half).all(at => at.length() < chart_radius)
       expect labels.count(other => overlap(label, other)) == 1
-      nearest =
-        fits.min_by(fit => footprint_of(fit, silhouette(fit.figure)).distance_to(label.middle))
+      nearest = fits.min_by(fit => footprint_of(fit).distance_to(label.middle))
       expect nearest?.figure == label.figure
     }
   }

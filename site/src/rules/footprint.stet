@@ -54,12 +54,13 @@ pub fn Footprint.distance_to(self, at: Point) -> F64 {
 }
 
 // The outermost points of a figure's sketch, in order round it.
-pub fn silhouette(figure: Figure) -> List<Point> {
+pub fn silhouette(figure: Figure) -> [Point] { silhouettes[Int(figure)] }
+
+const silhouettes: List<List<Point>> = Figure.all.map(figure => {
   points = traced_points(figure.sketch())
   (axes + axes.map(axis => -axis)).filter_map(axis => points.max_by(at => at.dot(axis)))
-}
+})
 
-// The silhouette is passed in, since a search tries it on many fits.
-pub fn footprint_of(fit: Fit, silhouette: [Point]) -> Footprint {
-  Footprint(fit.points() + fit.bend(silhouette))
+pub fn footprint_of(fit: Fit) -> Footprint {
+  Footprint(fit.points() + fit.bend(silhouette(fit.figure)))
 }

@@ -47,13 +47,12 @@ pub fn find(sky: Sky, placed: [Fit], request: Request, edit rng: random.Rng) -> 
   var rooms = Hemisphere.all.map(hemisphere => room_in(hemisphere, sky, placed))
   rng.shuffle(edit rooms)
   rooms.sort_by(room => room.taken.size)
-  outline = silhouette(request.figure)
-  scale = ideal_scale(outline, request.company)
+  scale = ideal_scale(silhouette(request.figure), request.company)
   var fallback: Fit? = none
   for attempt in attempts {
     for room in rooms {
       for candidate in candidates(room, request, scale, attempt, edit rng) {
-        if not room.has_space_for(footprint_of(candidate.fit, outline)) { continue }
+        if not room.has_space_for(footprint_of(candidate.fit)) { continue }
         if not is_near_former(candidate.fit, request) { return candidate.fit }
         if fallback is none { fallback = candidate.fit }
       }
@@ -69,7 +68,7 @@ fn is_near_former(fit: Fit, request: Request) -> Bool {
 
 fn room_in(hemisphere: Hemisphere, sky: Sky, placed: [Fit]) -> Room {
   here = placed.filter(fit => fit.hemisphere() == hemisphere)
-  taken = here.map(fit => footprint_of(fit, silhouette(fit.figure)))
+  taken = here.map(fit => footprint_of(fit))
   bright = sky.stars.filter(star => star.is_bright() and star.hemisphere() == hemisphere)
   spots = bright.map(star => Spot { star, at: star.point() })
   free = spots.filter(spot => not taken.any(footprint => footprint.distance_to(spot.at) < gap))
