@@ -43,3 +43,25 @@ test "a locked figure is let go when it no longer passes the limit, or loses its
   elsewhere = carried_to(atlas, Sky(Recipe { ..usual_recipe, seed: "other" }), 18, 1)
   expect elsewhere.fit_of(:duck) is not none and elsewhere.locked.is_empty()
 }
+
+test "a figure that can't be found anywhere else stays where it was" {
+  // In so thin a sky, with so strict a limit, most figures have only the one place. They're also
+  // looked for at another size now, since there are fewer of them than there were.
+  var atlas = full_atlas(recipe: Recipe { ..usual_recipe, density: 600 }, limit: 8)
+  atlas.chosen = Set.of(atlas.fits.map(fit => fit.figure))
+  for figure in atlas.chosen.keys() {
+    search_again(edit atlas, [figure], 1)
+    expect atlas.fit_of(figure) is not none
+  }
+}
+
+test "a figure that has the sky to itself keeps turning up in new places" {
+  var atlas = Atlas(Sky(usual_recipe), 18), places = Set<Fit>()
+  choose(edit atlas, :duck, 0)
+  for variation in 1..=12 {
+    search_again(edit atlas, [:duck], variation)
+    _ = places.add(atlas.fits[0])
+  }
+
+  expect places.size >= 10
+}

@@ -20,8 +20,11 @@ const margin = 8.0
 // The share of the sky that the drawings aim to cover between them.
 const coverage = 0.38
 
+// Up to this much is added to each fit's cost at random, so that the same few don't always win.
+const whim = 5.0
+
 // `size` is a share of the ideal one, and `lean` is the most degrees from upright. Each pair of
-// stars has only a `chance` of being tried, which is what makes each search turn out differently.
+// stars has only a `chance` of being tried, which saves time while there are plenty of fits.
 data Attempt { size: F64, lean: F64, chance: F64 }
 
 // The search grows less choosy as it goes on.
@@ -48,18 +51,17 @@ pub fn find(sky: Sky, placed: [Fit], request: Request, edit rng: random.Rng) -> 
   rng.shuffle(edit rooms)
   rooms.sort_by(room => room.taken.size)
   scale = ideal_scale(silhouette(request.figure), request.company)
-  var fallback: Fit? = none
   for attempt in attempts {
     for room in rooms {
       for candidate in candidates(room, request, scale, attempt, edit rng) {
-        if not room.has_space_for(footprint_of(candidate.fit)) { continue }
-        if not is_near_former(candidate.fit, request) { return candidate.fit }
-        if fallback is none { fallback = candidate.fit }
+        if is_near_former(candidate.fit, request) { continue }
+        if room.has_space_for(candidate.fit) { return candidate.fit }
       }
     }
   }
 
-  fallback
+  former = try request.former
+  if room_in(former.hemisphere(), sky, placed).has_space_for(former) { former } else { none }
 }
 
 fn is_near_former(fit: Fit, request: Request) -> Bool {
@@ -75,7 +77,8 @@ fn room_in(hemisphere: Hemisphere, sky: Sky, placed: [Fit]) -> Room {
   Room { taken, free: StarGrid(free) }
 }
 
-fn Room.has_space_for(self, footprint: Footprint) -> Bool {
+fn Room.has_space_for(self, fit: Fit) -> Bool {
+  footprint = footprint_of(fit)
   footprint.reach <= chart_radius - margin and @taken.all(it => it.is_clear_of(footprint, gap))
 }
 
@@ -112,7 +115,7 @@ fn candidates(
       if to_distortion(missed) > request.limit * 10 { continue }
       fit = Fit { figure: request.figure, is_mirrored, stars: spots.map(spot => spot.star) }
       waste = room.slack_at(pose.apply(point(50.0, 50.0))) * thrift(request.company)
-      found.push(Candidate { fit, cost: ugliness(fit, missed, pose) + waste })
+      found.push(Candidate { fit, cost: ugliness(fit, missed, pose) + waste + whim * rng.float() })
     }
   }
 
