@@ -1,9 +1,8 @@
 // An Atlas of New Heavens, which finds a storyteller's figures among the stars of a made-up sky.
 import icons { Icon }
-import extra/zoomable { Zoomable }
 import widgets/shortcuts
 import widgets/toasts
-import ./chart/plate { Plate }
+import ./panels/easel { Easel }
 import ./panels/kit { Kit }
 import ./panels/leaves { Leaves }
 import ./panels/report { Report }
@@ -24,7 +23,7 @@ view Page() {
       <Toolbar/>
     </header>
     <main>
-      <div class="easel"><Zoomable label="Star chart"><Plate/></Zoomable></div>
+      <Easel/>
       <Leaves/>
     </main>
     <aside class="instruments" aria-label="Instruments"><Kit/><Settings/></aside>

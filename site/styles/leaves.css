@@ -4,6 +4,7 @@
 .constellations { display: grid; grid-template-columns: repeat(auto-fill, minmax(min(24rem, 100%), 1fr)); gap: 0.9rem }
 
 .constellation {
+  position: relative;
   display: grid;
   grid-template: auto auto 1fr auto / 8rem minmax(0, 1fr);
   gap: 0.3rem 0.9rem;
@@ -30,7 +31,8 @@
   box-shadow: none;
 }
 
-.constellation input { height: auto; color: var(--brass); font: 1.25rem var(--serif) }
+.constellation .corner { position: absolute; top: 0.6rem; right: 0.6rem }
+.constellation input { width: calc(100% - 2.25rem); height: auto; color: var(--brass); font: 1.25rem var(--serif) }
 .constellation textarea { align-self: start; font: italic 1rem / 1.3 var(--serif); resize: none }
 .constellation .facts { color: var(--muted-foreground); font-size: 0.78rem; line-height: 1.5 }
 .constellation .distortion { display: flex; align-items: center; gap: 0.5rem }

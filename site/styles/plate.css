@@ -54,3 +54,22 @@
 .padlock:focus-visible .reach { stroke: var(--ink); stroke-width: 2 }
 .padlock[aria-pressed="true"] { color: var(--night) }
 .padlock[aria-pressed="true"] .seal { fill: var(--red); stroke: var(--gold); stroke-width: 2.5 }
+
+/* A click anywhere in a territory picks it, whatever is drawn there. */
+.hemisphere { pointer-events: none }
+.territory, .padlock { pointer-events: auto; cursor: pointer }
+.numbers.faint text { font-size: 8px }
+.pointer circle { fill: none; stroke: var(--red); stroke-width: 4 }
+.pointer text { fill: var(--red); font-size: 30px; font-weight: 600; stroke: var(--night); stroke-width: 9; paint-order: stroke }
+#spotlit { scroll-margin: 40dvh }
+
+@media screen {
+  .territory:hover .wash { fill-opacity: 0.16 }
+  .territory.spotlit .wash { fill-opacity: 0.22; stroke: var(--red); stroke-width: 9; stroke-opacity: 0.85 }
+}
+
+@media (prefers-reduced-motion: no-preference) {
+  .pointer .ripple { animation: ripple 1.3s ease-out 4 }
+}
+
+@keyframes ripple { to { scale: 6; opacity: 0; stroke-width: 0.5 } }

@@ -2,9 +2,10 @@
 import ../drawing/glyphs { glyphs_of }
 import ../drawing/milky_band { draw_band }
 import ../rules/star { Hemisphere }
+import ../spotlight
 import ../workshop
 import ./figure { PlacedFigure }
-import ./lettering { Names, Numbers }
+import ./lettering { Names, Numbers, Pointer }
 import ./rim { Graticule, Rim, rim_radius }
 import ./territories { Territories }
 
@@ -21,6 +22,9 @@ pub view HemisphereChart(hemisphere: Hemisphere) {
     <Stars hemisphere={hemisphere}/>
     <Numbers hemisphere={hemisphere}/>
     <Names hemisphere={hemisphere}/>
+    if spotlight.star is some(entry) and entry.star.hemisphere() == hemisphere {
+      <Pointer entry={entry}/>
+    }
   </g>
 }
 

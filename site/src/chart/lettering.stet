@@ -2,7 +2,10 @@
 import ../drawing/glyphs { glyph_radius }
 import ../drawing/labels { Label, place_labels }
 import ../rules/catalog { Entry }
+import ../rules/index { designation }
+import ../rules/plane { polar }
 import ../rules/star { Hemisphere }
+import ../spotlight
 import ../telling
 import ../workshop
 import ./padlock { Padlock }
@@ -21,6 +24,7 @@ pub view Names(hemisphere: Hemisphere) {
 view Name(label: Label) {
   <g
     class="label"
+    id={if spotlight.is_on(label.figure) { "spotlit" }}
     data-figure={label.figure.name}
     transform="translate({label.middle.x.round()} {label.middle.y.round()})"
   >
@@ -35,22 +39,47 @@ view Name(label: Label) {
   </g>
 }
 
-// Numbering every star would bury the drawings, so the faint ones go without.
+// Numbering every star would bury the drawings, so the faint ones go without unless their territory
+// has been picked.
 pub view Numbers(hemisphere: Hemisphere) {
   live key_stars = Set.of(workshop.fits.flat_map(fit => fit.stars))
-  live shown =
-    workshop.entries.filter(entry => entry.star.hemisphere() == hemisphere and is_numbered(entry))
+  live entries = workshop.entries.filter(entry => entry.star.hemisphere() == hemisphere)
+  live bright = @entries.filter(entry => is_always_numbered(entry))
+  live picked = @entries.filter(entry => is_picked(entry) and not is_always_numbered(entry))
 
-  fn is_numbered(entry: Entry) -> Bool { entry.star.class() <= 3 or @key_stars.has(entry.star) }
+  fn is_always_numbered(entry: Entry) -> Bool {
+    entry.star.class() <= 3 or @key_stars.has(entry.star)
+  }
 
   <g class="numbers">
-    for entry in @shown key entry.star.id {
-      at = entry.star.point()
-      reach = 0.7
-        * max(glyph_radius(entry.star.class()), if @key_stars.has(entry.star) { 9.0 } else { 3.0 })
-      <text x={(at.x + reach).round_to(1)} y={(at.y - reach).round_to(1)} data-star={entry.star.id}>
-        "{entry.number}"
-      </text>
+    for entry in @bright key entry.star.id {
+      <Number entry={entry} clearance={max(glyph_radius(entry.star.class()), 8.0)}/>
     }
+  </g>
+  <g class="numbers faint">
+    for entry in @picked key entry.star.id { <Number entry={entry} clearance={3.0}/> }
+  </g>
+}
+
+fn is_picked(entry: Entry) -> Bool {
+  entry.territory is :figure(figure) and spotlight.is_on(figure)
+}
+
+view Number(entry: Entry, clearance: F64) {
+  at = entry.star.point() + polar(clearance, -45.0)
+
+  <text x={at.x.round_to(1)} y={at.y.round_to(1)}>"{entry.number}"</text>
+}
+
+// Rings the star that was asked for in the index.
+pub view Pointer(entry: Entry) {
+  at = entry.star.point()
+
+  <g id="spotlit" class="pointer" transform="translate({at.x.round_to(1)} {at.y.round_to(1)})">
+    <circle class="ripple" r="22"/>
+    <circle r="22"/>
+    <text y={if at.y > 0.0 { -34 } else { 54 }}>
+      {designation(entry)}
+    </text>
   </g>
 }

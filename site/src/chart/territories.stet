@@ -2,6 +2,7 @@
 import ../drawing/borders { regions }
 import ../rules/star { Hemisphere }
 import ../rules/territory { landmarks_of }
+import ../spotlight
 import ../workshop
 
 pub view Territories(hemisphere: Hemisphere) {
@@ -11,7 +12,9 @@ pub view Territories(hemisphere: Hemisphere) {
     number = Int(region.figure)
     <g
       class="territory"
+      class.spotlit={spotlight.is_on(region.figure)}
       data-figure={region.figure.name}
+      on.click={spotlight.toggle(region.figure)}
       style.color={region.figure.sketch().boldest_tint().color}
     >
       <clipPath id="territory-{number}"><path d={region.outline}/></clipPath>

@@ -5,6 +5,7 @@ import ../chart/emblem { Emblem }
 import ../chart/portrait { Portrait }
 import ../kit/figures { Figure }
 import ../rules/fit { Fit }
+import ../spotlight
 import ../telling
 import ../wording { percent }
 import ../workshop
@@ -14,17 +15,31 @@ pub view Constellations() {
     <p class="empty">"Your tale has no figures yet. Choose some from the kit."</p>
   }
   <div class="constellations">
-    for figure in workshop.chosen { <Constellation figure={figure}/> }
+    for figure in workshop.chosen {
+      <Constellation figure={figure}>
+        <button
+          class="icon small"
+          aria-label="Show {telling.name_of(figure)} on the chart"
+          title="Show on the chart"
+          disabled={workshop.unplaced.has(figure)}
+          on.click={spotlight.visit_figure(figure)}
+        >
+          <Icon name={icons.locate}/>
+        </button>
+      </Constellation>
+    }
   </div>
 }
 
-pub view Constellation(figure: Figure) {
+// The children go in the card's top corner.
+pub view Constellation(figure: Figure, children: view()) {
   live fit = workshop.atlas.fit_of(figure)
 
   <article class="constellation" data-figure={figure.name} aria-label={telling.name_of(figure)}>
     <div class="likeness" class.unplaced={@fit is none}>
       if @fit is some(fit) { <Portrait fit={fit}/> } else { <Emblem figure={figure}/> }
     </div>
+    <div class="corner">children()</div>
     <input
       class="name"
       aria-label="Name for {figure.title}"

@@ -3,6 +3,7 @@ import fields
 import extra/data_table { DataTable, column }
 import ../rules/catalog { Entry }
 import ../rules/index { designation, part_played }
+import ../spotlight
 import ../telling
 import ../wording { latitude_text, longitude_text, magnitude_text }
 import ../workshop
@@ -38,7 +39,13 @@ pub view StarIndex() {
   <DataTable table={@table} label="Star index" class="star-index" cards={false}>
     view cell(row, field) {
       match field {
-        "position" => "{row.star}"
+        "position" => <button
+          class="link"
+          title="Show on the chart"
+          on.click={spotlight.visit_star(row.id)}
+        >
+          {row.star}
+        </button>
         "magnitude" => "{magnitude_text(row.magnitude)}"
         "longitude" => "{longitude_text(row.longitude)}"
         "latitude" => "{latitude_text(row.latitude)}"

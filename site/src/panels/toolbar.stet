@@ -1,19 +1,22 @@
-// The buttons along the top of the page, and their keys.
+// The buttons along the top of the page, and the page's keys.
 import icons { Icon }
 import widgets/shortcuts { Command }
+import ../spotlight
 import ../workshop
 
-pub type Tool = undo | redo
+pub type Tool = undo | redo | look_away
 
 pub const commands: List<Command<Tool>> = [
   Command { id: Tool.undo, label: "Undo", keys: "mod+z" },
   Command { id: Tool.redo, label: "Redo", keys: "mod+shift+z" },
+  Command { id: Tool.look_away, label: "Close the picked figure", keys: "escape" },
 ]
 
 pub fn run(tool: Tool) {
   match tool {
     :undo => workshop.undo()
     :redo => workshop.redo()
+    :look_away => spotlight.clear()
   }
 }
 

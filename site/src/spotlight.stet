@@ -1,0 +1,31 @@
+// What the storyteller is looking at. None of this is saved, printed or undone.
+import ./kit/figures { Figure }
+import ./workshop
+
+type Subject = nothing | figure(Figure) | star(id: Int)
+
+var subject = Subject.nothing
+
+// This counts the times that she has asked to be shown something, from below the chart.
+pub var visits = 0
+
+// The subject may since have left the sky.
+pub live fit = workshop.fits.first_where(fit => @subject == :figure(fit.figure))
+pub live star = workshop.entries.first_where(entry => @subject == :star(entry.star.id))
+
+pub fn is_on(figure: Figure) -> Bool { @subject == :figure(figure) }
+
+pub fn toggle(figure: Figure) {
+  @subject = if is_on(figure) { :nothing } else { :figure(figure) }
+}
+
+pub fn clear() { @subject = :nothing }
+
+pub fn visit_figure(figure: Figure) { visit(:figure(figure)) }
+
+pub fn visit_star(id: Int) { visit(:star(id)) }
+
+fn visit(subject: Subject) {
+  @subject = subject
+  @visits += 1
+}

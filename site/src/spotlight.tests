@@ -1,0 +1,82 @@
+import test_tabs { BrowserTab, css, open_tab, wait }
+import ./reading { drawn_runs, nearly_encloses }
+import ./rules/opening { opening_atlas }
+import ./rules/plane { distance, point, polar }
+
+with test_tabs
+
+// Clicks in the middle of a figure's drawing.
+fn click_drawing(tab: BrowserTab, figure: Str) {
+  (box, frame) =
+    (tab.bounding_box(css(".plate .figure[data-figure={figure}]")), tab.bounding_box(css(".easel")))
+  tab.point_at(css(".easel"), box.x + box.width / 2.0 - frame.x, box.y + box.height / 2.0 - frame.y)
+  tab.pointer_down()
+  tab.pointer_up()
+}
+
+test "a click on a drawing opens its card, which follows it through a search and closes on Escape" {
+  tab = open_tab("/")
+  click_drawing(tab, "tortoise")
+  expect tab.value(css(".inspector input")) == "The Tortoise"
+  tab.click("Search again")
+  expect tab.attribute(css(".spotlit"), "data-figure") == "tortoise"
+  tab.press("escape")
+  expect tab.count(css(".inspector")) == 0 and tab.count(css(".spotlit")) == 0
+}
+
+test "dragging a zoomed chart picks nothing" {
+  tab = open_tab("/")
+  tab.click("Zoom in")
+  wait(1s)
+  tab.point_at(css(".easel"), 200.0, 300.0)
+  tab.pointer_down()
+  tab.point_at(css(".easel"), 260.0, 320.0)
+  tab.pointer_up()
+  expect tab.count(css(".inspector")) == 0
+}
+
+test "the card goes if its figure is put away" {
+  tab = open_tab("/")
+  tab.click("Show The Egg on the chart")
+  expect tab.is_visible(css(".inspector"))
+  tab.click("Egg")
+  expect not tab.is_visible(css(".inspector"))
+}
+
+test "in a picked territory every star has its number beside it, in order of brightness" {
+  tab = open_tab("/")
+  tab.click("Show The Ladle on the chart")
+  atlas = opening_atlas()
+  home = atlas.fit_of(:ladle)?.hemisphere() else panic("there's a ladle")
+  border = drawn_runs(tab, ".territory[data-figure=ladle] .wash")
+  stars = atlas.sky.stars.filter(
+    star => star.hemisphere() == home and nearly_encloses(border, star.point())
+  )
+  faint = tab.texts(css(".numbers.faint text"))
+  expect faint.last() == "{stars.size}"
+  for i, star in stars.sorted_by(star => star.magnitude) {
+    if not faint.has("{i + 1}") { continue }
+    number = css(".numbers.faint text", text: "{i + 1}")
+    [x, y] = ["x", "y"].map(axis => tab.attribute(number, axis)?.to_float() else 0.0)
+      else panic("there are two")
+    expect distance(point(x, y), star.point()) < 4.0
+  }
+}
+
+test "a star that's chosen in the index is ringed on the chart, at the place that its row gives" {
+  tab = open_tab("/")
+  tab.click("Zoom in")
+  tab.click("Star index")
+  tab.click("3 Anatis")
+  wait(1s)
+  expect tab.texts(css(".pointer")) == ["3 Anatis"] and tab.is_disabled("Zoom out")
+  row = tab.texts(css(".star-index tbody tr:nth-child(3) td"))
+  [longitude, latitude] =
+    row[4..].map(cell => cell.cut_text("°").0.to_float() else 0.0) else panic("there are two")
+  at = polar(
+    450.0 - 5.0 * latitude,
+    if row[5].ends_with("N") { longitude } else { 180.0 - longitude },
+  )
+  expect tab.attribute(css(".pointer"), "transform")
+    == "translate({at.x.round_to(1)} {at.y.round_to(1)})"
+}
