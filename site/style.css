@@ -5,6 +5,7 @@
 @import "./styles/engraving.css";
 @import "./styles/plate.css";
 @import "./styles/ornament.css";
+@import "./styles/print.css";
 
 @palette { color: #d9ad55; gray: cool }
 
@@ -22,8 +23,10 @@
   --secondary: light-dark(#eee, #242f4b);
   --muted: var(--secondary);
   --accent: var(--secondary);
+}
 
-  /* The chart's paper and inks. */
+/* The chart's paper and inks. The index is printed on white, whatever the plate's coloring. */
+:root, .printout {
   --paper: #f0e2c0;
   --night: #f8efd8;
   --ground: #b9c9c6;

@@ -5,6 +5,7 @@ import widgets/toasts
 import ./panels/easel { Easel }
 import ./panels/kit { Kit }
 import ./panels/leaves { Leaves }
+import ./panels/printout { Printout }
 import ./panels/report { Report }
 import ./panels/settings { Settings }
 import ./panels/toolbar { Toolbar }
@@ -25,6 +26,7 @@ view Page() {
     <main>
       <Easel/>
       <Leaves/>
+      <Printout/>
     </main>
     <aside class="instruments" aria-label="Instruments"><Kit/><Settings/></aside>
     <toasts.ToastList/>

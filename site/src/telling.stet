@@ -13,6 +13,8 @@ pub fn set_title(title: Str) { @saved.change(it => it.title = title) }
 
 pub fn set_coloring(coloring: Coloring) { @saved.change(it => it.coloring = coloring) }
 
+pub fn set_prints_faint_stars(prints: Bool) { @saved.change(it => it.prints_faint_stars = prints) }
+
 pub fn set_name(figure: Figure, name: Str) { @saved.change(it => it.names[figure] = name) }
 
 pub fn set_legend(figure: Figure, legend: Str) { @saved.change(it => it.legends[figure] = legend) }

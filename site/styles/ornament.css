@@ -19,7 +19,7 @@
 .frame rect { fill: none }
 .frame .margin { stroke: var(--paper); stroke-width: 88 }
 .frame .gilding { stroke: var(--gilt); stroke-width: 20 }
-.frame .beads { stroke: var(--red); stroke-width: 8; stroke-dasharray: 0 20; stroke-linecap: round }
+.frame .beads { stroke: var(--red); stroke-width: 8; stroke-dasharray: 0.2 19.8; stroke-linecap: round }
 
 .tablet { fill: var(--night); stroke: var(--ink); stroke-width: 1.6 }
 .gilded { fill: var(--gilt); stroke: var(--ink); stroke-width: 1.6 }

@@ -34,14 +34,14 @@
 .halos { fill: var(--night); fill-opacity: 0.85; stroke: var(--red); stroke-width: 1.2 }
 
 .wash { fill: currentColor; fill-opacity: 0.055; stroke: currentColor; stroke-width: 15; stroke-opacity: 0.3 }
-.frontiers { fill: none; stroke: var(--ink); stroke-width: 1.7; stroke-dasharray: 0 5; stroke-linecap: round }
+.frontiers { fill: none; stroke: var(--ink); stroke-width: 1.7; stroke-dasharray: 0.2 4.8; stroke-linecap: round }
 
 /* Lettering is edged with the ground's color, so that it can be read over anything. */
 :is(.numbers, .label) text { stroke: var(--night); stroke-opacity: 0.8; paint-order: stroke }
 .numbers text { fill: var(--red); font-size: 10.5px; stroke-width: 2; text-anchor: start }
 .label text { stroke-width: 4.5 }
 .label .name { font-weight: 600; letter-spacing: 0.08em; text-transform: uppercase }
-.label .latin { fill: var(--red); font-size: 16px; font-style: italic }
+.label .latin { translate: -14px; fill: var(--red); font-size: 16px; font-style: italic }
 .uncharted { font-size: 40px; font-style: italic; letter-spacing: 4px; opacity: 0.6 }
 
 .padlock { cursor: pointer; outline: none; color: var(--ink); opacity: 0.72 }

@@ -29,7 +29,7 @@ view Name(label: Label) {
     transform="translate({label.middle.x.round()} {label.middle.y.round()})"
   >
     <text class="name" y="-5" font-size={label.font_size.round_to(1)}>{label.name}</text>
-    <text class="latin" x="-14" y="15">{label.figure.latin}</text>
+    <text class="latin" y="15">{label.figure.latin}</text>
     <Padlock
       figure={label.figure}
       name={label.name}

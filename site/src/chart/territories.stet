@@ -12,6 +12,7 @@ pub view Territories(hemisphere: Hemisphere) {
     number = Int(region.figure)
     <g
       class="territory"
+      role="presentation"
       class.spotlit={spotlight.is_on(region.figure)}
       data-figure={region.figure.name}
       on.click={spotlight.toggle(region.figure)}

@@ -1,4 +1,4 @@
-// The atlas's title and its coloring.
+// The atlas's title, and how it's to be colored and printed.
 import ../rules/tale { Coloring, first_title }
 import ../telling
 
@@ -23,5 +23,13 @@ pub view Frontispiece() {
         </button>
       }
     </div>
+    <label class="depth">
+      <input
+        type="checkbox"
+        checked={telling.tale.prints_faint_stars}
+        on.change={telling.set_prints_faint_stars(checked)}
+      />
+      "Print the faint stars in the index"
+    </label>
   </div>
 }

@@ -40,6 +40,9 @@ pub view Toolbar() {
     >
       <Icon name={icons.redo_2}/>
     </button>
+    <button class="print" aria-label="Print" on.click={Window.print()}>
+      <Icon name={icons.printer}/><span class="wide-only">"Print"</span>
+    </button>
     <button
       class="primary"
       disabled={workshop.unlocked.is_empty()}

@@ -3,7 +3,6 @@
 import ../kit/figures { Figure }
 import ./fit { Fit, Limit }
 import ./sky { Sky }
-import ./star { Star }
 
 // A figure that's `chosen` but has no fit is one that the search couldn't place.
 pub type Atlas {

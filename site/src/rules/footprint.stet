@@ -58,7 +58,7 @@ pub fn silhouette(figure: Figure) -> [Point] { silhouettes[Int(figure)] }
 
 const silhouettes: List<List<Point>> = Figure.all.map(figure => {
   points = traced_points(figure.sketch())
-  (axes + axes.map(axis => -axis)).filter_map(axis => points.max_by(at => at.dot(axis)))
+  (copy axes + axes.map(axis => -axis)).filter_map(axis => points.max_by(at => at.dot(axis)))
 })
 
 pub fn footprint_of(fit: Fit) -> Footprint {

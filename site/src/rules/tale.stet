@@ -19,6 +19,7 @@ pub Coloring is Json
 pub data Tale {
   title: Text = "",
   coloring: Coloring = :parchment,
+  prints_faint_stars: Bool = true,
   names: Map<Figure, Text> = Map(),
   legends: Map<Figure, Text> = Map(),
 }

@@ -1,0 +1,64 @@
+import test_tabs { css, open_tab, wait }
+import ../reading { placed_figures }
+import ../rules/opening { opening_atlas }
+import ../rules/star { Star }
+
+with test_tabs
+
+// A star as the index should print it, after its number.
+fn printed(star: Star) -> Text {
+  side = if star.latitude < 0 { "S" } else { "N" }
+  magnitude = (F64(star.magnitude) / 100.0).to_fixed(2)
+  longitude = (F64(star.longitude) / 10.0).to_fixed(1)
+  "{magnitude} {longitude}° {(F64(star.latitude.abs()) / 10.0).to_fixed(1)}° {side}"
+}
+
+test "the printed index has every star once, numbered from the brightest in each territory" {
+  tab = open_tab("/")
+  tab.set_printing(true)
+  var all = List<Text>()
+  for figure in placed_figures(tab) {
+    rows = tab.texts(css(".chapter[data-figure={figure.name}] ol li")).map(row => row.cut(' '))
+    expect rows.map(row => row.0.to_int()) == List.filled_by(rows.size, i => some(i + 1))
+    stars = rows.map(row => Text(row.1 else ""))
+    magnitudes = stars.map(star => Text(star.cut(' ').0))
+    expect magnitudes == magnitudes.sorted()
+    all.append(stars)
+  }
+
+  expect all.sorted() == opening_atlas().sky.stars.map(printed).sorted()
+}
+
+test "the faint stars can be left out, and a chapter has the storyteller's own words" {
+  tab = open_tab("/")
+  tab.type("Name for The Duck", "Old Mother")
+  tab.type("Legend of The Duck", "She sneezed.")
+  tab.click("Print the faint stars in the index")
+  tab.set_printing(true)
+  atlas = opening_atlas()
+  expect tab.count(css(".chapter ol li")) == atlas.sky.stars.count(star => star.magnitude < 450)
+  expect tab.has_text(css(".reading-note"), "Every star down to the fourth magnitude in")
+  expect tab.texts(css(".chapter[data-figure=duck] :is(h3, .legend)"))
+    == ["Old Mother", "She sneezed."]
+
+  duck = atlas.fit_of(:duck) else panic("there's a duck")
+  in_red =
+    tab.texts(css(".chapter[data-figure=duck] .key-star")).map(row => Text(row.cut(' ').1 else ""))
+  expect in_red.sorted() == duck.stars.map(printed).sorted()
+}
+
+test "a printout has the whole plate and none of the controls, even from a zoomed chart" {
+  tab = open_tab("/")
+  tab.click("Show The Egg on the chart")
+  tab.click("Zoom in")
+  wait(1s)
+  controls = ["Search again", "Lock The Duck", "Seed", "Zoom in", "Close"]
+  expect controls.all(control => tab.is_visible(control))
+    and not tab.is_visible("Index of the Stars")
+  tab.set_printing(true)
+  expect not controls.any(control => tab.is_visible(control))
+    and tab.is_visible("Index of the Stars")
+  (paper, easel) = (tab.bounding_box(css(".when-wide .ground")), tab.bounding_box(css(".easel")))
+  expect paper.x.is_near(easel.x, 1.0) and paper.width.is_near(easel.width, 1.0)
+  expect paper.y.is_near(easel.y, 1.0) and paper.height.is_near(easel.height, 1.0)
+}
