@@ -48,3 +48,20 @@ test "with nothing chosen, both hemispheres are uncharted" {
   expect tab.texts(css(".uncharted")) == ["The Uncharted North", "The Uncharted South"]
   expect tab.is_visible("Choose a figure from the kit, and it will be looked for.")
 }
+
+test "on a phone the hemispheres are stacked, and nothing runs off the side" {
+  tab = open_tab("/")
+  tab.resize(360, 740)
+  tab.click("Show The Egg on the chart")
+  [north, south] = tab.bounding_boxes(css(".hemisphere .night")) else panic("there are two")
+  expect south.y > north.y + north.height and north.width > 300.0
+  for part in [".inspector", ".toolbar .primary"] {
+    box = tab.bounding_box(css(part))
+    expect box.x >= 0.0 and box.x + box.width <= 360.0 and box.y + box.height <= 740.0
+  }
+
+  expect not tab.overflows_horizontally(css("html"))
+  tab.click("Close")
+  tab.click("Star index")
+  expect not tab.overflows_horizontally(css("html"))
+}

@@ -72,10 +72,10 @@ test "a star that's chosen in the index is ringed on the chart, at the place tha
   expect tab.texts(css(".pointer")) == ["3 Anatis"] and tab.is_disabled("Zoom out")
   row = tab.texts(css(".star-index tbody tr:nth-child(3) td"))
   [longitude, latitude] =
-    row[4..].map(cell => cell.cut_text("°").0.to_float() else 0.0) else panic("there are two")
+    row[3..5].map(cell => cell.cut_text("°").0.to_float() else 0.0) else panic("there are two")
   at = polar(
     450.0 - 5.0 * latitude,
-    if row[5].ends_with("N") { longitude } else { 180.0 - longitude },
+    if row[4].ends_with("N") { longitude } else { 180.0 - longitude },
   )
   expect tab.attribute(css(".pointer"), "transform")
     == "translate({at.x.round_to(1)} {at.y.round_to(1)})"

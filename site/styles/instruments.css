@@ -24,7 +24,7 @@
 
 .instruments h2 small { color: var(--muted-foreground); font: 0.78rem var(--font-sans) }
 
-.tiles { display: grid; grid-template-columns: repeat(auto-fill, minmax(3.1rem, 1fr)); gap: 0.25rem }
+.tiles { display: grid; grid-template-columns: repeat(5, minmax(0, 1fr)); gap: 0.25rem }
 
 .tile {
   --ink: #8d97ad;

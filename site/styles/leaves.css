@@ -43,7 +43,8 @@
 
 .leaves [role="tab"] { font: 1.15rem var(--serif) }
 .leaves [role="tabpanel"] { min-height: 70dvh; padding-top: 1rem }
-.star-index td { white-space: nowrap }
+.star-index :is(td, td button) { white-space: nowrap }
+.star-index :is(td, th):first-child { text-align: start }
 
 .frontispiece { display: flex; flex-wrap: wrap; align-items: end; gap: 0.75rem 1rem; margin-bottom: 1rem }
 .frontispiece .title-field { flex: 1 1 16rem }

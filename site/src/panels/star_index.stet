@@ -25,10 +25,10 @@ Row is fields.Fields
 const columns: List<data_table.Column> = [
   column("position", "Star", searchable: false, also_shows: ["star"]),
   column("territory", "Territory", filter: true),
-  column("part", "Place in the figure", sortable: false),
   column("magnitude", "Magnitude", numeric: true, searchable: false),
   column("longitude", "Longitude", numeric: true, searchable: false),
   column("latitude", "Latitude", numeric: true, searchable: false),
+  column("part", "Place in the figure", sortable: false),
 ]
 
 pub view StarIndex() {

@@ -43,8 +43,8 @@ test "the index begins with the stars inside the Duck's border, from the brighte
 
   expect cells(tab, 1) == List.filled_by(25, i => "{i + 1} Anatis")
   expect cells(tab, 2).all(name => name == "The Duck")
-  expect cells(tab, 4) == expected.map(star => (F64(star.magnitude) / 100.0).to_fixed(2))
-  (longitudes, latitudes) = (cells(tab, 5), cells(tab, 6))
+  expect cells(tab, 3) == expected.map(star => (F64(star.magnitude) / 100.0).to_fixed(2))
+  (longitudes, latitudes) = (cells(tab, 4), cells(tab, 5))
   for i, star in expected {
     expect distance(place_of(longitudes[i], latitudes[i]), star.point()) < 0.01
   }
@@ -59,8 +59,8 @@ test "the index begins with the stars inside the Duck's border, from the brighte
 test "the star at a key point is described by its part, and is the one that's ringed" {
   tab = open_index()
   search(tab, "ladle hook")
-  expect cells(tab, 3) == ["the hook"]
-  expect distance(place_of(cells(tab, 5)[0], cells(tab, 6)[0]), stars_of(tab, :ladle)[0]) < 0.1
+  expect cells(tab, 6) == ["the hook"]
+  expect distance(place_of(cells(tab, 4)[0], cells(tab, 5)[0]), stars_of(tab, :ladle)[0]) < 0.1
 }
 
 test "the index follows a figure's new name, and can be searched by a star's" {
@@ -75,6 +75,6 @@ test "sorted by magnitude, the index begins with the brightest star in the sky" 
   tab = open_index()
   tab.click(css("th button", text: "Magnitude"))
   brightest = opening_atlas().sky.stars.map(star => star.magnitude).min() else 0
-  expect cells(tab, 4)[0] == (F64(brightest) / 100.0).to_fixed(2)
+  expect cells(tab, 3)[0] == (F64(brightest) / 100.0).to_fixed(2)
   expect cells(tab, 1)[0].starts_with("1 ")
 }

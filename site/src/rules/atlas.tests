@@ -1,10 +1,10 @@
 import ./helpers { rough_fit, usual_recipe }
 import ./plane { point }
-import ./star
+import ./star { Star }
 
 fn duck() -> Fit { rough_fit(Sky(usual_recipe), :duck, point(-150.0, -150.0)) }
 
-fn with_star(fit: Fit, index: Int, star: star.Star) -> Fit {
+fn with_star(fit: Fit, index: Int, star: Star) -> Fit {
   var changed = fit
   changed.stars[index] = star
   changed
@@ -20,7 +20,7 @@ test "a fit is placed only if it passes the limit" {
 test "a star that has been nudged, however slightly, is refused" {
   var atlas = Atlas(Sky(usual_recipe), 30)
   star = duck().stars[2]
-  expect not atlas.place(with_star(duck(), 2, star.Star { ..star, latitude: star.latitude - 1 }))
+  expect not atlas.place(with_star(duck(), 2, Star { ..star, latitude: star.latitude - 1 }))
 }
 
 test "each key point needs a bright star of its own, in the same hemisphere" {
