@@ -68,8 +68,12 @@
   .territory.spotlit .wash { fill-opacity: 0.22; stroke: var(--red); stroke-width: 9; stroke-opacity: 0.85 }
 }
 
-@media (prefers-reduced-motion: no-preference) {
+/* A new find shows its stars first, and then its drawing is inked in round them. */
+@media screen and (prefers-reduced-motion: no-preference) {
+  .plate .figure > path { animation: appear 0.25s calc(var(--turn) * 12ms) backwards }
+  .plate .figure .engraving { animation: appear 0.55s calc(0.3s + var(--turn) * 20ms) ease-out backwards }
   .pointer .ripple { animation: ripple 1.3s ease-out 4 }
 }
 
+@keyframes appear { from { opacity: 0 } }
 @keyframes ripple { to { scale: 6; opacity: 0; stroke-width: 0.5 } }

@@ -24,7 +24,7 @@ pub view PlacedFigure(fit: Fit) {
   points = fit.points()
   sketch = fit.figure.sketch()
 
-  <g class="figure" data-figure={fit.figure.name}>
+  <g class="figure" data-figure={fit.figure.name} style.--turn="{Int(fit.figure)}">
     <Engraving cuts={@cuts} tints={sketch.tints}/>
     <path
       class="links"

@@ -17,7 +17,10 @@ pub view HemisphereChart(hemisphere: Hemisphere) {
       <Territories hemisphere={hemisphere}/>
     </g>
     <Graticule/>
-    for fit in workshop.fits if fit.hemisphere() == hemisphere { <PlacedFigure fit={fit}/> }
+    // A figure that has moved to other stars is drawn afresh, so it's seen to be inked in.
+    for fit in workshop.fits if fit.hemisphere() == hemisphere key (fit.figure, fit.stars) {
+      <PlacedFigure fit={fit}/>
+    }
     <Rim hemisphere={hemisphere}/>
     <Stars hemisphere={hemisphere}/>
     <Numbers hemisphere={hemisphere}/>

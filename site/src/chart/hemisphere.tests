@@ -1,5 +1,5 @@
 import test_tabs { open_tab }
-import ../reading { drawn_runs, middle_of }
+import ../reading { drawn_runs, middle_of, placed_figures, stars_of }
 import ../rules/plane { distance, point }
 import ../rules/opening { opening_atlas }
 
@@ -21,4 +21,20 @@ test "every star is drawn once, where its longitude and latitude say, with its c
       }
     }
   }
+}
+
+test "each drawing is bent onto its stars, which are bright ones that the chart shows" {
+  tab = open_tab("/")
+  tab.click("Search again")
+  signs = ["north", "south"].flat_map(side => {
+    [1, 2, 3, 4].flat_map(class => drawn_runs(tab, ".{side} .stars.class-{class}"))
+  })
+
+  for figure in placed_figures(tab) {
+    expect stars_of(tab, figure).all(at => signs.any(sign => distance(middle_of(sign), at) < 0.15))
+  }
+
+  // Four of the egg's key points are on its shell, which is its first stroke.
+  shell = drawn_runs(tab, ".plate .figure[data-figure=egg] .body")[0]
+  expect stars_of(tab, :egg)[..4].all(star => shell.any(at => distance(at, star) < 0.15))
 }
