@@ -9,6 +9,7 @@ import ./panels/printout { Printout }
 import ./panels/report { Report }
 import ./panels/settings { Settings }
 import ./panels/toolbar { Toolbar }
+import ./sharing { Offer }
 import ./telling
 
 view Page() {
@@ -30,5 +31,6 @@ view Page() {
     </main>
     <aside class="instruments" aria-label="Instruments"><Kit/><Settings/></aside>
     <toasts.ToastList/>
+    <Offer/>
   </div>
 }

@@ -6,6 +6,7 @@ import ./rules/tale { Coloring, Tale }
 live saved = storage.slot("tale", Tale {})
 
 pub live tale = @saved.value
+pub live has_saved = @saved.found is not none
 
 pub fn name_of(figure: Figure) -> Text { @tale.name_of(figure) }
 
@@ -18,3 +19,5 @@ pub fn set_prints_faint_stars(prints: Bool) { @saved.change(it => it.prints_fain
 pub fn set_name(figure: Figure, name: Str) { @saved.change(it => it.names[figure] = name) }
 
 pub fn set_legend(figure: Figure, legend: Str) { @saved.change(it => it.legends[figure] = legend) }
+
+pub fn take_over(tale: Tale) { @saved.set(tale) }

@@ -31,6 +31,7 @@ pub live chosen = Figure.all.filter(figure => @atlas.chosen.has(figure))
 pub live unplaced = @chosen.filter(figure => @atlas.fit_of(figure) is none)
 pub live unlocked = @chosen.filter(figure => not is_locked(figure))
 
+pub live has_saved = @saved.found is not none
 pub live can_undo = @history.can_undo()
 pub live can_redo = @history.can_redo()
 
@@ -65,6 +66,13 @@ pub fn resettle(recipe: Recipe, limit: Limit) -> List<Figure> {
   variation = fresh_variation()
   change(atlas => atlas = finding.carried_to(atlas, Sky(recipe), limit, variation))
   were_locked.filter(figure => not is_locked(figure))
+}
+
+// The history is dropped, since Undo couldn't bring back the tale that went with it.
+pub fn take_over(record: Record) {
+  @atlas = record.restore()
+  @history.clear()
+  save()
 }
 
 pub fn undo() {

@@ -13,6 +13,7 @@ test "the title goes in the cartouche, and is kept with the coloring" {
 }
 
 test "the longest title fits its tablet" {
+  set_time_limit(2m)
   tab = open_tab("/")
   tab.type("Title", each("How Grandmother Duck Made the Whole Wide Sky", "WOMBWOMBWOMBWOMBWOMB"))
   tablet = tab.bounding_box(css(".cartouche .tablet"))

@@ -1,6 +1,7 @@
 // The buttons along the top of the page, and the page's keys.
 import icons { Icon }
 import widgets/shortcuts { Command }
+import ../sharing
 import ../spotlight
 import ../workshop
 
@@ -40,7 +41,10 @@ pub view Toolbar() {
     >
       <Icon name={icons.redo_2}/>
     </button>
-    <button class="print" aria-label="Print" on.click={Window.print()}>
+    <button aria-label="Copy link" on.click={sharing.copy_link()}>
+      <Icon name={icons.link}/><span class="wide-only">"Copy link"</span>
+    </button>
+    <button aria-label="Print" on.click={Window.print()}>
       <Icon name={icons.printer}/><span class="wide-only">"Print"</span>
     </button>
     <button

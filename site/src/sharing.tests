@@ -1,0 +1,46 @@
+import test_tabs { BrowserTab, open_tab }
+import ./reading { stars_of }
+
+with test_tabs
+
+fn link_from(tab: BrowserTab) -> Text {
+  tab.click("Copy link")
+  "/#{tab.copied()?.cut('#').1 else ""}"
+}
+
+fn storyteller() -> BrowserTab {
+  tab = open_tab("/", browser: "storyteller")
+  tab.click("Scatter a new sky")
+  tab.type("Name for The Duck", "Ōdō")
+  tab.click("Lock Ōdō")
+  tab
+}
+
+test "a friend who opens the link has the same figures, locks and names, and can go on from there" {
+  sender = storyteller()
+  friend = open_tab(link_from(sender), browser: "friend")
+  expect stars_of(friend, :duck) == stars_of(sender, :duck)
+  expect friend.attribute("Lock Ōdō", "aria-pressed") == "true"
+  friend.click("Harp")
+  friend.reload()
+  expect friend.is_visible("15 of 20 chosen") and not friend.is_visible("Replace mine")
+}
+
+test "a link replaces someone's own atlas only if they agree" {
+  set_time_limit(2m)
+  link = link_from(storyteller())
+  friend = open_tab("/", browser: "friend")
+  friend.type("Name for The Duck", "Mine")
+  friend.visit(link)
+  friend.click("Cancel")
+  expect friend.value("Name for The Duck") == "Mine" and friend.value("Seed") == "first light"
+  open_tab(link, browser: "friend").click("Replace mine")
+  expect friend.value("Name for The Duck") == "Ōdō" and friend.value("Seed") != "first light"
+}
+
+test "a link that was cut short says so, and changes nothing" {
+  tab = storyteller()
+  seed = tab.value("Seed")
+  tab.visit(link_from(tab).first_bytes(200))
+  expect tab.is_visible("That link is damaged, or was cut short.") and tab.value("Seed") == seed
+}
