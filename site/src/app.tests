@@ -65,3 +65,8 @@ test "on a phone the hemispheres are stacked, and nothing runs off the side" {
   tab.click("Star index")
   expect not tab.overflows_horizontally(css("html"))
 }
+
+test "random use never breaks the page" {
+  set_time_limit(3m)
+  open_tab("/").run_random_steps(40)
+}

@@ -80,3 +80,12 @@ test "a star that's chosen in the index is ringed on the chart, at the place tha
   expect tab.attribute(css(".pointer"), "transform")
     == "translate({at.x.round_to(1)} {at.y.round_to(1)})"
 }
+
+test "showing a figure from far down the page brings the whole chart and its card into view" {
+  tab = open_tab("/")
+  tab.resize(1280, 720)
+  tab.click("Show The Fox on the chart")
+  wait(1s)
+  masthead = tab.bounding_box(css(".masthead"))
+  expect tab.bounding_box(css(".inspector")).y >= masthead.y + masthead.height
+}

@@ -49,4 +49,4 @@
 .frontispiece { display: flex; flex-wrap: wrap; align-items: end; gap: 0.75rem 1rem; margin-bottom: 1rem }
 .frontispiece .title-field { flex: 1 1 16rem }
 .frontispiece input { font: 1.1rem var(--serif) }
-.frontispiece .depth { min-height: 2.25rem; align-items: center; font-weight: 400 }
+.frontispiece .depth { margin-bottom: 0.4rem; font-weight: 400 }

@@ -19,6 +19,7 @@
   }
 
   .easel { width: 100%; max-width: none }
+  #spotlit { scroll-margin: 35dvh 0 45dvh }
   .inspector { position: fixed; inset: auto 0.5rem 4.5rem; z-index: 4; width: auto; max-width: 29rem; margin: auto; translate: none }
   .toasts { --toasts-inset: auto 0.5rem 4.5rem auto }
 

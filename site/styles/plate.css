@@ -61,7 +61,7 @@
 .numbers.faint text { font-size: 8px }
 .pointer circle { fill: none; stroke: var(--red); stroke-width: 4 }
 .pointer text { fill: var(--red); font-size: 30px; font-weight: 600; stroke: var(--night); stroke-width: 9; paint-order: stroke }
-#spotlit { scroll-margin: 40dvh }
+#spotlit { scroll-margin: 100dvh 0 2rem }
 
 @media screen {
   .territory:hover .wash { fill-opacity: 0.16 }

@@ -1,6 +1,9 @@
 import ./band { Band }
+import ./footprint { footprint_of }
 import ./helpers { full_atlas, usual_recipe }
-import ./sky { Recipe }
+import ./opening { opening_atlas }
+import ./record { record_of }
+import ./sky { Density, Recipe }
 
 test "the whole kit finds a place at the usual settings" {
   atlas = full_atlas(recipe: Recipe { ..usual_recipe, seed: "sky {each(0..6)}" })
@@ -64,4 +67,36 @@ test "a figure that has the sky to itself keeps turning up in new places" {
   }
 
   expect places.size >= 10
+}
+
+type Step =
+  | search
+  | lock(Figure)
+  | add(Figure)
+  | remove(Figure)
+  | set_density(Density)
+  | set_limit(Limit)
+
+test "however an atlas is worked on, its drawings keep apart and it can be saved" (
+  steps: [Step; 5],
+) {
+  set_time_limit(3m)
+  var atlas = opening_atlas()
+  for variation, step in steps {
+    match step {
+      :search => search_again(edit atlas, Figure.all, variation)
+      :lock(figure) => atlas.lock(figure)
+      :add(figure) => choose(edit atlas, figure, variation)
+      :remove(figure) => put_away(edit atlas, figure)
+      :set_density(density) =>
+        atlas = carried_to(atlas, Sky(Recipe { ..usual_recipe, density }), atlas.limit, variation)
+      :set_limit(limit) => atlas = carried_to(atlas, atlas.sky, limit, variation)
+    }
+  }
+
+  expect record_of(atlas).restore() == atlas
+  for a in atlas.fits {
+    neighbors = atlas.fits.filter(b => b != a and b.hemisphere() == a.hemisphere())
+    expect neighbors.all(b => footprint_of(a).is_clear_of(footprint_of(b), 10.0))
+  }
 }
