@@ -14,6 +14,11 @@ pub type Atlas {
 }
   // A figure stands on bright stars of this very sky, and passes the distortion limit.
   claim every fit in @fits { stands_in(fit, @sky) and fit.distortion() <= @limit * 10 }
+  // Whatever `stands_in` may say, no figure has a star that was moved, made up or brightened for
+  // it.
+  claim every fit in @fits {
+    every star in fit.stars { @sky.stars.has(star) and star.magnitude < 450 }
+  }
   // No figure is placed twice, and no star serves two figures.
   claim every i, a in @fits {
     every j, b in @fits { i == j or are_apart(a, b) }
