@@ -1,6 +1,6 @@
 // The figures' names and the stars' numbers.
 import ../drawing/glyphs { glyph_radius }
-import ../drawing/labels { Label, place_labels }
+import ../drawing/labels { Label, place_labels, width_in_ems }
 import ../rules/catalog { Entry }
 import ../rules/index { designation }
 import ../rules/plane { polar }
@@ -33,7 +33,7 @@ view Name(label: Label) {
     <Padlock
       figure={label.figure}
       name={label.name}
-      x={3.7 * F64(label.figure.latin.size) + 3.0}
+      x={(4.9 * width_in_ems(label.figure.latin) + 3.0).round()}
       y={13.0}
     />
   </g>

@@ -73,9 +73,11 @@ fn spots_round(fit: Fit, half: Point) -> List<Point> {
 }
 
 // A sample of the points on a figure's lines. Much of its footprint is empty, and can take a name.
+// Its stars and their numbers matter more than any line, so each counts as a whole patch of points.
 fn ink_of(fit: Fit) -> List<Point> {
   points = traced_points(fit.figure.sketch())
-  fit.bend(points.chunks(4).map(four => four[0]))
+  stars = fit.points().flat_map(at => box_points(at + point(5.0, -5.0), point(11.0, 11.0)))
+  stars + fit.bend(points.chunks(4).map(four => four[0]))
 }
 
 fn Label.covers(self, at: Point) -> Bool {

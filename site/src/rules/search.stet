@@ -42,7 +42,7 @@ const attempts = [
 pub data Request { figure: Figure, limit: Limit, company: Int, former: Fit? = none }
 
 // What's left of a hemisphere, around the figures that it has.
-data Room { taken: List<Footprint>, free: StarGrid }
+data Room { taken: List<Footprint>, free: StarGrid, density: Int }
 
 data Candidate { fit: Fit, cost: F64 }
 
@@ -74,7 +74,7 @@ fn room_in(hemisphere: Hemisphere, sky: Sky, placed: [Fit]) -> Room {
   bright = sky.stars.filter(star => star.is_bright() and star.hemisphere() == hemisphere)
   spots = bright.map(star => Spot { star, at: star.point() })
   free = spots.filter(spot => not taken.any(footprint => footprint.distance_to(spot.at) < gap))
-  Room { taken, free: StarGrid(free) }
+  Room { taken, free: StarGrid(free), density: sky.recipe.density }
 }
 
 fn Room.has_space_for(self, fit: Fit) -> Bool {
@@ -114,7 +114,7 @@ fn candidates(
       missed = misfit(keys, spots.map(spot => spot.at))
       if to_distortion(missed) > request.limit * 10 { continue }
       fit = Fit { figure: request.figure, is_mirrored, stars: spots.map(spot => spot.star) }
-      waste = room.slack_at(pose.apply(point(50.0, 50.0))) * thrift(request.company)
+      waste = room.slack_at(pose.apply(point(50.0, 50.0))) * thrift(request.company, room.density)
       found.push(Candidate { fit, cost: ugliness(fit, missed, pose) + waste + whim * rng.float() })
     }
   }
@@ -130,8 +130,11 @@ fn ugliness(fit: Fit, missed: F64, pose: Pose) -> F64 {
   100.0 * missed + 3.0 * magnitude + lean / 45.0
 }
 
-// What a unit of slack costs. A few figures can spread out, but a crowd has to pack in snugly.
-fn thrift(company: Int) -> F64 { F64(max(company - 9, 0)) * 0.016 }
+// What a unit of slack costs. A few figures can spread out, but a crowd has to pack in snugly,
+// unless the stars are so dense that any gap will hold a figure.
+fn thrift(company: Int, density: Int) -> F64 {
+  F64(max(company - 9, 0)) * 0.016 * min(1.0, 1400.0 / F64(density)).powi(3)
+}
 
 // Every pose of about this scale that puts the two farthest key points on stars.
 fn poses(free: StarGrid, keys: [Point], scale: F64, lean: F64) -> List<Pose> {
