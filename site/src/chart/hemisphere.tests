@@ -1,4 +1,4 @@
-import test_tabs { open_tab }
+import test_tabs { css, open_tab }
 import ../reading { drawn_runs, middle_of, placed_figures, stars_of }
 import ../rules/plane { distance, point }
 import ../rules/opening { opening_atlas }
@@ -37,4 +37,23 @@ test "each drawing is bent onto its stars, which are bright ones that the chart 
   // Four of the egg's key points are on its shell, which is its first stroke.
   shell = drawn_runs(tab, ".plate .figure[data-figure=egg] .body")[0]
   expect stars_of(tab, :egg)[..4].all(star => shell.any(at => distance(at, star) < 0.15))
+}
+
+test "a figure's lines join its ringed stars, and the brightest in each territory is numbered 1" {
+  tab = open_tab("/")
+  ladle = stars_of(tab, :ladle)
+  expect drawn_runs(tab, ".plate .figure[data-figure=ladle] .links") == [ladle + [ladle[3]]]
+  expect tab.texts(css(".numbers text")).count(number => number == "1") == 14
+}
+
+test "the band is drawn where its settings say" {
+  tab = open_tab("/")
+
+  // It rises at 40° and is tilted 62°, so it's 28° from the north pole at 130°, and from the south
+  // pole at 310°. That's 140 units on the chart.
+  for (side, top) in [("north", point(-90.0, 107.0)), ("south", point(-90.0, -107.0))] {
+    dots = drawn_runs(tab, ".{side} .stipple").map(dot => dot[0])
+    expect dots.count(at => distance(at, top) < 40.0) > 50
+    expect dots.count(at => distance(at, -top) < 40.0) == 0
+  }
 }

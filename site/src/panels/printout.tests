@@ -62,3 +62,22 @@ test "a printout has the whole plate and none of the controls, even from a zoome
   expect paper.x.is_near(easel.x, 1.0) and paper.width.is_near(easel.width, 1.0)
   expect paper.y.is_near(easel.y, 1.0) and paper.height.is_near(easel.height, 1.0)
 }
+
+test "a chapter's preface agrees with its card, and the colophon gives the settings" {
+  tab = open_tab("/")
+  tab.type("Distortion limit", "21")
+  facts = tab.texts(css(".constellation[data-figure=egg] .facts p"))
+  tab.set_printing(true)
+  expect tab.texts(css(".chapter[data-figure=egg] .whereabouts"))
+    == ["{facts[0]} · bent {facts[1].words().list()[1]}"]
+  expect tab.texts(css(".colophon")) == [
+    "Scattered from the seed “first light” at a density of 1,400. The milky band is tilted 62° and "
+      + "rises at 40°. No figure is bent by more than 21%, and no star was moved.",
+  ]
+
+  egg = opening_atlas().fit_of(:egg) else panic("there's an egg")
+  rows = tab.texts(css(".chapter[data-figure=egg] ol li"))
+  row = rows.filter(text => text.ends_with(printed(egg.stars[4])))[0]
+  expect tab.texts(css(".chapter[data-figure=egg] ul li"))
+    .has("{row.cut(' ').0} Ovi the first crack")
+}
