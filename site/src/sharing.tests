@@ -38,6 +38,14 @@ test "a link replaces someone's own atlas only if they agree" {
   expect friend.value("Name for The Duck") == "Ōdō" and friend.value("Seed") != "first light"
 }
 
+test "a single lock is work enough to be asked about" {
+  tab = open_tab("/")
+  link = link_from(tab)
+  tab.click("Lock The Egg")
+  tab.visit(link)
+  expect tab.is_visible("Replace mine")
+}
+
 test "a link that was cut short says so, and changes nothing" {
   tab = storyteller()
   seed = tab.value("Seed")

@@ -22,6 +22,13 @@ test "what has been undone stays undone after a reload" {
   expect placed_figures(tab).has(:duck)
 }
 
+test "what has been redone is kept too" {
+  tab = open_tab("/")
+  for button in ["Duck", "Undo", "Redo"] { tab.click(button) }
+  tab.reload()
+  expect not placed_figures(tab).has(:duck)
+}
+
 test "two tabs work on one atlas, and neither can undo the other's change" {
   (first, second) = (open_tab("/"), open_tab("/"))
   first.click("Duck")
