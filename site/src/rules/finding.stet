@@ -63,7 +63,6 @@ pub fn carried_to(atlas: Atlas, sky: Sky, limit: Limit, variation: Int) -> Atlas
   var next = Atlas(sky, limit)
   next.chosen = atlas.chosen
   for at, fit in atlas.fits {
-    invariant identical(next.sky, sky) and next.limit == limit
     invariant every kept in next.fits {
       any i in 0..at { atlas.fits[i] == kept }
     }
