@@ -2,6 +2,7 @@
 import icons { Icon }
 import widgets/shortcuts
 import widgets/toasts
+import widgets/tooltips
 import ./panels/easel { Easel }
 import ./panels/kit { Kit }
 import ./panels/leaves { Leaves }
@@ -31,6 +32,7 @@ view Page() {
     </main>
     <aside class="instruments" aria-label="Instruments"><Kit/><Settings/></aside>
     <toasts.ToastList/>
+    <tooltips.Tooltips/>
     <Offer/>
   </div>
 }

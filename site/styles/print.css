@@ -7,7 +7,7 @@
 @media print {
   .desk { display: block; min-height: 0; background: none }
   .desk > main { padding: 0 }
-  .masthead, .instruments, .leaves, .inspector, .toasts, .easel button { display: none }
+  .masthead, .instruments, .leaves, .inspector, .toasts, .floating-panel, .easel button { display: none }
   .padlock, .pointer, .numbers.faint { visibility: hidden }
   .label .latin { translate: none }
 

@@ -12,6 +12,7 @@ pub view Padlock(figure: Figure, name: Str, x: F64, y: F64) {
     tabindex="0"
     aria-label="Lock {name}"
     aria-pressed={is_locked}
+    data-tip={if is_locked { "Unlock" } else { "Lock in place" }}
     on.click={workshop.toggle_lock(figure)}
     on.keydown.enter={workshop.toggle_lock(figure)}
     on.keydown.space.prevent={workshop.toggle_lock(figure)}

@@ -20,7 +20,7 @@ pub view Constellations() {
         <button
           class="icon small"
           aria-label="Show {telling.name_of(figure)} on the chart"
-          title="Show on the chart"
+          data-tip="Show on the chart"
           disabled={workshop.unplaced.has(figure)}
           on.click={spotlight.visit_figure(figure)}
         >

@@ -74,7 +74,7 @@ view Seed() {
     <button
       class="icon"
       aria-label="Scatter a new sky"
-      title="Scatter a new sky"
+      data-tip="Scatter a new sky"
       on.click={sow(random_seed())}
     >
       <Icon name={icons.dices}/>

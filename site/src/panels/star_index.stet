@@ -41,7 +41,7 @@ pub view StarIndex() {
       match field {
         "position" => <button
           class="link"
-          title="Show on the chart"
+          data-tip="Show on the chart"
           on.click={spotlight.visit_star(row.id)}
         >
           {row.star}

@@ -26,7 +26,8 @@ pub view Toolbar() {
     <button
       class="ghost icon"
       aria-label="Undo"
-      title="Undo"
+      data-tip="Undo"
+      data-tip-keys="Ctrl+Z"
       disabled={not workshop.can_undo}
       on.click={workshop.undo()}
     >
@@ -35,7 +36,8 @@ pub view Toolbar() {
     <button
       class="ghost icon"
       aria-label="Redo"
-      title="Redo"
+      data-tip="Redo"
+      data-tip-keys="Ctrl+Shift+Z"
       disabled={not workshop.can_redo}
       on.click={workshop.redo()}
     >
