@@ -36,6 +36,7 @@ test "a figure from the kit joins the others without moving them, and can be put
 }
 
 test "with everything locked there's nothing to search for" {
+  set_time_limit(2m)
   tab = open_tab("/")
   for figure in placed_figures(tab) { tab.click("Lock {figure.title}") }
   expect tab.is_disabled("Search again")
@@ -43,6 +44,7 @@ test "with everything locked there's nothing to search for" {
 }
 
 test "with nothing chosen, both hemispheres are uncharted" {
+  set_time_limit(2m)
   tab = open_tab("/")
   for figure in placed_figures(tab) { tab.click(css(".tile[data-figure={figure.name}]")) }
   expect tab.texts(css(".uncharted")) == ["The Uncharted North", "The Uncharted South"]

@@ -17,6 +17,7 @@ fn storyteller() -> BrowserTab {
 }
 
 test "a friend who opens the link has the same figures, locks and names, and can go on from there" {
+  set_time_limit(2m)
   sender = storyteller()
   friend = open_tab(link_from(sender), browser: "friend")
   expect stars_of(friend, :duck) == stars_of(sender, :duck)

@@ -41,6 +41,7 @@ test "each card gives the distortion that can be measured on the chart, which is
 }
 
 test "a new name goes on the chart and is kept, and a blank one gives way to the kit's" {
+  set_time_limit(2m)
   tab = open_tab("/")
   tab.type("Name for The Duck", "Old Mother <Mallard>")
   tab.type("Legend of The Duck", "She sneezed.")

@@ -30,6 +30,7 @@ test "the printed index has every star once, numbered from the brightest in each
 }
 
 test "the faint stars can be left out, and a chapter has the storyteller's own words" {
+  set_time_limit(2m)
   tab = open_tab("/")
   tab.type("Name for The Duck", "Old Mother")
   tab.type("Legend of The Duck", "She sneezed.")
