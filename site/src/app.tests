@@ -35,6 +35,16 @@ test "a figure from the kit joins the others without moving them, and can be put
   expect not placed_figures(tab).has(:harp) and tab.count(css(".territory")) == 14
 }
 
+test "putting the Egg away leaves the Duck locked" {
+  tab = open_tab("/")
+  duck = stars_of(tab, :duck)
+  tab.click("Lock The Duck")
+  tab.click("Egg")
+  expect tab.attribute("Lock The Duck", "aria-pressed") == "true"
+  tab.click("Search again")
+  expect stars_of(tab, :duck) == duck and not placed_figures(tab).has(:egg)
+}
+
 test "with everything locked there's nothing to search for" {
   set_time_limit(2m)
   tab = open_tab("/")

@@ -87,3 +87,13 @@ test "a strict limit unlocks what bends too far, and says that figures are missi
   tab.press("ctrl+z")
   expect tab.value("Distortion limit") == "18" and placed_figures(tab).size == 14
 }
+
+test "the figures that a strict limit left out are searched for when it's eased" {
+  tab = open_tab("/")
+  figures = placed_figures(tab)
+  tab.type("Distortion limit", "4")
+  expect placed_figures(tab).size < 10 and tab.is_visible("14 of 20 chosen")
+  tab.reload()
+  tab.type("Distortion limit", "18")
+  expect placed_figures(tab) == figures and tab.is_visible("14 of 20 chosen")
+}

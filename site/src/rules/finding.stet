@@ -16,10 +16,18 @@ spec fn respects(before: Atlas, after: Atlas) -> Bool {
     }
 }
 
+// A chosen figure is either in the sky, or has just been looked for.
+spec fn is_seen_to(figure: Figure, atlas: Atlas) -> Bool {
+  not atlas.chosen.has(figure)
+    or (any fit in atlas.fits { fit.figure == figure })
+    or any search.find(_, _, request, _) returned _ { request.figure == figure }
+}
+
 // Finds new places for these figures, apart from any that are locked.
 pub fn search_again(edit atlas: Atlas, figures: [Figure], variation: Int) {
-  claim respects(old atlas, atlas)
+  claim respects(old atlas, atlas) and identical(atlas.chosen, old atlas.chosen)
   claim every fit in old atlas.fits { figures.has(fit.figure) or atlas.fits.has(fit) }
+  claim every figure in figures { is_seen_to(figure, atlas) }
 
   former = copy atlas.fits
   for figure in figures { atlas.lift(figure) }
@@ -30,14 +38,26 @@ pub fn search_again(edit atlas: Atlas, figures: [Figure], variation: Int) {
 pub fn choose(edit atlas: Atlas, figure: Figure, variation: Int) {
   claim respects(old atlas, atlas)
   claim every fit in old atlas.fits { atlas.fits.has(fit) }
+  claim is_seen_to(figure, atlas)
+  claim every other: Figure {
+    atlas.chosen.has(other) == (other == figure or (old atlas.chosen).has(other))
+  }
 
   _ = atlas.chosen.add(figure)
   place_missing(edit atlas, [figure], [], variation)
 }
 
+// The figure loses its place and its lock, and the others keep theirs.
 pub fn put_away(edit atlas: Atlas, figure: Figure) {
-  claim identical(atlas.sky, old atlas.sky)
+  claim identical(atlas.sky, old atlas.sky) and atlas.limit == old atlas.limit
   claim atlas.fits == (old atlas.fits).filter(fit => fit.figure != figure)
+  claim every other: Figure {
+    atlas.locked.has(other) == (other != figure and (old atlas.locked).has(other))
+  }
+
+  claim every other: Figure {
+    atlas.chosen.has(other) == (other != figure and (old atlas.chosen).has(other))
+  }
 
   atlas.unlock(figure)
   atlas.lift(figure)
@@ -52,12 +72,19 @@ spec fn survives(fit: Fit, sky: Sky, limit: Limit) -> Bool {
 // its stars and passes the limit. The others are searched for afresh.
 pub fn carried_to(atlas: Atlas, sky: Sky, limit: Limit, variation: Int) -> Atlas {
   claim identical(result.sky, sky) and result.limit == limit
+  claim identical(result.chosen, atlas.chosen)
+  claim every figure: Figure { is_seen_to(figure, result) }
   claim every fit in atlas.fits {
     if survives(fit, sky, limit) { result.fits.has(fit) }
   }
 
   claim every fit in atlas.fits {
     if survives(fit, sky, limit) and atlas.locked.has(fit.figure) { result.locked.has(fit.figure) }
+  }
+
+  // A lock never passes to a place that she didn't lock.
+  claim every fit in result.fits {
+    if result.locked.has(fit.figure) { atlas.fits.has(fit) and atlas.locked.has(fit.figure) }
   }
 
   var next = Atlas(sky, limit)
@@ -67,6 +94,7 @@ pub fn carried_to(atlas: Atlas, sky: Sky, limit: Limit, variation: Int) -> Atlas
       any i in 0..at { atlas.fits[i] == kept }
     }
 
+    invariant every figure in next.locked { atlas.locked.has(figure) }
     invariant every done in atlas.fits[..at] {
       if survives(done, sky, limit) { next.fits.has(done) }
     }
@@ -86,8 +114,9 @@ pub fn carried_to(atlas: Atlas, sky: Sky, limit: Limit, variation: Int) -> Atlas
 
 // Searches for each of these figures that's chosen and isn't in the sky.
 fn place_missing(edit atlas: Atlas, figures: [Figure], former: [Fit], variation: Int) {
-  claim respects(old atlas, atlas)
+  claim respects(old atlas, atlas) and identical(atlas.chosen, old atlas.chosen)
   claim every fit in old atlas.fits { atlas.fits.has(fit) }
+  claim every figure in figures { is_seen_to(figure, atlas) }
 
   var rng = numbers_for(atlas.sky.recipe.seed, :search, variation: variation)
   var missing = figures.filter(figure => atlas.chosen.has(figure) and atlas.fit_of(figure) is none)

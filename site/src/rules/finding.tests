@@ -29,6 +29,22 @@ test "a figure that's put away loses its lock, and a search doesn't bring it bac
   expect atlas.fit_of(:egg) is not none
 }
 
+test "putting one figure away leaves the others locked, chosen and where they were" {
+  var atlas = full_atlas()
+  atlas.lock(:duck)
+  others = atlas.fits.filter(fit => fit.figure != :egg)
+  put_away(edit atlas, :egg)
+  expect atlas.locked.keys() == [:duck] and atlas.fits == others
+  expect Figure.all.filter(figure => not atlas.chosen.has(figure)) == [:egg]
+}
+
+test "figures that a strict limit left out stay chosen, and are found again when it's eased" {
+  strict = carried_to(opening_atlas(), opening_atlas().sky, 4, 1)
+  expect strict.fits.size < 10 and strict.chosen == opening_atlas().chosen
+  eased = carried_to(strict, strict.sky, 18, 2)
+  expect Set.of(eased.fits.map(fit => fit.figure)) == opening_atlas().chosen
+}
+
 test "more stars, another band and a looser limit leave every figure and lock alone" {
   var atlas = full_atlas()
   atlas.lock(:ladle)
