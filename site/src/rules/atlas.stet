@@ -10,7 +10,7 @@ pub type Atlas {
   pub readonly limit: Limit,
   pub readonly fits: List<Fit> = [],
   pub readonly locked: Set<Figure> = Set(),
-  pub chosen: Set<Figure> = Set(),
+  pub readonly chosen: Set<Figure>,
 }
   // A figure stands on bright stars of this very sky, and passes the distortion limit.
   claim every fit in @fits { stands_in(fit, @sky) and fit.distortion() <= @limit * 10 }
@@ -23,7 +23,8 @@ pub type Atlas {
   claim every i, a in @fits {
     every j, b in @fits { i == j or are_apart(a, b) }
   }
-  // Only a figure that's in the sky can be locked.
+  // Only a figure that's chosen can be in the sky, and only one that's in the sky can be locked.
+  claim every fit in @fits { @chosen.has(fit.figure) }
   claim every figure in @locked {
     any fit in @fits { fit.figure == figure }
   }
@@ -40,25 +41,48 @@ spec fn are_apart(a: Fit, b: Fit) -> Bool {
   a.figure != b.figure and every star in a.stars { not b.stars.has(star) }
 }
 
-pub fn Atlas.new(take sky: Sky, limit: Limit) -> Atlas {
-  claim identical(result.sky, sky) and result.limit == limit
+pub fn Atlas.new(take sky: Sky, limit: Limit, take chosen: Set<Figure>) -> Atlas {
+  claim identical(result.sky, sky) and result.limit == limit and identical(result.chosen, chosen)
   claim result.fits.is_empty() and result.locked.is_empty()
 
-  Atlas { sky, limit }
+  Atlas { sky, limit, chosen }
 }
 
 pub fn Atlas.fit_of(self, figure: Figure) -> read Fit? {
   @fits.first_where(fit => fit.figure == figure)
 }
 
+pub fn Atlas.choose(edit self, figure: Figure) {
+  claim every other: Figure {
+    @chosen.has(other) == (other == figure or (old @chosen).has(other))
+  }
+
+  claim identical(self, Atlas { ..old self, chosen: @chosen })
+
+  _ = @chosen.add(figure)
+}
+
+pub fn Atlas.unchoose(edit self, figure: Figure) {
+  proved require every fit in @fits { fit.figure != figure }
+  claim every other: Figure {
+    @chosen.has(other) == (other != figure and (old @chosen).has(other))
+  }
+
+  claim identical(self, Atlas { ..old self, chosen: @chosen })
+
+  _ = @chosen.swap_remove(figure)
+}
+
 // This is the only way in for a figure. It returns false, and changes nothing, for a fit that would
 // break a rule.
 pub fn Atlas.place(edit self, fit: Fit) -> ignorable Bool {
   spec is_free = every other in old @fits { are_apart(other, fit) }
-  claim result == (stands_in(fit, @sky) and fit.distortion() <= @limit * 10 and is_free)
+  spec is_fair = stands_in(fit, old @sky) and fit.distortion() <= old @limit * 10
+  claim result == (@chosen.has(fit.figure) and is_fair and is_free)
   claim @fits == if result { old @fits + [fit] } else { old @fits }
   claim identical(self, Atlas { ..old self, fits: @fits })
 
+  if not @chosen.has(fit.figure) { return false }
   if not stands_in(fit, @sky) or fit.distortion() > @limit * 10 { return false }
   if @fits.any(other => clash(other, fit)) { return false }
   @fits.push(fit)

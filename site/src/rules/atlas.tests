@@ -4,6 +4,8 @@ import ./star { Star }
 
 fn duck() -> Fit { rough_fit(Sky(usual_recipe), :duck, point(-150.0, -150.0)) }
 
+fn empty_atlas(limit: Limit) -> Atlas { Atlas(Sky(usual_recipe), limit, Set.of(Figure.all)) }
+
 fn with_star(fit: Fit, index: Int, star: Star) -> Fit {
   var changed = fit
   changed.stars[index] = star
@@ -12,13 +14,21 @@ fn with_star(fit: Fit, index: Int, star: Star) -> Fit {
 
 test "a fit is placed only if it passes the limit" {
   least = Limit.of(duck().distortion().ceil_div(10)) else panic("the duck is a fair fit")
-  var strict = Atlas(Sky(usual_recipe), least - 1), lenient = Atlas(Sky(usual_recipe), least)
+  var strict = empty_atlas(least - 1), lenient = empty_atlas(least)
   expect not strict.place(duck()) and strict.fit_of(:duck) is none
   expect lenient.place(duck()) and lenient.fit_of(:duck) == duck()
 }
 
+test "a figure is placed only while it's chosen" {
+  var atlas = empty_atlas(30)
+  atlas.unchoose(:duck)
+  expect not atlas.place(duck())
+  atlas.choose(:duck)
+  expect atlas.place(duck())
+}
+
 test "a star that has been nudged, however slightly, is refused" {
-  var atlas = Atlas(Sky(usual_recipe), 30)
+  var atlas = empty_atlas(30)
   star = duck().stars[2]
   expect not atlas.place(with_star(duck(), 2, Star { ..star, latitude: star.latitude - 1 }))
 }
@@ -45,7 +55,7 @@ fn fair_fits(sky: Sky, figure: Figure) -> List<Fit> {
 test "a figure is placed once, and keeps its stars to itself" {
   (sky, first) = (Sky(usual_recipe), duck())
   (ducks, eggs) = (fair_fits(sky, :duck), fair_fits(sky, :egg))
-  var atlas = Atlas(sky, 30)
+  var atlas = empty_atlas(30)
   expect atlas.place(first)
   expect not atlas.place(ducks.filter(fit => not fit.stars.any(star => first.stars.has(star)))[0])
   expect not atlas.place(eggs.filter(fit => fit.stars.any(star => first.stars.has(star)))[0])

@@ -22,7 +22,7 @@ test "a star's territory is in its own hemisphere" {
 }
 
 test "a hemisphere with no figures is uncharted, and one figure takes the whole of its own" {
-  var atlas = Atlas(Sky(usual_recipe), 15)
+  var atlas = Atlas(Sky(usual_recipe), 15, Set())
   expect catalog(atlas).all(entry => entry.territory == :uncharted(entry.star.hemisphere()))
 
   finding.choose(edit atlas, :egg, 0)

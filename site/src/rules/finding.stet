@@ -43,7 +43,7 @@ pub fn choose(edit atlas: Atlas, figure: Figure, variation: Int) {
     atlas.chosen.has(other) == (other == figure or (old atlas.chosen).has(other))
   }
 
-  _ = atlas.chosen.add(figure)
+  atlas.choose(figure)
   place_missing(edit atlas, [figure], [], variation)
 }
 
@@ -61,7 +61,7 @@ pub fn put_away(edit atlas: Atlas, figure: Figure) {
 
   atlas.unlock(figure)
   atlas.lift(figure)
-  _ = atlas.chosen.swap_remove(figure)
+  atlas.unchoose(figure)
 }
 
 spec fn survives(fit: Fit, sky: Sky, limit: Limit) -> Bool {
@@ -87,8 +87,7 @@ pub fn carried_to(atlas: Atlas, sky: Sky, limit: Limit, variation: Int) -> Atlas
     if result.locked.has(fit.figure) { atlas.fits.has(fit) and atlas.locked.has(fit.figure) }
   }
 
-  var next = Atlas(sky, limit)
-  next.chosen = atlas.chosen
+  var next = Atlas(sky, limit, atlas.chosen)
   for at, fit in atlas.fits {
     invariant every kept in next.fits {
       any i in 0..at { atlas.fits[i] == kept }

@@ -67,7 +67,10 @@ test "a figure that can't be found anywhere else stays where it was" {
   // In so thin a sky, with so strict a limit, most figures have only the one place. They're also
   // looked for at another size now, since there are fewer of them than there were.
   var atlas = full_atlas(recipe: Recipe { ..usual_recipe, density: 600 }, limit: 8)
-  atlas.chosen = Set.of(atlas.fits.map(fit => fit.figure))
+  for figure in Figure.all {
+    if atlas.fit_of(figure) is none { put_away(edit atlas, figure) }
+  }
+
   for figure in atlas.chosen.keys() {
     search_again(edit atlas, [figure], 1)
     expect atlas.fit_of(figure) is not none
@@ -75,7 +78,7 @@ test "a figure that can't be found anywhere else stays where it was" {
 }
 
 test "a figure that has the sky to itself keeps turning up in new places" {
-  var atlas = Atlas(Sky(usual_recipe), 18), places = Set<Fit>()
+  var atlas = Atlas(Sky(usual_recipe), 18, Set()), places = Set<Fit>()
   choose(edit atlas, :duck, 0)
   for variation in 1..=12 {
     search_again(edit atlas, [:duck], variation)

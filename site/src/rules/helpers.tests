@@ -27,8 +27,7 @@ fn nearest(stars: [Star], at: Point) -> Star {
 
 // An atlas in which the whole kit has been searched for.
 pub fn full_atlas(recipe: Recipe = usual_recipe, limit: Limit = 18) -> Atlas {
-  var atlas = Atlas(Sky(recipe), limit)
-  atlas.chosen = Set.of(Figure.all)
+  var atlas = Atlas(Sky(recipe), limit, Set.of(Figure.all))
   finding.search_again(edit atlas, Figure.all, 0)
   atlas
 }

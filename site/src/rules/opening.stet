@@ -12,8 +12,7 @@ const first_figures: List<Figure> = [
 
 pub fn opening_atlas() -> Atlas {
   recipe = Recipe { seed: "first light", density: 1400, band: Band { tilt: 62, crossing: 40 } }
-  var atlas = Atlas(Sky(recipe), 18)
-  atlas.chosen = Set.of(first_figures)
+  var atlas = Atlas(Sky(recipe), 18, Set.of(first_figures))
   finding.search_again(edit atlas, Figure.all, 0)
   atlas
 }

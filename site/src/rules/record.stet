@@ -28,13 +28,12 @@ pub fn record_of(atlas: Atlas) -> Record {
 
 // A record may have been edited by hand, so each find has to earn its place as a new one would.
 pub fn Record.restore(self) -> Atlas {
-  var atlas = Atlas(Sky(@recipe), @limit)
-  atlas.chosen = Set.of(@chosen)
+  var atlas = Atlas(Sky(@recipe), @limit, Set.of(@chosen))
   stars_by_id = Map.of(atlas.sky.stars, star => (star.id, star))
   for find in @finds {
     stars = find.star_ids.filter_map(id => stars_by_id.get(id))
     fit = Fit { figure: find.figure, is_mirrored: find.is_mirrored, stars }
-    if @chosen.has(fit.figure) and atlas.place(fit) and find.is_locked { atlas.lock(fit.figure) }
+    if atlas.place(fit) and find.is_locked { atlas.lock(fit.figure) }
   }
 
   atlas

@@ -9,7 +9,7 @@ fn find_duck(sky: Sky, limit: Limit, former: Fit? = none) -> Fit? {
 
 test "the search finds a duck in any sky, and the atlas accepts it" (seed: u8, density: Density) {
   sky = Sky(Recipe { ..usual_recipe, seed: "{seed}", density })
-  var atlas = Atlas(sky, 18)
+  var atlas = Atlas(sky, 18, Set.of([Figure.duck]))
   expect find_duck(sky, 18) is some(fit) and atlas.place(fit)
 }
 
