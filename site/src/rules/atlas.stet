@@ -19,6 +19,12 @@ pub type Atlas {
   claim every fit in @fits {
     every star in fit.stars { @sky.stars.has(star) and star.magnitude < 450 }
   }
+  // Nor does any lie across the equator, or use one star for two of its key points.
+  claim every fit in @fits {
+    every i, a in fit.stars {
+      every j, b in fit.stars { (a.latitude < 0) == (b.latitude < 0) and (i == j or a != b) }
+    }
+  }
   // No figure is placed twice, and no star serves two figures.
   claim every i, a in @fits {
     every j, b in @fits { i == j or are_apart(a, b) }

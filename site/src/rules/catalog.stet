@@ -1,5 +1,6 @@
 // The star index, which gives every star its territory and its number there.
 import ./atlas { Atlas }
+import ./fit { Fit }
 import ./star { Star }
 import ./territory { Territory, landmarks_of, territory_of }
 
@@ -22,6 +23,16 @@ spec fn numbers_rise(entries: [Entry]) -> Bool {
   }
 }
 
+spec fn is_at_home(star: Star, territory: Territory, fits: [Fit]) -> Bool {
+  match territory {
+    :figure(figure) => any fit in fits {
+      fit.figure == figure and fit.hemisphere() == star.hemisphere()
+    }
+    :uncharted(hemisphere) => hemisphere == star.hemisphere()
+      and every fit in fits { fit.hemisphere() != hemisphere }
+  }
+}
+
 // Lists the whole sky, from the brightest star to the faintest.
 pub fn catalog(atlas: Atlas) -> List<Entry> {
   // Every star has exactly one entry, and so exactly one territory. None is moved or made up.
@@ -36,6 +47,10 @@ pub fn catalog(atlas: Atlas) -> List<Entry> {
   // With that order, a reader never meets two stars with one name, nor a faint star that's
   // numbered ahead of a brighter one.
   claim numbers_rise(result)
+
+  // A star's territory is that of a figure that's in the sky, in the star's own hemisphere. It's
+  // uncharted only if that hemisphere has no figure.
+  claim every entry in result { is_at_home(entry.star, entry.territory, atlas.fits) }
 
   // No figure loses one of its own stars to a neighbor.
   claim every entry in result {

@@ -11,7 +11,8 @@ pub fn chapters(entries: [Entry]) -> List<Chapter> {
     chapter.entries == entries.filter(entry => entry.territory == chapter.territory)
   }
 
-  // Every entry's territory has a chapter, and none has two.
+  // Every entry's territory has a chapter, none has two, and no chapter is empty.
+  claim every chapter in result { not chapter.entries.is_empty() }
   claim every entry in entries {
     any chapter in result { chapter.territory == entry.territory }
   }

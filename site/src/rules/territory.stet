@@ -15,6 +15,16 @@ pub data Landmark { figure: Figure, at: Point }
 const landmark_spacing = 14.0
 
 pub fn landmarks_of(fits: [Fit], hemisphere: Hemisphere) -> List<Landmark> {
+  claim every landmark in result {
+    any fit in fits {
+      fit.figure == landmark.figure and fit.hemisphere() == hemisphere
+    }
+  }
+
+  claim if result.is_empty() {
+    every fit in fits { fit.hemisphere() != hemisphere }
+  }
+
   fits.filter(fit => fit.hemisphere() == hemisphere).flat_map(fit => {
     points = fit.points() + spaced_out(fit.bend(silhouette(fit.figure)))
     points.map(at => Landmark { figure: fit.figure, at })
