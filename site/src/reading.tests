@@ -1,7 +1,17 @@
 // Reading the page back, for its tests.
-import test_tabs { BrowserTab, css }
+import json
+import test_tabs { BrowserTab, css, open_tab }
 import ./kit/figures { Figure }
+import ./rules/atlas { Atlas }
 import ./rules/plane { Point, point, polar }
+import ./rules/record { record_of }
+
+// Opens the page with this atlas as its saved one.
+pub fn open_with(atlas: Atlas) -> BrowserTab {
+  tab = open_tab("/")
+  tab.store(:local, "atlas", json.encode(record_of(atlas)))
+  tab
+}
 
 pub fn placed_figures(tab: BrowserTab) -> List<Figure> {
   Figure.all.filter(figure => tab.count(css(".plate .figure[data-figure={figure.name}]")) == 1)

@@ -1,5 +1,6 @@
 import test_tabs { css, open_tab }
 import ../reading { drawn_runs, middle_of, placed_figures, stars_of }
+import ../rules/catalog { catalog }
 import ../rules/plane { distance, point }
 import ../rules/opening { opening_atlas }
 
@@ -44,6 +45,25 @@ test "a figure's lines join its ringed stars, and the brightest in each territor
   ladle = stars_of(tab, :ladle)
   expect drawn_runs(tab, ".plate .figure[data-figure=ladle] .links") == [ladle + [ladle[3]]]
   expect tab.texts(css(".numbers text")).count(number => number == "1") == 14
+}
+
+test "each star of the first three magnitudes, and each that bears a figure, has its number" {
+  set_time_limit(2m)
+  tab = open_tab("/")
+  atlas = opening_atlas()
+  side = each("north", "south")
+  numbered = catalog(atlas).filter(entry => {
+    bears_figure = atlas.fits.any(fit => fit.stars.has(entry.star))
+    entry.star.hemisphere().name == side and (entry.star.magnitude < 350 or bears_figure)
+  })
+
+  expect tab.texts(css(".{side} .numbers text")) == numbered.map(entry => "{entry.number}")
+  for i, entry in numbered {
+    number = css(".{side} .numbers text:nth-of-type({i + 1})")
+    [x, y] = ["x", "y"].map(axis => tab.attribute(number, axis)?.to_float() else 0.0)
+      else panic("there are two")
+    expect distance(point(x, y), entry.star.point()) < 11.2
+  }
 }
 
 test "the band is drawn where its settings say" {

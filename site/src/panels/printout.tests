@@ -1,5 +1,6 @@
 import test_tabs { css, open_tab, wait }
-import ../reading { placed_figures }
+import ../reading { drawn_runs, nearly_encloses, open_with, placed_figures }
+import ../rules/helpers { atlas_of }
 import ../rules/opening { opening_atlas }
 import ../rules/star { Star }
 
@@ -27,6 +28,55 @@ test "the printed index has every star once, numbered from the brightest in each
   }
 
   expect all.sorted() == opening_atlas().sky.stars.map(printed).sorted()
+}
+
+// A chapter's rows, for these stars of the sky.
+fn rows_for(stars: [Star]) -> List<Text> {
+  ranked = stars.sorted_by(star => (star.magnitude, star.id))
+  List.filled_by(ranked.size, i => "{i + 1} {printed(ranked[i])}")
+}
+
+test "with the Duck alone, the printed index still has every star of both hemispheres" {
+  atlas = atlas_of([:duck])
+  tab = open_with(atlas)
+  tab.set_printing(true)
+  is_north = atlas.fits[0].stars[0].latitude >= 0
+  home = atlas.sky.stars.filter(star => (star.latitude >= 0) == is_north)
+  away = atlas.sky.stars.filter(star => (star.latitude >= 0) != is_north)
+  expect tab.texts(css(".chapter h3"))
+    == ["The Duck", if is_north { "The Uncharted South" } else { "The Uncharted North" }]
+  expect tab.texts(css(".chapter[data-figure=duck] ol li")) == rows_for(home)
+  expect tab.texts(css(".chapter:not([data-figure]) ol li")) == rows_for(away)
+}
+
+test "with no figures, the printed index has the north and then the south" {
+  atlas = atlas_of([])
+  tab = open_with(atlas)
+  tab.set_printing(true)
+  (north, south) = (
+    atlas.sky.stars.filter(star => star.latitude >= 0),
+    atlas.sky.stars.filter(star => star.latitude < 0),
+  )
+  expect tab.texts(css(".chapter h3")) == ["The Uncharted North", "The Uncharted South"]
+  expect tab.texts(css(".chapter ol li")) == rows_for(north) + rows_for(south)
+}
+
+test "each printed chapter has the stars inside its figure's border, under that figure's name" {
+  tab = open_tab("/")
+  tab.set_printing(true)
+  stars = opening_atlas().sky.stars
+  expect tab.texts(css(".chapter h3")) == placed_figures(tab).map(figure => Text(figure.title))
+  for figure in placed_figures(tab) {
+    border = drawn_runs(tab, ".territory[data-figure={figure.name}] .wash")
+    is_north = tab.count(css(".north .territory[data-figure={figure.name}]")) == 1
+    rows = tab.texts(css(".chapter[data-figure={figure.name}] ol li"))
+    listed = Set.of(rows.map(row => Text(row.cut(' ').1 else "")))
+    inside = stars.filter(star => listed.has(printed(star)))
+    expect rows == rows_for(inside) and not inside.is_empty()
+    expect inside.all(
+      star => (star.latitude >= 0) == is_north and nearly_encloses(border, star.point())
+    )
+  }
 }
 
 test "the faint stars can be left out, and a chapter has the storyteller's own words" {

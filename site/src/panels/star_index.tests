@@ -1,5 +1,6 @@
 import test_tabs { BrowserTab, css, open_tab, wait }
-import ../reading { drawn_runs, nearly_encloses, stars_of }
+import ../reading { drawn_runs, nearly_encloses, open_with, stars_of }
+import ../rules/helpers { atlas_of }
 import ../rules/opening { opening_atlas }
 import ../rules/plane { Point, distance, polar }
 
@@ -77,4 +78,17 @@ test "sorted by magnitude, the index begins with the brightest star in the sky" 
   brightest = opening_atlas().sky.stars.map(star => star.magnitude).min() else 0
   expect cells(tab, 3)[0] == (F64(brightest) / 100.0).to_fixed(2)
   expect cells(tab, 1)[0].starts_with("1 ")
+}
+
+test "the stars of an uncharted hemisphere are in the index, under names of their own" {
+  atlas = atlas_of([])
+  tab = open_with(atlas)
+  tab.click("Star index")
+  expect tab.has_text(css(".leaves"), "of {atlas.sky.stars.size.with_commas()}")
+  for (genitive, name, side) in [("Boreae", "North", "N"), ("Austri", "South", "S")] {
+    search(tab, genitive)
+    expect cells(tab, 1) == List.filled_by(25, i => "{i + 1} {genitive}")
+    expect cells(tab, 2).all(cell => cell == "The Uncharted {name}")
+    expect cells(tab, 5).all(cell => cell.ends_with(side))
+  }
 }

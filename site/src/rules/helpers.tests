@@ -27,7 +27,11 @@ fn nearest(stars: [Star], at: Point) -> Star {
 
 // An atlas in which the whole kit has been searched for.
 pub fn full_atlas(recipe: Recipe = usual_recipe, limit: Limit = 18) -> Atlas {
-  var atlas = Atlas(Sky(recipe), limit, Set.of(Figure.all))
+  atlas_of(Figure.all, recipe: recipe, limit: limit)
+}
+
+pub fn atlas_of(figures: [Figure], recipe: Recipe = usual_recipe, limit: Limit = 18) -> Atlas {
+  var atlas = Atlas(Sky(recipe), limit, Set.of(figures))
   finding.search_again(edit atlas, Figure.all, 0)
   atlas
 }
