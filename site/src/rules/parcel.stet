@@ -13,3 +13,6 @@ pub fn unpack(packed: Str) -> Parcel? {
   bytes = try codec.from_base64(packed)
   json.try_decode<Parcel>(try bytes.utf8())
 }
+
+// A link that nobody has touched holds just what was put in it.
+pub proof fn arrives_whole(parcel: Parcel) { claim unpack(parcel.pack()) == parcel }

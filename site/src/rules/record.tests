@@ -1,5 +1,4 @@
-import ./helpers { full_atlas }
-import ./star { Star }
+import ./helpers { full_atlas, usual_recipe }
 
 test "an atlas comes back from its record as it was" {
   var atlas = full_atlas()
@@ -23,4 +22,31 @@ test "the stars of a known seed are where they have always been" {
   stars = full_atlas().sky.stars
   expect stars[0] == Star { id: 0, longitude: 3443, latitude: 605, magnitude: 548 }
   expect stars[1] == Star { id: 1, longitude: 1047, latitude: -369, magnitude: 413 }
+}
+
+test "so are all the rest of them, with those of the band" {
+  stars = Sky(usual_recipe).stars
+  expect stars.size == 1959
+  expect stars.sum(star => star.longitude) == 3_448_607
+  expect stars.sum(star => star.latitude) == -26_728
+  expect stars.sum(star => star.magnitude) == 967_605
+  expect stars.last() == Star { id: 6585, longitude: 2106, latitude: 146, magnitude: 611 }
+}
+
+// The whole kit, as the first edition of the page saved it. Don't write this file afresh: if a
+// changed sketch or measure fails the test below, it would also cost people their locked figures.
+const first_edition: [u8] = embed "first_edition.json"
+
+test "an atlas that the first edition saved still has every figure and lock, bent as it was" {
+  atlas = json.decode<Record>(first_edition.utf8_lossy()).restore()
+  expect atlas.locked == Set.of([Figure.whale, :duck])
+  expect atlas.fits.map(fit => fit.distortion()) == [
+    135, 149, 103, 124, 168, 92, 123, 66, 150, 156, 128, 172, 151, 151, 171, 82, 110, 125, 131, 160,
+  ]
+}
+
+test "a record whose limit was edited down keeps only the finds that pass it" {
+  atlas = Record { ..record_of(full_atlas()), limit: 11 }.restore()
+  expect atlas.fits == full_atlas().fits.filter(fit => fit.distortion() <= 110)
+  expect not atlas.fits.is_empty() and atlas.chosen.size == Figure.all.size
 }

@@ -16,6 +16,11 @@ pub data Recipe { seed: Text, density: Density, band: Band }
 pub Recipe is Json
 
 pub type Sky { pub readonly recipe: Recipe, pub readonly stars: List<Star> }
+  // A record keeps only the recipe and some ids, so those have to be enough to tell the stars.
+  claim @stars == stars_for(@recipe)
+  claim every i, a in @stars {
+    every j, b in @stars { i == j or a.id != b.id }
+  }
 
 // A seed stands for two endless lists of stars, and the density says how many to take from each.
 // All those from the first list shine. The second has faint ones, which show only where the band
@@ -23,8 +28,10 @@ pub type Sky { pub readonly recipe: Recipe, pub readonly stars: List<Star> }
 pub fn Sky.new(recipe: Recipe) -> Sky {
   claim result.recipe == recipe
 
-  Sky { recipe, stars: open_stars(recipe) + band_stars(recipe) }
+  Sky { recipe, stars: stars_for(recipe) }
 }
+
+fn stars_for(recipe: Recipe) -> List<Star> { open_stars(recipe) + band_stars(recipe) }
 
 // Each use of the seed has random numbers of its own, so that none disturbs another.
 pub type Purpose = open_stars | band_stars | search | band_clouds
@@ -34,11 +41,18 @@ pub fn numbers_for(seed: Str, purpose: Purpose, variation: Int = 0) -> random.Rn
 }
 
 fn open_stars(recipe: Recipe) -> List<Star> {
+  claim result.size == recipe.density and every i, star in result { star.id == i }
+
   var rng = numbers_for(recipe.seed, :open_stars)
   List.filled_by(recipe.density, id => scatter(edit rng, id, natural_magnitude(rng.float())))
 }
 
 fn band_stars(recipe: Recipe) -> List<Star> {
+  claim every star in result { star.id >= max_density and not star.is_bright() }
+  claim every later in 0..result.size {
+    every earlier in 0..later { result[earlier].id < result[later].id }
+  }
+
   var rng = numbers_for(recipe.seed, :band_stars), lit = List<Star>()
   for id in max_density..max_density + 3 * recipe.density {
     magnitude = 550 + rng.below(100)
