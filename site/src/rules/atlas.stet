@@ -1,8 +1,9 @@
 // A sky and the figures that have been placed in it. The claims on Atlas hold for every atlas that
 // the page can have, however its figures were found, since only this file can change one.
 import ../kit/figures { Figure }
+import ./band { Band }
 import ./fit { Fit, Limit }
-import ./sky { Sky }
+import ./sky { Recipe, Sky }
 
 // A figure that's `chosen` but has no fit is one that the search couldn't place.
 pub type Atlas {
@@ -126,4 +127,9 @@ pub fn Atlas.unlock(edit self, figure: Figure) {
   claim identical(self, Atlas { ..old self, locked: @locked })
 
   _ = @locked.swap_remove(figure)
+}
+
+// A claim about a var is proved only if the var's type is known to have a value, so here's one.
+pub spec fn example_atlas() -> Atlas {
+  Atlas(Sky(Recipe { seed: "", density: 600, band: Band { tilt: 0, crossing: 0 } }), 18, Set())
 }

@@ -7,7 +7,7 @@ import ./search { Request }
 import ./sky { Sky, numbers_for }
 
 // The stars and the locks are as they were, and so is every locked figure.
-spec fn respects(before: Atlas, after: Atlas) -> Bool {
+pub spec fn respects(before: Atlas, after: Atlas) -> Bool {
   identical(after.sky, before.sky)
     and after.limit == before.limit
     and identical(after.locked, before.locked)
@@ -68,19 +68,21 @@ spec fn survives(fit: Fit, sky: Sky, limit: Limit) -> Bool {
   stands_in(fit, sky) and fit.distortion() <= limit * 10
 }
 
-// The atlas for another sky or limit. A figure stays where it is, with its lock, if it still has
-// its stars and passes the limit. The others are searched for afresh.
+// The same figures are chosen. Each that still has its stars and passes the limit is where it was,
+// and locked if it was.
+pub spec fn carries_over(before: Atlas, after: Atlas) -> Bool {
+  identical(after.chosen, before.chosen) and every fit in before.fits {
+    if survives(fit, after.sky, after.limit) {
+      after.fits.has(fit) and if before.locked.has(fit.figure) { after.locked.has(fit.figure) }
+    }
+  }
+}
+
+// The atlas for another sky or limit. The figures that can't stay are searched for afresh.
 pub fn carried_to(atlas: Atlas, sky: Sky, limit: Limit, variation: Int) -> Atlas {
   claim identical(result.sky, sky) and result.limit == limit
-  claim identical(result.chosen, atlas.chosen)
+  claim carries_over(atlas, result)
   claim every figure: Figure { is_seen_to(figure, result) }
-  claim every fit in atlas.fits {
-    if survives(fit, sky, limit) { result.fits.has(fit) }
-  }
-
-  claim every fit in atlas.fits {
-    if survives(fit, sky, limit) and atlas.locked.has(fit.figure) { result.locked.has(fit.figure) }
-  }
 
   // A lock never passes to a place that she didn't lock.
   claim every fit in result.fits {
