@@ -10,8 +10,21 @@ import ./panels/printout { Printout }
 import ./panels/report { Report }
 import ./panels/settings { Settings }
 import ./panels/toolbar { Toolbar }
+import ./rules/atlas { Atlas }
+import ./rules/sky { Sky }
 import ./sharing { Offer }
 import ./telling
+import ./workshop
+
+// These cover every handler, even one that's added later. No method of a Sky or an Atlas changes a
+// star, so new stars come only from the settings, a link or what was saved. Only the settings,
+// which say what it cost, may resettle the atlas, and a lock is opened only by its own figure's
+// controls.
+claim never uses Sky.new except [workshop.resettle, workshop.take_over, workshop.saved_atlas]
+claim never uses Atlas.new except [workshop.resettle, workshop.take_over, workshop.saved_atlas]
+claim never uses workshop.resettle except [settings.resettle]
+claim never uses workshop.take_over except [sharing.accept]
+claim never uses Atlas.unlock except [workshop.toggle_lock, workshop.toggle_chosen]
 
 view Page() {
   var keys = shortcuts.Listener()

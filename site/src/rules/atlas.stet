@@ -35,6 +35,16 @@ pub type Atlas {
   claim every figure in @locked {
     any fit in @fits { fit.figure == figure }
   }
+  // No method changes a star or the limit, or moves a locked figure, and only one opens a lock.
+  claim every method { identical(@sky, old @sky) and @limit == old @limit }
+  claim every method {
+    every fit in old @fits {
+      if (old @locked).has(fit.figure) { @fits.has(fit) }
+    }
+  }
+  claim every method except [unlock] {
+    every figure in old @locked { @locked.has(figure) }
+  }
 
 // Whether each key point has a bright star of its own, all in one hemisphere of the sky.
 pub fn stands_in(fit: Fit, sky: Sky) -> Bool {
