@@ -110,6 +110,7 @@ pub fn resettle(recipe: Recipe, limit: Limit) -> List<Figure> {
     next.sky.recipe == recipe and next.limit == limit and finding.carries_over(old @atlas, next)
   }
 
+  claim if finding.is_gentle(old @atlas, recipe, limit) { result.is_empty() }
   claim every change_to(next) returned _ {
     every figure: Figure {
       result.has(figure) == ((old @atlas.locked).has(figure) and not next.locked.has(figure))

@@ -4,6 +4,7 @@ import ../kit/figures { Figure }
 import ./band { Band }
 import ./fit { Fit, Limit }
 import ./sky { Recipe, Sky }
+import ./star { Star }
 
 // A figure that's `chosen` but has no fit is one that the search couldn't place.
 pub type Atlas {
@@ -15,17 +16,8 @@ pub type Atlas {
 }
   // A figure stands on bright stars of this very sky, and passes the distortion limit.
   claim every fit in @fits { stands_in(fit, @sky) and fit.distortion() <= @limit * 10 }
-  // Whatever `stands_in` may say, no figure has a star that was moved, made up or brightened for
-  // it.
-  claim every fit in @fits {
-    every star in fit.stars { @sky.stars.has(star) and star.magnitude < 450 }
-  }
-  // Nor does any lie across the equator, or use one star for two of its key points.
-  claim every fit in @fits {
-    every i, a in fit.stars {
-      every j, b in fit.stars { (a.latitude < 0) == (b.latitude < 0) and (i == j or a != b) }
-    }
-  }
+  // This holds whatever `stands_in` may say.
+  claim every fit in @fits { are_proper(fit.stars, @sky) }
   // No figure is placed twice, and no star serves two figures.
   claim every i, a in @fits {
     every j, b in @fits { i == j or are_apart(a, b) }
@@ -48,10 +40,20 @@ pub type Atlas {
 
 // Whether each key point has a bright star of its own, all in one hemisphere of the sky.
 pub fn stands_in(fit: Fit, sky: Sky) -> Bool {
+  // It asks for no more than that, so the atlas can't keep its rules by refusing everything.
+  claim if fit.stars.size == fit.figure.sketch().keys.size and are_proper(fit.stars, sky) { result }
+
   fit.stars.size == fit.figure.sketch().keys.size
     and fit.stars.all(star => sky.stars.has(star) and star.is_bright())
     and fit.stars.all(star => star.hemisphere() == fit.stars[0].hemisphere())
     and fit.stars.all(star => fit.stars.count(other => other == star) == 1)
+}
+
+// None was moved, made up or brightened, none is used twice, and the equator doesn't part them.
+spec fn are_proper(stars: [Star], sky: Sky) -> Bool {
+  (every star in stars { sky.stars.has(star) and star.magnitude < 450 }) and every i, a in stars {
+    every j, b in stars { (a.latitude < 0) == (b.latitude < 0) and (i == j or a != b) }
+  }
 }
 
 spec fn are_apart(a: Fit, b: Fit) -> Bool {

@@ -4,7 +4,7 @@ import ../kit/figures { Figure }
 import ./atlas { Atlas, stands_in }
 import ./fit { Fit, Limit }
 import ./search { Request }
-import ./sky { Sky, numbers_for }
+import ./sky { Recipe, Sky, numbers_for, settings_move_no_star }
 
 // The stars and the locks are as they were, and so is every locked figure.
 pub spec fn respects(before: Atlas, after: Atlas) -> Bool {
@@ -78,17 +78,38 @@ pub spec fn carries_over(before: Atlas, after: Atlas) -> Bool {
   }
 }
 
+pub spec fn is_gentle(atlas: Atlas, recipe: Recipe, limit: Limit) -> Bool {
+  recipe.seed == atlas.sky.recipe.seed
+    and recipe.density >= atlas.sky.recipe.density
+    and limit >= atlas.limit
+}
+
+proof fn all_survive(atlas: Atlas, sky: Sky, limit: Limit) {
+  claim if is_gentle(atlas, sky.recipe, limit) {
+    every fit in atlas.fits { survives(fit, sky, limit) }
+  }
+
+  if is_gentle(atlas, sky.recipe, limit) { settings_move_no_star(atlas.sky, sky) }
+}
+
 // The atlas for another sky or limit. The figures that can't stay are searched for afresh.
 pub fn carried_to(atlas: Atlas, sky: Sky, limit: Limit, variation: Int) -> Atlas {
   claim identical(result.sky, sky) and result.limit == limit
   claim carries_over(atlas, result)
   claim every figure: Figure { is_seen_to(figure, result) }
 
+  // Turning the band, adding stars and easing the limit never cost a figure its place or its lock.
+  claim if is_gentle(atlas, sky.recipe, limit) {
+    (every fit in atlas.fits { result.fits.has(fit) })
+      and every figure in atlas.locked { result.locked.has(figure) }
+  }
+
   // A lock never passes to a place that she didn't lock.
   claim every fit in result.fits {
     if result.locked.has(fit.figure) { atlas.fits.has(fit) and atlas.locked.has(fit.figure) }
   }
 
+  proof all_survive(atlas, sky, limit)
   var next = Atlas(sky, limit, atlas.chosen)
   for at, fit in atlas.fits {
     invariant every kept in next.fits {

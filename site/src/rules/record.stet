@@ -52,6 +52,10 @@ pub fn record_of(atlas: Atlas) -> Record {
   }
 }
 
+spec fn Record.has_lock_on(self, figure: Figure) -> Bool {
+  any find in @finds { find.figure == figure and find.is_locked }
+}
+
 // A record may have been edited by hand, so each find has to earn its place as a new one would.
 pub fn Record.restore(self) -> Atlas {
   claim every saved: Atlas {
@@ -61,9 +65,7 @@ pub fn Record.restore(self) -> Atlas {
   // These hold even for a record that no atlas has.
   claim result.sky.recipe == @recipe and result.limit == @limit
   claim every figure: Figure { result.chosen.has(figure) == @chosen.has(figure) }
-  claim every figure in result.locked {
-    any find in @finds { find.figure == figure and find.is_locked }
-  }
+  claim every figure in result.locked { @has_lock_on(figure) }
 
   var atlas = Atlas(Sky(@recipe), @limit, Set.of(@chosen))
   stars_by_id = Map.of(atlas.sky.stars, star => (star.id, star))
@@ -80,17 +82,16 @@ pub fn Record.restore(self) -> Atlas {
       }
     }
 
-    invariant every figure in atlas.locked {
-      any done in @finds { done.figure == figure and done.is_locked }
-    }
+    invariant every figure in atlas.locked { @has_lock_on(figure) }
 
+    prove if find.is_locked { @has_lock_on(find.figure) }
     fit = find.fit_among(stars_by_id)
     prove every star in atlas.sky.stars { stars_by_id.get(star.id) == star }
     prove every saved: Atlas {
       if is_record_of(self, saved) { fit == saved.fits[at] }
     }
 
-    if atlas.place(fit) and find.is_locked { atlas.lock(fit.figure) }
+    if atlas.place(fit) and find.is_locked { atlas.lock(find.figure) }
   }
 
   prove every saved: Atlas {

@@ -22,7 +22,7 @@ pub type Sky { pub readonly recipe: Recipe, pub readonly stars: List<Star> }
     every j, b in @stars { i == j or a.id != b.id }
   }
 
-// A seed stands for two endless lists of stars, and the density says how many to take from each.
+// A seed stands for two long lists of stars, and the density says how many to take from each.
 // All those from the first list shine. The second has faint ones, which show only where the band
 // lights them. So the density and the band change which stars are seen, and never where they are.
 pub fn Sky.new(recipe: Recipe) -> Sky {
@@ -41,26 +41,47 @@ pub fn numbers_for(seed: Str, purpose: Purpose, variation: Int = 0) -> random.Rn
 }
 
 fn open_stars(recipe: Recipe) -> List<Star> {
-  claim result.size == recipe.density and every i, star in result { star.id == i }
-
-  var rng = numbers_for(recipe.seed, :open_stars)
-  List.filled_by(recipe.density, id => scatter(edit rng, id, natural_magnitude(rng.float())))
+  var stars = all_open_stars(recipe.seed)
+  stars.truncate(recipe.density)
+  stars
 }
 
 fn band_stars(recipe: Recipe) -> List<Star> {
-  claim every star in result { star.id >= max_density and not star.is_bright() }
+  claim every star in result {
+    any faint in all_faint_stars(recipe.seed) { faint.star == star }
+  }
+
   claim every later in 0..result.size {
     every earlier in 0..later { result[earlier].id < result[later].id }
   }
 
-  var rng = numbers_for(recipe.seed, :band_stars), lit = List<Star>()
-  for id in max_density..max_density + 3 * recipe.density {
-    magnitude = 550 + rng.below(100)
-    star = scatter(edit rng, id, magnitude)
-    if rng.float() < recipe.band.glow_at(position_of(star)) { lit.push(star) }
+  taken = all_faint_stars(recipe.seed)[..3 * recipe.density]
+  lit = taken.filter(faint => faint.least_glow < recipe.band.glow_at(position_of(faint.star)))
+  lit.map(faint => faint.star)
+}
+
+// The two lists are made from the seed alone, so no setting can have a say in where a star is.
+fn all_open_stars(seed: Str) -> List<Star> {
+  claim result.size == max_density and every i, star in result { star.id == i }
+
+  var rng = numbers_for(seed, :open_stars)
+  List.filled_by(max_density, id => scatter(edit rng, id, natural_magnitude(rng.float())))
+}
+
+data FaintStar { star: Star, least_glow: F64 }
+
+fn all_faint_stars(seed: Str) -> List<FaintStar> {
+  claim result.size == 3 * max_density
+  claim every i, faint in result {
+    faint.star.id == max_density + i and faint.star.magnitude >= 550
   }
 
-  lit
+  var rng = numbers_for(seed, :band_stars)
+  List.filled_by(3 * max_density, i => {
+    magnitude = 550 + rng.below(100)
+    star = scatter(edit rng, max_density + i, magnitude)
+    FaintStar { star, least_glow: rng.float() }
+  })
 }
 
 // Puts a star anywhere on the sphere, with no place likelier than another.
@@ -77,4 +98,22 @@ fn natural_magnitude(chance: F64) -> Magnitude {
 
 fn position_of(star: Star) -> Position {
   Position { longitude: F64(star.longitude) / 10.0, latitude: F64(star.latitude) / 10.0 }
+}
+
+pub proof fn settings_move_no_star(a: Sky, b: Sky) {
+  require a.recipe.seed == b.recipe.seed
+
+  // A star that's in both skies is in the same place, and just as bright.
+  claim every star in a.stars {
+    every other in b.stars {
+      if star.id == other.id { star == other }
+    }
+  }
+
+  // Only a lower density can take a bright star away.
+  claim if a.recipe.density <= b.recipe.density {
+    every star in a.stars {
+      if star.magnitude < 450 { b.stars.has(star) }
+    }
+  }
 }

@@ -25,6 +25,7 @@ pub fn Star.hemisphere(self) -> Hemisphere {
 // The old astronomers' classes, from the first magnitude to the sixth.
 pub fn Star.class(self) -> Int {
   claim 1 <= result <= 6
+  claim @magnitude < 100 * result + 50 and (result == 1 or @magnitude >= 100 * result - 50)
 
   max(1, (@magnitude + 50) / 100)
 }
