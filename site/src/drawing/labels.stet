@@ -25,8 +25,33 @@ pub fn place_labels(fits: [Fit], names: [Text]) -> List<Label> {
 
 fn place(label: Label, fit: Fit, neighbors: [Footprint], placed: [Label]) -> Label {
   (own, ink) = (footprint_of(fit), ink_of(fit))
-  var best = label, least = F64.infinity()
-  for middle in spots_round(fit, label.half) {
+  spots = spots_round(fit, label.half)
+  best = cheapest(label, spots, own, ink, neighbors, placed) else label
+  if is_legible(best, own, neighbors, placed) { return best }
+
+  // A long name in a crowd is better laid over its own drawing than over the rim, on another
+  // name or beside the wrong figure.
+  legible =
+    (spots + ink).filter(middle => is_legible(Label { ..label, middle }, own, neighbors, placed))
+  cheapest(label, legible, own, ink, neighbors, placed) else best
+}
+
+fn is_legible(label: Label, own: Footprint, neighbors: [Footprint], placed: [Label]) -> Bool {
+  (label.middle.abs() + label.half).length() < chart_radius
+    and not placed.any(other => overlap(label, other))
+    and neighbors.all(it => it.distance_to(label.middle) > own.distance_to(label.middle))
+}
+
+fn cheapest(
+  label: Label,
+  spots: [Point],
+  own: Footprint,
+  ink: [Point],
+  neighbors: [Footprint],
+  placed: [Label],
+) -> Label? {
+  var best: Label? = none, least = F64.infinity()
+  for middle in spots {
     option = Label { ..label, middle }
     at_home = cost_at_home(option, own, ink)
 

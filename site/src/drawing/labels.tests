@@ -1,12 +1,32 @@
-import ../rules/helpers { full_atlas, usual_recipe }
+import ../rules/atlas { Atlas }
+import ../rules/helpers { atlas_of, full_atlas, usual_recipe }
 import ../rules/sky { Recipe }
 import ../rules/star { Hemisphere }
 
 test "in a crowded sky, names stay on the chart, off each other, and beside their own figures" {
   atlas = full_atlas(recipe: Recipe { ..usual_recipe, seed: "labels {each(0..4)}" })
+  expect_clear_names(atlas, figure => figure.title)
+}
+
+// In each of these skies, a name once ran over the equator or lay on another.
+test "so do the longest names that can be typed" {
+  (seed, density, limit) = each(
+    ("s 314", 2400, 30),
+    ("s 344", 2400, 8),
+    ("s 435", 600, 30),
+    ("s 515", 2400, 30),
+    ("s 524", 2400, 8),
+    ("s 535", 1400, 30),
+  )
+  recipe = Recipe { ..usual_recipe, seed, density }
+  atlas = atlas_of(Figure.all.reversed(), recipe: recipe, limit: limit)
+  expect_clear_names(atlas, _ => "Grandmother Duck of the Reed")
+}
+
+fn expect_clear_names(atlas: Atlas, name_of: fn(Figure) -> Text) {
   for hemisphere in Hemisphere.all {
     fits = atlas.fits.filter(fit => fit.hemisphere() == hemisphere)
-    labels = place_labels(fits, fits.map(fit => Text(fit.figure.title)))
+    labels = place_labels(fits, fits.map(fit => name_of(fit.figure)))
     for label in labels {
       expect box_points(label.middle, label.half).all(at => at.length() < chart_radius)
       expect labels.count(other => overlap(label, other)) == 1
