@@ -1,6 +1,7 @@
 import ../reading { encloses, nearly_encloses, runs_of }
 import ../rules/catalog { catalog }
-import ../rules/helpers { full_atlas, usual_recipe }
+import ../rules/footprint { Footprint }
+import ../rules/helpers { atlas_of, full_atlas, usual_recipe }
 import ../rules/sky { Recipe }
 import ../rules/star { Hemisphere }
 import ../rules/territory { landmarks_of }
@@ -16,7 +17,8 @@ test "two figures share one straight border, halfway between them" {
 }
 
 test "every star is inside the border of the territory that the index gives it, and no other" {
-  atlas = full_atlas(recipe: Recipe { ..usual_recipe, seed: "borders {each(0..4)}" })
+  density = each(600, 1400, 2400)
+  atlas = full_atlas(recipe: Recipe { ..usual_recipe, seed: "borders {each(0..4)}", density })
   hemisphere = each(Hemisphere.north, Hemisphere.south)
   drawn = regions(landmarks_of(atlas.fits, hemisphere)).map(it => (it.figure, runs_of(it.outline)))
   for entry in catalog(atlas).filter(entry => entry.star.hemisphere() == hemisphere) {
@@ -38,6 +40,27 @@ test "every drawing lies within its own territory and its hemisphere, so none ov
         for run in runs_of(cut.outline) {
           expect run.all(at => encloses(outlines, at) and at.length() < chart_radius)
         }
+      }
+    }
+  }
+}
+
+// The first two skies had the closest drawings of 5,000, and in the last the Harp bows well over
+// its border.
+test "drawings whose long sides bow out still keep off each other and the equator" {
+  (seed, density, count) = each(("s 1599", 600, 20), ("s 2194", 1400, 20), ("s 598", 1400, 8))
+  recipe = Recipe { ..usual_recipe, seed, density }
+  atlas = atlas_of(Figure.all.reversed()[..count], recipe: recipe, limit: 30)
+  for hemisphere in Hemisphere.all {
+    inks = atlas.fits.filter(fit => fit.hemisphere() == hemisphere).map(fit => {
+      engrave_fit(fit).flat_map(cut => runs_of(cut.outline).flat_map(run => run))
+    })
+
+    for i, ink in inks {
+      expect ink.all(at => at.length() < chart_radius)
+      for other in inks[..i] {
+        expect Footprint(ink).is_clear_of(Footprint(other), 1.0)
+          or ink.all(at => other.all(near => distance(at, near) > 1.5))
       }
     }
   }

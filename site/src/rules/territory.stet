@@ -11,7 +11,8 @@ pub type Territory = figure(Figure) | uncharted(Hemisphere)
 
 pub data Landmark { figure: Figure, at: Point }
 
-// This is less than the gap between drawings, so each drawing lies within its own territory.
+// This is less than the gap between drawings, so a drawing lies within its own territory unless a
+// long side bows far out. Moving the landmarks would renumber the stars of saved atlases.
 const landmark_spacing = 14.0
 
 pub fn landmarks_of(fits: [Fit], hemisphere: Hemisphere) -> List<Landmark> {
