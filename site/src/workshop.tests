@@ -1,5 +1,8 @@
-import test_tabs { css, open_tab }
-import ./reading { placed_figures, stars_of }
+import random
+import test_tabs { BrowserTab, css, open_tab }
+import ./reading { open_with, placed_figures, stars_of }
+import ./rules/helpers { atlas_of, usual_recipe }
+import ./rules/plane { Point }
 
 with test_tabs
 
@@ -42,4 +45,133 @@ test "a damaged save gives the opening sky" {
   tab.store(:local, "atlas", `{"recipe":{"seed":"x","density":-5}}`)
   tab.reload()
   expect tab.value("Seed") == "first light" and tab.count(css(".plate .figure")) == 14
+}
+
+test "a lock that another tab has just made holds through this tab's search" {
+  (first, second) = (open_tab("/"), open_tab("/"))
+  duck = stars_of(first, :duck)
+  first.click("Lock The Duck")
+  second.click("Search again")
+  for tab in [first, second] {
+    expect stars_of(tab, :duck) == duck and tab.attribute("Lock The Duck", "aria-pressed") == "true"
+  }
+
+  expect stars_of(first, :egg) == stars_of(second, :egg)
+}
+
+test "when the browser can't save, locks and Undo still work in the open page" {
+  tab = open_tab("/")
+  (duck, egg) = (stars_of(tab, :duck), stars_of(tab, :egg))
+  tab.set_storage_full(true)
+  tab.click("Lock The Duck")
+  tab.click("Search again")
+  expect stars_of(tab, :duck) == duck and stars_of(tab, :egg) != egg
+  tab.click("Undo")
+  expect stars_of(tab, :egg) == egg and tab.attribute("Lock The Duck", "aria-pressed") == "true"
+}
+
+// What a storyteller can see of an atlas.
+data Sight {
+  settings: List<Text>,
+  chosen: List<Figure>,
+  locked: List<Figure>,
+  places: Map<Figure, List<Point>>,
+}
+
+const cast: List<Figure> = [:duck, :egg, :ladle]
+
+fn look(tab: BrowserTab) -> Sight {
+  placed = cast.filter(figure => tab.count(css(".plate .figure[data-figure={figure.name}]")) == 1)
+  Sight {
+    settings: ["Seed", "Density", "Tilt of the milky band", "Distortion limit"].map(
+      label => tab.value(label)
+    ),
+    chosen: cast.filter(figure => tab.attribute(tile(figure), "aria-pressed") == "true"),
+    locked: placed.filter(figure => tab.attribute("Lock {figure.title}", "aria-pressed") == "true"),
+    places: Map.of(placed, figure => (figure, stars_of(tab, figure))),
+  }
+}
+
+fn tile(figure: Figure) -> Text { css(".tile[data-figure={figure.name}]") }
+
+type Move = search | lock | choose | tilt | density | limit | seed | undo | redo | reload
+
+// Returns the locked figures that the move may fairly unlock.
+fn make(tab: BrowserTab, move: Move, before: Sight, edit rng: random.Rng) -> List<Figure> {
+  figure = cast[rng.below(cast.size)]
+  match move {
+    :search => if tab.is_enabled("Search again") { tab.click("Search again") }
+    :lock => if before.places.has(figure) {
+      tab.click("Lock {figure.title}")
+      return [figure]
+    }
+    :choose => {
+      tab.click(tile(figure))
+      return [figure]
+    }
+    :tilt => tab.type("Tilt of the milky band", "{rng.below(91)}")
+    :density => if set_slider(tab, "Density", 600 + 100 * rng.below(5)) { return cast }
+    :limit => if set_slider(tab, "Distortion limit", 6 + rng.below(20)) { return cast }
+    :seed => {
+      tab.click("Scatter a new sky")
+      return cast
+    }
+    :undo => if tab.is_enabled("Undo") { tab.click("Undo") }
+    :redo => if tab.is_enabled("Redo") { tab.click("Redo") }
+    :reload => tab.reload()
+  }
+
+  []
+}
+
+// Returns whether the slider went down.
+fn set_slider(tab: BrowserTab, label: Str, to: Int) -> Bool {
+  from = tab.value(label).to_int() else panic("a slider has a number")
+  tab.type(label, "{to}")
+  to < from
+}
+
+test "in a long session locks hold, and Undo, Redo and a reload bring back just what was there" {
+  set_time_limit(3m)
+  var rng = random.new(each(1, 2, 3))
+  var moves: List<Move> = [:lock, :lock, :lock, :search, :search, :undo, :undo, :redo]
+  for move in Move.all { moves.extend([move, move]) }
+  rng.shuffle(edit moves)
+  tab = open_with(atlas_of(cast, recipe: Recipe { ..usual_recipe, density: 800 }))
+  var past = List<Sight>(), future = List<Sight>()
+  for move in moves {
+    before = look(tab)
+    may_unlock = make(tab, move, before, edit rng)
+    after = look(tab)
+    match move {
+      :undo => {
+        if not past.is_empty() { future.push(before) }
+        expect after == (past.pop() else before)
+      }
+      :redo => {
+        if not future.is_empty() { past.push(before) }
+        expect after == (future.pop() else before)
+      }
+      :reload => {
+        expect after == before
+        (past, future) = ([], [])
+      }
+      else => {
+        expect move == :choose or after.chosen == before.chosen
+        for figure in before.locked {
+          expect after.locked.has(figure) or may_unlock.has(figure)
+          expect not after.locked.has(figure)
+            or after.places.get(figure) == before.places.get(figure)
+        }
+
+        if after != before {
+          past.push(before)
+          future.clear()
+        }
+      }
+    }
+
+    expect tab.is_enabled("Undo") == not past.is_empty()
+    expect tab.is_enabled("Redo") == not future.is_empty()
+  }
 }
