@@ -1,5 +1,6 @@
 import test_tabs { css, open_tab }
-import ./reading { drawn_runs, placed_figures, stars_of }
+import ./reading { drawn_runs, open_with, placed_figures, stars_of }
+import ./rules/helpers { atlas_of }
 
 with test_tabs
 
@@ -43,6 +44,22 @@ test "putting the Egg away leaves the Duck locked" {
   expect tab.attribute("Lock The Duck", "aria-pressed") == "true"
   tab.click("Search again")
   expect stars_of(tab, :duck) == duck and not placed_figures(tab).has(:egg)
+}
+
+test "a figure that has no place is marked and isn't printed, and searching again looks for it" {
+  var atlas = atlas_of([:duck])
+  atlas.lock(:duck)
+  atlas.choose(:egg)
+  tab = open_with(atlas)
+  expect tab.texts(css(".tile:has(.unplaced)")) == ["Egg"]
+  expect tab.has_text(css(".advice"), "No place was found for The Egg.")
+  tab.set_printing(true)
+  expect not tab.has_text(css(".printout"), "The Egg")
+  tab.set_printing(false)
+  tab.click("Search again")
+  expect placed_figures(tab) == [:duck, :egg] and tab.count(css(".tile .unplaced")) == 0
+  tab.set_printing(true)
+  expect tab.has_text(css(".printout"), "The Egg")
 }
 
 test "with everything locked there's nothing to search for" {

@@ -1,5 +1,6 @@
 import test_tabs { BrowserTab, open_tab }
-import ./reading { stars_of }
+import ./reading { open_with, stars_of }
+import ./rules/helpers { atlas_of }
 
 with test_tabs
 
@@ -52,4 +53,20 @@ test "a link that was cut short says so, and changes nothing" {
   seed = tab.value("Seed")
   tab.visit(link_from(tab).first_bytes(200))
   expect tab.is_visible("That link is damaged, or was cut short.") and tab.value("Seed") == seed
+}
+
+test "a link carries the title, the legends and the limit, and can't be undone into another tale" {
+  set_time_limit(2m)
+  sender = open_with(atlas_of([:duck], limit: 23))
+  sender.type("Title", "Duck Soup")
+  sender.type("Legend of The Duck", "She sneezed.")
+  sender.click("Midnight")
+  friend = open_tab("/", browser: "friend")
+  friend.click("Lock The Egg")
+  expect friend.is_enabled("Undo")
+  friend.visit(link_from(sender))
+  friend.click("Replace mine")
+  expect ["Title", "Legend of The Duck", "Distortion limit"].map(label => friend.value(label))
+    == ["Duck Soup", "She sneezed.", "23"]
+  expect friend.attribute("Midnight", "aria-pressed") == "true" and friend.is_disabled("Undo")
 }

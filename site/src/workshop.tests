@@ -32,6 +32,15 @@ test "what has been redone is kept too" {
   expect not placed_figures(tab).has(:duck)
 }
 
+test "Undo goes back many steps, and leaves the words alone" {
+  set_time_limit(2m)
+  tab = open_with(atlas_of([:duck]))
+  for _ in 0..11 { tab.click("Lock The Duck") }
+  tab.type("Name for The Duck", "Old Mother")
+  for _ in 0..11 { tab.click("Undo") }
+  expect tab.attribute("Lock Old Mother", "aria-pressed") == "false" and tab.is_disabled("Undo")
+}
+
 test "two tabs work on one atlas, and neither can undo the other's change" {
   (first, second) = (open_tab("/"), open_tab("/"))
   first.click("Duck")

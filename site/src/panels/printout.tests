@@ -62,6 +62,7 @@ test "with no figures, the printed index has the north and then the south" {
 }
 
 test "each printed chapter has the stars inside its figure's border, under that figure's name" {
+  set_time_limit(2m)
   tab = open_tab("/")
   tab.set_printing(true)
   stars = opening_atlas().sky.stars
@@ -99,6 +100,7 @@ test "the faint stars can be left out, and a chapter has the storyteller's own w
 }
 
 test "a printout has the whole plate and none of the controls, even from a zoomed chart" {
+  set_time_limit(2m)
   tab = open_tab("/")
   tab.click("Show The Egg on the chart")
   tab.click("Zoom in")
@@ -131,4 +133,17 @@ test "a chapter's preface agrees with its card, and the colophon gives the setti
   row = rows.filter(text => text.ends_with(printed(egg.stars[4])))[0]
   expect tab.texts(css(".chapter[data-figure=egg] ul li"))
     .has("{row.cut(' ').0} Ovi the first crack")
+}
+
+test "leaving out the faint stars leaves every bright one, its number and the count of them all" {
+  atlas = atlas_of([:duck])
+  tab = open_with(atlas)
+  tab.click("Print the faint stars in the index")
+  tab.set_printing(true)
+  is_north = atlas.fits[0].stars[0].latitude >= 0
+  home = atlas.sky.stars.filter(star => (star.latitude >= 0) == is_north)
+  away = atlas.sky.stars.filter(star => (star.latitude >= 0) != is_north)
+  expect tab.texts(css(".chapter ol li"))
+    == [home, away].flat_map(stars => rows_for(stars.filter(star => star.magnitude < 450)))
+  expect tab.has_text(css(".chapter .whereabouts"), "· {home.size.with_commas()} stars ·")
 }

@@ -1,5 +1,9 @@
 import test_tabs { BrowserTab, css, open_tab }
-import ../reading { drawn_runs, placed_figures, stars_of }
+import ../kit/figures { Figure }
+import ../reading { drawn_runs, open_with, placed_figures, stars_of }
+import ../rules/finding
+import ../rules/helpers { atlas_of, usual_recipe }
+import ../rules/sky { Sky }
 
 with test_tabs
 
@@ -96,4 +100,43 @@ test "the figures that a strict limit left out are searched for when it's eased"
   tab.reload()
   tab.type("Distortion limit", "18")
   expect placed_figures(tab) == figures and tab.is_visible("14 of 20 chosen")
+}
+
+test "each setting changes only itself, and all of them are kept" {
+  set_time_limit(2m)
+  tab = open_with(atlas_of([:duck]))
+  labels = ["Seed", "Density", "Tilt of the milky band", "Where the band rises", "Distortion limit"]
+  var expected = labels.map(label => tab.value(label))
+
+  // Each is changed twice, so that every other is away from its first value at the time.
+  for values in [["old pond", "900", "10", "200", "25"], ["new pond", "1100", "80", "315", "21"]] {
+    for i, label in labels {
+      tab.type(label, values[i])
+      if label == "Seed" { tab.press("enter") }
+      expected[i] = values[i]
+      expect labels.map(it => tab.value(it)) == expected
+    }
+  }
+
+  tab.reload()
+  expect labels.map(label => tab.value(label)) == expected
+}
+
+test "a thinner sky names every lock that it cost, and no lock that it didn't" {
+  // The Duck is found among the first 700 stars, and the other two once there are more.
+  var atlas = atlas_of([:duck], recipe: Recipe { ..usual_recipe, density: 700 })
+  atlas = finding.carried_to(atlas, Sky(usual_recipe), 18, 0)
+  for figure in [Figure.egg, :ladle] { finding.choose(edit atlas, figure, 0) }
+  for figure in [Figure.duck, :egg, :ladle] { atlas.lock(figure) }
+  expect atlas.fits.map(fit => fit.stars.all(star => star.id < 700)) == [true, false, false]
+
+  tab = open_with(atlas)
+  duck = stars_of(tab, :duck)
+  expect tab.count(css(".tile .locked")) == 3
+  tab.type("Density", "700")
+  expect tab.is_visible(
+    "Unlocked The Egg and The Ladle, which stood on stars that have gone. Undo brings everything back."
+  )
+  expect stars_of(tab, :duck) == duck
+  expect tab.texts(css(".tile:has(.locked)")) == ["Duck"]
 }

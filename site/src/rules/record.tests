@@ -1,4 +1,6 @@
+import ./catalog { catalog }
 import ./helpers { full_atlas, usual_recipe }
+import ./index { chapters }
 
 test "an atlas comes back from its record as it was" {
   var atlas = full_atlas()
@@ -49,4 +51,11 @@ test "a record whose limit was edited down keeps only the finds that pass it" {
   atlas = Record { ..record_of(full_atlas()), limit: 11 }.restore()
   expect atlas.fits == full_atlas().fits.filter(fit => fit.distortion() <= 110)
   expect not atlas.fits.is_empty() and atlas.chosen.size == Figure.all.size
+}
+
+// A reader may have the printed index of a saved atlas, so its stars have to keep their names.
+test "the territories of the first edition's atlas still have as many stars as they had" {
+  atlas = json.decode<Record>(first_edition.utf8_lossy()).restore()
+  expect chapters(catalog(atlas)).map(chapter => chapter.entries.size)
+    == [75, 153, 138, 88, 88, 66, 100, 76, 105, 104, 49, 190, 132, 53, 92, 90, 72, 80, 156, 52]
 }
