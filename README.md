@@ -22,18 +22,33 @@ Your work is kept in the browser. Undo covers the sky, the figures and the locks
 
 ## The rules
 
-The rules are in site/src/rules, which has no vars or views. A proof here is about calls that
-return, and no claim covers what the page draws.
+The rules are in site/src/rules, which has no vars or views. The page's own actions, in
+workshop.stet, have claims too, and those at the top of app.stet cover every handler.
 
 | Rule | What's proved | What's only tested |
 |-|-|-|
-| Every star belongs to exactly one territory. | The catalog has each of the sky's stars exactly once, with one territory. The stars that a figure stands on are in its own. The index has one chapter for each territory that has stars, with just those stars. | That a star's territory is the one whose border is drawn round it. |
-| A territory's stars are numbered from brightest to faintest. | They're numbered 1, 2, 3 and so on, with no gap or repeat, and none is numbered ahead of a brighter one. | That the chart, the index and the printout show those numbers, and how ties are broken. |
-| A figure is placed only if its fit passes the distortion limit. | No atlas holds a figure whose measured distortion is over its limit, even one from a link or a saved file. The atlas accepts every fit that passes, has proper stars and clashes with no other. | The measure itself, and that the search finds fits. It may miss one that exists. |
-| Stars are never moved to improve a match. | Searching, choosing, putting away and locking leave the sky exactly as it was. A figure stands only on bright stars of that sky, and shares none with another figure. | That the density and the band change which stars are seen and never where they are, that each is drawn in its place, and that the drawings are bent onto them. |
-| A lock holds. | No search moves a locked figure. After a change of sky or limit, every figure that still has its stars and passes the limit is where it was, and locked if it was. | That locks outlast a reload, and that the page says which ones a change has cost. |
+| Every star belongs to exactly one territory. | The catalog has each of the sky's stars exactly once, with one territory. That belongs to a figure that's in the sky, in the star's own hemisphere, and is uncharted only if that hemisphere has no figure. The stars that a figure stands on are in its own. The index has one chapter for each territory that has stars, with just those stars. | That it's the nearest figure's, and the one whose border is drawn round the star. That the index on the screen and on paper has every chapter. |
+| A territory's stars are numbered from brightest to faintest. | They're numbered 1, 2, 3 and so on, with no gap or repeat, and none is numbered ahead of a brighter one. | That the chart, the index and the printout show those numbers, how ties are broken, and that no two stars share a name. |
+| A figure is placed only if its fit passes the distortion limit. | No atlas holds a figure whose measured distortion is over its limit, even one from a link or a saved file. The atlas accepts every fit of a chosen figure that passes, has proper stars and clashes with no other. | The measure itself, and that the search finds fits. It may miss one that exists. |
+| Stars are never moved to improve a match. | Searching, choosing, putting away and locking leave the sky exactly as it was. The density and the band change which stars are seen, and never where they are or how bright. A new sky is made only for a setting, a link or what was saved. A figure stands only on bright stars of its sky, in one hemisphere, and shares none with another figure. | That each star is drawn in its place, and that the drawings are bent onto them. |
+| A lock holds. | No search moves a locked figure. Locking, choosing or putting away one figure leaves the others' places and locks alone. After a change of sky or limit, every figure that still has its stars and passes the limit is where it was, and locked if it was, and the settings are told just which locks were lost. Turning the band, adding stars and easing the limit cost no place and no lock. | That each button acts on its own figure, and that the page names the locks that were lost. |
+| A chosen figure stays chosen. | A search, a lock or a change of sky or limit leaves the same figures chosen, and only those can be in the sky. After a change of sky or limit, each is in the sky or has been searched for. | That Search again takes in every figure that isn't locked, and that one with no place is marked. |
+| What's saved comes back. | Any atlas's record gives back the same sky, limit, chosen figures, places and locks. A record reads back from its JSON as it was written, and so does a link, with its tale. A search, a lock, a choice or a setting that changes the atlas calls for a save. | That the browser keeps it, through a reload and between tabs. That a link asks before it replaces your work. That an atlas which the first edition saved still opens as it did. |
 
-It's also only tested that drawings and names keep clear of each other.
+Where the proofs stop:
+
+- They're about calls that return. They don't rule out a panic, and assume that measuring a fit and
+  scattering a sky finish.
+- An action's claims are about the atlas that it puts in place, up to the moment of saving, and rest
+  on Stet's experimental model of a page. No claim covers what the page draws.
+- Undo, Redo and another tab's change replace the whole atlas. What they bring keeps the rules about
+  any one atlas, but that it's the right one is only tested.
+- A link gives the same sky as long as both browsers agree on their trigonometry.
+
+It's also only tested that drawings and names keep clear of each other. In about one sky in a
+hundred, a drawing's long side bows a little over its own border, most often the Harp's. Moving the
+borders would renumber the stars of saved atlases, so they've been left.
+The ranges of the settings are checked at run time, as they come in.
 
 ## What the brief left open
 

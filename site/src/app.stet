@@ -18,8 +18,7 @@ import ./workshop
 
 // These cover every handler, even one that's added later. No method of a Sky or an Atlas changes a
 // star, so new stars come only from the settings, a link or what was saved. Only the settings,
-// which say what it cost, may resettle the atlas, and a lock is opened only by its own figure's
-// controls.
+// which say what it cost, may resettle the atlas, and only two actions may open a lock.
 claim never uses Sky.new except [workshop.resettle, workshop.take_over, workshop.saved_atlas]
 claim never uses Atlas.new except [workshop.resettle, workshop.take_over, workshop.saved_atlas]
 claim never uses workshop.resettle except [settings.resettle]
