@@ -1,0 +1,37 @@
+// Prints atlases and reads the paper back. A page test sees the print styles, but not the sheets.
+import { readFileSync } from "node:fs";
+import { sheetsOf, squeezed } from "./pdf.mjs";
+import { withBrowser } from "./printer.mjs";
+
+const papers = { A4: [8.27, 11.69] };
+
+// The fewer the figures, the longer their chapters.
+const atlases = [{ density: 2400, chosen: ["duck"] }];
+
+const title = "Proof Sheet";
+
+function linkTo({ density, chosen }) {
+  const saved = JSON.parse(readFileSync("site/src/rules/first_edition.json"));
+  const record = { ...saved, recipe: { ...saved.recipe, density }, chosen };
+  return "/#" + Buffer.from(JSON.stringify({ record, tale: { title } })).toString("base64url");
+}
+
+function faultsIn(sheets, rows) {
+  const printed = sheets.join("");
+  const missing = rows.filter((row) => !printed.includes(squeezed(row)));
+  return missing.length > 0 ? [`${missing.length} stars are missing, such as ${missing[0]}`] : [];
+}
+
+await withBrowser(process.env.SITE, async (visit) => {
+  for (const atlas of atlases) {
+    const page = await visit(linkTo(atlas), title);
+    const rows = await page.texts(".chapter ol li");
+    if (rows.length < atlas.density) throw new Error(`the index has only ${rows.length} rows`);
+    for (const [name, paper] of Object.entries(papers)) {
+      for (const fault of faultsIn(sheetsOf(await page.print(paper)), rows)) {
+        console.log(`${atlas.chosen.length} of the kit, at ${atlas.density}, on ${name}: ${fault}`);
+        process.exitCode = 1;
+      }
+    }
+  }
+});
