@@ -3,15 +3,27 @@ import { readFileSync } from "node:fs";
 import { sheetsOf, squeezed } from "./pdf.mjs";
 import { withBrowser } from "./printer.mjs";
 
-const papers = { A4: [8.27, 11.69] };
+const papers = {
+  A4: [8.27, 11.69],
+  A5: [5.83, 8.27],
+  Letter: [8.5, 11],
+  Legal: [8.5, 14],
+  Tabloid: [11, 17],
+};
+
+const saved = JSON.parse(readFileSync("site/src/rules/first_edition.json"));
 
 // The fewer the figures, the longer their chapters.
-const atlases = [{ density: 2400, chosen: ["duck"] }];
+const atlases = [
+  { density: 600, chosen: [] },
+  { density: 2400, chosen: ["duck"] },
+  { density: 1400, chosen: ["duck", "egg", "owl", "tree"] },
+  { density: 1400, chosen: saved.chosen },
+];
 
 const title = "Proof Sheet";
 
 function linkTo({ density, chosen }) {
-  const saved = JSON.parse(readFileSync("site/src/rules/first_edition.json"));
   const record = { ...saved, recipe: { ...saved.recipe, density }, chosen };
   return "/#" + Buffer.from(JSON.stringify({ record, tale: { title } })).toString("base64url");
 }
