@@ -32,9 +32,11 @@
   .printout :is(ol, ul) { margin: 0; padding: 0; list-style: none }
   .printout li { margin: 0 }
 
+  /* A list that's stretched to its row can't grow as it runs over sheets, and loses its last stars. */
   .chapter {
     display: grid;
     grid-template-columns: 70mm 1fr;
+    align-items: start;
     gap: 5mm;
     padding-block: 3mm;
     border-top: 2.5pt double var(--red);
