@@ -28,10 +28,14 @@ function linkTo({ density, chosen }) {
   return "/#" + Buffer.from(JSON.stringify({ record, tale: { title } })).toString("base64url");
 }
 
-function faultsIn(sheets, rows) {
+function* faultsIn(sheets, rows) {
+  const has = (sheet, text) => sheet.includes(squeezed(text));
   const printed = sheets.join("");
-  const missing = rows.filter((row) => !printed.includes(squeezed(row)));
-  return missing.length > 0 ? [`${missing.length} stars are missing, such as ${missing[0]}`] : [];
+  const missing = rows.filter((row) => !has(printed, row));
+  if (missing.length > 0) yield `${missing.length} stars are missing, such as ${missing[0]}`;
+
+  // The key to the magnitudes is at the foot of the plate.
+  if (!has(sheets[0], "key star")) yield "the plate isn't all on the first sheet";
 }
 
 await withBrowser(process.env.SITE, async (visit) => {
