@@ -116,6 +116,22 @@ test "a printout has the whole plate and none of the controls, even from a zoome
   expect paper.y.is_near(easel.y, 1.0) and paper.height.is_near(easel.height, 1.0)
 }
 
+// In print, the window stands for the part of a sheet that's inside its margins.
+test "the plate is as large as fits on one sheet, whatever the paper's shape" {
+  set_time_limit(2m)
+  tab = open_with(atlas_of([]))
+  tab.set_printing(true)
+  for width in [500, 1000, 1500] {
+    for height in [400, 700, 1000] {
+      tab.resize(width, height)
+      plate = tab.bounding_box(css(".plate"))
+      (right, foot) = (plate.x + plate.width, plate.y + plate.height)
+      expect right <= F64(width) and foot <= F64(height)
+      expect plate.width > 0.95 * F64(width) or foot > 0.95 * F64(height)
+    }
+  }
+}
+
 test "a chapter's preface agrees with its card, and the colophon gives the settings" {
   tab = open_tab("/")
   tab.type("Distortion limit", "21")
