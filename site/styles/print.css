@@ -11,7 +11,8 @@
   .padlock, .pointer, .numbers.faint { visibility: hidden }
   .label .latin { translate: none }
 
-  .easel { max-width: none; margin-top: 7mm; box-shadow: none; break-inside: avoid }
+  /* On long paper, it's the sheet's height that limits the plate. */
+  .easel { max-width: calc((100vh - 8mm) * 2140 / 1340); margin-top: 7mm; box-shadow: none; break-inside: avoid }
 
   /* The whole plate is printed, however far it's zoomed in on the screen. */
   .easel :has(.plate) { transform: none !important; translate: none !important; scale: none !important }
