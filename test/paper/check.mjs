@@ -36,6 +36,7 @@ function* faultsIn(sheets, rows) {
 
   // The key to the magnitudes is at the foot of the plate.
   if (!has(sheets[0], "key star")) yield "the plate isn't all on the first sheet";
+  if (!has(sheets[1], rows[0])) yield "the index has no stars on its first sheet";
 }
 
 await withBrowser(process.env.SITE, async (visit) => {
