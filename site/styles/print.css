@@ -44,6 +44,9 @@
     break-inside: avoid;
   }
 
+  /* Keeping the first chapter whole could leave the heading alone on a sheet. */
+  header + .chapter { break-inside: auto }
+
   .preface { display: grid; grid-template-columns: 30mm 1fr; align-content: start; gap: 1mm 2mm }
   .preface :is(h3, p) { grid-column: 1 / -1; overflow-wrap: anywhere }
   .preface .portrait { width: 30mm; height: 30mm }
