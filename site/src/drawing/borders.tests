@@ -1,4 +1,5 @@
 import ../reading { encloses, nearly_encloses, runs_of }
+import ../rules/atlas { Atlas }
 import ../rules/catalog { catalog }
 import ../rules/footprint { Footprint }
 import ../rules/helpers { atlas_of, full_atlas, usual_recipe }
@@ -33,6 +34,17 @@ test "every star is inside the border of the territory that the index gives it, 
 test "every drawing lies within its own territory and its hemisphere, so none overlaps another" {
   atlas =
     full_atlas(recipe: Recipe { ..usual_recipe, seed: "borders {each(0..4)}" }, limit: each(18, 30))
+  expect_drawings_at_home(atlas)
+}
+
+test "so does one whose long side could bow over a border or the equator" {
+  (seed, density, limit, count) =
+    each(("s 1290", 600, 18, 8), ("s 5344", 1400, 30, 20), ("s 5532", 600, 30, 20))
+  recipe = Recipe { ..usual_recipe, seed, density }
+  expect_drawings_at_home(atlas_of(Figure.all.reversed()[..count], recipe: recipe, limit: limit))
+}
+
+fn expect_drawings_at_home(atlas: Atlas) {
   for hemisphere in Hemisphere.all {
     for region in regions(landmarks_of(atlas.fits, hemisphere)) {
       outlines = runs_of(region.outline)
