@@ -37,6 +37,13 @@ test "every drawing lies within its own territory and its hemisphere, so none ov
   expect_drawings_at_home(atlas)
 }
 
+test "so does every drawing in many skies, whatever the density and however many share them" {
+  set_time_limit(3m)
+  (seed, density, count) = ("bow {each(0..25)}", each(600, 1400, 2400), each(8, 20))
+  recipe = Recipe { ..usual_recipe, seed, density }
+  expect_drawings_at_home(atlas_of(Figure.all.reversed()[..count], recipe: recipe, limit: 30))
+}
+
 test "so does one whose long side could bow over a border or the equator" {
   (seed, density, limit, count) =
     each(("s 1290", 600, 18, 8), ("s 5344", 1400, 30, 20), ("s 5532", 600, 30, 20))
