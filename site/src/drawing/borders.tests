@@ -64,8 +64,7 @@ fn expect_drawings_at_home(atlas: Atlas) {
   }
 }
 
-// The first two skies had the closest drawings of 5,000, and in the last the Harp bows well over
-// its border.
+// These skies offer places where two drawings would all but touch, or the Harp bow far out.
 test "drawings whose long sides bow out still keep off each other and the equator" {
   (seed, density, count) = each(("s 1599", 600, 20), ("s 2194", 1400, 20), ("s 598", 1400, 8))
   recipe = Recipe { ..usual_recipe, seed, density }

@@ -5,6 +5,7 @@
 import math
 import random
 import ../kit/figures { Figure }
+import ../kit/trace { traced_points }
 import ./fit { Fit, Limit, key_points, to_distortion }
 import ./footprint { Footprint, footprint_of, silhouette }
 import ./plane { Point, distance, point }
@@ -12,8 +13,9 @@ import ./pose { Pose, misfit }
 import ./sky { Sky }
 import ./star { Hemisphere, chart_radius }
 import ./star_grid { Spot, StarGrid }
+import ./territory { landmark_points }
 
-// The least room between two drawings, and between a drawing and the equator.
+// The least room between two footprints, and between a footprint and the equator.
 const gap = 15.0
 const margin = 8.0
 
@@ -55,7 +57,9 @@ pub fn find(sky: Sky, placed: [Fit], request: Request, edit rng: random.Rng) -> 
     for room in rooms {
       for candidate in candidates(room, request, scale, attempt, edit rng) {
         if is_near_former(candidate.fit, request) { continue }
-        if room.has_space_for(candidate.fit) { return candidate.fit }
+        if room.has_space_for(candidate.fit) and stays_at_home(candidate.fit) {
+          return candidate.fit
+        }
       }
     }
   }
@@ -80,6 +84,16 @@ fn room_in(hemisphere: Hemisphere, sky: Sky, placed: [Fit]) -> Room {
 fn Room.has_space_for(self, fit: Fit) -> Bool {
   footprint = footprint_of(fit)
   footprint.reach <= chart_radius - margin and @taken.all(it => it.is_clear_of(footprint, gap))
+}
+
+// A long side can bow out of a figure's footprint. This asks that every point of the drawing is
+// still in its own territory, however close to it a neighbor's landmarks may be set.
+fn stays_at_home(fit: Fit) -> Bool {
+  (footprint, landmarks) = (footprint_of(fit), landmark_points(fit))
+  fit.bend(traced_points(fit.figure.sketch())).all(at => {
+    to_neighbor = gap - footprint.distance_to(at)
+    at.length() < chart_radius and landmarks.any(landmark => distance(landmark, at) < to_neighbor)
+  })
 }
 
 // The distances to the two nearest obstacles, counting the rim. It's least in a corner.

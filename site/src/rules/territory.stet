@@ -11,8 +11,7 @@ pub type Territory = figure(Figure) | uncharted(Hemisphere)
 
 pub data Landmark { figure: Figure, at: Point }
 
-// This is less than the gap between drawings, so a drawing lies within its own territory unless a
-// long side bows far out. Moving the landmarks would renumber the stars of saved atlases.
+// Moving the landmarks would renumber the stars of saved atlases.
 const landmark_spacing = 14.0
 
 pub fn landmarks_of(fits: [Fit], hemisphere: Hemisphere) -> List<Landmark> {
@@ -27,9 +26,13 @@ pub fn landmarks_of(fits: [Fit], hemisphere: Hemisphere) -> List<Landmark> {
   }
 
   fits.filter(fit => fit.hemisphere() == hemisphere).flat_map(fit => {
-    points = fit.points() + spaced_out(fit.bend(silhouette(fit.figure)))
-    points.map(at => Landmark { figure: fit.figure, at })
+    landmark_points(fit).map(at => Landmark { figure: fit.figure, at })
   })
+}
+
+// They all lie within the figure's footprint.
+pub fn landmark_points(fit: Fit) -> List<Point> {
+  fit.points() + spaced_out(fit.bend(silhouette(fit.figure)))
 }
 
 // Evenly spaced points round a polygon.
