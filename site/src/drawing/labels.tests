@@ -8,7 +8,8 @@ test "in a crowded sky, names stay on the chart, off each other, and beside thei
   expect_clear_names(atlas, figure => figure.title)
 }
 
-// In each of these skies, a name once ran over the equator or lay on another.
+// In each of these skies, a name once ran over the equator, lay on another or strayed to a
+// neighbor.
 test "so do the longest names that can be typed" {
   (seed, density, limit) = each(
     ("s 314", 2400, 30),
@@ -17,6 +18,13 @@ test "so do the longest names that can be typed" {
     ("s 515", 2400, 30),
     ("s 524", 2400, 8),
     ("s 535", 1400, 30),
+    ("s 4344", 600, 30),
+    ("s 4934", 2400, 8),
+    ("s 5077", 1400, 8),
+    ("s 5774", 2400, 18),
+    ("s 6303", 600, 18),
+    ("s 9427", 1400, 18),
+    ("s 9456", 600, 30),
   )
   recipe = Recipe { ..usual_recipe, seed, density }
   atlas = atlas_of(Figure.all.reversed(), recipe: recipe, limit: limit)
