@@ -1,39 +1,56 @@
-import ../rules/atlas { Atlas }
+import random
+import ../rules/fit { Limit }
 import ../rules/helpers { atlas_of, full_atlas, usual_recipe }
-import ../rules/sky { Recipe }
+import ../rules/sky { Density, Recipe }
 import ../rules/star { Hemisphere }
 
 test "in a crowded sky, names stay on the chart, off each other, and beside their own figures" {
   atlas = full_atlas(recipe: Recipe { ..usual_recipe, seed: "labels {each(0..4)}" })
-  expect_clear_names(atlas, figure => figure.title)
+  expect_clear_names(atlas.fits, figure => figure.title)
 }
 
-// In each of these skies, a name once ran over the equator, lay on another or strayed to a
-// neighbor.
-test "so do the longest names that can be typed" {
-  (seed, density, limit) = each(
-    ("s 314", 2400, 30),
-    ("s 344", 2400, 8),
-    ("s 435", 600, 30),
-    ("s 515", 2400, 30),
-    ("s 524", 2400, 8),
-    ("s 535", 1400, 30),
-    ("s 4344", 600, 30),
-    ("s 4934", 2400, 8),
-    ("s 5077", 1400, 8),
-    ("s 5774", 2400, 18),
-    ("s 6303", 600, 18),
-    ("s 9427", 1400, 18),
-    ("s 9456", 600, 30),
-  )
+// Each of these skies has a figure that's hemmed in, with hardly room for a long name.
+const tight_skies: List<(Text, Density, Limit)> = [
+  ("s 314", 2400, 30),
+  ("s 344", 2400, 8),
+  ("s 435", 600, 30),
+  ("s 515", 2400, 30),
+  ("s 524", 2400, 8),
+  ("s 535", 1400, 30),
+  ("s 4344", 600, 30),
+  ("s 4934", 2400, 8),
+  ("s 5077", 1400, 8),
+  ("s 5774", 2400, 18),
+  ("s 6303", 600, 18),
+  ("s 9427", 1400, 18),
+  ("s 9456", 600, 30),
+]
+
+const longest_name = "Grandmother Duck of the Reed"
+
+fn tight_fits(index: Int) -> List<Fit> {
+  (seed, density, limit) = tight_skies[index]
   recipe = Recipe { ..usual_recipe, seed, density }
-  atlas = atlas_of(Figure.all.reversed(), recipe: recipe, limit: limit)
-  expect_clear_names(atlas, _ => "Grandmother Duck of the Reed")
+  atlas_of(Figure.all.reversed(), recipe: recipe, limit: limit).fits
 }
 
-fn expect_clear_names(atlas: Atlas, name_of: fn(Figure) -> Text) {
+test "so do the longest names that can be typed" {
+  expect_clear_names(tight_fits(each(0..tight_skies.size)), _ => longest_name)
+}
+
+test "so do names of any length, in whatever order the figures were found" {
+  set_time_limit(2m)
+  var fits = tight_fits(each(0..tight_skies.size)), rng = random.new(1)
+  for _ in 0..30 {
+    rng.shuffle(edit fits)
+    lengths = Figure.all.map(_ => 1 + rng.below(28))
+    expect_clear_names(fits, figure => longest_name.first_chars(lengths[Int(figure)]))
+  }
+}
+
+fn expect_clear_names(all: [Fit], name_of: fn(Figure) -> Text) {
   for hemisphere in Hemisphere.all {
-    fits = atlas.fits.filter(fit => fit.hemisphere() == hemisphere)
+    fits = all.filter(fit => fit.hemisphere() == hemisphere)
     labels = place_labels(fits, fits.map(fit => name_of(fit.figure)))
     for label in labels {
       expect box_points(label.middle, label.half).all(at => at.length() < chart_radius)
