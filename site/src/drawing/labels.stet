@@ -9,7 +9,9 @@ import ../rules/star { chart_radius }
 // The name is drawn at `font_size`, in a box that reaches `half` each way from its middle.
 pub data Label { key figure: Figure, name: Text, font_size: F64, middle: Point, half: Point }
 
+// A long name is held to the first width, or to a narrower one if there's no other way to place it.
 const widest_name = 190.0
+const narrower_names = [150.0, 110.0]
 
 // The fits are those of one hemisphere, and there's a name for each.
 pub fn place_labels(fits: [Fit], names: [Text]) -> List<Label> {
@@ -17,7 +19,13 @@ pub fn place_labels(fits: [Fit], names: [Text]) -> List<Label> {
   var labels = List<Label>()
   for i, fit in fits {
     neighbors = footprints[..i] + footprints[i + 1..]
-    labels.push(place(unplaced(fit.figure, names[i]), fit, neighbors, labels))
+    var label = place(unplaced(fit.figure, names[i]), fit, neighbors, labels)
+    for widest in narrower_names {
+      if is_legible(label, footprints[i], neighbors, labels) { break }
+      label = place(unplaced(fit.figure, names[i], widest: widest), fit, neighbors, labels)
+    }
+
+    labels.push(label)
   }
 
   labels
@@ -65,9 +73,9 @@ fn cheapest(
 }
 
 // A long name is set smaller.
-fn unplaced(figure: Figure, name: Str) -> Label {
+fn unplaced(figure: Figure, name: Str, widest: F64 = widest_name) -> Label {
   ems = max(width_in_ems(name), 5.5)
-  font_size = min(18.0, widest_name / ems)
+  font_size = min(18.0, widest / ems)
   Label {
     figure,
     name,
