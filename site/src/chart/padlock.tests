@@ -1,0 +1,25 @@
+import test_tabs { BrowserTab, css }
+import ../reading { open_with }
+import ../rules/helpers { atlas_of, usual_recipe }
+import ../rules/sky { Recipe }
+
+with test_tabs
+
+fn open_crowded_sky(seed: Str) -> BrowserTab {
+  recipe = Recipe { ..usual_recipe, seed, density: 2400 }
+  open_with(atlas_of(Figure.all.reversed(), recipe: recipe, limit: 30))
+}
+
+test "on a phone, a press on the edge of a padlock locks its own figure and not the next one" {
+  set_time_limit(2m)
+  tab = open_crowded_sky("s 8")
+  tab.resize(390, 1400)
+  (figure, share) = (each(Figure.cockerel, Figure.tortoise), each(0.1, 0.9))
+  seal = tab.bounding_box(css(".label[data-figure={figure.name}] .seal"))
+  easel = tab.bounding_box(css(".easel"))
+  (x, y) = (seal.x + seal.width / 2.0, seal.y + seal.height * share)
+  tab.point_at(css(".easel"), x - easel.x, y - easel.y)
+  tab.pointer_down()
+  tab.pointer_up()
+  expect tab.texts(css(".tile:has(.locked)")).map(name => "The {name}") == [figure.title]
+}
