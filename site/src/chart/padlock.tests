@@ -1,6 +1,7 @@
-import test_tabs { BrowserTab, css }
+import test_tabs { BoundingBox, BrowserTab, css }
 import ../reading { open_with }
 import ../rules/helpers { atlas_of, usual_recipe }
+import ../rules/plane { Point, distance, point }
 import ../rules/sky { Recipe }
 
 with test_tabs
@@ -23,3 +24,21 @@ test "on a phone, a press on the edge of a padlock locks its own figure and not 
   tab.pointer_up()
   expect tab.texts(css(".tile:has(.locked)")).map(name => "The {name}") == [figure.title]
 }
+
+test "no two padlocks' targets overlap, and each covers its own padlock, on any screen" {
+  set_time_limit(2m)
+  tab = open_crowded_sky("s {each(8, 68, 104)}")
+  for width in [390, 800, 1440] {
+    tab.resize(width, 900)
+    (targets, seals) = (tab.bounding_boxes(css(".reach")), tab.bounding_boxes(css(".seal")))
+    expect targets.size == Figure.all.size
+    for i, target in targets {
+      expect target.width > 1.5 * seals[i].width
+      for other in targets[..i] {
+        expect distance(middle(target), middle(other)) > (target.width + other.width) / 2.0 - 0.1
+      }
+    }
+  }
+}
+
+fn middle(box: BoundingBox) -> Point { point(box.x + box.width / 2.0, box.y + box.height / 2.0) }
