@@ -43,7 +43,7 @@
   .wind { transform: translate(30px, 2540px) rotate(-12deg) }
   .low-clouds { transform: translate(52px, 2596px) }
   .middle-clouds { transform: translate(565px, 2580px) scaleX(-1) }
-  .padlock .reach { scale: 1.8 }
+  .padlock .reach { scale: min(1.8, var(--most-scale)) }
 
   .constellation { grid-template-columns: 5.5rem minmax(0, 1fr) }
   .constellation .likeness { grid-row: 1 / 3; min-height: 5.5rem }

@@ -45,7 +45,7 @@
 .uncharted { font-size: 40px; font-style: italic; letter-spacing: 4px; opacity: 0.6 }
 
 .padlock { cursor: pointer; outline: none; color: var(--ink); opacity: 0.72 }
-.padlock .reach { fill: transparent }
+.padlock .reach { fill: transparent; scale: min(1, var(--most-scale)) }
 .padlock .seal { fill: var(--night); stroke: currentColor; stroke-width: 1 }
 .padlock .shackle { fill: none; stroke: currentColor; stroke-width: 1.8; stroke-linecap: round }
 .padlock rect { fill: currentColor }

@@ -3,8 +3,8 @@ import ../drawing/glyphs { glyph_radius }
 import ../drawing/labels { Label, place_labels, width_in_ems }
 import ../rules/catalog { Entry }
 import ../rules/index { designation }
-import ../rules/plane { polar }
-import ../rules/star { Hemisphere }
+import ../rules/plane { Point, distance, point, polar }
+import ../rules/star { Hemisphere, chart_radius }
 import ../spotlight
 import ../telling
 import ../workshop
@@ -15,13 +15,27 @@ pub view Names(hemisphere: Hemisphere) {
   live names = @fits.map(fit => telling.name_of(fit.figure))
   live labels = place_labels(@fits, @names)
 
-  for label in @labels { <Name label={label}/> }
+  for label in @labels { <Name label={label} room={room_round_padlock(label, @labels)}/> }
   if @fits.is_empty() {
     <text class="uncharted" y="-100">{hemisphere.uncharted}</text>
   }
 }
 
-view Name(label: Label) {
+// The padlock follows the Latin name. This is measured from the middle of the label.
+fn padlock_offset(label: Label) -> Point {
+  point((4.9 * width_in_ems(label.figure.latin) + 3.0).round(), 13.0)
+}
+
+// Halfway to the next padlock.
+fn room_round_padlock(label: Label, labels: [Label]) -> F64 {
+  others = labels.filter(other => other.figure != label.figure)
+  apart = others.map(other => distance(padlock_of(label), padlock_of(other))).min()
+  (apart else chart_radius) / 2.0
+}
+
+fn padlock_of(label: Label) -> Point { label.middle.map(it => it.round()) + padlock_offset(label) }
+
+view Name(label: Label, room: F64) {
   <g
     class="label"
     id={if spotlight.is_on(label.figure) { "spotlit" }}
@@ -30,12 +44,7 @@ view Name(label: Label) {
   >
     <text class="name" y="-5" font-size={label.font_size.round_to(1)}>{label.name}</text>
     <text class="latin" y="15">{label.figure.latin}</text>
-    <Padlock
-      figure={label.figure}
-      name={label.name}
-      x={(4.9 * width_in_ems(label.figure.latin) + 3.0).round()}
-      y={13.0}
-    />
+    <Padlock figure={label.figure} name={label.name} at={padlock_offset(label)} room={room}/>
   </g>
 }
 

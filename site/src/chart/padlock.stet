@@ -1,13 +1,17 @@
 // The button beside a figure's name that locks it in place.
 import ../kit/figures { Figure }
+import ../rules/plane { Point }
 import ../workshop
 
-pub view Padlock(figure: Figure, name: Str, x: F64, y: F64) {
+const reach = 24.0
+
+// A press near the padlock counts too, but never from farther away than it has `room` for.
+pub view Padlock(figure: Figure, name: Str, at: Point, room: F64) {
   is_locked = workshop.is_locked(figure)
 
   <g
     class="padlock"
-    transform="translate({x} {y})"
+    transform="translate({at.x} {at.y})"
     role="button"
     tabindex="0"
     aria-label="Lock {name}"
@@ -17,7 +21,7 @@ pub view Padlock(figure: Figure, name: Str, x: F64, y: F64) {
     on.keydown.enter={workshop.toggle_lock(figure)}
     on.keydown.space.prevent={workshop.toggle_lock(figure)}
   >
-    <circle class="reach" r="24"/>
+    <circle class="reach" r={reach} style.--most-scale="{room / reach}"/>
     <circle class="seal" r="12"/>
     <path
       class="shackle"
