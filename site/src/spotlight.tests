@@ -1,7 +1,10 @@
+import json
 import test_tabs { BrowserTab, css, open_tab, wait }
-import ./reading { drawn_runs, nearly_encloses }
+import ./reading { drawn_runs, nearly_encloses, open_with }
+import ./rules/helpers { atlas_of }
 import ./rules/opening { opening_atlas }
 import ./rules/plane { distance, point, polar }
+import ./rules/tale { Tale }
 
 with test_tabs
 
@@ -88,4 +91,24 @@ test "showing a figure from far down the page brings the whole chart and its car
   wait(1s)
   masthead = tab.bounding_box(css(".masthead"))
   expect tab.bounding_box(css(".inspector")).y >= masthead.y + masthead.height
+}
+
+test "on a phone that's held sideways, a card with a long legend can still be closed" {
+  set_time_limit(2m)
+  tab = open_with_legend("Once upon a time there was a duck. ".repeat(11))
+  tab.resize(667, 375)
+  tab.click("Show The Duck on the chart")
+  wait(1s)
+  expect tab.bounding_box("Close").y >= 0.0
+  tab.click("Close")
+  expect tab.count(css(".inspector")) == 0
+}
+
+fn open_with_legend(legend: Str) -> BrowserTab {
+  tab = open_with(atlas_of([:duck]))
+  tab.store(:local, "tale", json.encode(Tale {
+    legends: Map.of([Figure.duck], it => (it, Text(legend))),
+  }))
+
+  tab
 }
