@@ -104,6 +104,21 @@ test "on a phone that's held sideways, a card with a long legend can still be cl
   expect tab.count(css(".inspector")) == 0
 }
 
+test "a card's buttons can be reached on any screen, however long its legend is" {
+  set_time_limit(2m)
+  tab = open_with_legend(each("", "Quack.\n".repeat(57)))
+  for (width, height) in [(320, 480), (667, 375), (900, 400), (1280, 720)] {
+    tab.resize(width, height)
+    tab.click("Show The Duck on the chart")
+    wait(1s)
+    close = tab.bounding_box("Close")
+    expect 0.0 <= close.y <= F64(height) - close.height
+    tab.click(css(".inspector .lock"))
+    tab.click("Close")
+    expect tab.count(css(".inspector")) == 0
+  }
+}
+
 fn open_with_legend(legend: Str) -> BrowserTab {
   tab = open_with(atlas_of([:duck]))
   tab.store(:local, "tale", json.encode(Tale {
