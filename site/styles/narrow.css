@@ -5,7 +5,7 @@
   .desk { padding-bottom: 5rem }
   .desk > main { display: contents }
 
-  .masthead { position: static; gap: 0.3rem; padding-block: 0.8rem; border: 0; text-align: center }
+  .masthead { position: static; z-index: auto; gap: 0.3rem; padding-block: 0.8rem; border: 0; text-align: center }
   .report { min-height: 3.5rem; padding: 0 }
 
   .toolbar {
@@ -21,6 +21,7 @@
   .easel { width: 100%; max-width: none }
   #spotlit { scroll-margin: 35dvh 0 45dvh }
   .inspector { position: fixed; inset: auto 0.5rem 4.5rem; z-index: 4; width: auto; max-width: 29rem; margin: auto; translate: none }
+  .inspector .constellation { max-height: calc(100dvh - 5rem); overflow-y: auto }
   .toasts { --toasts-inset: auto 0.5rem 4.5rem auto }
 
   .instruments { position: static; grid-template-columns: repeat(auto-fit, minmax(17rem, 1fr)); gap: 1.5rem; max-height: none }
