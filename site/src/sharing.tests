@@ -70,3 +70,13 @@ test "a link carries the title, the legends and the limit, and can't be undone i
     == ["Duck Soup", "She sneezed.", "23"]
   expect friend.attribute("Midnight", "aria-pressed") == "true" and friend.is_disabled("Undo")
 }
+
+test "opening a link to the atlas that's already open leaves Undo alone" {
+  tab = open_with(atlas_of([:duck]))
+  tab.click("Lock The Duck")
+  tab.click("Scatter a new sky")
+  tab.visit(link_from(tab))
+  expect tab.is_enabled("Undo")
+  tab.click("Undo")
+  expect tab.attribute("Lock The Duck", "aria-pressed") == "true"
+}

@@ -1,6 +1,7 @@
 import test_tabs { css, open_tab }
 import ../kit/figures { Figure }
-import ../reading { middle_of, placed_figures, stars_of }
+import ../reading { middle_of, open_with, placed_figures, stars_of }
+import ../rules/helpers { cramped_atlas }
 import ../rules/plane { Point, point }
 
 with test_tabs
@@ -75,4 +76,15 @@ test "a figure with no place says so, can't be locked, and reports a search that
   expect tab.is_disabled(on_card(:fox, "button", text: "Lock"))
   tab.click(on_card(:fox, "button", text: "Look again"))
   expect tab.has_text(css(".toasts"), "No other place turned up for The Fox.")
+}
+
+test "looking elsewhere in vain is no step to undo, and doesn't cost the Redo" {
+  atlas = cramped_atlas()
+  tab = open_with(atlas)
+  figure = atlas.fits[0].figure
+  tab.click("Lock {figure.title}")
+  tab.click("Undo")
+  tab.click(on_card(figure, "button", text: "Look elsewhere"))
+  expect tab.has_text(css(".toasts"), "No other place turned up")
+  expect tab.is_disabled("Undo") and tab.is_enabled("Redo")
 }

@@ -30,6 +30,11 @@ pub fn full_atlas(recipe: Recipe = usual_recipe, limit: Limit = 18) -> Atlas {
   atlas_of(Figure.all, recipe: recipe, limit: limit)
 }
 
+// In so thin a sky, with so strict a limit, a figure has hardly anywhere else to go.
+pub fn cramped_atlas() -> Atlas {
+  full_atlas(recipe: Recipe { ..usual_recipe, density: 600 }, limit: 5)
+}
+
 pub fn atlas_of(figures: [Figure], recipe: Recipe = usual_recipe, limit: Limit = 18) -> Atlas {
   var atlas = Atlas(Sky(recipe), limit, Set.of(figures))
   finding.search_again(edit atlas, Figure.all, 0)
