@@ -13,6 +13,11 @@ pub fn open_with(atlas: Atlas) -> BrowserTab {
   tab
 }
 
+pub fn link_from(tab: BrowserTab) -> Text {
+  tab.click("Copy link")
+  "/#{tab.copied()?.cut('#').1 else ""}"
+}
+
 pub fn placed_figures(tab: BrowserTab) -> List<Figure> {
   Figure.all.filter(figure => tab.count(css(".plate .figure[data-figure={figure.name}]")) == 1)
 }

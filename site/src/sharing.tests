@@ -1,13 +1,8 @@
 import test_tabs { BrowserTab, open_tab }
-import ./reading { open_with, stars_of }
+import ./reading { link_from, open_with, stars_of }
 import ./rules/helpers { atlas_of }
 
 with test_tabs
-
-fn link_from(tab: BrowserTab) -> Text {
-  tab.click("Copy link")
-  "/#{tab.copied()?.cut('#').1 else ""}"
-}
 
 fn storyteller() -> BrowserTab {
   tab = open_tab("/", browser: "storyteller")

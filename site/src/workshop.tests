@@ -1,7 +1,7 @@
 import random
 import test_tabs { BrowserTab, css, open_tab }
-import ./reading { open_with, placed_figures, stars_of }
-import ./rules/helpers { atlas_of, usual_recipe }
+import ./reading { link_from, open_with, placed_figures, stars_of }
+import ./rules/helpers { atlas_of, cramped_atlas, usual_recipe }
 import ./rules/plane { Point }
 
 with test_tabs
@@ -77,6 +77,47 @@ test "when the browser can't save, locks and Undo still work in the open page" {
   expect stars_of(tab, :duck) == duck and stars_of(tab, :egg) != egg
   tab.click("Undo")
   expect stars_of(tab, :egg) == egg and tab.attribute("Lock The Duck", "aria-pressed") == "true"
+}
+
+type Idling =
+  | search
+  | own_link
+  | refused_link
+  | damaged_link
+  | same_seed
+  | same_limit
+  | words
+  | pick
+
+fn idle(tab: BrowserTab, idling: Idling) {
+  match idling {
+    :search => tab.click(css("[data-figure=whale] button", text: "Look elsewhere"))
+    :own_link => tab.visit(link_from(tab))
+    :refused_link => {
+      link = link_from(tab)
+      tab.type("Title", "Duck Soup")
+      tab.visit(link)
+      tab.click("Cancel")
+    }
+    :damaged_link => tab.visit(link_from(tab).first_bytes(200))
+    :same_seed => {
+      tab.type("Seed", " first light ")
+      tab.press("enter")
+    }
+    :same_limit => tab.type("Distortion limit", tab.value("Distortion limit"))
+    :words => tab.type("Legend of The Whale", "She sneezed.")
+    :pick => tab.click("Show The Whale on the chart")
+  }
+}
+
+test "whatever leaves the atlas as it was leaves Undo and Redo as they were" {
+  set_time_limit(2m)
+  tab = open_with(cramped_atlas())
+  for button in ["Lock The Harp", "Lock The Moth", "Undo"] { tab.click(button) }
+  idle(tab, Idling.all[each(0..Idling.all.size)])
+  expect tab.is_enabled("Redo") and tab.is_enabled("Undo")
+  tab.click("Undo")
+  expect tab.is_disabled("Undo")
 }
 
 // What a storyteller can see of an atlas.

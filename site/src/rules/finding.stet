@@ -23,11 +23,19 @@ spec fn is_seen_to(figure: Figure, atlas: Atlas) -> Bool {
     or any search.find(_, _, request, _) returned _ { request.figure == figure }
 }
 
+// The same figures are on the same stars, whatever the order in which they were found.
+pub fn have_same_places(a: Atlas, b: Atlas) -> Bool {
+  a.fits.all(fit => b.fits.has(fit)) and b.fits.all(fit => a.fits.has(fit))
+}
+
 // Finds new places for these figures, apart from any that are locked.
 pub fn search_again(edit atlas: Atlas, figures: [Figure], variation: Int) {
   claim respects(old atlas, atlas) and identical(atlas.chosen, old atlas.chosen)
   claim every fit in old atlas.fits { figures.has(fit.figure) or atlas.fits.has(fit) }
   claim every figure in figures { is_seen_to(figure, atlas) }
+
+  // A search that moves nothing changes nothing, so it's no step to undo.
+  claim if have_same_places(old atlas, atlas) { identical(atlas, old atlas) }
 
   former = copy atlas.fits
   for figure in figures { atlas.lift(figure) }
