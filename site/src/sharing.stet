@@ -31,7 +31,7 @@ task open_link {
 
   if router.fragment().is_empty() { return }
   match unpack(router.fragment()) {
-    some(parcel) => if would_lose_work(parcel) { @offered = parcel } else { accept(parcel) }
+    some(parcel) => receive(parcel)
     none => toasts.show("That link is damaged, or was cut short.", kind: :error)
   }
 
@@ -39,8 +39,10 @@ task open_link {
   router.replace("#")
 }
 
-fn would_lose_work(parcel: Parcel) -> Bool {
-  (workshop.has_saved or telling.has_saved) and parcel != own_parcel()
+fn receive(parcel: Parcel) {
+  // Taking over the atlas that's already open would only cost her its Undo.
+  if parcel == own_parcel() { return }
+  if workshop.has_saved or telling.has_saved { @offered = parcel } else { accept(parcel) }
 }
 
 fn accept(parcel: Parcel) {

@@ -108,7 +108,7 @@ view Actions(figure: Figure, is_placed: Bool) {
 fn look_again(figure: Figure) {
   before = workshop.fits
   workshop.search_again([figure])
-  if Set.of(workshop.fits) == Set.of(before) {
+  if workshop.fits == before {
     toasts.show(
       "No other place turned up for {telling.name_of(figure)}. Searching again for them all may make room."
     )

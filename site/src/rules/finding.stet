@@ -24,7 +24,7 @@ spec fn is_seen_to(figure: Figure, atlas: Atlas) -> Bool {
 }
 
 // The same figures are on the same stars, whatever the order in which they were found.
-pub fn have_same_places(a: Atlas, b: Atlas) -> Bool {
+fn have_same_places(a: Atlas, b: Atlas) -> Bool {
   a.fits.all(fit => b.fits.has(fit)) and b.fits.all(fit => a.fits.has(fit))
 }
 
@@ -37,9 +37,10 @@ pub fn search_again(edit atlas: Atlas, figures: [Figure], variation: Int) {
   // A search that moves nothing changes nothing, so it's no step to undo.
   claim if have_same_places(old atlas, atlas) { identical(atlas, old atlas) }
 
-  former = copy atlas.fits
+  former = copy atlas
   for figure in figures { atlas.lift(figure) }
-  place_missing(edit atlas, figures, former, variation)
+  place_missing(edit atlas, figures, former.fits, variation)
+  if have_same_places(former, atlas) { atlas = former }
 }
 
 // Adds a figure from the kit, and leaves the others where they are.
