@@ -84,6 +84,12 @@ test "a star that's chosen in the index is ringed on the chart, at the place tha
     == "translate({at.x.round_to(1)} {at.y.round_to(1)})"
 }
 
+test "a new seed takes the ring away with its star" {
+  tab = open_tab("/")
+  for button in ["Star index", "3 Anatis", "Scatter a new sky"] { tab.click(button) }
+  expect tab.texts(css(".pointer")) == []
+}
+
 test "showing a figure from far down the page brings the whole chart and its card into view" {
   tab = open_tab("/")
   tab.resize(1280, 720)
