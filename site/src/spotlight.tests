@@ -90,6 +90,28 @@ test "a new seed takes the ring away with its star" {
   expect tab.texts(css(".pointer")) == []
 }
 
+test "whatever is changed, the ring stays on its star for as long as that's in the sky" {
+  set_time_limit(2m)
+  tab = open_with(atlas_of([:duck]))
+  for button in ["Star index", "1 Anatis"] { tab.click(button) }
+  place = tab.attribute(css(".pointer"), "transform")
+  for (label, value) in [
+    ("Density", "2000"),
+    ("Tilt of the milky band", "5"),
+    ("Seed", "old pond"),
+  ] {
+    tab.type(label, value)
+    tab.press("enter")
+    expect tab.count(css(".pointer")) == if label == "Seed" { 0 } else { 1 }
+    expect label == "Seed" or tab.attribute(css(".pointer"), "transform") == place
+  }
+
+  for button in ["Undo", "Search again", "Duck"] {
+    tab.click(button)
+    expect tab.attribute(css(".pointer"), "transform") == place
+  }
+}
+
 test "showing a figure from far down the page brings the whole chart and its card into view" {
   tab = open_tab("/")
   tab.resize(1280, 720)
