@@ -1,8 +1,10 @@
 // What the storyteller is looking at. None of this is saved, printed or undone.
 import ./kit/figures { Figure }
+import ./rules/star { Star }
 import ./workshop
 
-type Subject = nothing | figure(Figure) | star(id: Int)
+// A star's id won't do here, since another seed gives the same id to another star.
+type Subject = nothing | figure(Figure) | star(Star)
 
 var subject = Subject.nothing
 
@@ -11,7 +13,7 @@ pub var visits = 0
 
 // The subject may since have left the sky.
 pub live fit = workshop.fits.first_where(fit => @subject == :figure(fit.figure))
-pub live star = workshop.entries.first_where(entry => @subject == :star(entry.star.id))
+pub live star = workshop.entries.first_where(entry => @subject == :star(entry.star))
 
 pub fn is_on(figure: Figure) -> Bool { @subject == :figure(figure) }
 
@@ -23,7 +25,9 @@ pub fn clear() { @subject = :nothing }
 
 pub fn visit_figure(figure: Figure) { visit(:figure(figure)) }
 
-pub fn visit_star(id: Int) { visit(:star(id)) }
+pub fn visit_star(id: Int) {
+  if workshop.sky.stars.first_where(it => it.id == id) is some(found) { visit(:star(found)) }
+}
 
 fn visit(subject: Subject) {
   @subject = subject
