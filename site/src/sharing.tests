@@ -1,6 +1,7 @@
-import test_tabs { BrowserTab, open_tab }
+import test_tabs { BrowserTab, css, open_tab }
 import ./reading { link_from, open_with, stars_of }
 import ./rules/helpers { atlas_of }
+import ./rules/tale { Tale }
 
 with test_tabs
 
@@ -74,4 +75,11 @@ test "opening a link to the atlas that's already open leaves Undo alone" {
   expect tab.is_enabled("Undo")
   tab.click("Undo")
   expect tab.attribute("Lock The Duck", "aria-pressed") == "true"
+}
+
+test "a link with a title far longer than can be typed doesn't hang the page, then or later" {
+  tale = Tale { title: "a ".repeat(100_000) }
+  tab = open_tab("/#{Parcel { record: record_of(atlas_of([:duck])), tale }.pack()}")
+  tab.reload()
+  expect tab.texts(css(".cartouche .title")) == ["a a a a a a a a a a a", "a a a a a a a a a a a"]
 }
