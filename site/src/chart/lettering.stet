@@ -15,7 +15,9 @@ pub view Names(hemisphere: Hemisphere) {
   live names = @fits.map(fit => telling.name_of(fit.figure))
   live labels = place_labels(@fits, @names)
 
-  for label in @labels { <Name label={label} room={room_round_padlock(label, @labels)}/> }
+  for label in @labels {
+    <Name label={label} room={room_round_padlock(label, @labels)}/>
+  }
   if @fits.is_empty() {
     <text class="uncharted" y="-100">{hemisphere.uncharted}</text>
   }
