@@ -8,6 +8,10 @@ import ./territory { Territory }
 
 pub const first_title = "An Atlas of New Heavens"
 
+// The most letters that can be typed, and that the chart has room for.
+pub const longest_title = 44
+pub const longest_name = 28
+
 pub table Coloring | title: Str {
   parchment        | "Parchment"
   midnight         | "Midnight"
@@ -26,10 +30,22 @@ pub data Tale {
 
 pub Tale is Json
 
+// Whatever a link holds, what's shown isn't too long, and words that fit are shown whole.
+spec fn is_shown(text: Str, typed: Str, most: Int) -> Bool {
+  words = unicode.trim(typed)
+  1 <= text.char_count() <= most and if 1 <= words.char_count() <= most { text == words }
+}
+
 // The chart can't do without a title or a name, so a blank one gives way to the usual one.
-pub fn Tale.shown_title(self) -> Text { unless_blank(@title, first_title) }
+pub fn Tale.shown_title(self) -> Text {
+  claim is_shown(result, @title, longest_title)
+
+  unless_blank(@title, first_title)
+}
 
 pub fn Tale.name_of(self, figure: Figure) -> Text {
+  claim is_shown(result, @names.get(figure) else "", longest_name)
+
   unless_blank(@names.get(figure) else "", figure.title)
 }
 
