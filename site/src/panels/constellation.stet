@@ -5,6 +5,7 @@ import ../chart/emblem { Emblem }
 import ../chart/portrait { Portrait }
 import ../kit/figures { Figure }
 import ../rules/fit { Fit }
+import ../rules/tale { longest_name }
 import ../spotlight
 import ../telling
 import ../wording { percent }
@@ -43,7 +44,7 @@ pub view Constellation(figure: Figure, children: view()) {
     <input
       class="name"
       aria-label="Name for {figure.title}"
-      maxlength="28"
+      maxlength={longest_name}
       placeholder={figure.title}
       value={telling.tale.names.get(figure) else figure.title}
       on.input={telling.set_name(figure, value)}

@@ -1,5 +1,5 @@
 // The atlas's title, and how it's to be colored and printed.
-import ../rules/tale { Coloring, first_title }
+import ../rules/tale { Coloring, first_title, longest_title }
 import ../telling
 
 pub view Frontispiece() {
@@ -7,7 +7,7 @@ pub view Frontispiece() {
     <label class="title-field">
       "Title"
       <input
-        maxlength="44"
+        maxlength={longest_title}
         placeholder={first_title}
         value={telling.tale.title}
         on.input={telling.set_title(value)}

@@ -40,13 +40,13 @@ spec fn is_shown(text: Str, typed: Str, most: Int) -> Bool {
 pub fn Tale.shown_title(self) -> Text {
   claim is_shown(result, @title, longest_title)
 
-  unless_blank(@title, first_title)
+  shown(@title, first_title, longest_title)
 }
 
 pub fn Tale.name_of(self, figure: Figure) -> Text {
   claim is_shown(result, @names.get(figure) else "", longest_name)
 
-  unless_blank(@names.get(figure) else "", figure.title)
+  shown(@names.get(figure) else "", figure.title, longest_name)
 }
 
 pub fn Tale.territory_name(self, territory: Territory) -> Text {
@@ -61,7 +61,7 @@ pub fn Tale.legend_of(self, figure: Figure) -> Text {
   @legends.get(figure) else first_legend(figure)
 }
 
-fn unless_blank(typed: Str, usual: Str) -> Text {
+fn shown(typed: Str, usual: Str, most: Int) -> Text {
   trimmed = unicode.trim(typed)
-  if trimmed.is_empty() { usual } else { trimmed }
+  if trimmed.is_empty() { usual } else { trimmed.first_chars(most) }
 }
