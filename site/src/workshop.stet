@@ -139,10 +139,14 @@ pub fn take_over(record: Record) {
 }
 
 pub fn undo() {
+  claim save called or @atlas == old @atlas
+
   if @history.undo(edit @atlas) { save() }
 }
 
 pub fn redo() {
+  claim save called or @atlas == old @atlas
+
   if @history.redo(edit @atlas) { save() }
 }
 

@@ -40,8 +40,8 @@ pub type Atlas {
 
 // Whether each key point has a bright star of its own, all in one hemisphere of the sky.
 pub fn stands_in(fit: Fit, sky: Sky) -> Bool {
-  // It asks for no more than that, so the atlas can't keep its rules by refusing everything.
-  claim if fit.stars.size == fit.figure.sketch().keys.size and are_proper(fit.stars, sky) { result }
+  // It asks for all of that, and no more, so the atlas can't keep its rules by refusing everything.
+  claim result == (fit.stars.size == fit.figure.sketch().keys.size and are_proper(fit.stars, sky))
 
   fit.stars.size == fit.figure.sketch().keys.size
     and fit.stars.all(star => sky.stars.has(star) and star.is_bright())
