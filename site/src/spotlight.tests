@@ -141,6 +141,8 @@ test "a card's buttons can be reached on any screen, however long its legend is"
     wait(1s)
     close = tab.bounding_box("Close")
     expect 0.0 <= close.y <= F64(height) - close.height
+    legend = tab.bounding_box(css(".inspector textarea"))
+    expect legend.y + legend.height <= tab.bounding_box(css(".inspector .lock")).y
     tab.click(css(".inspector .lock"))
     tab.click("Close")
     expect tab.count(css(".inspector")) == 0
