@@ -45,5 +45,12 @@
 }
 
 /* The picked figure's card lies over the title, where it hides the fewest stars. */
-.inspector { position: absolute; top: 0.4rem; left: 50%; width: 29rem; translate: -50% }
-.inspector .constellation { box-shadow: 0 0.5rem 1.5rem #0008 }
+.inspector {
+  position: absolute;
+  top: 0.4rem;
+  left: 50%;
+  width: 29rem;
+  border-radius: var(--radius);
+  box-shadow: 0 0.5rem 1.5rem #0008;
+  translate: -50%;
+}

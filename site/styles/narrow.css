@@ -20,8 +20,19 @@
 
   .easel { width: 100%; max-width: none }
   #spotlit { scroll-margin: 35dvh 0 45dvh }
-  .inspector { position: fixed; inset: auto 0.5rem 4.5rem; z-index: 4; width: auto; max-width: 29rem; margin: auto; translate: none }
-  .inspector .constellation { max-height: calc(100dvh - 5rem); overflow-y: auto }
+
+  .inspector {
+    position: fixed;
+    inset: auto 0.5rem 4.5rem;
+    z-index: 4;
+    width: auto;
+    max-width: 29rem;
+    max-height: calc(100dvh - 5rem);
+    margin: auto;
+    overflow-y: auto;
+    translate: none;
+  }
+
   .toasts { --toasts-inset: auto 0.5rem 4.5rem auto }
 
   .instruments { position: static; grid-template-columns: repeat(auto-fit, minmax(17rem, 1fr)); gap: 1.5rem; max-height: none }
