@@ -5,8 +5,22 @@ them as an old celestial chart. It's written in Stet, whose pages are experiment
 tried only in Chromium.
 
     stet run --watch    # serves it at http://127.0.0.1:8080, and needs Node 22.15 or later
-    stet test
+    stet test --scripts # the script prints to PDF, with the chromium that's on the PATH
     stet prove
+
+## Questions for the owner
+
+- **Should Undo outlast a reload?** A new seed, a thinner sky or a stricter limit can cost a lock,
+  and so does putting a locked figure away, all without asking first. Undo is the only way back, and
+  it ends at a reload, at another tab's change to the atlas, or after 100 steps. Each arrow key on a
+  slider is a step. The page could ask first, or save its history.
+- **May Search again leave out a figure that had a place?** In a thin or strict sky another figure
+  can take its stars. The page says so, and Undo brings it back. It could refuse such a search.
+- **Is a legend of 400 letters enough?** The field cuts a longer one that's pasted in, and doesn't
+  say so. A title has 44 letters, a name 28 and a seed 40.
+- **Should an atlas that's already saved have its borders redrawn?** The search keeps each drawing
+  inside its border, but in about one in seventy of the first edition's atlases one bows over.
+  Those are left until the figure is moved, since new borders would renumber their stars.
 
 ## Using it
 
@@ -27,13 +41,15 @@ workshop.stet, have claims too, and those at the top of app.stet cover every han
 
 | Rule | What's proved | What's only tested |
 |-|-|-|
-| Every star belongs to exactly one territory. | The catalog has each of the sky's stars exactly once, with one territory. That belongs to a figure that's in the sky, in the star's own hemisphere, and is uncharted only if that hemisphere has no figure. The stars that a figure stands on are in its own. The index has one chapter for each territory that has stars, with just those stars. | That it's the nearest figure's, and the one whose border is drawn round the star. That the index on the screen and on paper has every chapter. |
+| Every star belongs to exactly one territory. | The catalog has each of the sky's stars exactly once, with one territory. That belongs to a figure that's in the sky, in the star's own hemisphere, and is uncharted only if that hemisphere has no figure. The stars that a figure stands on are in its own. The index has one chapter for each territory that has stars, with just those stars. | That it's the nearest figure's, and the one whose border is drawn round the star. That the index has every chapter on the screen, and every star on five sizes of paper. |
 | A territory's stars are numbered from brightest to faintest. | They're numbered 1, 2, 3 and so on, with no gap or repeat, and none is numbered ahead of a brighter one. | That the chart, the index and the printout show those numbers, how ties are broken, and that no two stars share a name. |
 | A figure is placed only if its fit passes the distortion limit. | No atlas holds a figure whose measured distortion is over its limit, even one from a link or a saved file. The atlas accepts every fit of a chosen figure that passes, has proper stars and clashes with no other. | The measure itself, and that the search finds fits. It may miss one that exists. |
-| Stars are never moved to improve a match. | Searching, choosing, putting away and locking leave the sky exactly as it was. The density and the band change which stars are seen, and never where they are or how bright. A new sky is made only for a setting, a link or what was saved. A figure stands only on bright stars of its sky, in one hemisphere, and shares none with another figure. | That each star is drawn in its place, and that the drawings are bent onto them. |
+| Stars are never moved to improve a match. | Searching, choosing, putting away and locking leave the sky exactly as it was. The density and the band change which stars are seen, and never where they are or how bright. A new sky is made only for a setting, a link or what was saved. A figure has a bright star of its sky for each key point, all in one hemisphere, and shares none with another figure. | That each star is drawn in its place, and that the drawings are bent onto them. |
 | A lock holds. | No search moves a locked figure. Locking, choosing or putting away one figure leaves the others' places and locks alone. After a change of sky or limit, every figure that still has its stars and passes the limit is where it was, and locked if it was, and the settings are told just which locks were lost. Turning the band, adding stars and easing the limit cost no place and no lock. | That each button acts on its own figure, and that the page names the locks that were lost. |
 | A chosen figure stays chosen. | A search, a lock or a change of sky or limit leaves the same figures chosen, and only those can be in the sky. After a change of sky or limit, each is in the sky or has been searched for. | That Search again takes in every figure that isn't locked, and that one with no place is marked. |
-| What's saved comes back. | Any atlas's record gives back the same sky, limit, chosen figures, places and locks. A record reads back from its JSON as it was written, and so does a link, with its tale. A search, a lock, a choice or a setting that changes the atlas calls for a save. | That the browser keeps it, through a reload and between tabs. That a link asks before it replaces your work. That an atlas which the first edition saved still opens as it did. |
+| What's saved comes back. | Any atlas's record gives back the same sky, limit, chosen figures, places and locks. A record reads back from its JSON as it was written, and so does a link, with its tale. A search, a lock, a choice, a setting, Undo or Redo calls for a save if it changes the atlas. | That a save writes the record, and the browser keeps it through a reload and between tabs. That a link asks before it replaces your work. That the first edition's saved atlases and links, and its opening atlas, still open as they did. |
+| A step that changes nothing costs no Undo or Redo. | A search that leaves every figure on the same stars gives back the very same atlas. | That the page then records no step, and the same for links, settings and words. |
+| A title or a name is never too long for the chart. | Whatever a link holds, the title that's given to the views has 1 to 44 letters, and a name 1 to 28. One that fits is given whole, apart from the spaces round it. | That it fits where it's drawn. |
 
 Where the proofs stop:
 
@@ -43,11 +59,12 @@ Where the proofs stop:
   on Stet's experimental model of a page. No claim covers what the page draws.
 - Undo, Redo and another tab's change replace the whole atlas. What they bring keeps the rules about
   any one atlas, but that it's the right one is only tested.
-- A link gives the same sky as long as both browsers agree on their trigonometry.
+- That a link gives the same sky in another browser rests on Stet's own trigonometry, which is meant
+  to give the same bits everywhere.
 
-It's also only tested that drawings and names keep clear of each other. In about one sky in a
-hundred, a drawing's long side bows a little over its own border, most often the Harp's. Moving the
-borders would renumber the stars of saved atlases, so they've been left.
+It's also only tested that drawings keep inside their borders, that names keep clear of each other,
+and that the plate prints on one sheet. It's the search that keeps drawings apart, so a link that
+was edited by hand can overlap them.
 The ranges of the settings are checked at run time, as they come in.
 
 ## What the brief left open
