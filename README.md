@@ -8,19 +8,21 @@ tried only in Chromium.
     stet test --scripts # the script prints to PDF, with the chromium that's on the PATH
     stet prove
 
-## Questions for the owner
+## Nothing is lost by accident
 
-- **Should Undo outlast a reload?** A new seed, a thinner sky or a stricter limit can cost a lock,
-  and so does putting a locked figure away, all without asking first. Undo is the only way back, and
-  it ends at a reload, at another tab's change to the atlas, or after 100 steps. Each arrow key on a
-  slider is a step. The page could ask first, or save its history.
-- **May Search again leave out a figure that had a place?** In a thin or strict sky another figure
-  can take its stars. The page says so, and Undo brings it back. It could refuse such a search.
-- **Is a legend of 400 letters enough?** The field cuts a longer one that's pasted in, and doesn't
-  say so. A title has 44 letters, a name 28 and a seed 40.
-- **Should an atlas that's already saved have its borders redrawn?** The search keeps each drawing
-  inside its border, but in about one in seventy of the first edition's atlases one bows over.
-  Those are left until the figure is moved, since new borders would renumber their stars.
+- **The page asks before a lock is lost.** If a seed, a density, a limit or putting a figure away
+  would cost locks, it names just those figures, by your names for them, and nothing is changed or
+  saved until you agree. That's then one step of Undo. Cancel or Escape leaves everything as it was,
+  and the question is dropped if another tab or a link changes the atlas. Unlock, Undo and Redo
+  don't ask. Undo ends at a reload, at another tab's change to the atlas, or after 100 steps.
+- **A search never takes a figure out of the sky.** After Search again or Look elsewhere, each
+  figure that had a place has a new one, or else its old one, with the other drawings clear of it.
+  One that has to stay doesn't stop the others from moving.
+- **A legend holds 2,000 letters,** a title 44, a seed 40 and a name 28. A field takes as much as
+  fits of what's typed or pasted, and if that isn't all, the page says so and gives the limit.
+- **Saved atlases keep their borders** and their stars' numbers, since they may have been printed.
+  So a drawing that bows over its border in a saved atlas is allowed, and so are drawings that
+  overlap in a link that was edited by hand.
 
 ## Using it
 
@@ -77,7 +79,7 @@ The ranges of the settings are checked at run time, as they come in.
 - **A territory** is all that's nearer to one figure than to the others in its hemisphere. None
   crosses the equator, and a hemisphere with no figures is a single uncharted territory.
 - **The rules outrank a lock.** A stricter limit, a thinner sky or a new seed can unlock a figure,
-  which is then searched for afresh. The page says so, and Undo brings it back.
+  once you've agreed. It's then searched for afresh, and Undo brings it back.
 - **A figure that can't be placed** stays chosen, is marked in the kit, and isn't printed.
 
 ## The code
