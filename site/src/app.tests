@@ -26,6 +26,20 @@ test "searching again moves the figures that aren't locked, and never a star" {
   expect stars_of(tab, :duck) != duck
 }
 
+test "in a thin sky, thirty presses of Search again never drop a figure" {
+  set_time_limit(3m)
+  tab = open_tab("/")
+  tab.type("Density", "600")
+  var missing = tab.texts(css(".tile:has(.unplaced)"))
+  expect not missing.is_empty()
+  for _ in 0..30 {
+    tab.click(css(".toolbar button", text: "Search again"))
+    still_missing = tab.texts(css(".tile:has(.unplaced)"))
+    expect still_missing.all(name => missing.has(name))
+    missing = still_missing
+  }
+}
+
 test "a figure from the kit joins the others without moving them, and can be put away" {
   tab = open_tab("/")
   duck = stars_of(tab, :duck)

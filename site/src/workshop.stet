@@ -41,11 +41,7 @@ pub fn is_locked(figure: Figure) -> Bool { @atlas.locked.has(figure) }
 // can't be about the var afterward, since a proof lets other code change that during a save.
 pub fn search_again(figures: [Figure]) {
   claim change_to called
-  claim before change_to(next) {
-    finding.respects(old @atlas, next)
-      and identical(next.chosen, old @atlas.chosen)
-      and every fit in old @atlas.fits { figures.has(fit.figure) or next.fits.has(fit) }
-  }
+  claim before change_to(next) { finding.only_moves(figures, old @atlas, next) }
 
   var next = copy @atlas
   finding.search_again(edit next, figures, fresh_variation())

@@ -23,6 +23,16 @@ spec fn is_seen_to(figure: Figure, atlas: Atlas) -> Bool {
     or any search.find(_, _, request, _) returned _ { request.figure == figure }
 }
 
+// At most these figures have moved, and every figure that had a place still has one.
+pub spec fn only_moves(figures: [Figure], before: Atlas, after: Atlas) -> Bool {
+  respects(before, after)
+    and identical(after.chosen, before.chosen)
+    and (every fit in before.fits { figures.has(fit.figure) or after.fits.has(fit) })
+    and every fit in before.fits {
+      any kept in after.fits { kept.figure == fit.figure }
+    }
+}
+
 // The same figures are on the same stars, whatever the order in which they were found.
 fn have_same_places(a: Atlas, b: Atlas) -> Bool {
   a.fits.all(fit => b.fits.has(fit)) and b.fits.all(fit => a.fits.has(fit))
@@ -30,17 +40,54 @@ fn have_same_places(a: Atlas, b: Atlas) -> Bool {
 
 // Finds new places for these figures, apart from any that are locked.
 pub fn search_again(edit atlas: Atlas, figures: [Figure], variation: Int) {
-  claim respects(old atlas, atlas) and identical(atlas.chosen, old atlas.chosen)
-  claim every fit in old atlas.fits { figures.has(fit.figure) or atlas.fits.has(fit) }
+  claim only_moves(figures, old atlas, atlas)
   claim every figure in figures { is_seen_to(figure, atlas) }
 
   // A search that moves nothing changes nothing, so it's no step to undo.
   claim if have_same_places(old atlas, atlas) { identical(atlas, old atlas) }
 
   former = copy atlas
-  for figure in figures { atlas.lift(figure) }
-  place_missing(edit atlas, figures, former.fits, variation)
+  if not move_together(edit atlas, figures, variation) {
+    move_in_groups(edit atlas, figures, variation)
+  }
+
   if have_same_places(former, atlas) { atlas = former }
+}
+
+// Lifts these figures and looks for them all. If that would leave out one that had a place, it
+// changes nothing and returns false.
+fn move_together(edit atlas: Atlas, figures: [Figure], variation: Int) -> ignorable Bool {
+  claim only_moves(figures, old atlas, atlas)
+  claim every figure in figures { is_seen_to(figure, atlas) }
+
+  var next = copy atlas
+  for figure in figures { next.lift(figure) }
+  place_missing(edit next, figures, atlas.fits, variation)
+  if atlas.fits.any(fit => next.fit_of(fit.figure) is none) { return false }
+  atlas = next
+  true
+}
+
+// In a tight sky a figure can seldom move alone, but a few can trade places. Those that haven't
+// moved are tried in ever smaller groups, so one that has to stay holds no other back.
+fn move_in_groups(edit atlas: Atlas, figures: [Figure], variation: Int) {
+  claim only_moves(figures, old atlas, atlas)
+
+  former = copy atlas
+  var rng = numbers_for(atlas.sky.recipe.seed, :search, variation: variation)
+  var waiting = figures.filter(figure => atlas.chosen.has(figure) and not atlas.locked.has(figure))
+  for size in [4, 2, 1] {
+    invariant only_moves(figures, former, atlas) and every figure in waiting { figures.has(figure) }
+
+    rng.shuffle(edit waiting)
+    for group in waiting.chunks(size) {
+      invariant only_moves(figures, former, atlas)
+
+      move_together(edit atlas, group, variation)
+    }
+
+    waiting.retain(figure => atlas.fit_of(figure) == former.fit_of(figure))
+  }
 }
 
 // Adds a figure from the kit, and leaves the others where they are.
@@ -147,7 +194,7 @@ pub fn carried_to(atlas: Atlas, sky: Sky, limit: Limit, variation: Int) -> Atlas
 fn place_missing(edit atlas: Atlas, figures: [Figure], former: [Fit], variation: Int) {
   claim respects(old atlas, atlas) and identical(atlas.chosen, old atlas.chosen)
   claim every fit in old atlas.fits { atlas.fits.has(fit) }
-  claim every figure in figures { is_seen_to(figure, atlas) }
+  claim every figure in figures { is_seen_to(figure, old atlas) }
 
   var rng = numbers_for(atlas.sky.recipe.seed, :search, variation: variation)
   var missing = figures.filter(figure => atlas.chosen.has(figure) and atlas.fit_of(figure) is none)

@@ -1,6 +1,6 @@
 import ./band { Band }
 import ./footprint { footprint_of }
-import ./helpers { full_atlas, usual_recipe }
+import ./helpers { atlas_of, cramped_atlas, full_atlas, usual_recipe }
 import ./opening { opening_atlas }
 import ./record { record_of }
 import ./sky { Density, Recipe }
@@ -88,6 +88,52 @@ test "a figure that has the sky to itself keeps turning up in new places" {
   expect places.size >= 10
 }
 
+fn expect_drawings_apart(atlas: Atlas) {
+  for a in atlas.fits {
+    neighbors = atlas.fits.filter(b => b != a and b.hemisphere() == a.hemisphere())
+    expect neighbors.all(b => footprint_of(a).is_clear_of(footprint_of(b), 10.0))
+  }
+}
+
+test "in a thin sky no search drops a figure, most move several, and missing ones still turn up" {
+  set_time_limit(2m)
+  var atlas = opening_atlas(), lively_searches = 0
+  has_whole_kit = each(false, true)
+  if has_whole_kit {
+    for figure in Figure.all { choose(edit atlas, figure, 0) }
+  }
+
+  atlas = carried_to(atlas, Sky(Recipe { ..atlas.sky.recipe, density: 600 }), 18, 0)
+  found_at_first = atlas.fits.size
+  for variation in 1..=30 {
+    before = copy atlas
+    search_again(edit atlas, Figure.all, variation)
+    expect before.fits.all(fit => atlas.fit_of(fit.figure) is not none)
+    expect_drawings_apart(atlas)
+    if before.fits.count(fit => not atlas.fits.has(fit)) >= 3 { lively_searches += 1 }
+  }
+
+  expect lively_searches > 20 and atlas.fits.size > found_at_first
+}
+
+test "drawings that a link has overlapped stay in the sky, even with nowhere else to go" {
+  var atlas = cramped_atlas()
+  apart = atlas.fits.size
+  for figure in Figure.all {
+    if atlas_of([figure], recipe: atlas.sky.recipe, limit: atlas.limit).fit_of(figure)
+        is some(fit) {
+      atlas.place(fit)
+    }
+  }
+
+  placed = atlas.fits.map(fit => fit.figure)
+  expect placed.size > apart
+  for figures in placed.chunks(each(1, placed.size)) {
+    search_again(edit atlas, figures, 1)
+    expect placed.all(figure => atlas.fit_of(figure) is not none)
+  }
+}
+
 type Step =
   | search
   | lock(Figure)
@@ -114,8 +160,5 @@ test "however an atlas is worked on, its drawings keep apart and it can be saved
   }
 
   expect record_of(atlas).restore() == atlas
-  for a in atlas.fits {
-    neighbors = atlas.fits.filter(b => b != a and b.hemisphere() == a.hemisphere())
-    expect neighbors.all(b => footprint_of(a).is_clear_of(footprint_of(b), 10.0))
-  }
+  expect_drawings_apart(atlas)
 }
