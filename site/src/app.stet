@@ -6,6 +6,7 @@ import widgets/tooltips
 import ./panels/easel { Easel }
 import ./panels/kit { Kit }
 import ./panels/leaves { Leaves }
+import ./panels/lock_question { LockQuestion }
 import ./panels/printout { Printout }
 import ./panels/report { Report }
 import ./panels/settings { Settings }
@@ -17,13 +18,21 @@ import ./telling
 import ./workshop
 
 // These cover every handler, even one that's added later. No method of a Sky or an Atlas changes a
-// star, so new stars come only from the settings, a link or what was saved. Only the settings,
-// which say what it cost, may resettle the atlas, and only two actions may open a lock.
+// star, so new stars come only from the settings, a link or what was saved. Only two actions may
+// open a lock, and only the question's own button may agree to lose one.
 claim never uses Sky.new except [workshop.resettle, workshop.take_over, workshop.saved_atlas]
 claim never uses Atlas.new except [workshop.resettle, workshop.take_over, workshop.saved_atlas]
-claim never uses workshop.resettle except [settings.resettle]
+claim never uses workshop.agree except [lock_question.agree]
 claim never uses workshop.take_over except [sharing.accept]
 claim never uses Atlas.unlock except [workshop.toggle_lock, workshop.toggle_chosen]
+
+// A change has to be proposed, unless it's a search or the press of a padlock.
+claim never uses workshop.change_to except [
+  workshop.propose,
+  workshop.agree,
+  workshop.search_again,
+  workshop.toggle_lock,
+]
 
 view Page() {
   var keys = shortcuts.Listener()
@@ -45,6 +54,7 @@ view Page() {
     <aside class="instruments" aria-label="Instruments"><Kit/><Settings/></aside>
     <toasts.ToastList/>
     <tooltips.Tooltips/>
+    <LockQuestion/>
     <Offer/>
   </div>
 }

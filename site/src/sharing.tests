@@ -71,6 +71,7 @@ test "opening a link to the atlas that's already open leaves Undo alone" {
   tab = open_with(atlas_of([:duck]))
   tab.click("Lock The Duck")
   tab.click("Scatter a new sky")
+  tab.click("Go ahead")
   tab.visit(link_from(tab))
   expect tab.is_enabled("Undo")
   tab.click("Undo")

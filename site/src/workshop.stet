@@ -9,6 +9,7 @@ import ./rules/finding
 import ./rules/fit { Limit }
 import ./rules/index
 import ./rules/opening { opening_atlas }
+import ./rules/proposal { Proposal, moves_no_lock }
 import ./rules/record { Record, are_alike, is_record_of, record_of }
 import ./rules/sky { Recipe, Sky }
 
@@ -16,6 +17,9 @@ live saved = storage.slot<Record?>("atlas", none, on.outside_change: follow_othe
 
 pub var atlas = saved_atlas()
 var history = History<Atlas>.new(max_steps: 100)
+
+// A change that would cost locks, which is waiting for a yes or a no.
+pub var proposal: Proposal? = none
 
 // While a slider is held, the band is drawn where it would go.
 var trial_band: Band? = none
@@ -37,8 +41,9 @@ pub live can_redo = @history.can_redo()
 
 pub fn is_locked(figure: Figure) -> Bool { @atlas.locked.has(figure) }
 
-// Each action works out the next atlas, and its claims say what it may hand to `change_to`. They
-// can't be about the var afterward, since a proof lets other code change that during a save.
+// Each action works out the next atlas, and its claims say what it may hand to `change_to` or
+// `propose`. They can't be about the var afterward, since a proof lets other code change that
+// during a save.
 pub fn search_again(figures: [Figure]) {
   claim change_to called
   claim before change_to(next) { finding.only_moves(figures, old @atlas, next) }
@@ -64,12 +69,12 @@ pub fn toggle_lock(figure: Figure) {
 
   var next = copy @atlas
   if next.locked.has(figure) { next.unlock(figure) } else { next.lock(figure) }
-  change_to(next)
+  change_to(next, may_unlock: [figure])
 }
 
 pub fn toggle_chosen(figure: Figure) {
-  claim change_to called
-  claim before change_to(next) {
+  claim propose called
+  claim before propose(next) {
     touches_only(figure, old @atlas, next)
       and next.chosen.has(figure) != (old @atlas.chosen).has(figure)
   }
@@ -81,7 +86,7 @@ pub fn toggle_chosen(figure: Figure) {
     finding.choose(edit next, figure, fresh_variation())
   }
 
-  change_to(next)
+  propose(next)
 }
 
 // The sky and the limit are as they were, and every other figure keeps its place, lock and choice.
@@ -99,26 +104,59 @@ spec fn touches_only(figure: Figure, before: Atlas, after: Atlas) -> Bool {
 
 pub fn try_band(band: Band?) { @trial_band = band }
 
-// Changes the sky or the limit, and returns the locked figures that couldn't stay where they were.
-pub fn resettle(recipe: Recipe, limit: Limit) -> List<Figure> {
-  claim change_to called or (recipe == old @atlas.sky.recipe and limit == old @atlas.limit)
-  claim before change_to(next) {
+// Changes the sky or the limit.
+pub fn resettle(recipe: Recipe, limit: Limit) {
+  claim propose called or (recipe == old @atlas.sky.recipe and limit == old @atlas.limit)
+  claim before propose(next) {
     next.sky.recipe == recipe and next.limit == limit and finding.carries_over(old @atlas, next)
   }
 
-  claim if finding.is_gentle(old @atlas, recipe, limit) { result.is_empty() }
-  claim every change_to(next) returned _ {
-    every figure: Figure {
-      result.has(figure) == ((old @atlas.locked).has(figure) and not next.locked.has(figure))
-    }
+  claim before propose(next) {
+    if finding.is_gentle(old @atlas, recipe, limit) { keeps_locks(old @atlas, next) }
   }
 
-  if recipe == @atlas.sky.recipe and limit == @atlas.limit { return [] }
-  former = copy @atlas
-  next = finding.carried_to(former, Sky(recipe), limit, fresh_variation())
-  change_to(next)
-  Figure.all.filter(figure => former.locked.has(figure) and not next.locked.has(figure))
+  if recipe == @atlas.sky.recipe and limit == @atlas.limit { return }
+  propose(finding.carried_to(@atlas, Sky(recipe), limit, fresh_variation()))
 }
+
+spec fn keeps_locks(before: Atlas, after: Atlas) -> Bool {
+  every figure in before.locked { after.locked.has(figure) }
+}
+
+// Makes a change that costs no lock, and asks about any other.
+fn propose(take next: Atlas) {
+  proved require moves_no_lock(@atlas, next)
+  claim before change_to(made, may_unlock) { identical(made, next) and may_unlock.is_empty() }
+  claim if keeps_locks(old @atlas, next) {
+    change_to called
+  } else {
+    save never called
+      and identical(@atlas, old @atlas)
+      and identical(@history, old @history)
+      and @proposal is some(asked)
+      and identical(asked.before, @atlas)
+      and identical(asked.after, next)
+  }
+
+  change = Proposal(@atlas, next)
+  if change.lost_locks.is_empty() { change_to(next) } else { @proposal = change }
+}
+
+pub fn agree() {
+  claim change_to called or not (old @proposal is some(asked) and asked.before == old @atlas)
+  claim before change_to(next, may_unlock) {
+    old @proposal is some(asked)
+      and asked.before == old @atlas
+      and identical(next, asked.after)
+      and may_unlock == asked.lost_locks
+  }
+
+  if @proposal.take() is some(asked) and asked.before == @atlas {
+    change_to(asked.after, may_unlock: asked.lost_locks)
+  }
+}
+
+pub fn decline() { @proposal = none }
 
 // The history is dropped, since Undo couldn't bring back the tale that went with it.
 pub fn take_over(record: Record) {
@@ -146,11 +184,10 @@ pub fn redo() {
   if @history.redo(edit @atlas) { save() }
 }
 
-fn change_to(take next: Atlas) {
-  // Every action has to prove this, even one that's added later: what stays locked stays put.
-  proved require every fit in @atlas.fits {
-    if @atlas.locked.has(fit.figure) and next.locked.has(fit.figure) { next.fits.has(fit) }
-  }
+fn change_to(take next: Atlas, may_unlock: [Figure] = []) {
+  // Every action has to prove these, even one that's added later.
+  proved require moves_no_lock(@atlas, next)
+  proved require every figure in @atlas.locked { next.locked.has(figure) or may_unlock.has(figure) }
 
   claim save called or next == old @atlas
   claim before save() { identical(@atlas, next) }
@@ -160,13 +197,18 @@ fn change_to(take next: Atlas) {
   save()
 }
 
-fn save() { @saved.set(record_of(@atlas)) }
+// A question that's still waiting was about the atlas as it used to be.
+fn save() {
+  @proposal = none
+  @saved.set(record_of(@atlas))
+}
 
 fn saved_atlas() -> Atlas { @saved.value?.restore() else opening_atlas() }
 
 // The history is dropped, or Undo would erase the other tab's work.
 fn follow_other_tab() {
   @atlas = saved_atlas()
+  @proposal = none
   @history.clear()
 }
 

@@ -1,5 +1,5 @@
 import random
-import test_tabs { BrowserTab, css, open_tab }
+import test_tabs { BrowserTab, css, open_tab, wait }
 import ./reading { link_from, open_with, placed_figures, stars_of }
 import ./rules/helpers { atlas_of, cramped_atlas, usual_recipe }
 import ./rules/plane { Point }
@@ -146,39 +146,37 @@ fn tile(figure: Figure) -> Text { css(".tile[data-figure={figure.name}]") }
 
 type Move = search | lock | choose | tilt | density | limit | seed | undo | redo | reload
 
-// Returns the locked figures that the move may fairly unlock.
+// Returns the figures whose locks she has agreed to lose.
 fn make(tab: BrowserTab, move: Move, before: Sight, edit rng: random.Rng) -> List<Figure> {
   figure = cast[rng.below(cast.size)]
   match move {
     :search => if tab.is_enabled("Search again") { tab.click("Search again") }
     :lock => if before.places.has(figure) {
+      wait(1s)  // Two clicks with no time between them are a double click, which zooms the chart.
       tab.click("Lock {figure.title}")
-      return [figure]
+      return before.locked.filter(it => it == figure)
     }
-    :choose => {
-      tab.click(tile(figure))
-      return [figure]
-    }
+    :choose => tab.click(tile(figure))
     :tilt => tab.type("Tilt of the milky band", "{rng.below(91)}")
-    :density => if set_slider(tab, "Density", 600 + 100 * rng.below(5)) { return cast }
-    :limit => if set_slider(tab, "Distortion limit", 6 + rng.below(20)) { return cast }
-    :seed => {
-      tab.click("Scatter a new sky")
-      return cast
-    }
+    :density => tab.type("Density", "{600 + 100 * rng.below(5)}")
+    :limit => tab.type("Distortion limit", "{6 + rng.below(20)}")
+    :seed => tab.click("Scatter a new sky")
     :undo => if tab.is_enabled("Undo") { tab.click("Undo") }
     :redo => if tab.is_enabled("Redo") { tab.click("Redo") }
     :reload => tab.reload()
   }
 
-  []
-}
+  question = tab.texts(css("dialog")).first() else return []
+  named = cast.filter(it => question.contains(it.title))
+  expect move is :choose | :density | :limit | :seed and not named.is_empty()
+  if rng.chance(0.5) {
+    tab.click("Go ahead")
+    return named
+  }
 
-// Returns whether the slider went down.
-fn set_slider(tab: BrowserTab, label: Str, to: Int) -> Bool {
-  from = tab.value(label).to_int() else panic("a slider has a number")
-  tab.type(label, "{to}")
-  to < from
+  tab.click("Cancel")
+  expect look(tab) == before
+  []
 }
 
 test "in a long session locks hold, and Undo, Redo and a reload bring back just what was there" {
@@ -191,7 +189,7 @@ test "in a long session locks hold, and Undo, Redo and a reload bring back just 
   var past = List<Sight>(), future = List<Sight>()
   for move in moves {
     before = look(tab)
-    may_unlock = make(tab, move, before, edit rng)
+    let_go = make(tab, move, before, edit rng)
     after = look(tab)
     match move {
       :undo => {
@@ -208,8 +206,8 @@ test "in a long session locks hold, and Undo, Redo and a reload bring back just 
       }
       else => {
         expect move == :choose or after.chosen == before.chosen
+        expect before.locked.filter(figure => not after.locked.has(figure)) == let_go
         for figure in before.locked {
-          expect after.locked.has(figure) or may_unlock.has(figure)
           expect not after.locked.has(figure)
             or after.places.get(figure) == before.places.get(figure)
         }

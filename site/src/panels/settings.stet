@@ -1,12 +1,9 @@
 // The settings that make the sky, and the distortion limit.
 import icons { Icon }
 import unicode
-import widgets/toasts
 import ../rules/band { Band }
-import ../rules/fit { Limit, max_limit, min_limit }
+import ../rules/fit { max_limit, min_limit }
 import ../rules/sky { Recipe, max_density, min_density }
-import ../telling
-import ../wording { in_prose }
 import ../workshop
 import ./slider { Slider }
 
@@ -32,7 +29,7 @@ pub view Settings() {
       current={workshop.atlas.limit}
       low={min_limit}
       high={max_limit}
-      on.choose={resettle(workshop.recipe, value)}
+      on.choose={workshop.resettle(workshop.recipe, value)}
     />
     <p class="hint">"A figure may bend this far to reach its stars. The stars never move."</p>
   </section>
@@ -106,20 +103,4 @@ fn any_word_of(text: Str) -> Text {
   words[Random.below(words.size)]
 }
 
-fn change_sky(recipe: Recipe) { resettle(recipe, workshop.atlas.limit) }
-
-fn resettle(recipe: Recipe, limit: Limit) {
-  reason = if limit < workshop.atlas.limit {
-    "bent past the new limit"
-  } else {
-    "stood on stars that have gone"
-  }
-
-  released = workshop.resettle(recipe, limit).map(figure => telling.name_of(figure))
-  if released.is_empty() { return }
-  toasts.show(
-    "Unlocked {in_prose(released)}, which {reason}. Undo brings everything back.",
-    kind: :warning,
-    duration: 10s,
-  )
-}
+fn change_sky(recipe: Recipe) { workshop.resettle(recipe, workshop.atlas.limit) }

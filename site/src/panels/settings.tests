@@ -32,6 +32,7 @@ test "a new sky says which locks it cost, and Undo brings them back" {
   duck = stars_of(tab, :duck)
   tab.click("Lock The Duck")
   tab.click("Scatter a new sky")
+  tab.click("Go ahead")
   expect tab.value("Seed") != "first light"
   expect tab.is_visible(
     "Unlocked The Duck, which stood on stars that have gone. Undo brings everything back."
@@ -82,6 +83,7 @@ test "a strict limit unlocks what bends too far, and says that figures are missi
   tab = open_tab("/")
   tab.click("Lock The Duck")
   tab.type("Distortion limit", "4")
+  tab.click("Go ahead")
   expect tab.is_visible(
     "Unlocked The Duck, which bent past the new limit. Undo brings everything back."
   )
@@ -134,6 +136,7 @@ test "a thinner sky names every lock that it cost, and no lock that it didn't" {
   duck = stars_of(tab, :duck)
   expect tab.count(css(".tile .locked")) == 3
   tab.type("Density", "700")
+  tab.click("Go ahead")
   expect tab.is_visible(
     "Unlocked The Egg and The Ladle, which stood on stars that have gone. Undo brings everything back."
   )

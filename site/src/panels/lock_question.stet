@@ -1,0 +1,54 @@
+// The question that's asked before a setting, or a click in the kit, costs a lock.
+import widgets/dialog
+import widgets/toasts
+import ../rules/proposal { Proposal }
+import ../telling
+import ../wording { in_prose }
+import ../workshop
+
+// This isn't `dialog.confirm`, since its names have to follow another tab's.
+pub view LockQuestion() {
+  proposal = workshop.proposal else return
+
+  <dialog.AlertDialog
+    class="confirm"
+    aria-labelledby="lock-question"
+    aria-describedby="lock-cost"
+    on.close={workshop.decline()}
+  >
+    <h2 id="lock-question">"Lose {proposal.lost_locks.size.with_noun("lock", "locks")}?"</h2>
+    <p id="lock-cost">"{cause(proposal)} would unlock {names(proposal)}."</p>
+    <div class="confirm-buttons">
+      <button on.click={workshop.decline()}>"Cancel"</button>
+      <button class="danger" on.click={agree(proposal)}>"Go ahead"</button>
+    </div>
+  </dialog.AlertDialog>
+}
+
+fn cause(proposal: Proposal) -> Text {
+  (before, after) = (proposal.before, proposal.after)
+  if after.chosen != before.chosen { return "Putting it away" }
+  if after.limit != before.limit { return "A limit of {after.limit}%" }
+  if after.sky.recipe.seed != before.sky.recipe.seed { return "A new seed" }
+  "A density of {after.sky.recipe.density.with_commas()}"
+}
+
+fn names(proposal: Proposal) -> Text {
+  in_prose(proposal.lost_locks.map(figure => telling.name_of(figure)))
+}
+
+fn agree(proposal: Proposal) {
+  workshop.agree()
+  if proposal.after.chosen != proposal.before.chosen { return }
+  reason = if proposal.after.limit < proposal.before.limit {
+    "bent past the new limit"
+  } else {
+    "stood on stars that have gone"
+  }
+
+  toasts.show(
+    "Unlocked {names(proposal)}, which {reason}. Undo brings everything back.",
+    kind: :warning,
+    duration: 10s,
+  )
+}

@@ -1,0 +1,30 @@
+// A change to an atlas that has been worked out and not yet made, with the locks that it would
+// cost.
+import ../kit/figures { Figure }
+import ./atlas { Atlas }
+
+pub type Proposal {
+  pub readonly before: Atlas,
+  pub readonly after: Atlas,
+  pub readonly lost_locks: List<Figure>,
+}
+  // It names every lock that would be lost, and no other.
+  claim every figure: Figure {
+    @lost_locks.has(figure) == (@before.locked.has(figure) and not @after.locked.has(figure))
+  }
+  claim moves_no_lock(@before, @after)
+
+// What stays locked stays put.
+pub spec fn moves_no_lock(before: Atlas, after: Atlas) -> Bool {
+  every fit in before.fits {
+    if before.locked.has(fit.figure) and after.locked.has(fit.figure) { after.fits.has(fit) }
+  }
+}
+
+pub fn Proposal.new(take before: Atlas, take after: Atlas) -> Proposal {
+  proved require moves_no_lock(before, after)
+  claim identical(result.before, before) and identical(result.after, after)
+
+  lost_locks = Figure.all.filter(it => before.locked.has(it) and not after.locked.has(it))
+  Proposal { before, after, lost_locks }
+}
