@@ -134,7 +134,7 @@ test "on a phone that's held sideways, a card with a long legend can still be cl
 
 test "a card's buttons can be reached on any screen, however long its legend is" {
   set_time_limit(2m)
-  tab = open_with_legend(each("", "Quack.\n".repeat(57)))
+  tab = open_with_legend(each("", "Quack.\n".repeat(57), "Q\n".repeat(1000)))
   for (width, height) in [(320, 480), (667, 375), (900, 400), (1280, 720)] {
     tab.resize(width, height)
     tab.click("Show The Duck on the chart")
@@ -147,6 +147,19 @@ test "a card's buttons can be reached on any screen, however long its legend is"
     tab.click("Close")
     expect tab.count(css(".inspector")) == 0
   }
+}
+
+test "on a phone, the longest legend's card fits the screen, with some of the chart above it" {
+  set_time_limit(2m)
+  legend = "Once a duck dived. \n".repeat(100)
+  tab = open_with_legend(legend)
+  tab.resize(360, 740)
+  tab.click("Show The Duck on the chart")
+  wait(1s)
+  field = css(".inspector textarea")
+  expect tab.value(field) == legend and not tab.overflows_horizontally(field)
+  (card, toolbar) = (tab.bounding_box(css(".inspector")), tab.bounding_box(css(".toolbar")))
+  expect card.y > 200.0 and tab.bounding_box(css(".inspector .lock")).y < toolbar.y
 }
 
 fn open_with_legend(legend: Str) -> BrowserTab {

@@ -33,13 +33,15 @@
 
 .constellation .corner { position: absolute; top: 0.6rem; right: 0.6rem }
 .constellation input { width: calc(100% - 2.25rem); height: auto; color: var(--brass); font: 1.25rem var(--serif) }
-.constellation textarea { align-self: start; font: italic 1rem / 1.3 var(--serif); resize: none }
 .constellation .facts { color: var(--muted-foreground); font-size: 0.78rem; line-height: 1.5 }
 .constellation .distortion { display: flex; align-items: center; gap: 0.5rem }
 .constellation meter { width: 4.5rem; height: 0.4rem }
 .constellation footer { display: flex; flex-wrap: wrap; gap: 0.4rem; margin-top: 0.35rem }
 .constellation .lock { min-width: 5.6rem }
 .constellation .lock.locked { border-color: transparent; background: #9c3420; color: #fff }
+
+/* A long legend scrolls, and the half line at its foot shows that there's more. */
+.constellation textarea { align-self: start; max-height: 12.5lh; font: italic 1rem / 1.3 var(--serif); resize: none; scrollbar-width: thin }
 
 .leaves [role="tab"] { font: 1.15rem var(--serif) }
 .leaves [role="tabpanel"] { min-height: 70dvh; padding-top: 1rem }

@@ -4,10 +4,11 @@ import widgets/toasts
 import ../chart/emblem { Emblem }
 import ../chart/portrait { Portrait }
 import ../kit/figures { Figure }
+import ../rules/field { Field }
 import ../rules/fit { Fit }
-import ../rules/tale { longest_name }
 import ../spotlight
 import ../telling
+import ../typing
 import ../wording { percent }
 import ../workshop
 
@@ -44,9 +45,11 @@ pub view Constellation(figure: Figure, children: view()) {
     <input
       class="name"
       aria-label="Name for {figure.title}"
-      maxlength={longest_name}
+      maxlength={Field.name.most_letters}
       placeholder={figure.title}
       value={telling.tale.names.get(figure) else figure.title}
+      on.beforeinput={typing.hold_to_limit(:name, value, event)}
+      on.paste={typing.hold_to_limit(:name, value, event)}
       on.input={telling.set_name(figure, value)}
     />
     if @fit is some(fit) {
@@ -58,9 +61,11 @@ pub view Constellation(figure: Figure, children: view()) {
     }
     <textarea
       aria-label="Legend of {figure.title}"
-      maxlength="400"
+      maxlength={Field.legend.most_letters}
       placeholder="How did it come to be in the sky?"
       value={telling.tale.legend_of(figure)}
+      on.beforeinput={typing.hold_to_limit(:legend, value, event)}
+      on.paste={typing.hold_to_limit(:legend, value, event)}
       on.input={telling.set_legend(figure, value)}
     ></textarea>
     <Actions figure={figure} is_placed={@fit is not none}/>

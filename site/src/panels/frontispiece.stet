@@ -1,15 +1,19 @@
 // The atlas's title, and how it's to be colored and printed.
-import ../rules/tale { Coloring, first_title, longest_title }
+import ../rules/field { Field }
+import ../rules/tale { Coloring, first_title }
 import ../telling
+import ../typing
 
 pub view Frontispiece() {
   <div class="frontispiece">
     <label class="title-field">
       "Title"
       <input
-        maxlength={longest_title}
+        maxlength={Field.title.most_letters}
         placeholder={first_title}
         value={telling.tale.title}
+        on.beforeinput={typing.hold_to_limit(:title, value, event)}
+        on.paste={typing.hold_to_limit(:title, value, event)}
         on.input={telling.set_title(value)}
       />
     </label>

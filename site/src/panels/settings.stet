@@ -2,8 +2,10 @@
 import icons { Icon }
 import unicode
 import ../rules/band { Band }
+import ../rules/field { Field }
 import ../rules/fit { max_limit, min_limit }
 import ../rules/sky { Recipe, max_density, min_density }
+import ../typing
 import ../workshop
 import ./slider { Slider }
 
@@ -62,10 +64,12 @@ view Seed() {
     <label for="seed">"Seed"</label>
     <input
       id="seed"
-      maxlength="40"
+      maxlength={Field.seed.most_letters}
       autocomplete="off"
       spellcheck="false"
       value={workshop.recipe.seed}
+      on.beforeinput={typing.hold_to_limit(:seed, value, event)}
+      on.paste={typing.hold_to_limit(:seed, value, event)}
       on.change={sow(value)}
     />
     <button
