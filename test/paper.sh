@@ -1,3 +1,3 @@
 #!/bin/sh
 # Prints atlases in Chromium, and reads the paper back.
-exec node test/paper/check.mjs
+exec node test/paper/check.mjs stars

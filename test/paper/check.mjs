@@ -13,26 +13,55 @@ const papers = {
 
 const saved = JSON.parse(readFileSync("site/src/rules/first_edition.json"));
 
-// The fewer the figures, the longer their chapters.
-const atlases = [
-  { density: 600, chosen: [] },
-  { density: 2400, chosen: ["duck"] },
-  { density: 1400, chosen: ["duck", "egg", "owl", "tree"] },
-  { density: 1400, chosen: saved.chosen },
-];
+// A legend of 2,000 letters, whose words are all different, so that each can be looked for.
+function longestLegend(figure, wordsInParagraph) {
+  let legend = "";
+  for (let i = 1; legend.length < 1970; i++) {
+    legend += `${figure}${i}.${i % wordsInParagraph === 0 ? "\n\n" : " "}`;
+  }
+  return `${legend}${figure}`.padEnd(2000, "z");
+}
+
+const suites = {
+  // The fewer the figures, the longer their chapters.
+  stars: [
+    { density: 600, chosen: [] },
+    { density: 2400, chosen: ["duck"] },
+    { density: 1400, chosen: ["duck", "egg", "owl", "tree"] },
+    { density: 1400, chosen: saved.chosen },
+  ],
+
+  // The Duck's is in five paragraphs, and the Tree's runs over many sheets.
+  legends: [
+    {
+      density: 1400,
+      chosen: saved.chosen,
+      legends: { duck: longestLegend("duck", 48), owl: longestLegend("owl", 48) },
+    },
+    {
+      density: 1400,
+      chosen: ["duck", "tree"],
+      legends: { duck: longestLegend("duck", 1000), tree: longestLegend("tree", 2) },
+      prints_faint_stars: false,
+    },
+  ],
+};
 
 const title = "Proof Sheet";
 
-function linkTo({ density, chosen }) {
+function linkTo({ density, chosen, legends = {}, prints_faint_stars = true }) {
+  const tale = { title, prints_faint_stars, legends: Object.entries(legends) };
   const record = { ...saved, recipe: { ...saved.recipe, density }, chosen };
-  return "/#" + Buffer.from(JSON.stringify({ record, tale: { title } })).toString("base64url");
+  return "/#" + Buffer.from(JSON.stringify({ record, tale })).toString("base64url");
 }
 
-function* faultsIn(sheets, rows) {
+function* faultsIn(sheets, rows, words) {
   const has = (sheet, text) => sheet.includes(squeezed(text));
   const printed = sheets.join("");
-  const missing = rows.filter((row) => !has(printed, row));
-  if (missing.length > 0) yield `${missing.length} stars are missing, such as ${missing[0]}`;
+  for (const [kind, texts] of Object.entries({ stars: rows, words })) {
+    const wrong = texts.filter((text) => printed.split(squeezed(text)).length !== 2);
+    if (wrong.length > 0) yield `${wrong.length} ${kind} aren't there just once, such as ${wrong[0]}`;
+  }
 
   // The key to the magnitudes is at the foot of the plate.
   if (!has(sheets[0], "key star")) yield "the plate isn't all on the first sheet";
@@ -40,12 +69,14 @@ function* faultsIn(sheets, rows) {
 }
 
 await withBrowser(process.env.SITE, async (visit) => {
-  for (const atlas of atlases) {
+  for (const atlas of suites[process.argv[2]]) {
     const page = await visit(linkTo(atlas), title);
     const rows = await page.texts(".chapter ol li");
-    if (rows.length < atlas.density) throw new Error(`the index has only ${rows.length} rows`);
+    const fewest = atlas.prints_faint_stars === false ? atlas.density / 4 : atlas.density;
+    if (rows.length < fewest) throw new Error(`the index has only ${rows.length} rows`);
+    const words = Object.values(atlas.legends ?? {}).flatMap((legend) => legend.split(/\s+/));
     for (const [name, paper] of Object.entries(papers)) {
-      for (const fault of faultsIn(sheetsOf(await page.print(paper)), rows)) {
+      for (const fault of faultsIn(sheetsOf(await page.print(paper)), rows, words)) {
         console.log(`${atlas.chosen.length} of the kit, at ${atlas.density}, on ${name}: ${fault}`);
         process.exitCode = 1;
       }
