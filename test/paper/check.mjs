@@ -76,7 +76,13 @@ await withBrowser(process.env.SITE, async (visit) => {
     if (rows.length < fewest) throw new Error(`the index has only ${rows.length} rows`);
     const words = Object.values(atlas.legends ?? {}).flatMap((legend) => legend.split(/\s+/));
     for (const [name, paper] of Object.entries(papers)) {
-      for (const fault of faultsIn(sheetsOf(await page.print(paper)), rows, words)) {
+      const sheets = sheetsOf(await page.print(paper));
+      const faults = [...faultsIn(sheets, rows, words)];
+      if (atlas.density === 2400 && name === "Letter") {
+        const bare = sheets.slice(1).filter((sheet) => !/THEDUCK|THEUNCHARTED/.test(sheet));
+        if (bare.length > 0) faults.push(`${bare.length} sheets don't say whose stars they list`);
+      }
+      for (const fault of faults) {
         console.log(`${atlas.chosen.length} of the kit, at ${atlas.density}, on ${name}: ${fault}`);
         process.exitCode = 1;
       }
