@@ -55,12 +55,25 @@ function linkTo({ density, chosen, legends = {}, prints_faint_stars = true }) {
   return "/#" + Buffer.from(JSON.stringify({ record, tale })).toString("base64url");
 }
 
-function* faultsIn(sheets, rows, words) {
+async function chaptersOf(page) {
+  const names = await page.texts(".chapter h3");
+  const rowsOf = (i) => page.texts(`.chapter:nth-of-type(${i + 1}) ol li`);
+  return Promise.all(names.map(async (name, i) => ({ name, rows: await rowsOf(i) })));
+}
+
+function* faultsIn(sheets, chapters, words) {
+  const rows = chapters.flatMap((chapter) => chapter.rows);
   const has = (sheet, text) => sheet.includes(squeezed(text));
   const printed = sheets.join("");
   for (const [kind, texts] of Object.entries({ stars: rows, words })) {
     const wrong = texts.filter((text) => printed.split(squeezed(text)).length !== 2);
     if (wrong.length > 0) yield `${wrong.length} ${kind} aren't there just once, such as ${wrong[0]}`;
+  }
+
+  for (const { name, rows } of chapters) {
+    const listing = sheets.filter((sheet) => rows.some((row) => has(sheet, row)));
+    const bare = listing.filter((sheet) => !has(sheet, name.toUpperCase()));
+    if (bare.length > 0) yield `${bare.length} sheets have stars of ${name}, and don't name it`;
   }
 
   // The key to the magnitudes is at the foot of the plate.
@@ -71,18 +84,13 @@ function* faultsIn(sheets, rows, words) {
 await withBrowser(process.env.SITE, async (visit) => {
   for (const atlas of suites[process.argv[2]]) {
     const page = await visit(linkTo(atlas), title);
-    const rows = await page.texts(".chapter ol li");
+    const chapters = await chaptersOf(page);
+    const rows = chapters.flatMap((chapter) => chapter.rows);
     const fewest = atlas.prints_faint_stars === false ? atlas.density / 4 : atlas.density;
     if (rows.length < fewest) throw new Error(`the index has only ${rows.length} rows`);
     const words = Object.values(atlas.legends ?? {}).flatMap((legend) => legend.split(/\s+/));
     for (const [name, paper] of Object.entries(papers)) {
-      const sheets = sheetsOf(await page.print(paper));
-      const faults = [...faultsIn(sheets, rows, words)];
-      if (atlas.density === 2400 && name === "Letter") {
-        const bare = sheets.slice(1).filter((sheet) => !/THEDUCK|THEUNCHARTED/.test(sheet));
-        if (bare.length > 0) faults.push(`${bare.length} sheets don't say whose stars they list`);
-      }
-      for (const fault of faults) {
+      for (const fault of faultsIn(sheetsOf(await page.print(paper)), chapters, words)) {
         console.log(`${atlas.chosen.length} of the kit, at ${atlas.density}, on ${name}: ${fault}`);
         process.exitCode = 1;
       }
