@@ -33,22 +33,19 @@
   .printout :is(ol, ul) { margin: 0; padding: 0; list-style: none }
   .printout li { margin: 0 }
 
+  /* A chapter is laid out as a table, since a table's head is printed again on each of its sheets. */
+  .chapter { display: table; width: 100%; table-layout: fixed; break-inside: avoid }
+  .running-head { display: table-header-group; break-inside: avoid }
+  .running-head h3 { padding-block: 1.5mm 0.5mm; border-top: 2.5pt double var(--red) }
+
   /* A list that's stretched to its row can't grow as it runs over sheets, and loses its last stars. */
-  .chapter {
-    display: grid;
-    grid-template-columns: 70mm 1fr;
-    align-items: start;
-    gap: 5mm;
-    padding-block: 3mm;
-    border-top: 2.5pt double var(--red);
-    break-inside: avoid;
-  }
+  .contents { display: grid; grid-template-columns: 70mm 1fr; align-items: start; gap: 5mm; padding-bottom: 2.5mm }
 
   /* Keeping the first chapter whole could leave the heading alone on a sheet. */
   header + .chapter { break-inside: auto }
 
   .preface { display: grid; grid-template-columns: 30mm 1fr; align-content: start; gap: 1mm 2mm }
-  .preface :is(h3, p) { grid-column: 1 / -1; overflow-wrap: anywhere }
+  .preface p { grid-column: 1 / -1; overflow-wrap: anywhere }
   .preface .portrait { width: 30mm; height: 30mm }
   .preface ul { align-self: center; font-size: 7.5pt }
   .preface b { color: var(--red); font-weight: 400 }

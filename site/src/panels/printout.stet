@@ -41,22 +41,24 @@ view PrintedChapter(chapter: Chapter) {
     chapter.entries.filter(entry => telling.tale.prints_faint_stars or entry.star.is_bright())
 
   <article class="chapter" data-figure={@fit?.figure}>
-    <div class="preface">
-      <h3>{telling.tale.territory_name(chapter.territory)}</h3>
-      if @fit is some(fit) {
-        <Preface fit={fit} star_count={chapter.entries.size} key_entries={@key_entries}/>
-      }
+    <div class="running-head"><h3>{telling.tale.territory_name(chapter.territory)}</h3></div>
+    <div class="contents">
+      <div class="preface">
+        if @fit is some(fit) {
+          <Preface fit={fit} star_count={chapter.entries.size} key_entries={@key_entries}/>
+        }
+      </div>
+      <ol>
+        for entry in @listed key entry.number {
+          <li class.key-star={@key_entries.has(entry)}>
+            <b>"{entry.number} "</b>
+            <span>"{magnitude_text(entry.star.magnitude)} "</span>
+            <span>"{longitude_text(entry.star.longitude)} "</span>
+            <span>{latitude_text(entry.star.latitude)}</span>
+          </li>
+        }
+      </ol>
     </div>
-    <ol>
-      for entry in @listed key entry.number {
-        <li class.key-star={@key_entries.has(entry)}>
-          <b>"{entry.number} "</b>
-          <span>"{magnitude_text(entry.star.magnitude)} "</span>
-          <span>"{longitude_text(entry.star.longitude)} "</span>
-          <span>{latitude_text(entry.star.latitude)}</span>
-        </li>
-      }
-    </ol>
   </article>
 }
 
