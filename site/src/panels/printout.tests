@@ -163,3 +163,26 @@ test "leaving out the faint stars leaves every bright one, its number and the co
     == [home, away].flat_map(stars => rows_for(stars.filter(star => star.magnitude < 450)))
   expect tab.has_text(css(".chapter .whereabouts"), "· {home.size.with_commas()} stars ·")
 }
+
+test "on A4, a long name prints on two lines at 5 pt or more, clear of its Latin and other names" {
+  set_time_limit(2m)
+  tab = open_tab("/")
+  (borders, numbers) = (drawn_runs(tab, ".north .frontiers"), tab.texts(css(".numbers text")))
+  tab.type("Name for The Duck", "Grandmother Who Dives Deep")
+  expect drawn_runs(tab, ".north .frontiers") == borders
+  expect tab.texts(css(".numbers text")) == numbers
+
+  // This is the part of an A4 sheet that's inside its margins. A pixel is three quarters of a
+  // point.
+  tab.resize(1047, 718)
+  tab.set_printing(true)
+  name = ".label[data-figure=duck] .name"
+  size = tab.attribute(css("{name}:first-of-type"), "font-size")?.to_float() else 0.0
+  expect size * tab.bounding_box(css(".plate")).width / 2140.0 * 0.75 >= 5.0
+  expect tab.texts(css(name)) == ["Grandmother", "Who Dives Deep"]
+  expect tab.texts(css(".label[data-figure=owl] .name")) == ["The Owl"]
+  lettering = tab.bounding_boxes(css(".label text"))
+  for line in tab.bounding_boxes(css(name)) {
+    expect lettering.count(other => other.overlaps(line)) == 1
+  }
+}
