@@ -1,6 +1,7 @@
 import random
 import ../rules/fit { Limit }
 import ../rules/helpers { atlas_of, full_atlas, usual_recipe }
+import ../rules/opening { opening_atlas }
 import ../rules/sky { Density, Recipe }
 import ../rules/star { Hemisphere }
 
@@ -58,6 +59,33 @@ fn expect_clear_names(all: [Fit], name_of: fn(Figure) -> Text) {
       nearest = fits.min_by(fit => footprint_of(fit).distance_to(label.middle))
       expect nearest?.figure == label.figure
     }
+  }
+}
+
+type WordLength = Int where 1 <= it <= 14
+
+const open_sky: List<Fit> = atlas_of([:duck]).fits
+
+test "where there's room, any name is as large as its best break allows" (
+  lengths: [WordLength; 5],
+  is_wide: [Bool; 5],
+) {
+  words = List.filled_by(5, i => (if is_wide[i] { "W" } else { "i" }).repeat(lengths[i]))
+  name = words.join(" ").first_chars(each(12, 20, 28)).trim()
+  var narrowest = width_in_ems(name)
+  for at, letter in name.bytes {
+    if letter == ' ' {
+      narrowest = min(narrowest, max(width_in_ems(name[..at]), width_in_ems(name[at + 1..])))
+    }
+  }
+
+  expect place_labels(open_sky, [name])[0].font_size.is_near(min(18.0, 190.0 / narrowest), 1e-9)
+}
+
+test "in the opening atlas, every name can be long and still print at 5 pt on A4" {
+  for hemisphere in Hemisphere.all {
+    fits = opening_atlas().fits.filter(fit => fit.hemisphere() == hemisphere)
+    expect place_labels(fits, fits.map(_ => longest_name)).all(label => label.font_size >= 13.7)
   }
 }
 
