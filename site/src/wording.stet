@@ -27,11 +27,16 @@ expect latitude_text(-4) == "0.4° S" and latitude_text(0) == "0.0° N"
 
 // Breaks a text that's over `most` letters at the space that's nearest its middle.
 pub fn in_two_lines(text: Str, most: Int) -> List<Text> {
+  if text.char_count() <= most { return [text] }
+  broken_evenly(text, line => F64(line.char_count()))
+}
+
+// Breaks a text at the space that leaves its wider line narrowest. A single word is left whole.
+pub fn broken_evenly(text: Str, width_of: fn(Str) -> F64) -> List<Text> {
   words = text.words().list()
-  if text.char_count() <= most or words.size < 2 { return [text] }
+  if words.size < 2 { return [text] }
   splits = List.filled_by(words.size - 1, i => (words[..i + 1].join(" "), words[i + 1..].join(" ")))
-  (first, second) =
-    splits.min_by(((a, b)) => max(a.char_count(), b.char_count())) else return [text]
+  (first, second) = splits.min_by(((a, b)) => max(width_of(a), width_of(b))) else return [text]
   [first, second]
 }
 

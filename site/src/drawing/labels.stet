@@ -5,13 +5,18 @@ import ../rules/fit { Fit }
 import ../rules/footprint { Footprint, footprint_of, silhouette }
 import ../rules/plane { Point, point }
 import ../rules/star { chart_radius }
+import ../wording { broken_evenly }
 
-// The name is drawn at `font_size`, in a box that reaches `half` each way from its middle.
-pub data Label { key figure: Figure, name: Text, font_size: F64, middle: Point, half: Point }
+// The name's lines are drawn at `font_size`, in a box that reaches `half` each way from its middle.
+pub data Label { key figure: Figure, lines: List<Text>, font_size: F64, middle: Point, half: Point }
+
+const full_size = 18.0
+
+// From one line of a name to the next, as a multiple of its size.
+pub const leading = 1.15
 
 // A long name is held to the first width, or to a narrower one if there's no other way to place it.
-const widest_name = 190.0
-const narrower_names = [150.0, 110.0]
+const name_widths = [190.0, 170.0, 150.0, 130.0, 110.0]
 
 // The fits are those of one hemisphere, and there's a name for each.
 pub fn place_labels(fits: [Fit], names: [Text]) -> List<Label> {
@@ -19,10 +24,11 @@ pub fn place_labels(fits: [Fit], names: [Text]) -> List<Label> {
   var labels = List<Label>()
   for i, fit in fits {
     neighbors = footprints[..i] + footprints[i + 1..]
-    var label = place(unplaced(fit.figure, names[i]), fit, neighbors, labels)
-    for widest in narrower_names {
+    ways = ways_to_set(fit.figure, names[i])
+    var label = place(ways[0], fit, neighbors, labels)
+    for smaller in ways[1..] {
       if is_legible(label, footprints[i], neighbors, labels) { break }
-      label = place(unplaced(fit.figure, names[i], widest: widest), fit, neighbors, labels)
+      label = place(smaller, fit, neighbors, labels)
     }
 
     labels.push(label)
@@ -39,8 +45,12 @@ fn place(label: Label, fit: Fit, neighbors: [Footprint], placed: [Label]) -> Lab
 
   // A long name in a crowd is better laid over its own drawing than over the rim, on another
   // name or beside the wrong figure.
-  legible =
-    (spots + ink).filter(middle => is_legible(Label { ..label, middle }, own, neighbors, placed))
+  var trial = copy label
+  legible = (spots + ink).filter(middle => {
+    trial.middle = middle
+    is_legible(trial, own, neighbors, placed)
+  })
+
   cheapest(label, legible, own, ink, neighbors, placed) else best
 }
 
@@ -72,18 +82,34 @@ fn cheapest(
   best
 }
 
-// A long name is set smaller.
-fn unplaced(figure: Figure, name: Str, widest: F64 = widest_name) -> Label {
-  ems = max(width_in_ems(name), 5.5)
-  font_size = min(18.0, widest / ems)
+// The largest come first, so a long name is broken in two before it's set any smaller.
+fn ways_to_set(figure: Figure, name: Str) -> List<Label> {
+  var ways = List<Label>()
+  for widest in name_widths {
+    for lines in [[Text(name)], broken_evenly(name, width_in_ems)] {
+      way = unplaced(figure, lines, widest)
+      if not ways.has(way) { ways.push(way) }
+    }
+  }
+
+  ways.sorted_by(way => (-way.font_size, way.lines.size))
+}
+
+fn unplaced(figure: Figure, lines: [Text], widest: F64) -> Label {
+  ems = max(lines.map(line => width_in_ems(line)).max() else 0.0, 5.5)
+  font_size = min(full_size, widest / ems)
+  height = 44.0 + F64(lines.size - 1) * leading * font_size
   Label {
     figure,
-    name,
+    lines,
     font_size,
     middle: point(0.0, 0.0),
-    half: point(ems * font_size / 2.0, 22.0),
+    half: point(ems * font_size, height) / 2.0,
   }
 }
+
+// How far a second line pushes the first one up, and the Latin down.
+pub fn Label.spread(self) -> F64 { F64(@lines.size - 1) * leading * @font_size / 2.0 }
 
 // About how wide a text is in spaced capitals, as a multiple of its size.
 pub fn width_in_ems(text: Str) -> F64 {

@@ -89,7 +89,9 @@ test "in the opening atlas, every name can be long and still print at 5 pt on A4
   }
 }
 
-test "a long name is set smaller, so that it's no wider than the limit" {
-  expect unplaced(:duck, "The Duck").font_size == 18.0
-  expect unplaced(:duck, "Grandmother Duck of the Reeds").half.x.is_near(95.0, 1e-9)
+test "a short name keeps to one line, and a long one is no wider than the limit" {
+  short = ways_to_set(:duck, "The Duck")[0]
+  expect short.font_size == 18.0 and short.lines == ["The Duck"]
+  long = ways_to_set(:duck, each("Grandmother Duck of the Reeds", "Supercalifragilistic"))[0]
+  expect long.half.x.is_near(95.0, 1e-9)
 }

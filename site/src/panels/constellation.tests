@@ -48,7 +48,7 @@ test "a new name goes on the chart and is kept, and a blank one gives way to the
   tab.type("Legend of The Duck", "She sneezed.")
   tab.click("Scatter a new sky")
   tab.reload()
-  expect tab.texts(css(".label[data-figure=duck] .name")) == ["Old Mother <Mallard>"]
+  expect tab.texts(css(".label[data-figure=duck] .name")) == ["Old Mother", "<Mallard>"]
   expect tab.value("Legend of The Duck") == "She sneezed."
   tab.type("Name for The Duck", "  ")
   tab.type("Legend of The Duck", "")
