@@ -44,6 +44,14 @@ const suites = {
       legends: { duck: longestLegend("duck", 1000), tree: longestLegend("tree", 2) },
       prints_faint_stars: false,
     },
+
+    // On A4, this ends at the very foot of the index's first sheet.
+    {
+      density: 1400,
+      chosen: ["duck", "tree"],
+      legends: { duck: Array.from({ length: 28 }, (_, i) => `line${i}.`).join("\n") },
+      prints_faint_stars: false,
+    },
   ],
 };
 
