@@ -34,12 +34,12 @@
   .printout li { margin: 0 }
 
   /* A chapter is laid out as a table, since a table's head is printed again on each of its sheets. */
-  .chapter { display: table; width: 100%; table-layout: fixed; break-inside: avoid }
+  .chapter { display: table; width: 100%; margin-bottom: 2.5mm; table-layout: fixed; break-inside: avoid }
   .running-head { display: table-header-group; break-inside: avoid }
   .running-head h3 { padding-block: 1.5mm 0.5mm; border-top: 2.5pt double var(--red) }
 
   /* A list that's stretched to its row can't grow as it runs over sheets, and loses its last stars. */
-  .contents { display: grid; grid-template-columns: 70mm 1fr; align-items: start; gap: 5mm; padding-bottom: 2.5mm }
+  .contents { display: grid; grid-template-columns: 70mm 1fr; align-items: start; gap: 5mm }
 
   /* Keeping the first chapter whole could leave the heading alone on a sheet. */
   header + .chapter { break-inside: auto }
