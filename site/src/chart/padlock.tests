@@ -1,4 +1,4 @@
-import test_tabs { BoundingBox, BrowserTab, css }
+import test_tabs { BoundingBox, BrowserTab, css, open_tab, wait }
 import ../reading { open_with }
 import ../rules/helpers { atlas_of, usual_recipe }
 import ../rules/plane { Point, distance, point }
@@ -42,3 +42,27 @@ test "no two padlocks' targets overlap, and each covers its own padlock, on any 
 }
 
 fn middle(box: BoundingBox) -> Point { point(box.x + box.width / 2.0, box.y + box.height / 2.0) }
+
+fn is_inside(box: BoundingBox, frame: BoundingBox) -> Bool {
+  frame.x <= box.x
+    and frame.y <= box.y
+    and box.x + box.width <= frame.x + frame.width
+    and box.y + box.height <= frame.y + frame.height
+}
+
+test "on a zoomed chart, Tab shows each padlock, and Enter locks its figure" {
+  set_time_limit(3m)
+  tab = open_tab("/")
+  for _ in 0..3 { tab.click("Zoom in") }
+  tab.focus(css(".toolbar .primary"))
+  tab.press("tab")
+  for _ in 0..14 {
+    tab.press("tab")
+    wait(1s)
+    expect is_inside(tab.bounding_box(css(".padlock:focus .seal")), tab.bounding_box(css(".easel")))
+    tab.press("enter")
+  }
+
+  expect tab.is_visible("Every figure is locked. Your atlas is ready to print.")
+  expect tab.bounding_box(css(".plate")).width > 7.9 * tab.bounding_box(css(".easel")).width
+}
