@@ -66,3 +66,34 @@ test "on a zoomed chart, Tab shows each padlock, and Enter locks its figure" {
   expect tab.is_visible("Every figure is locked. Your atlas is ready to print.")
   expect tab.bounding_box(css(".plate")).width > 7.9 * tab.bounding_box(css(".easel")).width
 }
+
+const screens = [(1280, 800), (1280, 450), (800, 400), (360, 740)]
+
+// It's in the window and the chart's frame, and nothing that stays over the chart lies on it.
+fn expect_focus_in_view(tab: BrowserTab, width: Int, height: Int) {
+  seal = tab.bounding_box(css(".padlock:focus .seal"))
+  expect is_inside(seal, BoundingBox { x: 0.0, y: 0.0, width: F64(width), height: F64(height) })
+  expect is_inside(seal, tab.bounding_box(css(".easel")))
+  covers = tab.bounding_boxes(css(".masthead, .toolbar, .inspector, .easel button"))
+  expect not covers.any(cover => cover.overlaps(seal))
+}
+
+test "a padlock that takes the focus can be seen on any screen, at any zoom, with a card open" {
+  set_time_limit(3m)
+  (width, height) = screens[each(0..screens.size)]
+  cast = Figure.all[..8]
+  tab = open_with(atlas_of(cast))
+  tab.resize(width, height)
+  tab.paste("Legend of The Duck", "Quack.\n".repeat(20))
+  for zooms in [0, 1, 3] {
+    tab.click("Show The Duck on the chart")
+    for _ in 0..zooms { tab.press_in("Zoom in", "enter") }
+    is_backward = zooms != 1
+    tab.focus(if is_backward { "Zoom in" } else { css(".zoomable-frame") })
+    for _ in cast {
+      tab.press(if is_backward { "shift+tab" } else { "tab" })
+      wait(300ms)
+      expect_focus_in_view(tab, width, height)
+    }
+  }
+}
