@@ -63,6 +63,12 @@
 .pointer text { fill: var(--red); font-size: 30px; font-weight: 600; stroke: var(--night); stroke-width: 9; paint-order: stroke }
 #spotlit { scroll-margin: 100dvh 0 2rem }
 
+/* The chart jumps to a padlock that has the focus, so that the page can scroll to where it ends up. */
+.easel :has(.padlock:focus-visible) { transition: none !important }
+
+/* That keeps it clear of the masthead, and of the toolbar on a narrow screen. */
+.padlock { scroll-margin-block: 5rem }
+
 @media screen {
   .territory:hover .wash { fill-opacity: 0.16 }
   .territory.spotlit .wash { fill-opacity: 0.22; stroke: var(--red); stroke-width: 9; stroke-opacity: 0.85 }

@@ -97,3 +97,17 @@ test "a padlock that takes the focus can be seen on any screen, at any zoom, wit
     }
   }
 }
+
+test "a click on a padlock leaves a zoomed chart where it is" {
+  set_time_limit(2m)
+  tab = open_with(atlas_of([:duck]))
+  tab.click("Zoom in")
+  tab.focus(css(".zoomable-frame"))
+  for key in ["tab", "shift+tab", "right"] { tab.press(key) }
+  wait(1s)
+  plate = tab.bounding_box(css(".plate"))
+  tab.click("Lock The Duck")
+  wait(1s)
+  expect tab.attribute("Lock The Duck", "aria-pressed") == "true"
+  expect tab.bounding_box(css(".plate")) == plate
+}

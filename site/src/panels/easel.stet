@@ -1,9 +1,14 @@
 // The chart in its zooming frame, with the card of the figure that has been picked on it.
+import browser
 import icons { Icon }
+import page
 import extra/zoomable { Zoom, Zoomable }
 import ../chart/plate { Plate }
 import ../spotlight
 import ./constellation { Constellation }
+
+// This leaves out a padlock that was clicked, which mustn't move from under the pointer.
+const focused_padlock = ".padlock:focus-visible"
 
 pub view Easel() {
   var zoom = Zoom()
@@ -18,8 +23,28 @@ pub view Easel() {
     Window.scroll_into_view("spotlit")
   }
 
+  // The browser can't scroll the frame, so it's moved to have the padlock in its middle.
+  action show_focused_padlock() {
+    restart if running
+
+    padlock = page.rect(focused_padlock) else return
+    plate = page.rect(".plate") else return
+    if @zoom.scale > 1.0 {
+      @zoom = Zoom(
+        scale: @zoom.scale,
+        x: (padlock.x + padlock.width / 2.0 - plate.x) / plate.width,
+        y: (padlock.y + padlock.height / 2.0 - plate.y) / plate.height,
+      )
+    }
+
+    await next_draw()
+    document.query_selector(focused_padlock)?.scroll_into_view(block: :nearest)
+    card = page.rect(".inspector") else return
+    if page.rect(focused_padlock) is some(shown) and card.overlaps(shown) { spotlight.clear() }
+  }
+
   <div class="easel">
-    <Zoomable label="Star chart" zoom={edit @zoom}><Plate/></Zoomable>
+    <Zoomable label="Star chart" zoom={edit @zoom} on.focusin={show_focused_padlock()}><Plate/></Zoomable>
     if spotlight.fit is some(fit) {
       <aside class="inspector" aria-label="Picked figure">
         <Constellation key={fit.figure} figure={fit.figure}>
