@@ -68,6 +68,7 @@
 
 /* That keeps it clear of the masthead, and of the toolbar on a narrow screen. */
 .padlock { scroll-margin-block: 5rem }
+.easel { scroll-margin-top: 5rem }
 
 @media screen {
   .territory:hover .wash { fill-opacity: 0.16 }

@@ -60,6 +60,7 @@ test "on a zoomed chart, Tab shows each padlock, and Enter locks its figure" {
     tab.press("tab")
     wait(1s)
     expect is_inside(tab.bounding_box(css(".padlock:focus .seal")), tab.bounding_box(css(".easel")))
+    expect tab.bounding_box(css(".easel")).y >= tab.bounding_box(css(".masthead")).height
     tab.press("enter")
   }
 
@@ -76,6 +77,18 @@ fn expect_focus_in_view(tab: BrowserTab, width: Int, height: Int) {
   expect is_inside(seal, tab.bounding_box(css(".easel")))
   covers = tab.bounding_boxes(css(".masthead, .toolbar, .inspector, .easel button"))
   expect not covers.any(cover => cover.overlaps(seal))
+
+  // The plate still fills its frame, to within a pixel.
+  (frame, plate) = (tab.bounding_box(css(".easel")), tab.bounding_box(css(".plate")))
+  expect is_inside(
+    BoundingBox {
+      x: frame.x + 1.0,
+      y: frame.y + 1.0,
+      width: frame.width - 2.0,
+      height: frame.height - 2.0,
+    },
+    plate,
+  )
 }
 
 test "a padlock that takes the focus can be seen on any screen, at any zoom, with a card open" {

@@ -23,22 +23,24 @@ pub view Easel() {
     Window.scroll_into_view("spotlit")
   }
 
-  // The browser can't scroll the frame, so it's moved to have the padlock in its middle.
+  // The browser can't scroll the frame, so the padlock is moved as near to its middle as the
+  // plate's edges allow.
   action show_focused_padlock() {
     restart if running
 
     padlock = page.rect(focused_padlock) else return
     plate = page.rect(".plate") else return
-    if @zoom.scale > 1.0 {
-      @zoom = Zoom(
-        scale: @zoom.scale,
-        x: (padlock.x + padlock.width / 2.0 - plate.x) / plate.width,
-        y: (padlock.y + padlock.height / 2.0 - plate.y) / plate.height,
-      )
+    x = (padlock.x + padlock.width / 2.0 - plate.x) / plate.width
+    y = (padlock.y + padlock.height / 2.0 - plate.y) / plate.height
+    edge = 0.5 / @zoom.scale
+    @zoom = Zoom(scale: @zoom.scale, x: x.clamp(edge, 1.0 - edge), y: y.clamp(edge, 1.0 - edge))
+    await next_draw()
+
+    // The browser has already scrolled the page, toward where the padlock was.
+    for selector in [".easel", focused_padlock] {
+      document.query_selector(selector)?.scroll_into_view(block: :nearest)
     }
 
-    await next_draw()
-    document.query_selector(focused_padlock)?.scroll_into_view(block: :nearest)
     card = page.rect(".inspector") else return
     if page.rect(focused_padlock) is some(shown) and card.overlaps(shown) { spotlight.clear() }
   }
