@@ -12,6 +12,7 @@ const papers = {
 };
 
 const saved = JSON.parse(readFileSync("site/src/rules/first_edition.json"));
+const opening = JSON.parse(readFileSync("test/paper/opening.json"));
 
 // A legend of 2,000 letters, whose words are all different, so that each can be looked for.
 function longestLegend(figure, wordsInParagraph) {
@@ -26,18 +27,21 @@ const suites = {
   // The fewer the figures, the longer their chapters.
   stars: [
     { density: 600, chosen: [] },
-    { density: 2400, chosen: ["duck"] },
+    { from: opening, density: 2400, chosen: ["duck"] },
     { density: 1400, chosen: ["duck", "egg", "owl", "tree"] },
     { density: 1400, chosen: saved.chosen },
   ],
 
-  // The Duck's is in five paragraphs, and the Tree's runs over many sheets.
   legends: [
+    // These are in five paragraphs.
     {
+      from: opening,
       density: 1400,
-      chosen: saved.chosen,
-      legends: { duck: longestLegend("duck", 48), owl: longestLegend("owl", 48) },
+      chosen: opening.chosen,
+      legends: { duck: longestLegend("duck", 48), owl: longestLegend("owl", 60) },
     },
+
+    // The Duck's is one paragraph, and the Tree's runs over many sheets.
     {
       density: 1400,
       chosen: ["duck", "tree"],
@@ -57,9 +61,9 @@ const suites = {
 
 const title = "Proof Sheet";
 
-function linkTo({ density, chosen, legends = {}, prints_faint_stars = true }) {
+function linkTo({ from = saved, density, chosen, legends = {}, prints_faint_stars = true }) {
   const tale = { title, prints_faint_stars, legends: Object.entries(legends) };
-  const record = { ...saved, recipe: { ...saved.recipe, density }, chosen };
+  const record = { ...from, recipe: { ...from.recipe, density }, chosen };
   return "/#" + Buffer.from(JSON.stringify({ record, tale })).toString("base64url");
 }
 
