@@ -46,7 +46,9 @@ pub view Easel() {
   }
 
   <div class="easel">
-    <Zoomable label="Star chart" zoom={edit @zoom} on.focusin={show_focused_padlock()}><Plate/></Zoomable>
+    <Zoomable label="Star chart" zoom={edit @zoom} on.focusin={show_focused_padlock()}>
+      <Plate/>
+    </Zoomable>
     if spotlight.fit is some(fit) {
       <aside class="inspector" aria-label="Picked figure">
         <Constellation key={fit.figure} figure={fit.figure}>

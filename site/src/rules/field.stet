@@ -21,8 +21,7 @@ pub fn Field.part_taken(self, staying: Str, entered: Str) -> Str {
   claim entered.starts_with(result)
   claim (result == entered) == (wanted <= @most_letters or entered.is_empty())
   claim result == entered
-    or result.is_empty()
-    or staying.char_count() + result.char_count() == @most_letters
+    or staying.char_count() + result.char_count() == max(@most_letters, staying.char_count())
 
   entered.first_chars(@most_letters - staying.char_count())
 }
