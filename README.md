@@ -5,7 +5,7 @@ them as an old celestial chart. It's written in Stet, whose pages are experiment
 tried only in Chromium.
 
     stet run --watch    # serves it at http://127.0.0.1:8080, and needs Node 22.15 or later
-    stet test --scripts # the script prints to PDF, with the chromium that's on the PATH
+    stet test --scripts # the scripts print to PDF, with the chromium that's on the PATH
     stet prove
 
 ## Nothing is lost by accident
@@ -17,9 +17,13 @@ tried only in Chromium.
   don't ask. Undo ends at a reload, at another tab's change to the atlas, or after 100 steps.
 - **A search never takes a figure out of the sky.** After Search again or Look elsewhere, each
   figure that had a place has a new one, or else its old one, with the other drawings clear of it.
-  One that has to stay doesn't stop the others from moving.
+  One that has to stay doesn't stop the others from moving. In a tight sky they trade places a few
+  at a time, so some presses move few of them, or none.
 - **A legend holds 2,000 letters,** a title 44, a seed 40 and a name 28. A field takes as much as
-  fits of what's typed or pasted, and if that isn't all, the page says so and gives the limit.
+  fits of what's typed or pasted, and if that isn't all, the page says so and gives the limit. Words
+  that are already in the field are never cut to make room.
+- **The printout is whole.** It has every word of each placed figure's legend, and every star that
+  you asked for just once. Each sheet of the index names every territory whose stars are on it.
 - **Saved atlases keep their borders** and their stars' numbers, since they may have been printed.
   So a drawing that bows over its border in a saved atlas is allowed, and so are drawings that
   overlap in a link that was edited by hand.
@@ -30,6 +34,7 @@ tried only in Chromium.
    tilt the milky band.
 2. **Lock the happy finds** with the padlock beside each name, and **search again** for the rest.
    Click a territory to see its card and the numbers of all its stars, or to move just that figure.
+   Tab brings each padlock into view at any zoom, and closes a card that would hide it.
 3. **Tell the tale.** Below the chart, title the atlas, rename the figures and write their legends.
    The star index is there too, and a click on a star rings it on the chart.
 4. **Print** the two hemispheres and the index, or **copy a link** that holds the whole atlas.
@@ -43,15 +48,18 @@ workshop.stet, have claims too, and those at the top of app.stet cover every han
 
 | Rule | What's proved | What's only tested |
 |-|-|-|
-| Every star belongs to exactly one territory. | The catalog has each of the sky's stars exactly once, with one territory. That belongs to a figure that's in the sky, in the star's own hemisphere, and is uncharted only if that hemisphere has no figure. The stars that a figure stands on are in its own. The index has one chapter for each territory that has stars, with just those stars. | That it's the nearest figure's, and the one whose border is drawn round the star. That the index has every chapter on the screen, and every star on five sizes of paper. |
+| Every star belongs to exactly one territory. | The catalog has each of the sky's stars exactly once, with one territory. That belongs to a figure that's in the sky, in the star's own hemisphere, and is uncharted only if that hemisphere has no figure. The stars that a figure stands on are in its own. The index has one chapter for each territory that has stars, with just those stars. | That it's the nearest figure's, and the one whose border is drawn round the star. That the index has every chapter on the screen, and every star just once on five sizes of paper, under its territory's name. |
 | A territory's stars are numbered from brightest to faintest. | They're numbered 1, 2, 3 and so on, with no gap or repeat, and none is numbered ahead of a brighter one. | That the chart, the index and the printout show those numbers, how ties are broken, and that no two stars share a name. |
 | A figure is placed only if its fit passes the distortion limit. | No atlas holds a figure whose measured distortion is over its limit, even one from a link or a saved file. The atlas accepts every fit of a chosen figure that passes, has proper stars and clashes with no other. | The measure itself, and that the search finds fits. It may miss one that exists. |
 | Stars are never moved to improve a match. | Searching, choosing, putting away and locking leave the sky exactly as it was. The density and the band change which stars are seen, and never where they are or how bright. A new sky is made only for a setting, a link or what was saved. A figure has a bright star of its sky for each key point, all in one hemisphere, and shares none with another figure. | That each star is drawn in its place, and that the drawings are bent onto them. |
-| A lock holds. | No search moves a locked figure. Locking, choosing or putting away one figure leaves the others' places and locks alone. After a change of sky or limit, every figure that still has its stars and passes the limit is where it was, and locked if it was, and the settings are told just which locks were lost. Turning the band, adding stars and easing the limit cost no place and no lock. | That each button acts on its own figure, and that the page names the locks that were lost. |
+| A lock holds. | No search moves a locked figure. Locking, choosing or putting away one figure leaves the others' places and locks alone. After a change of sky or limit, every figure that still has its stars and passes the limit is where it was, and locked if it was. Turning the band, adding stars and easing the limit cost no place and no lock. | That each button acts on its own figure. |
+| No setting or click in the kit costs a lock unless she agrees. | Such a change is made at once if it costs no lock. Otherwise the atlas and its Undo are left alone, nothing is saved, and the change waits with a list of just the locks that it would cost. Agreeing makes that very change, and only to the atlas that it was worked out for. No other part of the page can agree for her. | That the question shows that list by her names, and which of its buttons agrees. That Cancel and Escape put the control back, and that another tab's change or a link drops the question. |
+| A search never takes a figure out of the sky. | After Search again or Look elsewhere, every figure that had a place has one. | That a search moves any figure at all, that one which has to stay doesn't hold the others back, and that the drawings stay clear of each other. |
 | A chosen figure stays chosen. | A search, a lock or a change of sky or limit leaves the same figures chosen, and only those can be in the sky. After a change of sky or limit, each is in the sky or has been searched for. | That Search again takes in every figure that isn't locked, and that one with no place is marked. |
 | What's saved comes back. | Any atlas's record gives back the same sky, limit, chosen figures, places and locks. A record reads back from its JSON as it was written, and so does a link, with its tale. A search, a lock, a choice, a setting, Undo or Redo calls for a save if it changes the atlas. | That a save writes the record, and the browser keeps it through a reload and between tabs. That a link asks before it replaces your work. That the first edition's saved atlases and links, and its opening atlas, still open as they did. |
 | A step that changes nothing costs no Undo or Redo. | A search that leaves every figure on the same stars gives back the very same atlas. | That the page then records no step, and the same for links, settings and words. |
-| A title or a name is never too long for the chart. | Whatever a link holds, the title that's given to the views has 1 to 44 letters, and a name 1 to 28. One that fits is given whole, apart from the spaces round it. | That it fits where it's drawn. |
+| A title or a name is never too long for the chart. | Whatever a link holds, the title that's given to the views has 1 to 44 letters, and a name 1 to 28. One that fits is given whole, apart from the spaces round it. | That it fits where it's drawn, and how a long name is broken and sized. |
+| A field says when it can't take it all. | The page reckons that something is left out just when the text would be over the limit, and that what's taken is as much of its start as fits. | That the browser takes just that much, and that the page then says so. That the longest legend is saved, fits its card on a phone and prints whole. |
 
 Where the proofs stop:
 
@@ -65,8 +73,7 @@ Where the proofs stop:
   to give the same bits everywhere.
 
 It's also only tested that drawings keep inside their borders, that names keep clear of each other,
-and that the plate prints on one sheet. It's the search that keeps drawings apart, so a link that
-was edited by hand can overlap them.
+that a padlock with the focus is in view, and that the plate prints on one sheet.
 The ranges of the settings are checked at run time, as they come in.
 
 ## What the brief left open
@@ -80,6 +87,8 @@ The ranges of the settings are checked at run time, as they come in.
   crosses the equator, and a hemisphere with no figures is a single uncharted territory.
 - **The rules outrank a lock.** A stricter limit, a thinner sky or a new seed can unlock a figure,
   once you've agreed. It's then searched for afresh, and Undo brings it back.
+- **A long name** breaks at a space onto two lines. It's set smaller only if a line is still wider
+  than about a fifth of a hemisphere, or its figure is hemmed in. A single long word can only shrink.
 - **A figure that can't be placed** stays chosen, is marked in the kit, and isn't printed.
 
 ## The code
@@ -91,6 +100,7 @@ The ranges of the settings are checked at run time, as they come in.
 | drawing/ | Path data for the engraving, the borders, the band and the names |
 | chart/, panels/ | The views of the plate, and of everything round it |
 | workshop, telling, spotlight, sharing | The page's state: the atlas, its words, what's picked, and links |
+| typing | Holds each field to its limit |
 
 The page uses Stet's look, zoomable, data_table, undo, tabs, dialog, toasts, tooltips, shortcuts and
 icons. The printed index isn't a data_table, since it has to flow down six columns beside each
