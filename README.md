@@ -13,8 +13,9 @@ tried only in Chromium.
 - **The page asks before a lock is lost.** If a seed, a density, a limit or putting a figure away
   would cost locks, it names just those figures, by your names for them, and nothing is changed or
   saved until you agree. That's then one step of Undo. Cancel or Escape leaves everything as it was,
-  and the question is dropped if another tab or a link changes the atlas. Unlock, Undo and Redo
-  don't ask. Undo ends at a reload, at another tab's change to the atlas, or after 100 steps.
+  and the question is dropped if another tab or a link changes the atlas. No message follows it.
+  Unlock, Undo and Redo don't ask. Undo ends at a reload, at another tab's change to the atlas, or
+  after 100 steps.
 - **A search never takes a figure out of the sky.** After Search again or Look elsewhere, each
   figure that had a place has a new one, or else its old one, with the other drawings clear of it.
   One that has to stay doesn't stop the others from moving. In a tight sky they trade places a few
@@ -24,6 +25,7 @@ tried only in Chromium.
   that are already in the field are never cut to make room.
 - **The printout is whole.** It has every word of each placed figure's legend, and every star that
   you asked for just once. Each sheet of the index names every territory whose stars are on it.
+  A long legend follows its stars, across the width of the sheet.
 - **Saved atlases keep their borders** and their stars' numbers, since they may have been printed.
   So a drawing that bows over its border in a saved atlas is allowed, and so are drawings that
   overlap in a link that was edited by hand.
@@ -40,6 +42,39 @@ tried only in Chromium.
 4. **Print** the two hemispheres and the index, or **copy a link** that holds the whole atlas.
 
 Your work is kept in the browser. Undo covers the sky, the figures and the locks, but not the words.
+
+## Figures of your own
+
+**Draw a figure,** in the kit, opens a square board for a mouse or a finger. Draw lines and closed
+shapes, each shape in any of the kit's tints. A tap makes a dot. Recolor gives a shape another tint,
+and Rub out takes away a stroke. Tap to mark a key point, drag it to move it, and name or remove it
+in the list. Closing the board on unsaved work asks first.
+
+- **To be saved,** a figure needs a stroke, a name, a Latin name, and four to eight key points, no
+  two closer than a twentieth of the board's width. No other stars may go by its Latin name, in any
+  letter case: those of the kit ("Anatis", though "Anas" is free), of your other figures, chosen or
+  not, or of an uncharted hemisphere. Otherwise the board says why, and keeps your work.
+- **The limits** are eight figures to an atlas, 60 strokes to a figure, 200 points to a stroke and
+  28 letters to each text. The page says when one is reached. A stroke takes a point only where it
+  bends, so a circle that fills the board needs about 40.
+- **In the sky** it's a figure like any other, after the kit's twenty. Its size on the board and its
+  place there don't matter. Its key stars are joined in the order that you marked them.
+- **Redrawing** only its words or tints changes no place, lock, border or number. After any other
+  change it keeps its stars and its lock if it has as many key points, they pass the limit on those
+  stars in order, facing either way, and the drawing stays inside the rim and off the others.
+  Otherwise it's searched for afresh, and if it was locked the page asks first. One that's put away
+  stays put away.
+- **Deleting** always asks, and takes the figure's words too. Saving and deleting are each one step
+  of Undo, and undoing a deletion brings back its words, its place and its lock.
+- **They're kept,** chosen or not, through a reload, between tabs and in a link. A link with a
+  figure that the board would refuse is damaged.
+
+These always hold:
+
+- No figure of yours is in the sky unless its present key points pass the distortion limit.
+- Drawing, redrawing or deleting one never moves a star or another figure, and costs no lock unless
+  you agree.
+- One that you've saved comes back exactly as it was, on the same stars.
 
 ## The rules
 
