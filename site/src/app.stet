@@ -18,10 +18,12 @@ import ./telling
 import ./workshop
 
 // These cover every handler, even one that's added later. No method of a Sky or an Atlas changes a
-// star, so new stars come only from the settings, a link or what was saved. Only two actions may
-// open a lock, and only the question's own button may agree to lose one.
+// star, so new stars come only from the settings, a link or what was saved. Only the settings may
+// ask for a new sky or limit. Only two actions may open a lock, and only the question's own button
+// may agree to lose one.
 claim never uses Sky.new except [workshop.resettle, workshop.take_over, workshop.saved_atlas]
 claim never uses Atlas.new except [workshop.resettle, workshop.take_over, workshop.saved_atlas]
+claim never uses workshop.resettle except [settings.change_sky, settings.change_limit]
 claim never uses workshop.agree except [lock_question.agree]
 claim never uses workshop.take_over except [sharing.accept]
 claim never uses Atlas.unlock except [workshop.toggle_lock, workshop.toggle_chosen]

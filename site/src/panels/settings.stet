@@ -3,7 +3,7 @@ import icons { Icon }
 import unicode
 import ../rules/band { Band }
 import ../rules/field { Field }
-import ../rules/fit { max_limit, min_limit }
+import ../rules/fit { Limit, max_limit, min_limit }
 import ../rules/sky { Recipe, max_density, min_density }
 import ../typing
 import ../workshop
@@ -31,7 +31,7 @@ pub view Settings() {
       current={workshop.atlas.limit}
       low={min_limit}
       high={max_limit}
-      on.choose={workshop.resettle(workshop.recipe, value)}
+      on.choose={change_limit(value)}
     />
     <p class="hint">"A figure may bend this far to reach its stars. The stars never move."</p>
   </section>
@@ -107,4 +107,7 @@ fn any_word_of(text: Str) -> Text {
   words[Random.below(words.size)]
 }
 
+// These two are private, and app.stet lets nothing else resettle the atlas.
 fn change_sky(recipe: Recipe) { workshop.resettle(recipe, workshop.atlas.limit) }
+
+fn change_limit(limit: Limit) { workshop.resettle(workshop.recipe, limit) }
