@@ -1,6 +1,5 @@
 // The question that's asked before a setting, or a click in the kit, costs a lock.
 import widgets/dialog
-import widgets/toasts
 import ../rules/proposal { Proposal }
 import ../telling
 import ../wording { in_prose }
@@ -20,7 +19,7 @@ pub view LockQuestion() {
     <p id="lock-cost">"{cause(proposal)} would unlock {names(proposal)}."</p>
     <div class="confirm-buttons">
       <button on.click={workshop.decline()}>"Cancel"</button>
-      <button class="danger" on.click={agree(proposal)}>"Go ahead"</button>
+      <button class="danger" on.click={agree()}>"Go ahead"</button>
     </div>
   </dialog.AlertDialog>
 }
@@ -37,18 +36,5 @@ fn names(proposal: Proposal) -> Text {
   in_prose(proposal.lost_locks.map(figure => telling.name_of(figure)))
 }
 
-fn agree(proposal: Proposal) {
-  workshop.agree()
-  if proposal.after.chosen != proposal.before.chosen { return }
-  reason = if proposal.after.limit < proposal.before.limit {
-    "bent past the new limit"
-  } else {
-    "stood on stars that have gone"
-  }
-
-  toasts.show(
-    "Unlocked {names(proposal)}, which {reason}. Undo brings everything back.",
-    kind: :warning,
-    duration: 10s,
-  )
-}
+// This is private, and app.stet lets nothing else agree.
+fn agree() { workshop.agree() }

@@ -56,6 +56,7 @@ test "a stricter limit asks by her own name for the figure, and agreeing is one 
   expect asked(tab) == "A limit of 15% would unlock The Ferry."
   tab.click("Go ahead")
   expect asked(tab) is none and tab.value("Distortion limit") == "15"
+  expect tab.count(css(".toast")) == 0
   expect locked_places(tab) == places.filter(place => place.0 != :boat)
   tab.click("Undo")
   expect tab.value("Distortion limit") == "18" and locked_places(tab) == places

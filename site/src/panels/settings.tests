@@ -27,16 +27,14 @@ test "a blank seed is turned down" {
   expect tab.value("Seed") == "first light" and tab.is_disabled("Undo")
 }
 
-test "a new sky says which locks it cost, and Undo brings them back" {
+test "a new sky says which locks it would cost, and Undo brings them back" {
   tab = open_tab("/")
   duck = stars_of(tab, :duck)
   tab.click("Lock The Duck")
   tab.click("Scatter a new sky")
+  expect tab.is_visible("A new seed would unlock The Duck.")
   tab.click("Go ahead")
-  expect tab.value("Seed") != "first light"
-  expect tab.is_visible(
-    "Unlocked The Duck, which stood on stars that have gone. Undo brings everything back."
-  )
+  expect tab.value("Seed") != "first light" and tab.count(css(".toast")) == 0
   tab.click("Undo")
   expect tab.value("Seed") == "first light" and stars_of(tab, :duck) == duck
   expect tab.attribute("Lock The Duck", "aria-pressed") == "true"
@@ -83,10 +81,9 @@ test "a strict limit unlocks what bends too far, and says that figures are missi
   tab = open_tab("/")
   tab.click("Lock The Duck")
   tab.type("Distortion limit", "4")
+  expect tab.is_visible("A limit of 4% would unlock The Duck.")
   tab.click("Go ahead")
-  expect tab.is_visible(
-    "Unlocked The Duck, which bent past the new limit. Undo brings everything back."
-  )
+  expect tab.count(css(".tile .locked")) == 0
   missing = 14 - placed_figures(tab).size
   expect tab.count(css(".tile .unplaced")) == missing
   expect tab.has_text(css(".advice"), "No place was found for {missing} figures.")
@@ -136,10 +133,8 @@ test "a thinner sky names every lock that it cost, and no lock that it didn't" {
   duck = stars_of(tab, :duck)
   expect tab.count(css(".tile .locked")) == 3
   tab.type("Density", "700")
+  expect tab.is_visible("A density of 700 would unlock The Egg and The Ladle.")
   tab.click("Go ahead")
-  expect tab.is_visible(
-    "Unlocked The Egg and The Ladle, which stood on stars that have gone. Undo brings everything back."
-  )
   expect stars_of(tab, :duck) == duck
   expect tab.texts(css(".tile:has(.locked)")) == ["Duck"]
 }
