@@ -39,7 +39,7 @@
   .running-head h3 { padding-block: 1.5mm 0.5mm; border-top: 2.5pt double var(--red) }
 
   /* A list that's stretched to its row can't grow as it runs over sheets, and loses its last stars. */
-  .contents { display: grid; grid-template-columns: 70mm 1fr; align-items: start; gap: 5mm }
+  .contents { display: grid; grid-template-columns: 70mm 1fr; align-items: start; gap: 2mm 5mm }
 
   /* Keeping the first chapter whole could leave the heading alone on a sheet. */
   header + .chapter { break-inside: auto }
@@ -49,7 +49,11 @@
   .preface .portrait { width: 30mm; height: 30mm }
   .preface ul { align-self: center; font-size: 7.5pt }
   .preface b { color: var(--red); font-weight: 400 }
-  .preface .legend { font-size: 10pt; font-style: italic; white-space: pre-line }
+
+  .chapter .legend { font-size: 10pt; font-style: italic; white-space: pre-line; overflow-wrap: anywhere }
+
+  /* A long legend is set in columns, so that even one of short lines uses the sheet's width. */
+  .chapter .legend.long { grid-column: 1 / -1; columns: 75mm; column-gap: 5mm }
 
   .chapter ol { columns: 28mm; column-gap: 2.5mm; column-rule: 0.4pt solid #b9ab8d; font-size: 7pt; line-height: 1.2 }
   .chapter ol li { display: grid; grid-template-columns: 3fr 3.6fr 5fr 5.6fr; text-align: end; white-space: nowrap }

@@ -39,6 +39,7 @@ const suites = {
       density: 1400,
       chosen: opening.chosen,
       legends: { duck: longestLegend("duck", 48), owl: longestLegend("owl", 60) },
+      duck_shares_a_sheet_on: ["A4", "Letter"],
     },
 
     // The Duck's is one paragraph, and the Tree's runs over many sheets.
@@ -49,11 +50,11 @@ const suites = {
       prints_faint_stars: false,
     },
 
-    // On A4, this ends at the very foot of the index's first sheet.
+    // On Letter, this ends at the very foot of the index's first sheet.
     {
       density: 1400,
       chosen: ["duck", "tree"],
-      legends: { duck: Array.from({ length: 28 }, (_, i) => `line${i}.`).join("\n") },
+      legends: { duck: Array.from({ length: 24 }, (_, i) => `line${i}.`).join("\n") },
       prints_faint_stars: false,
     },
   ],
@@ -93,6 +94,13 @@ function* faultsIn(sheets, chapters, words) {
   if (!has(sheets[1], rows[0])) yield "the index has no stars on its first sheet";
 }
 
+function* faultsOfTheDuck(sheets, { rows }, legend) {
+  const texts = [...rows, ...legend.split(/\s+/)].map(squeezed);
+  if (rows.length !== 118 || !sheets.some((sheet) => texts.every((text) => sheet.includes(text)))) {
+    yield "the Duck's legend and its 118 stars don't share a sheet";
+  }
+}
+
 await withBrowser(process.env.SITE, async (visit) => {
   for (const atlas of suites[process.argv[2]]) {
     const page = await visit(linkTo(atlas), title);
@@ -102,7 +110,12 @@ await withBrowser(process.env.SITE, async (visit) => {
     if (rows.length < fewest) throw new Error(`the index has only ${rows.length} rows`);
     const words = Object.values(atlas.legends ?? {}).flatMap((legend) => legend.split(/\s+/));
     for (const [name, paper] of Object.entries(papers)) {
-      for (const fault of faultsIn(sheetsOf(await page.print(paper)), chapters, words)) {
+      const sheets = sheetsOf(await page.print(paper));
+      const faults = [...faultsIn(sheets, chapters, words)];
+      if (atlas.duck_shares_a_sheet_on?.includes(name)) {
+        faults.push(...faultsOfTheDuck(sheets, chapters[0], atlas.legends.duck));
+      }
+      for (const fault of faults) {
         console.log(`${atlas.chosen.length} of the kit, at ${atlas.density}, on ${name}: ${fault}`);
         process.exitCode = 1;
       }

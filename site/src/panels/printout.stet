@@ -40,12 +40,15 @@ view PrintedChapter(chapter: Chapter) {
   live listed =
     chapter.entries.filter(entry => telling.tale.prints_faint_stars or entry.star.is_bright())
 
+  legend = @fit.map(it => telling.tale.legend_of(it.figure)) else ""
+
   <article class="chapter" data-figure={@fit?.figure}>
     <div class="running-head"><h3>{telling.tale.territory_name(chapter.territory)}</h3></div>
     <div class="contents">
       <div class="preface">
         if @fit is some(fit) {
           <Preface fit={fit} star_count={chapter.entries.size} key_entries={@key_entries}/>
+          if not is_long(legend) { <p class="legend">{legend}</p> }
         }
       </div>
       <ol>
@@ -58,8 +61,14 @@ view PrintedChapter(chapter: Chapter) {
           </li>
         }
       </ol>
+      if is_long(legend) { <p class="legend long">{legend}</p> }
     </div>
   </article>
+}
+
+// The preface has about 45 letters to a line, and room for 6 lines beside a chapter's stars.
+fn is_long(legend: Str) -> Bool {
+  legend.lines().sum(line => max(1, line.char_count().ceil_div(45))) > 6
 }
 
 view Preface(fit: Fit, star_count: Int, key_entries: [Entry]) {
@@ -73,5 +82,4 @@ view Preface(fit: Fit, star_count: Int, key_entries: [Entry]) {
       <li><b>{designation(entry)}</b>" {part_played(entry, [fit])}"</li>
     }
   </ul>
-  <p class="legend">{telling.tale.legend_of(fit.figure)}</p>
 }
