@@ -39,8 +39,7 @@ fn rank(territory: Territory) -> (Int, Int) {
 pub fn designation(entry: Entry) -> Text {
   match entry.territory {
     :figure(figure) => "{entry.number} {figure.genitive}"
-    :uncharted(:north) => "{entry.number} Boreae"
-    :uncharted(:south) => "{entry.number} Austri"
+    :uncharted(hemisphere) => "{entry.number} {hemisphere.genitive}"
   }
 }
 

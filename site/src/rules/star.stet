@@ -4,9 +4,10 @@ import ./plane { Point, point, polar }
 // The radius of a hemisphere on the chart, which gives five units to a degree of latitude.
 pub const chart_radius = 450.0
 
-pub table Hemisphere | title: Str | latin: Str              | uncharted: Str {
-  north              | "Northern" | "Hemisphærium Boreale"  | "The Uncharted North"
-  south              | "Southern" | "Hemisphærium Australe" | "The Uncharted South"
+// The stars of an uncharted hemisphere are called by its `genitive`.
+pub table Hemisphere | title: Str | latin: Str | uncharted: Str | genitive: Str {
+  north | "Northern" | "Hemisphærium Boreale"  | "The Uncharted North" | "Boreae"
+  south | "Southern" | "Hemisphærium Australe" | "The Uncharted South" | "Austri"
 }
 
 // Angles are in tenths of a degree.

@@ -1,0 +1,79 @@
+// The figures that she has drawn, in the order that they joined the kit. Its claims are also tested
+// whenever one is read, so a link that breaks any of them can't be.
+import json { Json }
+import unicode
+import ../rules/star { Hemisphere }
+import ./drawing { Drawing, Fault }
+import ./figures { Figure }
+
+pub const most_drawings = 8
+
+// Each is under an id of its own. It's Frozen so that its fits and Undo's steps can share it.
+pub type Folio { pub readonly drawings: Map<Int, Frozen<Drawing>> = Map() }
+  claim @drawings.size <= 8
+  claim every _, drawing in @drawings {
+    drawing.value.is_sound() and not is_reserved(drawing.latin)
+  }
+  // allow(slow-guard): there are at most eight, which is tested first.
+  claim every id, drawing in @drawings {
+    every other_id, other in @drawings {
+      id == other_id or not read_alike(drawing.latin, other.latin)
+    }
+  }
+
+pub Folio is Json
+
+pub fn Folio.new() -> Folio { Folio {} }
+
+// Why this drawing can't be saved under this id, in place of any that's there.
+pub fn Folio.faults(self, id: Int, drawing: Drawing) -> List<Fault> {
+  claim result.is_empty() == @accepts(id, drawing)
+
+  var found = drawing.faults()
+  is_taken =
+    @drawings.any((other_id, other) => other_id != id and read_alike(drawing.latin, other.latin))
+  if is_taken or is_reserved(drawing.latin) { found.push(:latin_taken) }
+  if @is_full() and not @drawings.has(id) { found.push(:no_room) }
+  found
+}
+
+pub spec fn Folio.accepts(self, id: Int, drawing: Drawing) -> Bool {
+  drawing.is_sound()
+    and (@drawings.has(id) or @drawings.size < 8)
+    and not is_reserved(drawing.latin)
+    and every other_id, other in @drawings {
+      other_id == id or not read_alike(drawing.latin, other.latin)
+    }
+}
+
+pub fn Folio.is_full(self) -> Bool { @drawings.size >= most_drawings }
+
+pub fn Folio.put(edit self, id: Int, drawing: Frozen<Drawing>) {
+  proved require @accepts(id, drawing.value)
+  claim @drawings.get(id) == drawing
+  claim every other: Int {
+    other == id or @drawings.get(other) == (old @drawings).get(other)
+  }
+
+  @drawings[id] = drawing
+}
+
+pub fn Folio.remove(edit self, id: Int) {
+  claim not @drawings.has(id)
+  claim every other: Int {
+    other == id or @drawings.get(other) == (old @drawings).get(other)
+  }
+
+  @drawings.retain((other, _) => other != id)
+}
+
+// The stars of the kit's figures go by these, and so do those of an uncharted hemisphere.
+const reserved_names: List<Text> =
+  Figure.all.map(figure => Text(figure.genitive)) + Hemisphere.all.map(it => Text(it.genitive))
+
+fn is_reserved(latin: Str) -> Bool { reserved_names.any(name => read_alike(latin, name)) }
+
+fn read_alike(a: Str, b: Str) -> Bool { as_read(a) == as_read(b) }
+
+// A page shows any run of spaces as one.
+fn as_read(name: Str) -> Text { unicode.words(unicode.name_key(name)).join(" ") }

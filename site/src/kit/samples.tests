@@ -1,0 +1,31 @@
+// Drawings for the tests. Their places are given in hundredths of the board's width.
+import ./drawing { Drawing, Key, Mark, PenStroke }
+import ./sketch { Tint }
+
+pub fn mark(x: Int, y: Int) -> Mark { (10 * x, 10 * y) }
+
+pub fn key_at(x: Int, y: Int, part: Str = "") -> Key { Key { at: mark(x, y), part } }
+
+pub fn stroke_through(places: [(Int, Int)], tint: Tint? = none) -> PenStroke {
+  PenStroke { marks: places.map(((x, y)) => mark(x, y)), tint }
+}
+
+pub const raven = Drawing {
+  name: "The Raven",
+  latin: "Corvus",
+  strokes: [stroke_through([(5, 30), (28, 15), (50, 38), (95, 60), (50, 85), (25, 50)], tint: :indigo)],
+  keys: [
+    key_at(5, 30, "the beak"),
+    key_at(28, 15, "the crown"),
+    key_at(95, 60, "the tail"),
+    key_at(50, 85, "the foot"),
+    key_at(50, 50),
+  ],
+}
+
+pub const staff = Drawing {
+  name: "The Staff",
+  latin: "Baculum",
+  strokes: [stroke_through([(50, 5), (50, 95)])],
+  keys: [key_at(50, 5), key_at(50, 95), key_at(50, 35), key_at(50, 65)],
+}
