@@ -7,13 +7,10 @@ import ../rules/fit { Fit }
 pub view Engraving(cuts: [Cut], tints: (Tint, Tint)) {
   <g class="engraving" style.--body-tint={tints.0.color} style.--accent-tint={tints.1.color}>
     for i, cut in cuts key i {
-      if cut.hatching.is_empty() {
-        <path class={cut.pen.name} d={cut.outline}/>
-      } else {
-        <path class="swell" d={cut.outline}/>
-        <path class={cut.pen.name} d={cut.outline}/>
-        <path class="hatching" d={cut.hatching}/>
-      }
+      is_shaded = not cut.hatching.is_empty()
+      if is_shaded { <path class="swell" d={cut.outline}/> }
+      <path class={cut.pen.name} d={cut.outline} style.--body-tint={cut.tint?.color}/>
+      if is_shaded { <path class="hatching" d={cut.hatching}/> }
     }
   </g>
 }

@@ -1,12 +1,12 @@
 // Draws a sketch as an engraver would, with hatching on the side that faces away from the light.
-import ../kit/sketch { Pen, Sketch }
+import ../kit/sketch { Pen, Sketch, Tint }
 import ../kit/trace { trace }
 import ../rules/fit { Fit }
 import ../rules/plane { Point, polar }
 import ./paths { line_through, segment }
 
 // One stroke of a sketch, as path data.
-pub data Cut { pen: Pen, outline: Text, hatching: Text }
+pub data Cut { pen: Pen, tint: Tint?, outline: Text, hatching: Text }
 
 // The figure as it's drawn on the chart, bent so that each key point lies on its star.
 pub fn engrave_fit(fit: Fit) -> List<Cut> { engrave(fit.figure.sketch(), run => fit.bend(run)) }
@@ -14,30 +14,38 @@ pub fn engrave_fit(fit: Fit) -> List<Cut> { engrave(fit.figure.sketch(), run => 
 // The shading is worked out after the points are placed, so the light falls on every figure alike.
 pub fn engrave(sketch: Sketch, place: fn([Point]) -> List<Point>) -> List<Cut> {
   sketch.strokes.map(stroke => {
-    runs = trace(stroke.path).map(run => place(run))
+    runs = trace(stroke.path, grain: sketch.grain).map(run => place(run))
     is_shaded = stroke.pen is :body | :accent
     Cut {
       pen: stroke.pen,
+      tint: stroke.tint,
       outline: runs.map(run => line_through(run)).join(""),
-      hatching: if is_shaded { runs.map(run => shading(run)).join("") } else { "" },
+      hatching: if is_shaded { runs.map(run => shading(run, sketch.grain)).join("") } else { "" },
     }
   })
 }
 
 // The deepest shadow is crossed by a second, shorter set of lines.
-fn shading(shape: [Point]) -> Text {
-  lines = hatch(shape, polar(1.0, 50.0), 0.32) + hatch(shape, polar(1.0, 5.0), 0.11)
+fn shading(shape: [Point], grain: F64) -> Text {
+  spacing = hatch_spacing * grain
+  lines =
+    hatch(shape, polar(1.0, 50.0), 0.32, spacing) + hatch(shape, polar(1.0, 5.0), 0.11, spacing)
   lines.map(((from, to)) => segment(from, to)).join("")
 }
 
 const hatch_spacing = 2.5
 
 // Shines rays of light through a closed shape, and keeps the last part of each passage.
-fn hatch(shape: [Point], light: Point, share: F64) -> List<(Point, Point)> {
+fn hatch(
+  shape: [Point],
+  light: Point,
+  share: F64,
+  spacing: F64 = hatch_spacing,
+) -> List<(Point, Point)> {
   across = light.perpendicular()
   offsets = shape.map(at => at.dot(across))
   var lines = List<(Point, Point)>()
-  var offset = (offsets.min() else 0.0) + hatch_spacing / 2.0
+  var offset = (offsets.min() else 0.0) + spacing / 2.0
   last = offsets.max() else 0.0
   while offset < last {
     depths = crossings(shape, offsets, offset).map(at => at.dot(light)).sorted()
@@ -47,7 +55,7 @@ fn hatch(shape: [Point], light: Point, share: F64) -> List<(Point, Point)> {
       lines.push((across * offset + light * start, across * offset + light * exit))
     }
 
-    offset += hatch_spacing
+    offset += spacing
   }
 
   lines

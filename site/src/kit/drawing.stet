@@ -70,7 +70,9 @@ pub fn Drawing.is_sound(self) -> Bool {
 
 fn are_well_apart(keys: [Key]) -> Bool {
   every later in 0..keys.size {
-    every earlier in 0..later { squared_distance(keys[earlier].at, keys[later].at) >= 50 * 50 }
+    every earlier in 0..later {
+      squared_distance(keys[earlier].at, keys[later].at) >= 50 * 50
+    }
   }
 }
 

@@ -69,6 +69,6 @@ fn ribs_of(spine: Str, radius: F64, end_radius: F64) -> List<(Point, Point)> {
   })
 }
 
-fn through(points: [Point]) -> Text { "M " + points.map(spelled).join(" L ") }
+pub fn through(points: [Point]) -> Text { "M " + points.map(spelled).join(" L ") }
 
 pub fn spelled(at: Point) -> Text { "{at.x.round_to(1)} {at.y.round_to(1)}" }

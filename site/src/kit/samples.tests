@@ -1,4 +1,5 @@
 // Drawings for the tests. Their places are given in hundredths of the board's width.
+import random
 import ./drawing { Drawing, Key, Mark, PenStroke }
 import ./sketch { Tint }
 
@@ -13,7 +14,9 @@ pub fn stroke_through(places: [(Int, Int)], tint: Tint? = none) -> PenStroke {
 pub const raven = Drawing {
   name: "The Raven",
   latin: "Corvus",
-  strokes: [stroke_through([(5, 30), (28, 15), (50, 38), (95, 60), (50, 85), (25, 50)], tint: :indigo)],
+  strokes: [
+    stroke_through([(5, 30), (28, 15), (50, 38), (95, 60), (50, 85), (25, 50)], tint: :indigo),
+  ],
   keys: [
     key_at(5, 30, "the beak"),
     key_at(28, 15, "the crown"),
@@ -28,4 +31,26 @@ pub const staff = Drawing {
   latin: "Baculum",
   strokes: [stroke_through([(50, 5), (50, 95)])],
   keys: [key_at(50, 5), key_at(50, 95), key_at(50, 35), key_at(50, 65)],
+}
+
+// The same drawing at a third of its size, in the board's top left corner.
+pub fn shrunk(drawing: Drawing) -> Drawing {
+  Drawing {
+    ..drawing,
+    strokes: drawing.strokes.map(stroke => PenStroke { ..stroke, marks: stroke.marks.map(third) }),
+    keys: drawing.keys.map(key => Key { ..key, at: third(key.at) }),
+  }
+}
+
+fn third(at: Mark) -> Mark { (at.0 / 3, at.1 / 3) }
+
+// As much as a drawing can hold: 60 shapes, each of which crosses the board 200 times.
+pub fn scribble(seed: Int) -> Drawing {
+  var rng = random.new(seed)
+  strokes = List.filled_by(60, i => PenStroke {
+    marks: List.filled_by(200, _ => (rng.below(1001), rng.below(1001))),
+    tint: Tint.all[i % Tint.all.size],
+  })
+
+  Drawing { ..raven, name: "Scribble {seed}", latin: "Chaos {seed}", strokes }
 }

@@ -9,7 +9,8 @@ pub data KeyPoint { at: Point, part: Text }
 // A `line` is a detail, and `ink` is a small solid shape such as an eye.
 pub type Pen = body | accent | line | ink
 
-pub data Stroke { pen: Pen, path: Text }
+// A `body` that she has drawn has a `tint` of its own.
+pub data Stroke { pen: Pen, path: Text, tint: Tint? = none }
 
 // The colorist's watercolors.
 pub table Tint | color: Literal {
@@ -25,12 +26,14 @@ pub table Tint | color: Literal {
 }
 
 // The `tints` are for the body and the accents. Each of the `links` is a run of key points, whose
-// stars the chart joins with straight lines.
+// stars the chart joins with straight lines. The steps of its tracing and the gaps in its shading
+// are `grain` times the usual.
 pub data Sketch {
   tints: (Tint, Tint),
   keys: List<KeyPoint>,
   links: List<List<Int>>,
   strokes: List<Stroke>,
+  grain: F64 = 1.0,
 }
 
 // Cream would be lost against the paper.

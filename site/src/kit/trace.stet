@@ -6,7 +6,7 @@ import ./sketch { Sketch }
 const longest_step = 1.6
 
 // There's a run for each M in the path. A closed one ends where it began.
-pub fn trace(path: Str) -> List<List<Point>> {
+pub fn trace(path: Str, grain: F64 = 1.0) -> List<List<Point>> {
   var runs = List<List<Point>>()
   for (letter, points) in commands(path) {
     if letter == "M" {
@@ -16,14 +16,14 @@ pub fn trace(path: Str) -> List<List<Point>> {
 
     edit run = runs[runs.size - 1]
     controls = [run[run.size - 1]] + if letter == "Z" { [run[0]] } else { points }
-    run.append(follow_curve(controls))
+    run.append(follow_curve(controls, longest_step * grain))
   }
 
   runs
 }
 
 pub fn traced_points(sketch: Sketch) -> List<Point> {
-  sketch.strokes.flat_map(stroke => trace(stroke.path).flat_map(run => run))
+  sketch.strokes.flat_map(stroke => trace(stroke.path, grain: sketch.grain).flat_map(run => run))
 }
 
 fn commands(path: Str) -> List<(Text, List<Point>)> {
@@ -53,13 +53,13 @@ fn number_count(letter: Str) -> Int {
 }
 
 // The points along a Bézier curve of any degree, apart from its start.
-fn follow_curve(controls: [Point]) -> List<Point> {
+fn follow_curve(controls: [Point], step: F64) -> List<Point> {
   var length = 0.0
   for i in 1..controls.size { length += distance(controls[i - 1], controls[i]) }
 
   // Even the smallest curve gets a few steps, or an eye would come out square.
   fewest = if controls.size > 2 { 3 } else { 0 }
-  steps = (length / longest_step).ceil().to_int_clamped(fewest, 200)
+  steps = (length / step).ceil().to_int_clamped(fewest, 200)
   List.filled_by(steps, i => point_on_curve(controls, F64(i + 1) / F64(steps)))
 }
 
