@@ -87,7 +87,7 @@ test "with everything locked there's nothing to search for" {
 test "with nothing chosen, both hemispheres are uncharted" {
   set_time_limit(2m)
   tab = open_tab("/")
-  for figure in placed_figures(tab) { tab.click(css(".tile[data-figure={figure.name}]")) }
+  for figure in placed_figures(tab) { tab.click(css(".tile[data-figure={figure.slug()}]")) }
   expect tab.texts(css(".uncharted")) == ["The Uncharted North", "The Uncharted South"]
   expect tab.is_visible("Choose a figure from the kit, and it will be looked for.")
 }

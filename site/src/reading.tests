@@ -1,7 +1,7 @@
 // Reading the page back, for its tests.
 import json
 import test_tabs { BrowserTab, css, open_tab }
-import ./kit/figures { Figure }
+import ./kit/figures { Figure, kit_figures }
 import ./rules/atlas { Atlas }
 import ./rules/plane { Point, point, polar }
 import ./rules/record { record_of }
@@ -19,12 +19,12 @@ pub fn link_from(tab: BrowserTab) -> Text {
 }
 
 pub fn placed_figures(tab: BrowserTab) -> List<Figure> {
-  Figure.all.filter(figure => tab.count(css(".plate .figure[data-figure={figure.name}]")) == 1)
+  kit_figures.filter(figure => tab.count(css(".plate .figure[data-figure={figure.slug()}]")) == 1)
 }
 
 // Where the chart rings a figure's stars, in the order of its key points.
 pub fn stars_of(tab: BrowserTab, figure: Figure) -> List<Point> {
-  drawn_runs(tab, ".plate .figure[data-figure={figure.name}] .halos").map(run => run[0])
+  drawn_runs(tab, ".plate .figure[data-figure={figure.slug()}] .halos").map(run => run[0])
 }
 
 pub fn drawn_runs(tab: BrowserTab, selector: Str) -> List<List<Point>> {

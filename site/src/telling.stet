@@ -2,13 +2,19 @@
 import storage
 import ./kit/figures { Figure }
 import ./rules/tale { Coloring, Tale }
+import ./rules/territory { Territory }
+import ./workshop
 
 live saved = storage.slot("tale", Tale {})
 
 pub live tale = @saved.value
 pub live has_saved = @saved.found is not none
 
-pub fn name_of(figure: Figure) -> Text { @tale.name_of(figure) }
+pub fn name_of(figure: Figure) -> Text { @tale.name_of(figure, workshop.folio) }
+
+pub fn territory_name(territory: Territory) -> Text {
+  @tale.territory_name(territory, workshop.folio)
+}
 
 pub fn set_title(title: Str) { @saved.change(it => it.title = title) }
 

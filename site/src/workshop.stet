@@ -28,10 +28,12 @@ pub live sky = @atlas.sky
 pub live recipe = @sky.recipe
 pub live drawn_band = @trial_band else @recipe.band
 pub live fits = @atlas.fits
+pub live folio = @atlas.folio
+pub live kit = @folio.kit()
 pub live entries = catalog(@atlas)
-pub live chapters = index.chapters(@entries)
+pub live chapters = index.chapters(@entries, @kit)
 
-pub live chosen = Figure.all.filter(figure => @atlas.chosen.has(figure))
+pub live chosen = @kit.filter(figure => @atlas.chosen.has(figure))
 pub live unplaced = @chosen.filter(figure => @atlas.fit_of(figure) is none)
 pub live unlocked = @chosen.filter(figure => not is_locked(figure))
 
@@ -76,7 +78,7 @@ pub fn toggle_chosen(figure: Figure) {
   claim propose called
   claim before propose(next) {
     touches_only(figure, old @atlas, next)
-      and next.chosen.has(figure) != (old @atlas.chosen).has(figure)
+      and next.chosen.has(figure) == (next.folio.offers(figure) and not (old @atlas.chosen).has(figure))
   }
 
   var next = copy @atlas

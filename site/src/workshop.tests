@@ -131,7 +131,7 @@ data Sight {
 const cast: List<Figure> = [:duck, :egg, :ladle]
 
 fn look(tab: BrowserTab) -> Sight {
-  placed = cast.filter(figure => tab.count(css(".plate .figure[data-figure={figure.name}]")) == 1)
+  placed = cast.filter(figure => tab.count(css(".plate .figure[data-figure={figure.slug()}]")) == 1)
   Sight {
     settings: ["Seed", "Density", "Tilt of the milky band", "Distortion limit"].map(
       label => tab.value(label)
@@ -142,7 +142,7 @@ fn look(tab: BrowserTab) -> Sight {
   }
 }
 
-fn tile(figure: Figure) -> Text { css(".tile[data-figure={figure.name}]") }
+fn tile(figure: Figure) -> Text { css(".tile[data-figure={figure.slug()}]") }
 
 type Move = search | lock | choose | tilt | density | limit | seed | undo | redo | reload
 

@@ -16,16 +16,16 @@ pub view Engraving(cuts: [Cut], tints: (Tint, Tint)) {
 }
 
 pub view PlacedFigure(fit: Fit) {
+  live sketch = fit.model().sketch()
   live cuts = engrave_fit(fit)
 
   points = fit.points()
-  sketch = fit.figure.sketch()
 
-  <g class="figure" data-figure={fit.figure.name} style.--turn="{Int(fit.figure)}">
-    <Engraving cuts={@cuts} tints={sketch.tints}/>
+  <g class="figure" data-figure={fit.figure.slug()} style.--turn="{fit.figure.rank()}">
+    <Engraving cuts={@cuts} tints={@sketch.tints}/>
     <path
       class="links"
-      d={sketch.links.map(run => line_through(run.map(i => points[i]))).join("")}
+      d={@sketch.links.map(run => line_through(run.map(i => points[i]))).join("")}
     />
     <path class="halos" d={points.map(at => disc(at, 7.5)).join("")}/>
   </g>

@@ -25,7 +25,7 @@ pub view Names(hemisphere: Hemisphere) {
 
 // The padlock follows the Latin name. This is measured from the middle of the label.
 fn padlock_offset(label: Label) -> Point {
-  point((4.9 * width_in_ems(label.figure.latin) + 3.0).round(), (13.0 + label.spread()).round())
+  point((4.9 * width_in_ems(label.latin) + 3.0).round(), (13.0 + label.spread()).round())
 }
 
 // Halfway to the next padlock.
@@ -41,14 +41,14 @@ view Name(label: Label, room: F64) {
   <g
     class="label"
     id={if spotlight.is_on(label.figure) { "spotlit" }}
-    data-figure={label.figure.name}
+    data-figure={label.figure.slug()}
     transform="translate({label.middle.x.round()} {label.middle.y.round()})"
   >
     for i, line in label.lines key i {
       y = F64(i) * leading * label.font_size - 5.0 - label.spread()
       <text class="name" y={y.round_to(1)} font-size={label.font_size.round_to(1)}>{line}</text>
     }
-    <text class="latin" y={(15.0 + label.spread()).round_to(1)}>{label.figure.latin}</text>
+    <text class="latin" y={(15.0 + label.spread()).round_to(1)}>{label.latin}</text>
     <Padlock
       figure={label.figure}
       name={telling.name_of(label.figure)}
@@ -98,7 +98,7 @@ pub view Pointer(entry: Entry) {
     <circle class="ripple" r="22"/>
     <circle r="22"/>
     <text y={if at.y > 0.0 { -34 } else { 54 }}>
-      {designation(entry)}
+      {designation(entry, workshop.folio)}
     </text>
   </g>
 }

@@ -1,4 +1,5 @@
 import test_tabs { BoundingBox, BrowserTab, css, open_tab, wait }
+import ../kit/figures { kit_figures }
 import ../reading { open_with }
 import ../rules/helpers { atlas_of, usual_recipe }
 import ../rules/plane { Point, distance, point }
@@ -8,7 +9,7 @@ with test_tabs
 
 fn open_crowded_sky(seed: Str) -> BrowserTab {
   recipe = Recipe { ..usual_recipe, seed, density: 2400 }
-  open_with(atlas_of(Figure.all.reversed(), recipe: recipe, limit: 30))
+  open_with(atlas_of(kit_figures.reversed(), recipe: recipe, limit: 30))
 }
 
 test "on a phone, a press on the edge of a padlock locks its own figure and not the next one" {
@@ -16,7 +17,7 @@ test "on a phone, a press on the edge of a padlock locks its own figure and not 
   tab = open_crowded_sky("s 8")
   tab.resize(390, 1400)
   (figure, share) = (each(Figure.cockerel, Figure.tortoise), each(0.1, 0.9))
-  seal = tab.bounding_box(css(".label[data-figure={figure.name}] .seal"))
+  seal = tab.bounding_box(css(".label[data-figure={figure.slug()}] .seal"))
   easel = tab.bounding_box(css(".easel"))
   (x, y) = (seal.x + seal.width / 2.0, seal.y + seal.height * share)
   tab.point_at(css(".easel"), x - easel.x, y - easel.y)
@@ -31,7 +32,7 @@ test "no two padlocks' targets overlap, and each covers its own padlock, on any 
   for width in [390, 800, 1440] {
     tab.resize(width, 900)
     (targets, seals) = (tab.bounding_boxes(css(".reach")), tab.bounding_boxes(css(".seal")))
-    expect targets.size == Figure.all.size
+    expect targets.size == kit_figures.size
     for i, target in targets {
       expect target.width > 1.5 * seals[i].width
       for other in targets[..i] {
@@ -94,7 +95,7 @@ fn expect_focus_in_view(tab: BrowserTab, width: Int, height: Int) {
 test "a padlock that takes the focus can be seen on any screen, at any zoom, with a card open" {
   set_time_limit(3m)
   (width, height) = screens[each(0..screens.size)]
-  cast = Figure.all[..8]
+  cast = kit_figures[..8]
   tab = open_with(atlas_of(cast))
   tab.resize(width, height)
   tab.paste("Legend of The Duck", "Quack.\n".repeat(20))

@@ -5,7 +5,7 @@ import ../rules/footprint { silhouette }
 import ./figure { PlacedFigure }
 
 pub view Portrait(fit: Fit) {
-  live outline = fit.bend(silhouette(fit.figure))
+  live outline = fit.bend(silhouette(fit.model()))
 
   (xs, ys) = (@outline.map(at => at.x), @outline.map(at => at.y))
   (left, top) = ((xs.min() else 0.0) - 14.0, (ys.min() else 0.0) - 14.0)

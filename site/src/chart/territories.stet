@@ -9,14 +9,14 @@ pub view Territories(hemisphere: Hemisphere) {
   live drawn = regions(landmarks_of(workshop.fits, hemisphere))
 
   for region in @drawn {
-    number = Int(region.figure)
+    number = workshop.kit.find(region.figure) else continue
     <g
       class="territory"
       role="presentation"
       class.spotlit={spotlight.is_on(region.figure)}
-      data-figure={region.figure.name}
+      data-figure={region.figure.slug()}
       on.click={spotlight.toggle(region.figure)}
-      style.color={region.figure.sketch().boldest_tint().color}
+      style.color={workshop.folio.model_of(region.figure).boldest_tint().color}
     >
       <clipPath id="territory-{number}"><path d={region.outline}/></clipPath>
       <path class="wash" d={region.outline} clip-path="url(#territory-{number})"/>

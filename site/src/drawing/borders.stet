@@ -30,7 +30,8 @@ pub fn regions(landmarks: [Landmark]) -> List<Region> {
 }
 
 fn is_kept_by(figure: Figure, edge: Edge) -> Bool {
-  edge.beyond is some(neighbor) and Int(figure) < Int(neighbor)
+  edge.beyond is some(neighbor)
+    and (figure.rank(), figure.slug()) < (neighbor.rank(), neighbor.slug())
 }
 
 fn cell_of(landmark: Landmark, landmarks: [Landmark]) -> List<Edge> {

@@ -1,8 +1,11 @@
+import ../kit/drawing { Drawing }
+import ../kit/figures { kit_figures }
+import ../kit/samples { key_at, raven, staff, stroke_through }
 import ../reading { encloses, nearly_encloses, runs_of }
 import ../rules/atlas { Atlas }
 import ../rules/catalog { catalog }
 import ../rules/footprint { Footprint }
-import ../rules/helpers { atlas_of, full_atlas, usual_recipe }
+import ../rules/helpers { atlas_of, full_atlas, usual_recipe, with_own }
 import ../rules/sky { Recipe }
 import ../rules/star { Hemisphere }
 import ../rules/territory { landmarks_of }
@@ -20,7 +23,10 @@ test "two figures share one straight border, halfway between them" {
 test "every star is inside the border of the territory that the index gives it, and no other" {
   density = each(600, 1400, 2400)
   atlas = full_atlas(recipe: Recipe { ..usual_recipe, seed: "borders {each(0..4)}", density })
-  hemisphere = each(Hemisphere.north, Hemisphere.south)
+  expect_stars_at_home(atlas, each(Hemisphere.north, Hemisphere.south))
+}
+
+fn expect_stars_at_home(atlas: Atlas, hemisphere: Hemisphere) {
   drawn = regions(landmarks_of(atlas.fits, hemisphere)).map(it => (it.figure, runs_of(it.outline)))
   for entry in catalog(atlas).filter(entry => entry.star.hemisphere() == hemisphere) {
     at = entry.star.point()
@@ -41,14 +47,32 @@ test "so does every drawing in many skies, whatever the density and however many
   set_time_limit(3m)
   (seed, density, count) = ("bow {each(0..25)}", each(600, 1400, 2400), each(8, 20))
   recipe = Recipe { ..usual_recipe, seed, density }
-  expect_drawings_at_home(atlas_of(Figure.all.reversed()[..count], recipe: recipe, limit: 30))
+  expect_drawings_at_home(atlas_of(kit_figures.reversed()[..count], recipe: recipe, limit: 30))
 }
 
 test "so does one whose long side could bow over a border or the equator" {
   (seed, density, limit, count) =
     each(("s 1290", 600, 18, 8), ("s 5344", 1400, 30, 20), ("s 5532", 600, 30, 20))
   recipe = Recipe { ..usual_recipe, seed, density }
-  expect_drawings_at_home(atlas_of(Figure.all.reversed()[..count], recipe: recipe, limit: limit))
+  expect_drawings_at_home(atlas_of(kit_figures.reversed()[..count], recipe: recipe, limit: limit))
+}
+
+// Its corners are its key points, so its landmarks all but fall on each other.
+const square = Drawing {
+  name: "The Square",
+  latin: "Quadrum",
+  strokes: [stroke_through([(0, 0), (100, 0), (100, 100), (0, 100)], tint: :moss)],
+  keys: [key_at(0, 0), key_at(100, 0), key_at(100, 100), key_at(0, 100)],
+}
+
+test "her own figures keep inside their borders too, and so do their stars" {
+  set_time_limit(3m)
+  recipe = Recipe { ..usual_recipe, seed: "own {each(0..12)}" }
+  company = atlas_of(kit_figures[..each(1, 8)], recipe: recipe, limit: 30)
+  atlas = with_own(company, [staff, raven, square])
+  expect atlas.fits.size >= company.fits.size + 2
+  expect_drawings_at_home(atlas)
+  for hemisphere in Hemisphere.all { expect_stars_at_home(atlas, hemisphere) }
 }
 
 fn expect_drawings_at_home(atlas: Atlas) {
@@ -68,7 +92,7 @@ fn expect_drawings_at_home(atlas: Atlas) {
 test "drawings whose long sides bow out still keep off each other and the equator" {
   (seed, density, count) = each(("s 1599", 600, 20), ("s 2194", 1400, 20), ("s 598", 1400, 8))
   recipe = Recipe { ..usual_recipe, seed, density }
-  atlas = atlas_of(Figure.all.reversed()[..count], recipe: recipe, limit: 30)
+  atlas = atlas_of(kit_figures.reversed()[..count], recipe: recipe, limit: 30)
   for hemisphere in Hemisphere.all {
     inks = atlas.fits.filter(fit => fit.hemisphere() == hemisphere).map(fit => {
       engrave_fit(fit).flat_map(cut => runs_of(cut.outline).flat_map(run => run))

@@ -1,5 +1,6 @@
 // Finds a clear spot for each figure's name, close to its drawing.
 import ../kit/figures { Figure }
+import ../kit/model { Model }
 import ../kit/trace { traced_points }
 import ../rules/fit { Fit }
 import ../rules/footprint { Footprint, footprint_of, silhouette }
@@ -8,7 +9,14 @@ import ../rules/star { chart_radius }
 import ../wording { broken_evenly }
 
 // The name's lines are drawn at `font_size`, in a box that reaches `half` each way from its middle.
-pub data Label { key figure: Figure, lines: List<Text>, font_size: F64, middle: Point, half: Point }
+pub data Label {
+  key figure: Figure,
+  latin: Text,
+  lines: List<Text>,
+  font_size: F64,
+  middle: Point,
+  half: Point,
+}
 
 const full_size = 18.0
 
@@ -24,7 +32,7 @@ pub fn place_labels(fits: [Fit], names: [Text]) -> List<Label> {
   var labels = List<Label>()
   for i, fit in fits {
     neighbors = footprints[..i] + footprints[i + 1..]
-    ways = ways_to_set(fit.figure, names[i])
+    ways = ways_to_set(fit.model(), names[i])
     var label = place(ways[0], fit, neighbors, labels)
     for smaller in ways[1..] {
       if is_legible(label, footprints[i], neighbors, labels) { break }
@@ -83,11 +91,11 @@ fn cheapest(
 }
 
 // The largest come first, so a long name is broken in two before it's set any smaller.
-fn ways_to_set(figure: Figure, name: Str) -> List<Label> {
+fn ways_to_set(model: Model, name: Str) -> List<Label> {
   var ways = List<Label>()
   for widest in name_widths {
     for lines in [[Text(name)], broken_evenly(name, width_in_ems)] {
-      way = unplaced(figure, lines, widest)
+      way = unplaced(model, lines, widest)
       if not ways.has(way) { ways.push(way) }
     }
   }
@@ -95,12 +103,13 @@ fn ways_to_set(figure: Figure, name: Str) -> List<Label> {
   ways.sorted_by(way => (-way.font_size, way.lines.size))
 }
 
-fn unplaced(figure: Figure, lines: [Text], widest: F64) -> Label {
+fn unplaced(model: Model, lines: [Text], widest: F64) -> Label {
   ems = max(lines.map(line => width_in_ems(line)).max() else 0.0, 5.5)
   font_size = min(full_size, widest / ems)
   height = 44.0 + F64(lines.size - 1) * leading * font_size
   Label {
-    figure,
+    figure: model.figure,
+    latin: model.latin(),
     lines,
     font_size,
     middle: point(0.0, 0.0),
@@ -127,14 +136,14 @@ pub fn width_in_ems(text: Str) -> F64 {
 
 // The middles of the boxes that touch the figure's outermost points, on each side.
 fn spots_round(fit: Fit, half: Point) -> List<Point> {
-  outermost = fit.bend(silhouette(fit.figure))
+  outermost = fit.bend(silhouette(fit.model()))
   outermost.flat_map(at => box_points(at, half + 4.0) + box_points(at, half + 20.0))
 }
 
 // A sample of the points on a figure's lines. Much of its footprint is empty, and can take a name.
 // Its stars and their numbers matter more than any line, so each counts as a whole patch of points.
 fn ink_of(fit: Fit) -> List<Point> {
-  points = traced_points(fit.figure.sketch())
+  points = traced_points(fit.model().sketch())
   stars = fit.points().flat_map(at => box_points(at + point(5.0, -5.0), point(11.0, 11.0)))
   stars + fit.bend(points.chunks(4).map(four => four[0]))
 }

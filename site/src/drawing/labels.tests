@@ -1,4 +1,5 @@
 import random
+import ../kit/figures { kit_figures }
 import ../rules/fit { Limit }
 import ../rules/helpers { atlas_of, full_atlas, usual_recipe }
 import ../rules/opening { opening_atlas }
@@ -32,7 +33,7 @@ const longest_name = "Grandmother Duck of the Reed"
 fn tight_fits(index: Int) -> List<Fit> {
   (seed, density, limit) = tight_skies[index]
   recipe = Recipe { ..usual_recipe, seed, density }
-  atlas_of(Figure.all.reversed(), recipe: recipe, limit: limit).fits
+  atlas_of(kit_figures.reversed(), recipe: recipe, limit: limit).fits
 }
 
 test "so do the longest names that can be typed" {
@@ -44,8 +45,8 @@ test "so do names of any length, in whatever order the figures were found" {
   var fits = tight_fits(each(0..tight_skies.size)), rng = random.new(1)
   for _ in 0..30 {
     rng.shuffle(edit fits)
-    lengths = Figure.all.map(_ => 1 + rng.below(28))
-    expect_clear_names(fits, figure => longest_name.first_chars(lengths[Int(figure)]))
+    lengths = kit_figures.map(_ => 1 + rng.below(28))
+    expect_clear_names(fits, figure => longest_name.first_chars(lengths[figure.rank()]))
   }
 }
 
@@ -90,8 +91,11 @@ test "in the opening atlas, every name can be long and still print at 5 pt on A4
 }
 
 test "a short name keeps to one line, and a long one is no wider than the limit" {
-  short = ways_to_set(:duck, "The Duck")[0]
+  short = ways_to_set(Model { figure: :duck }, "The Duck")[0]
   expect short.font_size == 18.0 and short.lines == ["The Duck"]
-  long = ways_to_set(:duck, each("Grandmother Duck of the Reeds", "Supercalifragilistic"))[0]
+  long = ways_to_set(
+    Model { figure: :duck },
+    each("Grandmother Duck of the Reeds", "Supercalifragilistic"),
+  )[0]
   expect long.half.x.is_near(95.0, 1e-9)
 }

@@ -7,7 +7,8 @@ import ./sketch { Sketch }
 import ./treasures
 import ./waters
 
-// A star is called by its number and its figure's Latin genitive, as in "3 Anatis".
+// A star is called by its number and its figure's Latin genitive, as in "3 Anatis". A figure
+// that's her `own` is only an id here. Its names and its sketch come from its drawing, by a Model.
 pub table Figure | title: Str     | latin: Str | genitive: Str {
   duck           | "The Duck"     | "Anas"     | "Anatis"
   egg            | "The Egg"      | "Ovum"     | "Ovi"
@@ -29,9 +30,29 @@ pub table Figure | title: Str     | latin: Str | genitive: Str {
   crown          | "The Crown"    | "Corona"   | "Coronae"
   harp           | "The Harp"     | "Cithara"  | "Citharae"
   tree           | "The Tree"     | "Arbor"    | "Arboris"
+  own(id: Int)   | "Untitled"     | ""         | ""
 }
 
 pub Figure is Json
+
+// The twenty that every kit has.
+pub const kit_figures: List<Figure> = [
+  :duck, :egg, :ladle, :owl, :cockerel, :hare, :fox, :tortoise, :serpent, :snail, :moth, :whale,
+  :fish, :boat, :kettle, :lantern, :key, :crown, :harp, :tree,
+]
+
+// Its place among those. Her own come after them all.
+pub fn Figure.rank(self) -> Int { kit_figures.find(self) else kit_figures.size }
+
+// What the markup knows it by.
+pub fn Figure.slug(self) -> Text {
+  match self {
+    :own(id) => "own-{id}"
+    else => @title.replace("The ", "").lower_ascii()
+  }
+}
+
+const blank = Sketch { tints: (:umber, :umber), keys: [], links: [], strokes: [] }
 
 pub fn Figure.sketch(self) -> read Sketch {
   match self {
@@ -55,5 +76,6 @@ pub fn Figure.sketch(self) -> read Sketch {
     :crown => treasures.crown
     :harp => treasures.harp
     :tree => treasures.tree
+    :own(_) => blank
   }
 }

@@ -4,7 +4,8 @@ import json { Json }
 import unicode
 import ../rules/star { Hemisphere }
 import ./drawing { Drawing, Fault }
-import ./figures { Figure }
+import ./figures { Figure, kit_figures }
+import ./model { Model }
 
 pub const most_drawings = 8
 
@@ -24,6 +25,25 @@ pub type Folio { pub readonly drawings: Map<Int, Frozen<Drawing>> = Map() }
 pub Folio is Json
 
 pub fn Folio.new() -> Folio { Folio {} }
+
+// The whole kit, with hers after the twenty.
+pub fn Folio.kit(self) -> List<Figure> {
+  claim every figure: Figure { result.has(figure) == @offers(figure) }
+
+  kit_figures + @drawings.keys().map(id => Figure.own(id))
+}
+
+pub fn Folio.offers(self, figure: Figure) -> Bool {
+  not (figure is :own(id) and not @drawings.has(id))
+}
+
+pub fn Folio.drawing_of(self, figure: Figure) -> Frozen<Drawing>? {
+  if figure is :own(id) { @drawings.get(id) } else { none }
+}
+
+pub fn Folio.model_of(self, figure: Figure) -> Model {
+  Model { figure, drawing: @drawing_of(figure) }
+}
 
 // Why this drawing can't be saved under this id, in place of any that's there.
 pub fn Folio.faults(self, id: Int, drawing: Drawing) -> List<Fault> {
@@ -48,28 +68,30 @@ pub spec fn Folio.accepts(self, id: Int, drawing: Drawing) -> Bool {
 
 pub fn Folio.is_full(self) -> Bool { @drawings.size >= most_drawings }
 
+pub spec fn Folio.differs_only_at(self, id: Int, before: Folio) -> Bool {
+  every other: Int {
+    other == id or @drawings.get(other) == before.drawings.get(other)
+  }
+}
+
 pub fn Folio.put(edit self, id: Int, drawing: Frozen<Drawing>) {
   proved require @accepts(id, drawing.value)
   claim @drawings.get(id) == drawing
-  claim every other: Int {
-    other == id or @drawings.get(other) == (old @drawings).get(other)
-  }
+  claim @differs_only_at(id, old self)
 
   @drawings[id] = drawing
 }
 
 pub fn Folio.remove(edit self, id: Int) {
   claim not @drawings.has(id)
-  claim every other: Int {
-    other == id or @drawings.get(other) == (old @drawings).get(other)
-  }
+  claim @differs_only_at(id, old self)
 
   @drawings.retain((other, _) => other != id)
 }
 
 // The stars of the kit's figures go by these, and so do those of an uncharted hemisphere.
 const reserved_names: List<Text> =
-  Figure.all.map(figure => Text(figure.genitive)) + Hemisphere.all.map(it => Text(it.genitive))
+  kit_figures.map(figure => Text(figure.genitive)) + Hemisphere.all.map(it => Text(it.genitive))
 
 fn is_reserved(latin: Str) -> Bool { reserved_names.any(name => read_alike(latin, name)) }
 

@@ -22,4 +22,5 @@ pub table first_legend(figure: Figure) -> Str {
   :crown    => "All the beasts wanted it, so it was put where none could reach."
   :harp     => "Each wind is one of its strings."
   :tree     => "It grew until it lifted the sky off the ground, and there was room to stand."
+  :own(_)   => ""
 }

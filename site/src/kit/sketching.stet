@@ -19,17 +19,24 @@ pub fn Framing.place(self, mark: Mark) -> Point { (place_of(mark) - @middle) * @
 
 // However small it is, and wherever on the board, it fills the square as the kit's sketches do.
 pub fn framing_of(drawing: Drawing) -> Framing {
-  var low = place_of((board_width, board_width)), high = place_of((0, 0))
-  for mark in marks_of(drawing) {
-    (low, high) = (low.min(place_of(mark)), high.max(place_of(mark)))
+  var box = Extent {}
+  for stroke in drawing.strokes {
+    for mark in stroke.marks { box.take_in(mark) }
   }
 
-  Framing { middle: low.mix(high, 0.5), scale: 96.0 / (high - low).max_abs_component() }
+  // A key point needn't be on any stroke, and is part of the figure all the same.
+  for key in drawing.keys { box.take_in(key.at) }
+  Framing {
+    middle: point(F64(box.left + box.right), F64(box.top + box.bottom)) / 2.0,
+    scale: 96.0 / F64(max(box.right - box.left, box.bottom - box.top)),
+  }
 }
 
-// A key point needn't be on any stroke, and is part of the figure all the same.
-pub fn marks_of(drawing: Drawing) -> List<Mark> {
-  drawing.strokes.flat_map(stroke => stroke.marks) + drawing.keys.map(key => key.at)
+data Extent { left: Int = board_width, top: Int = board_width, right: Int = 0, bottom: Int = 0 }
+
+fn Extent.take_in(edit self, mark: Mark) {
+  (@left, @right) = (min(@left, mark.0), max(@right, mark.0))
+  (@top, @bottom) = (min(@top, mark.1), max(@bottom, mark.1))
 }
 
 pub fn sketch_of(drawing: Drawing) -> Sketch {

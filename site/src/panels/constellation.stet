@@ -17,7 +17,7 @@ pub view Constellations() {
     <p class="empty">"Your tale has no figures yet. Choose some from the kit."</p>
   }
   <div class="constellations">
-    for figure in workshop.chosen {
+    for figure in workshop.chosen key figure {
       <Constellation figure={figure}>
         <button
           class="icon small"
@@ -36,18 +36,21 @@ pub view Constellations() {
 // The children go in the card's top corner.
 pub view Constellation(figure: Figure, children: view()) {
   live fit = workshop.atlas.fit_of(figure)
+  live model = workshop.folio.model_of(figure)
 
-  <article class="constellation" data-figure={figure.name} aria-label={telling.name_of(figure)}>
+  title = @model.title()
+
+  <article class="constellation" data-figure={figure.slug()} aria-label={telling.name_of(figure)}>
     <div class="likeness" class.unplaced={@fit is none}>
-      if @fit is some(fit) { <Portrait fit={fit}/> } else { <Emblem figure={figure}/> }
+      if @fit is some(fit) { <Portrait fit={fit}/> } else { <Emblem model={@model}/> }
     </div>
     <div class="corner">children()</div>
     <input
       class="name"
-      aria-label="Name for {figure.title}"
+      aria-label="Name for {title}"
       maxlength={Field.name.most_letters}
-      placeholder={figure.title}
-      value={telling.tale.names.get(figure) else figure.title}
+      placeholder={title}
+      value={telling.tale.names.get(figure) else title}
       on.beforeinput={typing.hold_to_limit(:name, value, event)}
       on.paste={typing.hold_to_limit(:name, value, event)}
       on.input={telling.set_name(figure, value)}
@@ -60,7 +63,7 @@ pub view Constellation(figure: Figure, children: view()) {
       </p>
     }
     <textarea
-      aria-label="Legend of {figure.title}"
+      aria-label="Legend of {title}"
       maxlength={Field.legend.most_letters}
       placeholder="How did it come to be in the sky?"
       value={telling.tale.legend_of(figure)}
@@ -79,7 +82,7 @@ view Facts(fit: Fit) {
 
   <div class="facts">
     <p class="whereabouts">
-      <i>{fit.figure.latin}</i>" · {fit.hemisphere().title} · {@star_count.with_commas()} stars"
+      <i>{fit.model().latin()}</i>" · {fit.hemisphere().title} · {@star_count.with_commas()} stars"
     </p>
     <p class="distortion">
       <meter aria-label="Distortion" max={limit * 10} value={fit.distortion()}></meter>

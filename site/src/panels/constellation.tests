@@ -7,7 +7,7 @@ import ../rules/plane { Point, point }
 with test_tabs
 
 fn on_card(figure: Figure, part: Str, text: Str? = none) -> Text {
-  css(".constellations [data-figure={figure.name}] {part}", text: text)
+  css(".constellations [data-figure={figure.slug()}] {part}", text: text)
 }
 
 // Distortion by another route than the rules take: what's left once the correlation between the two

@@ -1,5 +1,5 @@
 import test_tabs { BrowserTab, css, open_tab }
-import ../kit/figures { Figure }
+import ../kit/figures { Figure, kit_figures }
 import ../reading { link_from, open_with, placed_figures, stars_of }
 import ../rules/helpers { atlas_of }
 import ../rules/opening { opening_atlas }
@@ -9,7 +9,7 @@ with test_tabs
 
 fn open_all_locked() -> BrowserTab {
   var atlas = opening_atlas()
-  for figure in Figure.all { atlas.lock(figure) }
+  for figure in kit_figures { atlas.lock(figure) }
   open_with(atlas)
 }
 
@@ -23,7 +23,7 @@ fn open_locked_duck() -> BrowserTab {
 fn asked(tab: BrowserTab) -> Text? { tab.texts(css("#lock-cost")).first() }
 
 fn locked_places(tab: BrowserTab) -> List<(Figure, List<Point>)> {
-  locked = Figure.all.filter(it => tab.count(css(".tile[data-figure={it.name}] .locked")) == 1)
+  locked = kit_figures.filter(it => tab.count(css(".tile[data-figure={it.slug()}] .locked")) == 1)
   locked.map(figure => (figure, stars_of(tab, figure)))
 }
 

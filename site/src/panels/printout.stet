@@ -42,8 +42,8 @@ view PrintedChapter(chapter: Chapter) {
 
   legend = @fit.map(it => telling.tale.legend_of(it.figure)) else ""
 
-  <article class="chapter" data-figure={@fit?.figure}>
-    <div class="running-head"><h3>{telling.tale.territory_name(chapter.territory)}</h3></div>
+  <article class="chapter" data-figure={@fit?.figure.slug()}>
+    <div class="running-head"><h3>{telling.territory_name(chapter.territory)}</h3></div>
     <div class="contents">
       <div class="preface">
         if @fit is some(fit) {
@@ -73,13 +73,13 @@ fn is_long(legend: Str) -> Bool {
 
 view Preface(fit: Fit, star_count: Int, key_entries: [Entry]) {
   <p class="whereabouts">
-    <i>{fit.figure.latin}</i>
+    <i>{fit.model().latin()}</i>
     " · {fit.hemisphere().title} · {star_count.with_commas()} stars · bent {percent(fit.distortion())}"
   </p>
   <Portrait fit={fit}/>
   <ul>
     for entry in key_entries key entry.number {
-      <li><b>{designation(entry)}</b>" {part_played(entry, [fit])}"</li>
+      <li><b>{designation(entry, workshop.folio)}</b>" {part_played(entry, [fit])}"</li>
     }
   </ul>
 }

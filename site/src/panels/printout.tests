@@ -19,7 +19,7 @@ test "the printed index has every star once, numbered from the brightest in each
   tab.set_printing(true)
   var all = List<Text>()
   for figure in placed_figures(tab) {
-    rows = tab.texts(css(".chapter[data-figure={figure.name}] ol li")).map(row => row.cut(' '))
+    rows = tab.texts(css(".chapter[data-figure={figure.slug()}] ol li")).map(row => row.cut(' '))
     expect rows.map(row => row.0.to_int()) == List.filled_by(rows.size, i => some(i + 1))
     stars = rows.map(row => Text(row.1 else ""))
     magnitudes = stars.map(star => Text(star.cut(' ').0))
@@ -68,9 +68,9 @@ test "each printed chapter has the stars inside its figure's border, under that 
   stars = opening_atlas().sky.stars
   expect tab.texts(css(".chapter h3")) == placed_figures(tab).map(figure => Text(figure.title))
   for figure in placed_figures(tab) {
-    border = drawn_runs(tab, ".territory[data-figure={figure.name}] .wash")
-    is_north = tab.count(css(".north .territory[data-figure={figure.name}]")) == 1
-    rows = tab.texts(css(".chapter[data-figure={figure.name}] ol li"))
+    border = drawn_runs(tab, ".territory[data-figure={figure.slug()}] .wash")
+    is_north = tab.count(css(".north .territory[data-figure={figure.slug()}]")) == 1
+    rows = tab.texts(css(".chapter[data-figure={figure.slug()}] ol li"))
     listed = Set.of(rows.map(row => Text(row.cut(' ').1 else "")))
     inside = stars.filter(star => listed.has(printed(star)))
     expect rows == rows_for(inside) and not inside.is_empty()

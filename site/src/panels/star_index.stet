@@ -59,8 +59,8 @@ fn row_of(entry: Entry, position: Int) -> Row {
   Row {
     id: entry.star.id,
     position,
-    star: designation(entry),
-    territory: telling.tale.territory_name(entry.territory),
+    star: designation(entry, workshop.folio),
+    territory: telling.territory_name(entry.territory),
     part: part_played(entry, workshop.fits),
     magnitude: entry.star.magnitude,
     longitude: entry.star.longitude,

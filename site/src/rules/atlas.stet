@@ -1,6 +1,8 @@
 // A sky and the figures that have been placed in it. The claims on Atlas hold for every atlas that
 // the page can have, however its figures were found, since only this file can change one.
+import ../kit/drawing { Drawing }
 import ../kit/figures { Figure }
+import ../kit/folio { Folio }
 import ./band { Band }
 import ./fit { Fit, Limit }
 import ./sky { Recipe, Sky }
@@ -13,11 +15,15 @@ pub type Atlas {
   pub readonly fits: List<Fit> = [],
   pub readonly locked: Set<Figure> = Set(),
   pub readonly chosen: Set<Figure>,
+  pub readonly folio: Folio,
 }
   // A figure stands on bright stars of this very sky, and passes the distortion limit.
   claim every fit in @fits { stands_in(fit, @sky) and fit.distortion() <= @limit * 10 }
   // This holds whatever `stands_in` may say.
   claim every fit in @fits { are_proper(fit.stars, @sky) }
+  // The drawing that was measured is the one that the figure has now.
+  claim every fit in @fits { fit.drawing == @folio.drawing_of(fit.figure) }
+  claim every figure in @chosen { @folio.offers(figure) }
   // No figure is placed twice, and no star serves two figures.
   claim every i, a in @fits {
     every j, b in @fits { i == j or are_apart(a, b) }
@@ -41,9 +47,9 @@ pub type Atlas {
 // Whether each key point has a bright star of its own, all in one hemisphere of the sky.
 pub fn stands_in(fit: Fit, sky: Sky) -> Bool {
   // It asks for all of that, and no more, so the atlas can't keep its rules by refusing everything.
-  claim result == (fit.stars.size == fit.figure.sketch().keys.size and are_proper(fit.stars, sky))
+  claim result == (fit.stars.size == fit.model().key_count() and are_proper(fit.stars, sky))
 
-  fit.stars.size == fit.figure.sketch().keys.size
+  fit.stars.size == fit.model().key_count()
     and fit.stars.all(star => sky.stars.has(star) and star.is_bright())
     and fit.stars.all(star => star.hemisphere() == fit.stars[0].hemisphere())
     and fit.stars.all(star => fit.stars.count(other => other == star) == 1)
@@ -60,25 +66,32 @@ spec fn are_apart(a: Fit, b: Fit) -> Bool {
   a.figure != b.figure and every star in a.stars { not b.stars.has(star) }
 }
 
-pub fn Atlas.new(take sky: Sky, limit: Limit, take chosen: Set<Figure>) -> Atlas {
+pub fn Atlas.new(
+  take sky: Sky,
+  limit: Limit,
+  take chosen: Set<Figure>,
+  folio: Folio = Folio(),
+) -> Atlas {
+  proved require every figure in chosen { folio.offers(figure) }
   claim identical(result.sky, sky) and result.limit == limit and identical(result.chosen, chosen)
-  claim result.fits.is_empty() and result.locked.is_empty()
+  claim result.fits.is_empty() and result.locked.is_empty() and identical(result.folio, folio)
 
-  Atlas { sky, limit, chosen }
+  Atlas { sky, limit, chosen, folio }
 }
 
 pub fn Atlas.fit_of(self, figure: Figure) -> read Fit? {
   @fits.first_where(fit => fit.figure == figure)
 }
 
+// A figure that has been deleted can't be chosen.
 pub fn Atlas.choose(edit self, figure: Figure) {
   claim every other: Figure {
-    @chosen.has(other) == (other == figure or (old @chosen).has(other))
+    @chosen.has(other) == ((other == figure and @folio.offers(figure)) or (old @chosen).has(other))
   }
 
   claim identical(self, Atlas { ..old self, chosen: @chosen })
 
-  _ = @chosen.add(figure)
+  if @folio.offers(figure) { _ = @chosen.add(figure) }
 }
 
 pub fn Atlas.unchoose(edit self, figure: Figure) {
@@ -97,11 +110,12 @@ pub fn Atlas.unchoose(edit self, figure: Figure) {
 pub fn Atlas.place(edit self, fit: Fit) -> ignorable Bool {
   spec is_free = every other in old @fits { are_apart(other, fit) }
   spec is_fair = stands_in(fit, old @sky) and fit.distortion() <= old @limit * 10
-  claim result == (@chosen.has(fit.figure) and is_fair and is_free)
+  spec is_current = fit.drawing == (old @folio).drawing_of(fit.figure)
+  claim result == (@chosen.has(fit.figure) and is_current and is_fair and is_free)
   claim @fits == if result { old @fits + [fit] } else { old @fits }
   claim identical(self, Atlas { ..old self, fits: @fits })
 
-  if not @chosen.has(fit.figure) { return false }
+  if not @chosen.has(fit.figure) or fit.drawing != @folio.drawing_of(fit.figure) { return false }
   if not stands_in(fit, @sky) or fit.distortion() > @limit * 10 { return false }
   if @fits.any(other => clash(other, fit)) { return false }
   @fits.push(fit)
@@ -139,6 +153,16 @@ pub fn Atlas.unlock(edit self, figure: Figure) {
   claim identical(self, Atlas { ..old self, locked: @locked })
 
   _ = @locked.swap_remove(figure)
+}
+
+// Adds a figure of her own to the kit, or redraws one that isn't in the sky.
+pub fn Atlas.draw(edit self, id: Int, drawing: Frozen<Drawing>) {
+  proved require @folio.accepts(id, drawing.value)
+  proved require every fit in @fits { fit.figure != :own(id) }
+  claim @folio.drawings.get(id) == drawing and @folio.differs_only_at(id, old @folio)
+  claim identical(self, Atlas { ..old self, folio: @folio })
+
+  @folio.put(id, drawing)
 }
 
 // A claim about a var is proved only if the var's type is known to have a value, so here's one.

@@ -1,10 +1,11 @@
+import ../kit/figures { kit_figures }
 import ./helpers { rough_fit, usual_recipe }
 import ./plane { point }
 import ./star { Star }
 
 fn duck() -> Fit { rough_fit(Sky(usual_recipe), :duck, point(-150.0, -150.0)) }
 
-fn empty_atlas(limit: Limit) -> Atlas { Atlas(Sky(usual_recipe), limit, Set.of(Figure.all)) }
+fn empty_atlas(limit: Limit) -> Atlas { Atlas(Sky(usual_recipe), limit, Set.of(kit_figures)) }
 
 fn with_star(fit: Fit, index: Int, star: Star) -> Fit {
   var changed = fit

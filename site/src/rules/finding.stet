@@ -10,6 +10,7 @@ import ./sky { Recipe, Sky, numbers_for, settings_move_no_star }
 pub spec fn respects(before: Atlas, after: Atlas) -> Bool {
   identical(after.sky, before.sky)
     and after.limit == before.limit
+    and identical(after.folio, before.folio)
     and identical(after.locked, before.locked)
     and every fit in before.fits {
       if before.locked.has(fit.figure) { after.fits.has(fit) }
@@ -96,7 +97,8 @@ pub fn choose(edit atlas: Atlas, figure: Figure, variation: Int) {
   claim every fit in old atlas.fits { atlas.fits.has(fit) }
   claim is_seen_to(figure, atlas)
   claim every other: Figure {
-    atlas.chosen.has(other) == (other == figure or (old atlas.chosen).has(other))
+    atlas.chosen.has(other)
+      == ((other == figure and atlas.folio.offers(figure)) or (old atlas.chosen).has(other))
   }
 
   atlas.choose(figure)
@@ -106,6 +108,7 @@ pub fn choose(edit atlas: Atlas, figure: Figure, variation: Int) {
 // The figure loses its place and its lock, and the others keep theirs.
 pub fn put_away(edit atlas: Atlas, figure: Figure) {
   claim identical(atlas.sky, old atlas.sky) and atlas.limit == old atlas.limit
+  claim identical(atlas.folio, old atlas.folio)
   claim atlas.fits == (old atlas.fits).filter(fit => fit.figure != figure)
   claim every other: Figure {
     atlas.locked.has(other) == (other != figure and (old atlas.locked).has(other))
@@ -124,14 +127,16 @@ spec fn survives(fit: Fit, sky: Sky, limit: Limit) -> Bool {
   stands_in(fit, sky) and fit.distortion() <= limit * 10
 }
 
-// The same figures are chosen. Each that still has its stars and passes the limit is where it was,
-// and locked if it was.
+// The same figures are drawn and chosen. Each that still has its stars and passes the limit is
+// where it was, and locked if it was.
 pub spec fn carries_over(before: Atlas, after: Atlas) -> Bool {
-  identical(after.chosen, before.chosen) and every fit in before.fits {
-    if survives(fit, after.sky, after.limit) {
-      after.fits.has(fit) and if before.locked.has(fit.figure) { after.locked.has(fit.figure) }
+  identical(after.folio, before.folio)
+    and identical(after.chosen, before.chosen)
+    and every fit in before.fits {
+      if survives(fit, after.sky, after.limit) {
+        after.fits.has(fit) and if before.locked.has(fit.figure) { after.locked.has(fit.figure) }
+      }
     }
-  }
 }
 
 pub spec fn is_gentle(atlas: Atlas, recipe: Recipe, limit: Limit) -> Bool {
@@ -166,7 +171,7 @@ pub fn carried_to(atlas: Atlas, sky: Sky, limit: Limit, variation: Int) -> Atlas
   }
 
   proof all_survive(atlas, sky, limit)
-  var next = Atlas(sky, limit, atlas.chosen)
+  var next = Atlas(sky, limit, atlas.chosen, atlas.folio)
   for at, fit in atlas.fits {
     invariant every kept in next.fits {
       any i in 0..at { atlas.fits[i] == kept }
@@ -186,7 +191,7 @@ pub fn carried_to(atlas: Atlas, sky: Sky, limit: Limit, variation: Int) -> Atlas
     if next.place(fit) and atlas.locked.has(fit.figure) { next.lock(fit.figure) }
   }
 
-  place_missing(edit next, Figure.all, [], variation)
+  place_missing(edit next, atlas.folio.kit(), [], variation)
   next
 }
 
@@ -202,10 +207,11 @@ fn place_missing(edit atlas: Atlas, figures: [Figure], former: [Fit], variation:
   // Whoever goes first gets the pick of the sky, so it shouldn't always be the duck. Those
   // with the fewest key points go last, since they're the easiest to find in a small gap.
   rng.shuffle(edit missing)
-  missing.sort_by(figure => -figure.sketch().keys.size)
+  missing.sort_by(figure => -atlas.folio.model_of(figure).key_count())
   for figure in missing {
     request = Request {
       figure,
+      drawing: atlas.folio.drawing_of(figure),
       limit: atlas.limit,
       company: atlas.chosen.size,
       former: former.first_where(fit => fit.figure == figure),

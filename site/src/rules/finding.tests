@@ -1,20 +1,24 @@
+import ../kit/drawing { Drawing }
+import ../kit/figures { kit_figures }
+import ../kit/samples { raven, shrunk, staff }
 import ./band { Band }
 import ./footprint { footprint_of }
-import ./helpers { atlas_of, cramped_atlas, full_atlas, usual_recipe }
+import ./helpers { atlas_of, cramped_atlas, full_atlas, usual_recipe, with_own }
 import ./opening { opening_atlas }
+import ./plane { distance }
 import ./record { record_of }
 import ./sky { Density, Recipe }
 
 test "the whole kit finds a place at the usual settings" {
   atlas = full_atlas(recipe: Recipe { ..usual_recipe, seed: "sky {each(0..6)}" })
-  expect atlas.fits.size == Figure.all.size
+  expect atlas.fits.size == kit_figures.size
 }
 
 test "searching again moves every figure but the locked one" {
   before = full_atlas()
   var after = copy before
   after.lock(:duck)
-  search_again(edit after, Figure.all, 1)
+  search_again(edit after, kit_figures, 1)
   expect after.fits.filter(fit => before.fits.has(fit)).map(fit => fit.figure) == [:duck]
   expect after.fits.size == before.fits.size
 }
@@ -23,7 +27,7 @@ test "a figure that's put away loses its lock, and a search doesn't bring it bac
   var atlas = full_atlas()
   atlas.lock(:egg)
   put_away(edit atlas, :egg)
-  search_again(edit atlas, Figure.all, 1)
+  search_again(edit atlas, kit_figures, 1)
   expect atlas.fit_of(:egg) is none and atlas.locked.is_empty()
   choose(edit atlas, :egg, 2)
   expect atlas.fit_of(:egg) is not none
@@ -35,7 +39,7 @@ test "putting one figure away leaves the others locked, chosen and where they we
   others = atlas.fits.filter(fit => fit.figure != :egg)
   put_away(edit atlas, :egg)
   expect atlas.locked.keys() == [:duck] and atlas.fits == others
-  expect Figure.all.filter(figure => not atlas.chosen.has(figure)) == [:egg]
+  expect kit_figures.filter(figure => not atlas.chosen.has(figure)) == [:egg]
 }
 
 test "figures that a strict limit left out stay chosen, and are found again when it's eased" {
@@ -67,7 +71,7 @@ test "a figure that can't be found anywhere else stays where it was" {
   // In so thin a sky, with so strict a limit, most figures have only the one place. They're also
   // looked for at another size now, since there are fewer of them than there were.
   var atlas = full_atlas(recipe: Recipe { ..usual_recipe, density: 600 }, limit: 8)
-  for figure in Figure.all {
+  for figure in kit_figures {
     if atlas.fit_of(figure) is none { put_away(edit atlas, figure) }
   }
 
@@ -100,14 +104,14 @@ test "in a thin sky no search drops a figure, most move several, and missing one
   var atlas = opening_atlas(), lively_searches = 0
   has_whole_kit = each(false, true)
   if has_whole_kit {
-    for figure in Figure.all { choose(edit atlas, figure, 0) }
+    for figure in kit_figures { choose(edit atlas, figure, 0) }
   }
 
   atlas = carried_to(atlas, Sky(Recipe { ..atlas.sky.recipe, density: 600 }), 18, 0)
   found_at_first = atlas.fits.size
   for variation in 1..=30 {
     before = copy atlas
-    search_again(edit atlas, Figure.all, variation)
+    search_again(edit atlas, kit_figures, variation)
     expect before.fits.all(fit => atlas.fit_of(fit.figure) is not none)
     expect_drawings_apart(atlas)
     if before.fits.count(fit => not atlas.fits.has(fit)) >= 3 { lively_searches += 1 }
@@ -119,7 +123,7 @@ test "in a thin sky no search drops a figure, most move several, and missing one
 test "drawings that a link has overlapped stay in the sky, even with nowhere else to go" {
   var atlas = cramped_atlas()
   apart = atlas.fits.size
-  for figure in Figure.all {
+  for figure in kit_figures {
     if atlas_of([figure], recipe: atlas.sky.recipe, limit: atlas.limit).fit_of(figure)
         is some(fit) {
       atlas.place(fit)
@@ -149,7 +153,7 @@ test "however an atlas is worked on, its drawings keep apart and it can be saved
   var atlas = opening_atlas()
   for variation, step in steps {
     match step {
-      :search => search_again(edit atlas, Figure.all, variation)
+      :search => search_again(edit atlas, kit_figures, variation)
       :lock(figure) => atlas.lock(figure)
       :add(figure) => choose(edit atlas, figure, variation)
       :remove(figure) => put_away(edit atlas, figure)
@@ -161,4 +165,38 @@ test "however an atlas is worked on, its drawings keep apart and it can be saved
 
   expect record_of(atlas).restore() == atlas
   expect_drawings_apart(atlas)
+}
+
+test "her figure is found among the fourteen, whatever the search's luck, even a straight line" {
+  set_time_limit(2m)
+  drawing = each(raven, shrunk(raven), staff)
+  for variation in 0..20 {
+    expect with_own(opening_atlas(), [drawing], variation: variation).fits.size == 15
+  }
+}
+
+// How far apart the beak and the tail are on the chart, on average.
+fn mean_span(drawing: Drawing) -> F64 {
+  spans = List.filled_by(10, variation => {
+    stars = with_own(atlas_of([:duck]), [drawing], variation: variation).fits[1].points()
+    distance(stars[0], stars[2])
+  })
+
+  spans.sum() / 10.0
+}
+
+test "a small drawing in a corner comes out as large as one that fills the board" {
+  expect mean_span(raven) > 300.0
+    and (mean_span(shrunk(raven)) / mean_span(raven)).is_near(1.0, 0.1)
+}
+
+test "her figure is searched for, carried to a new sky and put away as any other is" {
+  var atlas = with_own(atlas_of([:duck]), [raven])
+  first = copy atlas.fits[1]
+  search_again(edit atlas, [:own(1)], 1)
+  expect atlas.fit_of(:own(1)) is some(second) and second.stars != first.stars
+  atlas = carried_to(atlas, Sky(Recipe { ..usual_recipe, seed: "other" }), 12, 1)
+  expect atlas.fit_of(:own(1)) is some(third) and third.distortion() <= 120
+  put_away(edit atlas, :own(1))
+  expect atlas.fits.size == 1 and atlas.folio.kit().last() == :own(1)
 }

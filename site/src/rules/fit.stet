@@ -1,5 +1,7 @@
 // A match between a figure's key points and some stars, and how much it distorts the figure.
+import ../kit/drawing { Drawing }
 import ../kit/figures { Figure }
+import ../kit/model { Model }
 import ./plane { Point, point }
 import ./pose
 import ./star { Hemisphere, Star }
@@ -14,19 +16,27 @@ pub type Limit = Int where min_limit <= it <= max_limit
 pub type Distortion = Int where 0 <= it <= 1000
 
 // There's a star for each of the figure's key points, in their order. A figure may face either way.
-pub data Fit { key figure: Figure, is_mirrored: Bool, stars: List<Star> }
+// One of her own has the `drawing` that was fitted.
+pub data Fit {
+  key figure: Figure,
+  drawing: Frozen<Drawing>? = none,
+  is_mirrored: Bool,
+  stars: List<Star>,
+}
+
+pub fn Fit.model(self) -> Model { Model { figure: @figure, drawing: @drawing } }
 
 pub fn Fit.hemisphere(self) -> Hemisphere { @stars[0].hemisphere() }
 
 pub fn Fit.points(self) -> List<Point> { @stars.map(star => star.point()) }
 
 pub fn Fit.distortion(self) -> Distortion {
-  to_distortion(pose.misfit(key_points(@figure, @is_mirrored), @points()))
+  to_distortion(pose.misfit(key_points(@model(), @is_mirrored), @points()))
 }
 
 // Carries points of the figure's sketch onto the chart, so that each key point lands on its star.
 pub fn Fit.bend(self, points: [Point]) -> List<Point> {
-  (keys, stars) = (key_points(@figure, @is_mirrored), @points())
+  (keys, stars) = (key_points(@model(), @is_mirrored), @points())
   points.map(at => pose.bend(faced(at, @is_mirrored), keys, stars))
 }
 
@@ -35,8 +45,8 @@ pub fn to_distortion(misfit: F64) -> Distortion {
   (misfit * 1000.0).ceil().to_int(0, 1000) else 1000
 }
 
-pub fn key_points(figure: Figure, is_mirrored: Bool) -> List<Point> {
-  figure.sketch().keys.map(key => faced(key.at, is_mirrored))
+pub fn key_points(model: Model, is_mirrored: Bool) -> List<Point> {
+  model.key_places().map(at => faced(at, is_mirrored))
 }
 
 // A point of a sketch, once the sketch faces the chosen way.

@@ -1,8 +1,11 @@
 // The convex patch of chart that a figure covers, which keeps the drawings off each other.
-import ../kit/figures { Figure }
+import ../kit/drawing { Drawing }
+import ../kit/figures { Figure, kit_figures }
+import ../kit/model { Model }
+import ../kit/sketching { framing_of }
 import ../kit/trace { traced_points }
 import ./fit { Fit }
-import ./plane { Point, polar }
+import ./plane { Point, distance, polar }
 
 const side_count = 24
 
@@ -54,13 +57,41 @@ pub fn Footprint.distance_to(self, at: Point) -> F64 {
 }
 
 // The outermost points of a figure's sketch, in order round it.
-pub fn silhouette(figure: Figure) -> [Point] { silhouettes[Int(figure)] }
+pub fn silhouette(model: Model) -> List<Point> {
+  if model.drawing is some(drawing) {
+    silhouette_of(drawing.value)
+  } else {
+    silhouettes[model.figure.rank()]
+  }
+}
 
-const silhouettes: List<List<Point>> = Figure.all.map(figure => {
-  points = traced_points(figure.sketch())
+const silhouettes: List<List<Point>> =
+  kit_figures.map(figure => outermost(traced_points(figure.sketch())))
+
+fn outermost(points: [Point]) -> List<Point> {
   (copy axes + axes.map(axis => -axis)).filter_map(axis => points.max_by(at => at.dot(axis)))
-})
+}
 
-pub fn footprint_of(fit: Fit) -> Footprint {
-  Footprint(fit.points() + fit.bend(silhouette(fit.figure)))
+// Her sides may be long and straight, so they get points along them, which bend as the sides do.
+fn silhouette_of(drawing: Drawing) -> List<Point> {
+  framing = framing_of(drawing)
+  marks = drawing.strokes.flat_map(stroke => stroke.marks) + drawing.keys.map(key => key.at)
+  corners = outermost(marks.map(mark => framing.place(mark)))
+  var points = List<Point>()
+  for i, from in corners {
+    to = corners[(i + 1) % corners.size]
+    steps = (distance(from, to) / longest_side).ceil().to_int() else panic("it's on the board")
+    for step in 0..steps { points.push(from.mix(to, F64(step) / F64(steps))) }
+  }
+
+  points
+}
+
+const longest_side = 10.0
+
+pub fn footprint_of(fit: Fit) -> Footprint { footprint_within(fit, silhouette(fit.model())) }
+
+// This is for a caller that has the silhouette already.
+pub fn footprint_within(fit: Fit, outline: [Point]) -> Footprint {
+  Footprint(fit.points() + fit.bend(outline))
 }

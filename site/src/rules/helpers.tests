@@ -1,5 +1,7 @@
 // Skies and fits for the tests of the rules.
-import ../kit/figures { Figure }
+import ../kit/drawing { Drawing }
+import ../kit/figures { Figure, kit_figures }
+import ../kit/model { Model }
 import ./atlas { Atlas }
 import ./band { Band }
 import ./finding
@@ -17,7 +19,7 @@ pub const usual_recipe = Recipe {
 // Lays a large figure on the northern hemisphere, and takes the bright star nearest each key point.
 pub fn rough_fit(sky: Sky, figure: Figure, corner: Point) -> Fit {
   bright = sky.stars.filter(star => star.is_bright() and star.hemisphere() == :north)
-  stars = key_points(figure, false).map(at => nearest(bright, corner + at * 3.0))
+  stars = key_points(Model { figure }, false).map(at => nearest(bright, corner + at * 3.0))
   Fit { figure, is_mirrored: false, stars }
 }
 
@@ -27,7 +29,7 @@ fn nearest(stars: [Star], at: Point) -> Star {
 
 // An atlas in which the whole kit has been searched for.
 pub fn full_atlas(recipe: Recipe = usual_recipe, limit: Limit = 18) -> Atlas {
-  atlas_of(Figure.all, recipe: recipe, limit: limit)
+  atlas_of(kit_figures, recipe: recipe, limit: limit)
 }
 
 // In so thin a sky, with so strict a limit, a figure has hardly anywhere else to go.
@@ -37,6 +39,17 @@ pub fn cramped_atlas() -> Atlas {
 
 pub fn atlas_of(figures: [Figure], recipe: Recipe = usual_recipe, limit: Limit = 18) -> Atlas {
   var atlas = Atlas(Sky(recipe), limit, Set.of(figures))
-  finding.search_again(edit atlas, Figure.all, 0)
+  finding.search_again(edit atlas, kit_figures, 0)
+  atlas
+}
+
+// Adds these figures of her own, with the ids 1, 2 and so on, and searches for each.
+pub fn with_own(take atlas: Atlas, drawings: [Drawing], variation: Int = 0) -> Atlas {
+  for i, drawing in drawings {
+    expect atlas.folio.faults(i + 1, drawing) == []
+    atlas.draw(i + 1, Frozen.of(drawing))
+    finding.choose(edit atlas, :own(i + 1), variation)
+  }
+
   atlas
 }

@@ -1,4 +1,6 @@
 // The catalog as a reader meets it, a territory at a time.
+import ../kit/figures { Figure, kit_figures }
+import ../kit/folio { Folio }
 import ./catalog { Entry }
 import ./fit { Fit }
 import ./territory { Territory }
@@ -6,7 +8,7 @@ import ./territory { Territory }
 pub data Chapter { key territory: Territory, entries: List<Entry> }
 
 // The chapters are in the kit's order, and an uncharted hemisphere comes last.
-pub fn chapters(entries: [Entry]) -> List<Chapter> {
+pub fn chapters(entries: [Entry], kit: [Figure] = kit_figures) -> List<Chapter> {
   claim every chapter in result {
     chapter.entries == entries.filter(entry => entry.territory == chapter.territory)
   }
@@ -21,24 +23,24 @@ pub fn chapters(entries: [Entry]) -> List<Chapter> {
     every j, b in result { i == j or a.territory != b.territory }
   }
 
-  territories = Set.of(entries.map(entry => entry.territory)).keys().sorted_by(rank)
+  territories = Set.of(entries.map(entry => entry.territory)).keys().sorted_by(it => rank(it, kit))
   territories.map(territory => Chapter {
     territory,
     entries: entries.filter(entry => entry.territory == territory),
   })
 }
 
-fn rank(territory: Territory) -> (Int, Int) {
+fn rank(territory: Territory, kit: [Figure]) -> (Int, Int) {
   match territory {
-    :figure(figure) => (0, Int(figure))
+    :figure(figure) => (0, kit.find(figure) else kit.size)
     :uncharted(hemisphere) => (1, Int(hemisphere))
   }
 }
 
 // A star's name, such as "3 Anatis" for the third brightest in the Duck.
-pub fn designation(entry: Entry) -> Text {
+pub fn designation(entry: Entry, folio: Folio) -> Text {
   match entry.territory {
-    :figure(figure) => "{entry.number} {figure.genitive}"
+    :figure(figure) => "{entry.number} {folio.model_of(figure).genitive()}"
     :uncharted(hemisphere) => "{entry.number} {hemisphere.genitive}"
   }
 }
@@ -46,7 +48,7 @@ pub fn designation(entry: Entry) -> Text {
 // The part of a figure that a star stands for, or nothing if it's at no key point.
 pub fn part_played(entry: Entry, fits: [Fit]) -> Text {
   for fit in fits {
-    if fit.stars.find(entry.star) is some(i) { return fit.figure.sketch().keys[i].part }
+    if fit.stars.find(entry.star) is some(i) { return fit.model().part(i) }
   }
 
   ""

@@ -1,5 +1,5 @@
 // The atlas that a first visit opens with.
-import ../kit/figures { Figure }
+import ../kit/figures { Figure, kit_figures }
 import ./atlas { Atlas }
 import ./band { Band }
 import ./finding
@@ -13,7 +13,7 @@ const first_figures: List<Figure> = [
 pub fn opening_atlas() -> Atlas {
   recipe = Recipe { seed: "first light", density: 1400, band: Band { tilt: 62, crossing: 40 } }
   var atlas = Atlas(Sky(recipe), 18, Set.of(first_figures))
-  finding.search_again(edit atlas, Figure.all, 0)
+  finding.search_again(edit atlas, kit_figures, 0)
   atlas
 }
 

@@ -14,7 +14,7 @@ test "a link that the first edition wrote still holds its atlas and its tale" {
   atlas = record.restore()
   expect atlas.chosen == Set.of([Figure.duck, :egg]) and atlas.locked.keys() == [:duck]
   expect atlas.fits[0].stars.map(star => star.id) == [196, 1174, 992, 324, 378, 1132]
-  expect (tale.title, tale.name_of(:duck), tale.legend_of(:duck))
+  expect (tale.title, tale.name_of(:duck, record.folio), tale.legend_of(:duck))
     == ("Duck Soup", "Ōdō", "She sneezed.")
   expect tale.coloring == :midnight and not tale.prints_faint_stars
 }

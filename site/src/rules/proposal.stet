@@ -25,6 +25,6 @@ pub fn Proposal.new(take before: Atlas, take after: Atlas) -> Proposal {
   proved require moves_no_lock(before, after)
   claim identical(result.before, before) and identical(result.after, after)
 
-  lost_locks = Figure.all.filter(it => before.locked.has(it) and not after.locked.has(it))
+  lost_locks = before.folio.kit().filter(it => before.locked.has(it) and not after.locked.has(it))
   Proposal { before, after, lost_locks }
 }

@@ -2,13 +2,21 @@
 // them.
 import json { Json }
 import ../kit/figures { Figure }
+import ../kit/folio { Folio }
 import ./atlas { Atlas }
 import ./fit { Fit, Limit }
 import ./sky { Recipe, Sky }
 import ./star { Star }
 
 pub data Find { figure: Figure, is_mirrored: Bool, star_ids: List<Int>, is_locked: Bool }
-pub data Record { recipe: Recipe, limit: Limit, chosen: List<Figure>, finds: List<Find> }
+
+pub data Record {
+  recipe: Recipe,
+  limit: Limit,
+  chosen: List<Figure>,
+  finds: List<Find>,
+  folio: Folio = Folio(),
+}
 
 pub Find is Json
 pub Record is Json
@@ -22,6 +30,7 @@ spec fn describes(find: Find, fit: Fit) -> Bool {
 pub spec fn is_record_of(record: Record, atlas: Atlas) -> Bool {
   record.recipe == atlas.sky.recipe
     and record.limit == atlas.limit
+    and identical(record.folio, atlas.folio)
     and (every figure: Figure { record.chosen.has(figure) == atlas.chosen.has(figure) })
     and record.finds.size == atlas.fits.size
     and every i, find in record.finds {
@@ -31,9 +40,13 @@ pub spec fn is_record_of(record: Record, atlas: Atlas) -> Bool {
 
 // The two differ at most in the order in which figures were chosen or locked.
 pub spec fn are_alike(a: Atlas, b: Atlas) -> Bool {
-  identical(a.sky, b.sky) and a.limit == b.limit and a.fits == b.fits and every figure: Figure {
-    a.locked.has(figure) == b.locked.has(figure) and a.chosen.has(figure) == b.chosen.has(figure)
-  }
+  identical(a.sky, b.sky)
+    and identical(a.folio, b.folio)
+    and a.limit == b.limit
+    and a.fits == b.fits
+    and every figure: Figure {
+      a.locked.has(figure) == b.locked.has(figure) and a.chosen.has(figure) == b.chosen.has(figure)
+    }
 }
 
 pub fn record_of(atlas: Atlas) -> Record {
@@ -49,6 +62,7 @@ pub fn record_of(atlas: Atlas) -> Record {
       star_ids: fit.stars.map(star => star.id),
       is_locked: atlas.locked.has(fit.figure),
     }),
+    folio: atlas.folio,
   }
 }
 
@@ -63,11 +77,15 @@ pub fn Record.restore(self) -> Atlas {
   }
 
   // These hold even for a record that no atlas has.
-  claim result.sky.recipe == @recipe and result.limit == @limit
-  claim every figure: Figure { result.chosen.has(figure) == @chosen.has(figure) }
+  claim result.sky.recipe == @recipe and result.limit == @limit and identical(result.folio, @folio)
+  claim every figure: Figure {
+    result.chosen.has(figure) == (@chosen.has(figure) and @folio.offers(figure))
+  }
+
   claim every figure in result.locked { @has_lock_on(figure) }
 
-  var atlas = Atlas(Sky(@recipe), @limit, Set.of(@chosen))
+  chosen = Set.of(@chosen.filter(figure => @folio.offers(figure)))
+  var atlas = Atlas(Sky(@recipe), @limit, chosen, @folio)
   stars_by_id = Map.of(atlas.sky.stars, star => (star.id, star))
   for at, find in @finds {
     invariant every saved: Atlas {
@@ -85,7 +103,7 @@ pub fn Record.restore(self) -> Atlas {
     invariant every figure in atlas.locked { @has_lock_on(figure) }
 
     prove if find.is_locked { @has_lock_on(find.figure) }
-    fit = find.fit_among(stars_by_id)
+    fit = find.fit_among(stars_by_id, @folio)
     prove every star in atlas.sky.stars { stars_by_id.get(star.id) == star }
     prove every saved: Atlas {
       if is_record_of(self, saved) { fit == saved.fits[at] }
@@ -109,19 +127,22 @@ pub fn Record.restore(self) -> Atlas {
   atlas
 }
 
-fn Find.fit_among(self, stars_by_id: Map<Int, Star>) -> Fit {
+fn Find.fit_among(self, stars_by_id: Map<Int, Star>, folio: Folio) -> Fit {
   claim result.figure == @figure
   claim every fit: Fit {
-    if describes(self, fit) and fit.stars.all(star => stars_by_id.get(star.id) == star) {
+    if describes(self, fit)
+        and fit.drawing == folio.drawing_of(@figure)
+        and fit.stars.all(star => stars_by_id.get(star.id) == star) {
       result == fit
     }
   }
 
   stars = @star_ids.filter_map(id => stars_by_id.get(id))
-  Fit { figure: @figure, is_mirrored: @is_mirrored, stars }
+  Fit { figure: @figure, drawing: folio.drawing_of(@figure), is_mirrored: @is_mirrored, stars }
 }
 
-// Whatever the atlas, its record gives back its sky, its limit, its figures and its locks.
+// Whatever the atlas, its record gives back its sky, its limit, her drawings, its figures and its
+// locks.
 pub proof fn comes_back(atlas: Atlas) {
   claim if record_of(atlas).restore() returns restored { are_alike(restored, atlas) }
 }

@@ -1,11 +1,31 @@
+import ../kit/figures { kit_figures }
+import ../kit/samples { raven, staff }
 import ./catalog { catalog }
-import ./helpers { full_atlas, usual_recipe }
+import ./finding
+import ./helpers { atlas_of, full_atlas, usual_recipe, with_own }
 import ./index { chapters }
 
 test "an atlas comes back from its record as it was" {
   var atlas = full_atlas()
   atlas.lock(:whale)
   expect json.decode<Record>(json.encode(record_of(atlas))).restore() == atlas
+}
+
+test "so do her own figures, whether they're locked or put away, in their order" {
+  var atlas = with_own(atlas_of([:duck]), [raven, staff])
+  atlas.lock(:own(2))
+  finding.put_away(edit atlas, :own(1))
+  restored = json.decode<Record>(json.encode(record_of(atlas))).restore()
+  expect restored == atlas and restored.folio.kit()[20..] == [:own(1), :own(2)]
+}
+
+test "a figure of hers whose drawing is missing, or no longer fits its stars, isn't in the sky" {
+  record = record_of(with_own(atlas_of([:duck]), [raven]))
+  expect Record { ..record, folio: Folio() }.restore() == atlas_of([:duck])
+  var moved = raven
+  moved.keys[0].at = (900, 100)
+  atlas = Record { ..record, folio: with_own(atlas_of([]), [moved]).folio }.restore()
+  expect atlas.fits == atlas_of([:duck]).fits and atlas.chosen.has(:own(1))
 }
 
 test "a find that has been tampered with is left out, and the rest are kept" {
@@ -50,7 +70,7 @@ test "an atlas that the first edition saved still has every figure and lock, ben
 test "a record whose limit was edited down keeps only the finds that pass it" {
   atlas = Record { ..record_of(full_atlas()), limit: 11 }.restore()
   expect atlas.fits == full_atlas().fits.filter(fit => fit.distortion() <= 110)
-  expect not atlas.fits.is_empty() and atlas.chosen.size == Figure.all.size
+  expect not atlas.fits.is_empty() and atlas.chosen.size == kit_figures.size
 }
 
 // A reader may have the printed index of a saved atlas, so its stars have to keep their names.

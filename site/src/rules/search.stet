@@ -4,10 +4,12 @@
 // other key point then takes the star that's nearest to where it falls.
 import math
 import random
+import ../kit/drawing { Drawing }
 import ../kit/figures { Figure }
+import ../kit/model { Model }
 import ../kit/trace { traced_points }
 import ./fit { Fit, Limit, key_points, to_distortion }
-import ./footprint { Footprint, footprint_of, silhouette }
+import ./footprint { Footprint, footprint_of, footprint_within, silhouette }
 import ./plane { Point, distance, point }
 import ./pose { Pose, misfit }
 import ./sky { Sky }
@@ -41,7 +43,15 @@ const attempts = [
 
 // `company` is the number of figures that will share the sky. If the figure has just left a
 // `former` place, it goes back there only when nothing else turns up.
-pub data Request { figure: Figure, limit: Limit, company: Int, former: Fit? = none }
+pub data Request {
+  figure: Figure,
+  drawing: Frozen<Drawing>? = none,
+  limit: Limit,
+  company: Int,
+  former: Fit? = none,
+}
+
+fn Request.model(self) -> Model { Model { figure: @figure, drawing: @drawing } }
 
 // What's left of a hemisphere, around the figures that it has.
 data Room { taken: List<Footprint>, free: StarGrid, density: Int }
@@ -52,12 +62,13 @@ pub fn find(sky: Sky, placed: [Fit], request: Request, edit rng: random.Rng) -> 
   var rooms = Hemisphere.all.map(hemisphere => room_in(hemisphere, sky, placed))
   rng.shuffle(edit rooms)
   rooms.sort_by(room => room.taken.size)
-  scale = ideal_scale(silhouette(request.figure), request.company)
+  outline = silhouette(request.model())
+  scale = ideal_scale(outline, request.company)
   for attempt in attempts {
     for room in rooms {
       for candidate in candidates(room, request, scale, attempt, edit rng) {
         if is_near_former(candidate.fit, request) { continue }
-        if room.has_space_for(candidate.fit) and stays_at_home(candidate.fit) {
+        if room.has_space_for(candidate.fit, outline) and stays_at_home(candidate.fit) {
           return candidate.fit
         }
       }
@@ -65,7 +76,11 @@ pub fn find(sky: Sky, placed: [Fit], request: Request, edit rng: random.Rng) -> 
   }
 
   former = try request.former
-  if room_in(former.hemisphere(), sky, placed).has_space_for(former) { former } else { none }
+  if room_in(former.hemisphere(), sky, placed).has_space_for(former, outline) {
+    former
+  } else {
+    none
+  }
 }
 
 fn is_near_former(fit: Fit, request: Request) -> Bool {
@@ -81,8 +96,8 @@ fn room_in(hemisphere: Hemisphere, sky: Sky, placed: [Fit]) -> Room {
   Room { taken, free: StarGrid(free), density: sky.recipe.density }
 }
 
-fn Room.has_space_for(self, fit: Fit) -> Bool {
-  footprint = footprint_of(fit)
+fn Room.has_space_for(self, fit: Fit, outline: [Point]) -> Bool {
+  footprint = footprint_within(fit, outline)
   footprint.reach <= chart_radius - margin and @taken.all(it => it.is_clear_of(footprint, gap))
 }
 
@@ -90,7 +105,7 @@ fn Room.has_space_for(self, fit: Fit) -> Bool {
 // still in its own territory, however close to it a neighbor's landmarks may be set.
 fn stays_at_home(fit: Fit) -> Bool {
   (footprint, landmarks) = (footprint_of(fit), landmark_points(fit))
-  fit.bend(traced_points(fit.figure.sketch())).all(at => {
+  fit.bend(traced_points(fit.model().sketch())).all(at => {
     to_neighbor = gap - footprint.distance_to(at)
     at.length() < chart_radius and landmarks.any(landmark => distance(landmark, at) < to_neighbor)
   })
@@ -108,7 +123,10 @@ fn ideal_scale(outline: [Point], company: Int) -> F64 {
   share = coverage * 2.0 * math.pi * chart_radius * chart_radius / F64(max(company, 8))
   var area = 0.0
   for i, corner in outline { area += corner.cross(outline[(i + 1) % outline.size]) / 2.0 }
-  (share / area.abs()).sqrt()
+
+  // A straight line has no area, so it's sized as if it were nearly as stout as the Ladle.
+  (first, last) = farthest_pair(outline)
+  (share / max(area.abs(), 0.25 * (last - first).length_squared())).sqrt()
 }
 
 // The fits that pass the limit, with the most pleasing first.
@@ -121,13 +139,19 @@ fn candidates(
 ) -> List<Candidate> {
   var found = List<Candidate>()
   for is_mirrored in [false, true] {
-    keys = key_points(request.figure, is_mirrored)
+    keys = key_points(request.model(), is_mirrored)
     for pose in poses(room.free, keys, scale * attempt.size, attempt.lean) {
       if not rng.chance(attempt.chance) { continue }
       spots = snap(room.free, keys, pose, request.limit) else continue
       missed = misfit(keys, spots.map(spot => spot.at))
       if to_distortion(missed) > request.limit * 10 { continue }
-      fit = Fit { figure: request.figure, is_mirrored, stars: spots.map(spot => spot.star) }
+      fit = Fit {
+        figure: request.figure,
+        drawing: request.drawing,
+        is_mirrored,
+        stars: spots.map(spot => spot.star),
+      }
+
       waste = room.slack_at(pose.apply(point(50.0, 50.0))) * thrift(request.company, room.density)
       found.push(Candidate { fit, cost: ugliness(fit, missed, pose) + waste + whim * rng.float() })
     }

@@ -5,9 +5,9 @@ import ./plane { Point, point, polar }
 pub const chart_radius = 450.0
 
 // The stars of an uncharted hemisphere are called by its `genitive`.
-pub table Hemisphere | title: Str | latin: Str | uncharted: Str | genitive: Str {
-  north | "Northern" | "Hemisphærium Boreale"  | "The Uncharted North" | "Boreae"
-  south | "Southern" | "Hemisphærium Australe" | "The Uncharted South" | "Austri"
+pub table Hemisphere | title: Str | latin: Str              | uncharted: Str        | genitive: Str {
+  north              | "Northern" | "Hemisphærium Boreale"  | "The Uncharted North" | "Boreae"
+  south              | "Southern" | "Hemisphærium Australe" | "The Uncharted South" | "Austri"
 }
 
 // Angles are in tenths of a degree.

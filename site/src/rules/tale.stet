@@ -3,6 +3,7 @@
 import json { Json }
 import unicode
 import ../kit/figures { Figure }
+import ../kit/folio { Folio }
 import ../kit/legends { first_legend }
 import ./territory { Territory }
 
@@ -43,15 +44,15 @@ pub fn Tale.shown_title(self) -> Text {
   shown(@title, first_title, longest_title)
 }
 
-pub fn Tale.name_of(self, figure: Figure) -> Text {
+pub fn Tale.name_of(self, figure: Figure, folio: Folio) -> Text {
   claim is_shown(result, @names.get(figure) else "", longest_name)
 
-  shown(@names.get(figure) else "", figure.title, longest_name)
+  shown(@names.get(figure) else "", folio.model_of(figure).title(), longest_name)
 }
 
-pub fn Tale.territory_name(self, territory: Territory) -> Text {
+pub fn Tale.territory_name(self, territory: Territory, folio: Folio) -> Text {
   match territory {
-    :figure(figure) => @name_of(figure)
+    :figure(figure) => @name_of(figure, folio)
     :uncharted(hemisphere) => hemisphere.uncharted
   }
 }

@@ -32,7 +32,7 @@ pub fn landmarks_of(fits: [Fit], hemisphere: Hemisphere) -> List<Landmark> {
 
 // They all lie within the figure's footprint.
 pub fn landmark_points(fit: Fit) -> List<Point> {
-  fit.points() + spaced_out(fit.bend(silhouette(fit.figure)))
+  fit.points() + spaced_out(fit.bend(silhouette(fit.model())))
 }
 
 // Evenly spaced points round a polygon.
