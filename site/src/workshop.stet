@@ -58,7 +58,7 @@ pub fn search_again(figures: [Figure]) {
 pub fn toggle_lock(figure: Figure) {
   claim change_to called
   claim before change_to(next) {
-    touches_only(figure, old @atlas, next)
+    finding.touches_only(figure, old @atlas, next)
       and next.fits == old @atlas.fits
       and identical(next.chosen, old @atlas.chosen)
   }
@@ -77,8 +77,9 @@ pub fn toggle_lock(figure: Figure) {
 pub fn toggle_chosen(figure: Figure) {
   claim propose called
   claim before propose(next) {
-    touches_only(figure, old @atlas, next)
-      and next.chosen.has(figure) == (next.folio.offers(figure) and not (old @atlas.chosen).has(figure))
+    finding.touches_only(figure, old @atlas, next)
+      and next.chosen.has(figure)
+        == (next.folio.offers(figure) and not (old @atlas.chosen).has(figure))
   }
 
   var next = copy @atlas
@@ -89,19 +90,6 @@ pub fn toggle_chosen(figure: Figure) {
   }
 
   propose(next)
-}
-
-// The sky and the limit are as they were, and every other figure keeps its place, lock and choice.
-spec fn touches_only(figure: Figure, before: Atlas, after: Atlas) -> Bool {
-  identical(after.sky, before.sky)
-    and after.limit == before.limit
-    and (every fit in before.fits { fit.figure == figure or after.fits.has(fit) })
-    and every other: Figure {
-      if other != figure {
-        after.locked.has(other) == before.locked.has(other)
-          and after.chosen.has(other) == before.chosen.has(other)
-      }
-    }
 }
 
 pub fn try_band(band: Band?) { @trial_band = band }

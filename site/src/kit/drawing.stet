@@ -76,6 +76,16 @@ fn are_well_apart(keys: [Key]) -> Bool {
   }
 }
 
+// Whether the two differ at most in their words and tints.
+pub fn Drawing.has_shape_of(self, other: Drawing) -> Bool {
+  @keys.map(key => key.at) == other.keys.map(key => key.at)
+    and @strokes.size == other.strokes.size
+    and every i, stroke in @strokes {
+      stroke.marks == other.strokes[i].marks
+        and (stroke.tint is none) == (other.strokes[i].tint is none)
+    }
+}
+
 fn is_blank(text: Str) -> Bool { unicode.trim(text).is_empty() }
 
 fn Drawing.is_within_limits(self) -> Bool {

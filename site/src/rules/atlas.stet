@@ -33,9 +33,10 @@ pub type Atlas {
   claim every figure in @locked {
     any fit in @fits { fit.figure == figure }
   }
-  // No method changes a star or the limit, or moves a locked figure, and only one opens a lock.
+  // No method changes a star or the limit, or moves a locked figure, and only one opens a lock. One
+  // gives a locked figure a new drawing, and claims that it keeps its stars.
   claim every method { identical(@sky, old @sky) and @limit == old @limit }
-  claim every method {
+  claim every method except [redraw] {
     every fit in old @fits {
       if (old @locked).has(fit.figure) { @fits.has(fit) }
     }
@@ -163,6 +164,35 @@ pub fn Atlas.draw(edit self, id: Int, drawing: Frozen<Drawing>) {
   claim identical(self, Atlas { ..old self, folio: @folio })
 
   @folio.put(id, drawing)
+}
+
+// Whether a figure's new drawing could stand on its old stars.
+pub fn Atlas.would_bear(self, fit: Fit) -> Bool {
+  stands_in(fit, @sky) and fit.distortion() <= @limit * 10
+}
+
+// Redraws the figure that's at this position in `fits`, which keeps its stars and its lock.
+pub fn Atlas.redraw(edit self, at: Int, id: Int, drawing: Frozen<Drawing>, is_mirrored: Bool) {
+  proved require 0 <= at < @fits.size and @fits[at].figure == :own(id)
+  proved require @folio.accepts(id, drawing.value)
+  proved require @would_bear(Fit { ..@fits[at], drawing, is_mirrored })
+  claim @folio.drawings.get(id) == drawing and @folio.differs_only_at(id, old @folio)
+  claim @fits.size == old @fits.size and @fits[at] == Fit { ..old @fits[at], drawing, is_mirrored }
+  claim every i, fit in old @fits { i == at or @fits[i] == fit }
+  claim identical(self, Atlas { ..old self, fits: @fits, folio: @folio })
+
+  @folio.put(id, drawing)
+  @fits[at].drawing = drawing
+  @fits[at].is_mirrored = is_mirrored
+}
+
+// Takes a figure of hers out of the kit, once it has been put away.
+pub fn Atlas.erase(edit self, id: Int) {
+  proved require not @chosen.has(:own(id))
+  claim not @folio.drawings.has(id) and @folio.differs_only_at(id, old @folio)
+  claim identical(self, Atlas { ..old self, folio: @folio })
+
+  @folio.remove(id)
 }
 
 // A claim about a var is proved only if the var's type is known to have a value, so here's one.

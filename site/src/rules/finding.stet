@@ -34,6 +34,21 @@ pub spec fn only_moves(figures: [Figure], before: Atlas, after: Atlas) -> Bool {
     }
 }
 
+// The sky and the limit are as they were, and every other figure keeps its drawing, place, lock and
+// choice.
+pub spec fn touches_only(figure: Figure, before: Atlas, after: Atlas) -> Bool {
+  identical(after.sky, before.sky)
+    and after.limit == before.limit
+    and (every fit in before.fits { fit.figure == figure or after.fits.has(fit) })
+    and every other: Figure {
+      if other != figure {
+        after.locked.has(other) == before.locked.has(other)
+          and after.chosen.has(other) == before.chosen.has(other)
+          and after.folio.drawing_of(other) == before.folio.drawing_of(other)
+      }
+    }
+}
+
 // The same figures are on the same stars, whatever the order in which they were found.
 fn have_same_places(a: Atlas, b: Atlas) -> Bool {
   a.fits.all(fit => b.fits.has(fit)) and b.fits.all(fit => a.fits.has(fit))

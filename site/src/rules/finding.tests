@@ -7,6 +7,7 @@ import ./helpers { atlas_of, cramped_atlas, full_atlas, usual_recipe, with_own }
 import ./opening { opening_atlas }
 import ./plane { distance }
 import ./record { record_of }
+import ./redrawing
 import ./sky { Density, Recipe }
 
 test "the whole kit finds a place at the usual settings" {
@@ -145,6 +146,8 @@ type Step =
   | remove(Figure)
   | set_density(Density)
   | set_limit(Limit)
+  | draw(is_staff: Bool)
+  | delete
 
 test "however an atlas is worked on, its drawings keep apart and it can be saved" (
   steps: [Step; 5],
@@ -160,6 +163,9 @@ test "however an atlas is worked on, its drawings keep apart and it can be saved
       :set_density(density) =>
         atlas = carried_to(atlas, Sky(Recipe { ..usual_recipe, density }), atlas.limit, variation)
       :set_limit(limit) => atlas = carried_to(atlas, atlas.sky, limit, variation)
+      :draw(is_staff) =>
+        redrawing.save(edit atlas, 0, Frozen.of(if is_staff { staff } else { raven }), variation)
+      :delete => redrawing.delete(edit atlas, 0)
     }
   }
 

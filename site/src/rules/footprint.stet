@@ -1,11 +1,10 @@
 // The convex patch of chart that a figure covers, which keeps the drawings off each other.
-import ../kit/drawing { Drawing }
+import ../kit/contour { contour_of }
 import ../kit/figures { Figure, kit_figures }
 import ../kit/model { Model }
-import ../kit/sketching { framing_of }
 import ../kit/trace { traced_points }
 import ./fit { Fit }
-import ./plane { Point, distance, polar }
+import ./plane { Point, polar }
 
 const side_count = 24
 
@@ -59,7 +58,7 @@ pub fn Footprint.distance_to(self, at: Point) -> F64 {
 // The outermost points of a figure's sketch, in order round it.
 pub fn silhouette(model: Model) -> List<Point> {
   if model.drawing is some(drawing) {
-    silhouette_of(drawing.value)
+    outermost(contour_of(drawing.value))
   } else {
     silhouettes[model.figure.rank()]
   }
@@ -72,26 +71,14 @@ fn outermost(points: [Point]) -> List<Point> {
   (copy axes + axes.map(axis => -axis)).filter_map(axis => points.max_by(at => at.dot(axis)))
 }
 
-// Her sides may be long and straight, so they get points along them, which bend as the sides do.
-fn silhouette_of(drawing: Drawing) -> List<Point> {
-  framing = framing_of(drawing)
-  marks = drawing.strokes.flat_map(stroke => stroke.marks) + drawing.keys.map(key => key.at)
-  corners = outermost(marks.map(mark => framing.place(mark)))
-  var points = List<Point>()
-  for i, from in corners {
-    to = corners[(i + 1) % corners.size]
-    steps = (distance(from, to) / longest_side).ceil().to_int() else panic("it's on the board")
-    for step in 0..steps { points.push(from.mix(to, F64(step) / F64(steps))) }
-  }
-
-  points
+// The points that mark a figure's edge. The kit's go by their silhouettes, as saved atlases need.
+pub fn outline_of(model: Model) -> List<Point> {
+  if model.drawing is some(drawing) { contour_of(drawing.value) } else { silhouette(model) }
 }
 
-const longest_side = 10.0
+pub fn footprint_of(fit: Fit) -> Footprint { footprint_within(fit, outline_of(fit.model())) }
 
-pub fn footprint_of(fit: Fit) -> Footprint { footprint_within(fit, silhouette(fit.model())) }
-
-// This is for a caller that has the silhouette already.
+// This is for a caller that has the outline already.
 pub fn footprint_within(fit: Fit, outline: [Point]) -> Footprint {
   Footprint(fit.points() + fit.bend(outline))
 }

@@ -18,13 +18,13 @@ pub const usual_recipe = Recipe {
 
 // Lays a large figure on the northern hemisphere, and takes the bright star nearest each key point.
 pub fn rough_fit(sky: Sky, figure: Figure, corner: Point) -> Fit {
-  bright = sky.stars.filter(star => star.is_bright() and star.hemisphere() == :north)
-  stars = key_points(Model { figure }, false).map(at => nearest(bright, corner + at * 3.0))
+  stars = key_points(Model { figure }, false).map(at => nearest_bright(sky, corner + at * 3.0))
   Fit { figure, is_mirrored: false, stars }
 }
 
-fn nearest(stars: [Star], at: Point) -> Star {
-  stars.min_by(star => distance(star.point(), at)) else panic("the sky has bright stars")
+pub fn nearest_bright(sky: Sky, at: Point) -> Star {
+  bright = sky.stars.filter(star => star.is_bright() and star.hemisphere() == :north)
+  bright.min_by(star => distance(star.point(), at)) else panic("the sky has bright stars")
 }
 
 // An atlas in which the whole kit has been searched for.

@@ -9,7 +9,7 @@ import ../kit/figures { Figure }
 import ../kit/model { Model }
 import ../kit/trace { traced_points }
 import ./fit { Fit, Limit, key_points, to_distortion }
-import ./footprint { Footprint, footprint_of, footprint_within, silhouette }
+import ./footprint { Footprint, footprint_of, footprint_within, outline_of, silhouette }
 import ./plane { Point, distance, point }
 import ./pose { Pose, misfit }
 import ./sky { Sky }
@@ -62,8 +62,8 @@ pub fn find(sky: Sky, placed: [Fit], request: Request, edit rng: random.Rng) -> 
   var rooms = Hemisphere.all.map(hemisphere => room_in(hemisphere, sky, placed))
   rng.shuffle(edit rooms)
   rooms.sort_by(room => room.taken.size)
-  outline = silhouette(request.model())
-  scale = ideal_scale(outline, request.company)
+  outline = outline_of(request.model())
+  scale = ideal_scale(silhouette(request.model()), request.company)
   for attempt in attempts {
     for room in rooms {
       for candidate in candidates(room, request, scale, attempt, edit rng) {

@@ -2,7 +2,7 @@
 // hemisphere goes to the figure whose landmark is nearest.
 import ../kit/figures { Figure }
 import ./fit { Fit }
-import ./footprint { silhouette }
+import ./footprint { outline_of }
 import ./plane { Point, distance }
 import ./star { Hemisphere, Star }
 
@@ -32,7 +32,10 @@ pub fn landmarks_of(fits: [Fit], hemisphere: Hemisphere) -> List<Landmark> {
 
 // They all lie within the figure's footprint.
 pub fn landmark_points(fit: Fit) -> List<Point> {
-  fit.points() + spaced_out(fit.bend(silhouette(fit.model())))
+  edge = fit.bend(outline_of(fit.model()))
+
+  // The contour of her own drawing is closely set already.
+  fit.points() + if fit.drawing is none { spaced_out(edge) } else { edge }
 }
 
 // Evenly spaced points round a polygon.

@@ -1,0 +1,108 @@
+// What saving a drawing, or deleting one, does to an atlas.
+import ../kit/drawing { Drawing }
+import ../kit/figures { Figure }
+import ../kit/trace { traced_points }
+import ./atlas { Atlas }
+import ./finding { touches_only }
+import ./fit { Fit }
+import ./footprint { footprint_of }
+import ./plane { Point }
+import ./star { chart_radius }
+import ./territory { landmark_points }
+
+// It's on the stars that it had, in their order, and is locked if it was.
+pub spec fn stays_put(figure: Figure, before: Atlas, after: Atlas) -> Bool {
+  after.locked.has(figure) == before.locked.has(figure) and every fit in before.fits {
+    if fit.figure == figure {
+      any kept in after.fits { kept.figure == figure and kept.stars == fit.stars }
+    }
+  }
+}
+
+// Saves a new figure, or a new drawing of an old one.
+pub fn save(edit atlas: Atlas, id: Int, drawing: Frozen<Drawing>, variation: Int) {
+  proved require atlas.folio.accepts(id, drawing.value)
+  claim atlas.folio.drawings.get(id) == drawing
+  claim touches_only(:own(id), old atlas, atlas)
+
+  // A new figure is chosen, and one that was put away stays so.
+  claim atlas.chosen.has(:own(id))
+    == ((old atlas.chosen).has(:own(id)) or not (old atlas.folio).drawings.has(id))
+
+  // A lock never passes to stars that she didn't lock.
+  claim if atlas.locked.has(:own(id)) { stays_put(:own(id), old atlas, atlas) }
+
+  figure = Figure.own(id)
+  is_new = not atlas.folio.drawings.has(id)
+  is_reshaped =
+    not (atlas.folio.drawings.get(id) is some(former) and drawing.value.has_shape_of(former.value))
+  if atlas.fits.find_where(fit => fit.figure == figure) is some(at) {
+    if facing_in_place(atlas, atlas.fits[at], drawing, is_reshaped) is some(is_mirrored) {
+      return atlas.redraw(at, id, drawing, is_mirrored)
+    }
+  } else if not is_reshaped {
+    return atlas.draw(id, drawing)
+  }
+
+  is_wanted = is_new or atlas.chosen.has(figure)
+  finding.put_away(edit atlas, figure)
+  atlas.draw(id, drawing)
+  if is_wanted { finding.choose(edit atlas, figure, variation) }
+}
+
+// Whether the new drawing has to be mirrored to keep the old stars, or none if it can't keep them.
+// It faces as it did if it can.
+fn facing_in_place(
+  atlas: Atlas,
+  former: Fit,
+  drawing: Frozen<Drawing>,
+  is_reshaped: Bool,
+) -> Bool? {
+  claim if result is some(is_mirrored) { atlas.would_bear(Fit { ..former, drawing, is_mirrored }) }
+
+  var fit = Fit { ..former, drawing }
+  for is_mirrored in [former.is_mirrored, not former.is_mirrored] {
+    fit.is_mirrored = is_mirrored
+    if atlas.would_bear(fit) and (not is_reshaped or has_room(fit, atlas.fits)) {
+      return is_mirrored
+    }
+  }
+
+  none
+}
+
+// Whether a drawing is inside the rim and off the others. A search also leaves a gap round it, but
+// here it's enough that the border can still run between them.
+fn has_room(fit: Fit, placed: [Fit]) -> Bool {
+  (ink, landmarks, footprint) = (ink_of(fit), landmark_points(fit), footprint_of(fit))
+  neighbors = placed.filter(it => it.figure != fit.figure and it.hemisphere() == fit.hemisphere())
+  ink.all(at => at.length() < chart_radius) and neighbors.all(neighbor => {
+    theirs = landmark_points(neighbor)
+    is_surrounded = neighbor.points().all(at => footprint.distance_to(at) < 0.0)
+    not is_surrounded
+      and is_nearer(ink, landmarks, theirs)
+      and is_nearer(ink_of(neighbor), theirs, landmarks)
+  })
+}
+
+fn ink_of(fit: Fit) -> List<Point> { fit.bend(traced_points(fit.model().sketch())) }
+
+// Whether all of a drawing is nearer to its own landmarks than to a rival's.
+fn is_nearer(ink: [Point], own: [Point], rival: [Point]) -> Bool {
+  ink.all(at => least_squared_distance(at, own) < least_squared_distance(at, rival))
+}
+
+fn least_squared_distance(at: Point, others: [Point]) -> F64 {
+  var least = F64.infinity()
+  for other in others { least = min(least, (other - at).length_squared()) }
+  least
+}
+
+// The figure leaves the sky and the kit.
+pub fn delete(edit atlas: Atlas, id: Int) {
+  claim not atlas.folio.drawings.has(id) and touches_only(:own(id), old atlas, atlas)
+  claim atlas.fits == (old atlas.fits).filter(fit => fit.figure != :own(id))
+
+  finding.put_away(edit atlas, :own(id))
+  atlas.erase(id)
+}
