@@ -19,14 +19,26 @@ import ./workshop
 
 // These cover every handler, even one that's added later. No method of a Sky or an Atlas changes a
 // star, so new stars come only from the settings, a link or what was saved. Only the settings may
-// ask for a new sky or limit. Only two actions may open a lock, and only the question's own button
-// may agree to lose one.
+// ask for a new sky or limit. Only a figure's own controls may open its lock, and only the
+// question's own button may agree to lose one.
 claim never uses Sky.new except [workshop.resettle, workshop.take_over, workshop.saved_atlas]
 claim never uses Atlas.new except [workshop.resettle, workshop.take_over, workshop.saved_atlas]
 claim never uses workshop.resettle except [settings.change_sky, settings.change_limit]
 claim never uses workshop.agree except [lock_question.agree]
 claim never uses workshop.take_over except [sharing.accept]
-claim never uses Atlas.unlock except [workshop.toggle_lock, workshop.toggle_chosen]
+
+claim never uses Atlas.unlock except [
+  workshop.toggle_lock,
+  workshop.toggle_chosen,
+  workshop.save_drawing,
+  workshop.ask_to_delete,
+]
+
+// Her drawings change only by being saved or deleted, and a step is put in place only by these.
+claim never uses Atlas.draw except [workshop.save_drawing]
+claim never uses Atlas.redraw except [workshop.save_drawing]
+claim never uses Atlas.erase except [workshop.ask_to_delete]
+claim never uses workshop.go_to except [workshop.change_to, workshop.undo, workshop.redo]
 
 // A change has to be proposed, unless it's a search or the press of a padlock.
 claim never uses workshop.change_to except [

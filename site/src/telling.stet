@@ -1,6 +1,7 @@
 // The tale that's being told, which is saved as it's typed.
 import storage
 import ./kit/figures { Figure }
+import ./kit/folio { Folio }
 import ./rules/tale { Coloring, Tale }
 import ./rules/territory { Territory }
 import ./workshop
@@ -25,5 +26,12 @@ pub fn set_prints_faint_stars(prints: Bool) { @saved.change(it => it.prints_fain
 pub fn set_name(figure: Figure, name: Str) { @saved.change(it => it.names[figure] = name) }
 
 pub fn set_legend(figure: Figure, legend: Str) { @saved.change(it => it.legends[figure] = legend) }
+
+// Keeps the words in step with her figures. The tale isn't saved unless that changes it.
+pub fn follow(before: Folio, after: Folio, kept: Tale) {
+  var next = copy @tale
+  next.follow(before, after, kept)
+  if next != @tale { @saved.change(it => it.follow(before, after, kept)) }
+}
 
 pub fn take_over(tale: Tale) { @saved.set(tale) }

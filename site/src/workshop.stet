@@ -1,6 +1,7 @@
 // The atlas that's being worked on. The views read it here, and change it through these functions.
 import storage
 import extra/undo { History }
+import ./kit/drawing { Drawing }
 import ./kit/figures { Figure }
 import ./rules/atlas { Atlas }
 import ./rules/band { Band }
@@ -11,14 +12,21 @@ import ./rules/index
 import ./rules/opening { opening_atlas }
 import ./rules/proposal { Proposal, moves_no_lock }
 import ./rules/record { Record, are_alike, is_record_of, record_of }
+import ./rules/redrawing
 import ./rules/sky { Recipe, Sky }
+import ./rules/tale { Tale }
+import ./telling
 
 live saved = storage.slot<Record?>("atlas", none, on.outside_change: follow_other_tab())
 
 pub var atlas = saved_atlas()
-var history = History<Atlas>.new(max_steps: 100)
 
-// A change that would cost locks, which is waiting for a yes or a no.
+// Undo leaves the words alone, but a step keeps them for any figure that it has to bring back.
+data Step { atlas: Atlas, tale: Tale }
+
+var history = History<Step>.new(max_steps: 100)
+
+// A change that would cost locks or a figure, which is waiting for a yes or a no.
 pub var proposal: Proposal? = none
 
 // While a slider is held, the band is drawn where it would go.
@@ -90,6 +98,35 @@ pub fn toggle_chosen(figure: Figure) {
   }
 
   propose(next)
+}
+
+// Returns false, and changes nothing, for a drawing that has faults.
+pub fn save_drawing(id: Int, drawing: Drawing) -> Bool {
+  claim result == (old @atlas.folio).accepts(id, drawing)
+  claim if result { propose called } else { propose never called and identical(@atlas, old @atlas) }
+  claim before propose(next) {
+    finding.touches_only(:own(id), old @atlas, next)
+      and next.folio.drawings.get(id)?.value == drawing
+  }
+
+  if not @atlas.folio.faults(id, drawing).is_empty() { return false }
+  var next = copy @atlas
+  redrawing.save(edit next, id, Frozen.of(drawing), fresh_variation())
+  propose(next)
+  true
+}
+
+// A deletion waits for an answer, whether or not it would cost a lock.
+pub fn ask_to_delete(id: Int) {
+  claim save never called and identical(@atlas, old @atlas)
+  claim @proposal is some(asked)
+    and identical(asked.before, @atlas)
+    and finding.touches_only(:own(id), @atlas, asked.after)
+    and not asked.after.folio.offers(:own(id))
+
+  var next = copy @atlas
+  redrawing.delete(edit next, id)
+  @proposal = Proposal(@atlas, next)
 }
 
 pub fn try_band(band: Band?) { @trial_band = band }
@@ -165,13 +202,23 @@ pub fn take_over(record: Record) {
 pub fn undo() {
   claim save called or @atlas == old @atlas
 
-  if @history.undo(edit @atlas) { save() }
+  var step = present_step()
+  if @history.undo(edit step) { go_to(step) }
 }
 
 pub fn redo() {
   claim save called or @atlas == old @atlas
 
-  if @history.redo(edit @atlas) { save() }
+  var step = present_step()
+  if @history.redo(edit step) { go_to(step) }
+}
+
+fn present_step() -> Step { Step { atlas: @atlas, tale: telling.tale } }
+
+fn go_to(step: Step) {
+  former = replace(edit @atlas, step.atlas)
+  save()
+  telling.follow(former.folio, step.atlas.folio, step.tale)
 }
 
 fn change_to(take next: Atlas, may_unlock: [Figure] = []) {
@@ -183,8 +230,8 @@ fn change_to(take next: Atlas, may_unlock: [Figure] = []) {
   claim before save() { identical(@atlas, next) }
 
   if next == @atlas { return }
-  @history.record(replace(edit @atlas, next))
-  save()
+  @history.record(present_step())
+  go_to(Step { atlas: next, tale: Tale {} })
 }
 
 // A question that's still waiting was about the atlas as it used to be.

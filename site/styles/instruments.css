@@ -51,6 +51,13 @@
 .tile .engraving { stroke-width: 2 }
 .tile .hatching { opacity: 0.3 }
 
+.tile span { overflow: hidden; text-overflow: ellipsis; white-space: nowrap }
+
+/* A figure of her own has its two buttons below it. */
+.own-tile { display: grid; grid-template-columns: repeat(2, minmax(0, 1fr)); align-content: start }
+.own-tile .tile { grid-column: 1 / -1 }
+.own-tile .icon { width: 100%; min-width: 0; padding: 0; color: var(--muted-foreground) }
+
 .tile .mark {
   position: absolute;
   top: -0.2rem;

@@ -2,6 +2,7 @@
 import icons { Icon }
 import ../chart/emblem { Emblem }
 import ../kit/figures { Figure }
+import ../telling
 import ../workshop
 
 pub view Kit() {
@@ -10,12 +11,34 @@ pub view Kit() {
       "The kit" <small>"{workshop.chosen.size} of {workshop.kit.size} chosen"</small>
     </h2>
     <div class="tiles">
-      for figure in workshop.kit key figure { <Tile figure={figure}/> }
+      for figure in workshop.kit key figure {
+        if figure is :own(id) {
+          <OwnTile id={id}/>
+        } else {
+          <Tile figure={figure} name={figure.title}/>
+        }
+      }
     </div>
   </section>
 }
 
-view Tile(figure: Figure) {
+view OwnTile(id: Int) {
+  name = telling.name_of(:own(id))
+
+  <div class="own-tile">
+    <Tile figure={:own(id)} name={name}/>
+    <button
+      class="ghost icon"
+      aria-label="Delete {name}"
+      data-tip="Delete"
+      on.click={workshop.ask_to_delete(id)}
+    >
+      <Icon name={icons.trash_2}/>
+    </button>
+  </div>
+}
+
+view Tile(figure: Figure, name: Str) {
   live model = workshop.folio.model_of(figure)
 
   <button
@@ -25,7 +48,7 @@ view Tile(figure: Figure) {
     on.click={workshop.toggle_chosen(figure)}
   >
     <Emblem model={@model}/>
-    <span>{@model.title().replace("The ", "")}</span>
+    <span>{name.strip_prefix("The ") else name}</span>
     if workshop.is_locked(figure) { <Icon class="mark locked" name={icons.lock}/> }
     if workshop.unplaced.has(figure) { <Icon class="mark unplaced" name={icons.search_x}/> }
   </button>

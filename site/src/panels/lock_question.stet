@@ -1,4 +1,4 @@
-// The question that's asked before a setting, or a click in the kit, costs a lock.
+// The question that's asked before a change costs a lock, or deletes a figure of her own.
 import widgets/dialog
 import ../rules/proposal { Proposal }
 import ../telling
@@ -8,6 +8,7 @@ import ../workshop
 // This isn't `dialog.confirm`, since its names have to follow another tab's.
 pub view LockQuestion() {
   proposal = workshop.proposal else return
+  is_deletion = proposal.deleted() is not none
 
   <dialog.AlertDialog
     class="confirm"
@@ -15,17 +16,28 @@ pub view LockQuestion() {
     aria-describedby="lock-cost"
     on.close={workshop.decline()}
   >
-    <h2 id="lock-question">"Lose {proposal.lost_locks.size.with_noun("lock", "locks")}?"</h2>
-    <p id="lock-cost">"{cause(proposal)} would unlock {names(proposal)}."</p>
+    if proposal.deleted() is some(figure) {
+      <h2 id="lock-question">"Delete {telling.name_of(figure)}?"</h2>
+      <p id="lock-cost">
+        "Its drawing, its name and its legend would go"
+        if proposal.lost_locks.has(figure) { ", and so would its lock." } else { "." }
+      </p>
+    } else {
+      <h2 id="lock-question">"Lose {proposal.lost_locks.size.with_noun("lock", "locks")}?"</h2>
+      <p id="lock-cost">"{cause(proposal)} would unlock {names(proposal)}."</p>
+    }
     <div class="confirm-buttons">
       <button on.click={workshop.decline()}>"Cancel"</button>
-      <button class="danger" on.click={agree()}>"Go ahead"</button>
+      <button class="danger" on.click={agree()}>
+        if is_deletion { "Delete" } else { "Go ahead" }
+      </button>
     </div>
   </dialog.AlertDialog>
 }
 
 fn cause(proposal: Proposal) -> Text {
   (before, after) = (proposal.before, proposal.after)
+  if after.folio != before.folio { return "Redrawing it" }
   if after.chosen != before.chosen { return "Putting it away" }
   if after.limit != before.limit { return "A limit of {after.limit}%" }
   if after.sky.recipe.seed != before.sky.recipe.seed { return "A new seed" }

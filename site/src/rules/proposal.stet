@@ -14,11 +14,20 @@ pub type Proposal {
   }
   claim moves_no_lock(@before, @after)
 
-// What stays locked stays put.
+// What stays locked stays put. A figure of her own may be redrawn, but only on the same stars.
 pub spec fn moves_no_lock(before: Atlas, after: Atlas) -> Bool {
   every fit in before.fits {
-    if before.locked.has(fit.figure) and after.locked.has(fit.figure) { after.fits.has(fit) }
+    if before.locked.has(fit.figure) and after.locked.has(fit.figure) {
+      after.fits.has(fit)
+        or (fit.figure is :own(_)
+          and any kept in after.fits { kept.figure == fit.figure and kept.stars == fit.stars })
+    }
   }
+}
+
+// The figure of her own that it would take out of the kit.
+pub fn Proposal.deleted(self) -> Figure? {
+  @before.folio.kit().first_where(figure => not @after.folio.offers(figure))
 }
 
 pub fn Proposal.new(take before: Atlas, take after: Atlas) -> Proposal {

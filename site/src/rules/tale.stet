@@ -62,6 +62,42 @@ pub fn Tale.legend_of(self, figure: Figure) -> Text {
   @legends.get(figure) else first_legend(figure)
 }
 
+// When her figures change, the words of one that comes or goes are taken from the `kept` tale, and
+// so is the name of one that was renamed on the board. All other words stay as they are.
+pub fn Tale.follow(edit self, before: Folio, after: Folio, kept: Tale) {
+  claim every figure: Figure {
+    @legends.get(figure)
+      == (if before.offers(figure) == after.offers(figure) {
+        old @legends
+      } else {
+        kept.legends
+      }).get(figure)
+  }
+
+  claim every figure: Figure {
+    @names.get(figure)
+      == (if is_named_alike(figure, before, after) { old @names } else { kept.names }).get(figure)
+  }
+
+  for figure in before.kit() + after.kit() {
+    if before.offers(figure) != after.offers(figure) {
+      set(edit @legends, figure, kept.legends.get(figure))
+    }
+
+    if not is_named_alike(figure, before, after) {
+      set(edit @names, figure, kept.names.get(figure))
+    }
+  }
+}
+
+fn is_named_alike(figure: Figure, a: Folio, b: Folio) -> Bool {
+  a.drawing_of(figure)?.name == b.drawing_of(figure)?.name
+}
+
+fn set(edit words: Map<Figure, Text>, figure: Figure, text: Str?) {
+  if text is some(it) { words[figure] = it } else { _ = words.swap_remove(figure) }
+}
+
 fn shown(typed: Str, usual: Str, most: Int) -> Text {
   trimmed = unicode.trim(typed)
   if trimmed.is_empty() { usual } else { trimmed.first_chars(most) }
