@@ -41,7 +41,7 @@
 .numbers text { fill: var(--red); font-size: 10.5px; stroke-width: 2; text-anchor: start }
 .label text { stroke-width: 4.5 }
 .label .name { font-weight: 600; letter-spacing: 0.08em; text-transform: uppercase }
-.label .latin { translate: -14px; fill: var(--red); font-size: 16px; font-style: italic }
+.label .latin { translate: -14px; fill: var(--red); font-style: italic }
 .uncharted { font-size: 40px; font-style: italic; letter-spacing: 4px; opacity: 0.6 }
 
 .padlock { cursor: pointer; outline: none; color: var(--ink); opacity: 0.72 }

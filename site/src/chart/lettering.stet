@@ -1,6 +1,6 @@
 // The figures' names and the stars' numbers.
 import ../drawing/glyphs { glyph_radius }
-import ../drawing/labels { Label, leading, place_labels, width_in_ems }
+import ../drawing/labels { Label, leading, place_labels }
 import ../rules/catalog { Entry }
 import ../rules/index { designation }
 import ../rules/plane { Point, distance, point, polar }
@@ -25,7 +25,7 @@ pub view Names(hemisphere: Hemisphere) {
 
 // The padlock follows the Latin name. This is measured from the middle of the label.
 fn padlock_offset(label: Label) -> Point {
-  point((4.9 * width_in_ems(label.latin) + 3.0).round(), (13.0 + label.spread()).round())
+  point((label.half_latin() + 3.0).round(), (13.0 + label.spread()).round())
 }
 
 // Halfway to the next padlock.
@@ -48,7 +48,13 @@ view Name(label: Label, room: F64) {
       y = F64(i) * leading * label.font_size - 5.0 - label.spread()
       <text class="name" y={y.round_to(1)} font-size={label.font_size.round_to(1)}>{line}</text>
     }
-    <text class="latin" y={(15.0 + label.spread()).round_to(1)}>{label.latin}</text>
+    <text
+      class="latin"
+      y={(15.0 + label.spread()).round_to(1)}
+      font-size={label.latin_size.round_to(1)}
+    >
+      {label.latin}
+    </text>
     <Padlock
       figure={label.figure}
       name={telling.name_of(label.figure)}

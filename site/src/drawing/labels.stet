@@ -14,11 +14,16 @@ pub data Label {
   latin: Text,
   lines: List<Text>,
   font_size: F64,
+  latin_size: F64,
   middle: Point,
   half: Point,
 }
 
 const full_size = 18.0
+const full_latin_size = 16.0
+
+// The Latin is moved aside for the padlock that follows it, and the two reach this much farther.
+const padlock_room = 15.0
 
 // From one line of a name to the next, as a multiple of its size.
 pub const leading = 1.15
@@ -100,22 +105,38 @@ fn ways_to_set(model: Model, name: Str) -> List<Label> {
     }
   }
 
-  ways.sorted_by(way => (-way.font_size, way.lines.size))
+  ways.sorted_by(way => (-way.font_size, -way.latin_size, way.lines.size))
 }
 
 fn unplaced(model: Model, lines: [Text], widest: F64) -> Label {
   ems = max(lines.map(line => width_in_ems(line)).max() else 0.0, 5.5)
   font_size = min(full_size, widest / ems)
+  latin_size = min(full_latin_size, (widest / 2.0 - padlock_room) / half_in_ems(model.latin()))
+  half_latin = latin_size * half_in_ems(model.latin()) + padlock_room
   height = 44.0 + F64(lines.size - 1) * leading * font_size
   Label {
     figure: model.figure,
     latin: model.latin(),
     lines,
     font_size,
+    latin_size,
     middle: point(0.0, 0.0),
-    half: point(ems * font_size, height) / 2.0,
+    half: point(max(ems * font_size / 2.0, half_latin), height / 2.0),
   }
 }
+
+// Half the width of a Latin name. Its small italics are narrower than a name's capitals, but one of
+// her own may have capitals too, or letters of another script.
+fn half_in_ems(latin: Str) -> F64 {
+  var wide = ""
+  for letter in latin[latin.first_chars(1).size..].chars {
+    if letter is not 'a'..='z' | ' ' { wide.push_char(letter) }
+  }
+
+  (width_in_ems(latin) + 0.42 * width_in_ems(wide)) * 4.9 / 16.0
+}
+
+pub fn Label.half_latin(self) -> F64 { @latin_size * half_in_ems(@latin) }
 
 // How far a second line pushes the first one up, and the Latin down.
 pub fn Label.spread(self) -> F64 { F64(@lines.size - 1) * leading * @font_size / 2.0 }

@@ -1,7 +1,9 @@
 import random
+import ../kit/drawing { Drawing }
+import ../kit/samples { raven, staff }
 import ../kit/figures { kit_figures }
 import ../rules/fit { Limit }
-import ../rules/helpers { atlas_of, full_atlas, usual_recipe }
+import ../rules/helpers { atlas_of, full_atlas, usual_recipe, with_own }
 import ../rules/opening { opening_atlas }
 import ../rules/sky { Density, Recipe }
 import ../rules/star { Hemisphere }
@@ -48,6 +50,18 @@ test "so do names of any length, in whatever order the figures were found" {
     lengths = kit_figures.map(_ => 1 + rng.below(28))
     expect_clear_names(fits, figure => longest_name.first_chars(lengths[figure.rank()]))
   }
+}
+
+test "so do her own figures', with the longest Latin names" {
+  set_time_limit(2m)
+  drawings = List.filled_by(8, i => {
+    Drawing { ..if i % 2 == 0 { raven } else { staff }, latin: "Corvus Maximus Antiquorum {i}" }
+  })
+
+  recipe = Recipe { ..usual_recipe, seed: "latin {each(0..40)}" }
+  atlas = with_own(atlas_of(kit_figures[..8], recipe: recipe, limit: 30), drawings)
+  expect atlas.fits.size > 12
+  expect_clear_names(atlas.fits, _ => "Crow")
 }
 
 fn expect_clear_names(all: [Fit], name_of: fn(Figure) -> Text) {

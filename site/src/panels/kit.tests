@@ -1,4 +1,5 @@
 import test_tabs { BrowserTab, css, open_tab }
+import ../kit/drawing { Drawing }
 import ../kit/figures { Figure }
 import ../kit/samples { raven, staff }
 import ../reading { drawn_runs, link_from, open_with, stars_of }
@@ -20,6 +21,20 @@ test "her figures follow the twenty, and one that's put away stays in the kit" {
   tab.click("Old Crow")
   expect tab.texts(css(".label[data-figure=own-1] text")) == ["Old Crow", "Corvus"]
   expect drawn_runs(tab, ".plate .figure[data-figure=own-1] .links") == [stars_of(tab, hers)]
+}
+
+test "the longest Latin name is clear of its padlock, and no wider than the longest name" {
+  set_time_limit(2m)
+  latin = each(
+    "Corvus Maximus Antiquissimus",
+    "CORVUS MAXIMUS ANTIQUISSIMUS",
+    "W".repeat(28),
+    "鴉".repeat(28),
+  )
+  tab = open_with(with_own(atlas_of([]), [Drawing { ..raven, latin }]))
+  (text, seal) = (tab.bounding_box(css(".label .latin")), tab.bounding_box(css(".seal")))
+  unit = tab.bounding_box(css(".plate")).width / 2140.0
+  expect text.x + text.width <= seal.x + 2.0 * unit and seal.x + seal.width - text.x < 200.0 * unit
 }
 
 fn open_with_words() -> BrowserTab {

@@ -21,6 +21,9 @@ import ./territory { landmark_points }
 const gap = 15.0
 const margin = 8.0
 
+// Some part of her figure is at least this far from the equator.
+const name_room = 70.0
+
 // The share of the sky that the drawings aim to cover between them.
 const coverage = 0.38
 
@@ -68,7 +71,9 @@ pub fn find(sky: Sky, placed: [Fit], request: Request, edit rng: random.Rng) -> 
     for room in rooms {
       for candidate in candidates(room, request, scale, attempt, edit rng) {
         if is_near_former(candidate.fit, request) { continue }
-        if room.has_space_for(candidate.fit, outline) and stays_at_home(candidate.fit) {
+        if room.has_space_for(candidate.fit, outline)
+            and leaves_room_for_name(candidate.fit, outline)
+            and stays_at_home(candidate.fit) {
           return candidate.fit
         }
       }
@@ -99,6 +104,11 @@ fn room_in(hemisphere: Hemisphere, sky: Sky, placed: [Fit]) -> Room {
 fn Room.has_space_for(self, fit: Fit, outline: [Point]) -> Bool {
   footprint = footprint_within(fit, outline)
   footprint.reach <= chart_radius - margin and @taken.all(it => it.is_clear_of(footprint, gap))
+}
+
+// A thin figure of her own could lie along the rim, where its name would have nowhere to go.
+fn leaves_room_for_name(fit: Fit, outline: [Point]) -> Bool {
+  fit.drawing is none or fit.bend(outline).any(at => at.length() <= chart_radius - name_room)
 }
 
 // A long side can bow out of a figure's footprint. This asks that every point of the drawing is
