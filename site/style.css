@@ -5,6 +5,7 @@
 @import "./styles/engraving.css";
 @import "./styles/plate.css";
 @import "./styles/ornament.css";
+@import "./styles/board.css";
 @import "./styles/narrow.css";
 @import "./styles/print.css";
 

@@ -1,8 +1,10 @@
 // An Atlas of New Heavens, which finds a storyteller's figures among the stars of a made-up sky.
 import icons { Icon }
+import widgets/dialog
 import widgets/shortcuts
 import widgets/toasts
 import widgets/tooltips
+import ./panels/board { Board }
 import ./panels/easel { Easel }
 import ./panels/kit { Kit }
 import ./panels/leaves { Leaves }
@@ -68,6 +70,8 @@ view Page() {
     <aside class="instruments" aria-label="Instruments"><Kit/><Settings/></aside>
     <toasts.ToastList/>
     <tooltips.Tooltips/>
+    <Board/>
+    <dialog.ConfirmDialog/>
     <LockQuestion/>
     <Offer/>
   </div>

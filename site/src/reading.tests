@@ -1,10 +1,11 @@
 // Reading the page back, for its tests.
 import json
 import test_tabs { BrowserTab, css, open_tab }
+import ./kit/drawing { Drawing }
 import ./kit/figures { Figure, kit_figures }
 import ./rules/atlas { Atlas }
 import ./rules/plane { Point, point, polar }
-import ./rules/record { record_of }
+import ./rules/record { Record, record_of }
 
 // Opens the page with this atlas as its saved one.
 pub fn open_with(atlas: Atlas) -> BrowserTab {
@@ -68,4 +69,31 @@ pub fn encloses(outlines: [List<Point>], at: Point) -> Bool {
 // side.
 pub fn nearly_encloses(outlines: [List<Point>], at: Point) -> Bool {
   encloses(outlines, at) or any i in 0..8 { encloses(outlines, at + polar(0.15, 45.0 * F64(i))) }
+}
+
+// The atlas that the browser has kept.
+pub fn kept_atlas(tab: BrowserTab) -> Atlas {
+  json.decode<Record>(tab.stored(:local, "atlas") else panic("there's a save")).restore()
+}
+
+pub fn kept_drawings(tab: BrowserTab) -> List<Drawing> {
+  kept_atlas(tab).folio.drawings.values().map(drawing => drawing.value)
+}
+
+// Distortion by another route than the rules take: what's left once the correlation between the two
+// shapes is taken out. A drawing may face either way.
+pub fn distortion_of(keys: [Point], stars: [Point]) -> F64 {
+  (from, to) = (keys.map(at => at - middle_of(keys)), stars.map(at => at - middle_of(stars)))
+  sizes = from.sum(at => at.length_squared()) * to.sum(at => at.length_squared())
+  matches = [1.0, -1.0].map(facing => {
+    var sum = point(0.0, 0.0)
+    for i, at in from {
+      faced = point(at.x * facing, at.y)
+      sum += point(faced.dot(to[i]), faced.cross(to[i]))
+    }
+
+    sum.length_squared() / sizes
+  })
+
+  100.0 * (1.0 - max(matches[0], matches[1])).sqrt()
 }

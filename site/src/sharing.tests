@@ -1,6 +1,10 @@
+import codec
 import test_tabs { BrowserTab, css, open_tab }
-import ./reading { link_from, open_with, stars_of }
-import ./rules/helpers { atlas_of }
+import ./kit/drawing { Drawing }
+import ./kit/samples { raven, stroke_through }
+import ./reading { kept_atlas, link_from, open_with, stars_of }
+import ./rules/helpers { atlas_of, with_own }
+import ./rules/opening { opening_atlas }
 import ./rules/tale { Tale }
 
 with test_tabs
@@ -83,4 +87,58 @@ test "a link with a title far longer than can be typed doesn't hang the page, th
   tab = open_tab("/#{Parcel { record: record_of(atlas_of([:duck])), tale }.pack()}")
   tab.reload()
   expect tab.texts(css(".cartouche .title")) == ["a a a a a a a a a a a", "a a a a a a a a a a a"]
+}
+
+// Eight figures of 60 strokes each, no two alike.
+fn full_folio() -> List<Drawing> {
+  List.filled_by(8, n => {
+    feathers = List.filled_by(59, i => stroke_through([(28 + i, 48 + n), (26 + i, 56 + n)]))
+    Drawing { ..raven, name: "Raven {n}", latin: "Corvus {n}", strokes: raven.strokes + feathers }
+  })
+}
+
+// Her drawings, words, places, locks and star numbers, as the page shows them.
+fn sight_of(tab: BrowserTab) -> List<List<Text>> {
+  [
+    tab.texts(css(".tile[aria-pressed=true]")),
+    tab.texts(css(".tile:has(.locked)")),
+    tab.texts(css(".constellation .facts, .label, .numbers text")),
+    [tab.value("Legend of Raven 0")],
+    List.filled_by(8, n => {
+      tab.attribute(css(".tile[data-figure=own-{n + 1}] .engraving path:last-child"), "d") else ""
+    }),
+    ["north", "south"].map(side => tab.attribute(css(".{side} .frontiers"), "d") else ""),
+  ]
+}
+
+test "eight full figures come back from a reload, another tab and a link, chosen or not" {
+  set_time_limit(3m)
+  tab = open_with(with_own(opening_atlas(), full_folio()))
+  tab.type("Legend of Raven 0", "She stole the sun.")
+  for button in ["Lock Raven 0", "Raven 1"] { tab.click(button) }
+  (atlas, sight) = (kept_atlas(tab), sight_of(tab))
+  expect atlas.folio.drawings.values().map(it => it.value) == full_folio()
+  expect sight[1] == ["Raven 0"]
+    and Set.of(sight[4]).size == 8
+    and tab.is_visible("21 of 28 chosen")
+  friend = open_tab(link_from(tab), browser: "friend")
+  tab.reload()
+  for it in [tab, open_tab("/"), friend] { expect sight_of(it) == sight }
+  expect kept_atlas(friend) == atlas
+}
+
+test "a link with a figure that the board would refuse is damaged, and changes nothing" {
+  set_time_limit(2m)
+  tab = open_with(with_own(atlas_of([:duck]), [raven]))
+  whole = codec.from_base64(link_from(tab)[2..])?.utf8_lossy() else panic("it's a link")
+  (sound, faulty) = each(
+    (`,{"at":[500,850],"part":"the foot"},{"at":[500,500],"part":""}`, ""),
+    ("Corvus", "GALLI"),
+    ("[950,600]", "[1950,600]"),
+  )
+  expect whole.contains(sound)
+  saved = tab.stored(:local, "atlas")
+  tab.visit("/#{codec.base64_url(whole.replace(sound, faulty))}")
+  expect tab.is_visible("That link is damaged, or was cut short.") and tab.count(css("dialog")) == 0
+  expect tab.stored(:local, "atlas") == saved
 }

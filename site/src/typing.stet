@@ -28,6 +28,6 @@ action say_limit(field: Field) {
   restart if running
 
   notice =
-    "A {field.name} holds {field.most_letters.with_commas()} letters, so the rest was left out."
+    "A {field.noun} holds {field.most_letters.with_commas()} letters, so the rest was left out."
   _ = await toasts.show_with_button(notice, "OK", kind: :warning)
 }

@@ -1,4 +1,19 @@
-// How the page writes its lists and measurements.
+// How the page writes its lists and measurements, and its reasons for refusing a drawing.
+import ./kit/drawing { Fault, fewest_keys, longest_text, most_keys }
+import ./kit/folio { most_drawings }
+
+pub fn fault_text(fault: Fault) -> Text {
+  match fault {
+    :no_stroke => "Draw at least one stroke."
+    :no_name => "Give it a name."
+    :no_latin => "Give it a Latin name. Any word will do."
+    :too_few_keys => "Mark {fewest_keys} to {most_keys} key points."
+    :keys_too_close(first, second) => "Key points {first + 1} and {second + 1} are too close. Keep them a twentieth of the board apart."
+    :over_a_limit => "One of its texts is longer than {longest_text} letters."
+    :latin_taken => "Other stars go by that Latin name. Choose another."
+    :no_room => "An atlas holds {most_drawings} figures of your own. Delete one to draw another."
+  }
+}
 
 pub fn in_prose(items: [Text]) -> Text {
   if items.size < 2 { return items.join("") }

@@ -4,6 +4,10 @@
 .engraving .body { fill: color-mix(in oklab, var(--body-tint) var(--wash, 58%), var(--underlay, var(--night))) }
 .engraving .accent { fill: color-mix(in oklab, var(--accent-tint) var(--wash, 58%), var(--underlay, var(--night))) }
 .engraving .line { fill: none; stroke-width: 0.9 }
+
+/* A line of hers may be the whole figure, and not a detail of one. */
+:is([data-figure^="own-"], .slate) .engraving .line { stroke-width: 1.6 }
+
 .engraving .ink { fill: var(--ink); stroke-width: 0.4 }
 .engraving .hatching { fill: none; stroke-width: 0.5; opacity: 0.62 }
 

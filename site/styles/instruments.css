@@ -51,12 +51,13 @@
 .tile .engraving { stroke-width: 2 }
 .tile .hatching { opacity: 0.3 }
 
-.tile span { overflow: hidden; text-overflow: ellipsis; white-space: nowrap }
 
 /* A figure of her own has its two buttons below it. */
 .own-tile { display: grid; grid-template-columns: repeat(2, minmax(0, 1fr)); align-content: start }
 .own-tile .tile { grid-column: 1 / -1 }
-.own-tile .icon { width: 100%; min-width: 0; padding: 0; color: var(--muted-foreground) }
+.own-tile span { overflow: hidden; text-overflow: ellipsis; white-space: nowrap }
+.own-tile .tile .engraving .line { stroke-width: 3 }
+.own-tile > .icon { width: 100%; min-width: 0; padding: 0; color: var(--muted-foreground) }
 
 .tile .mark {
   position: absolute;
@@ -72,6 +73,8 @@
 
 .tile .mark.unplaced { background: #35271a; color: #ffd479 }
 .tile:has(.unplaced) { --wash: 0%; --night: #b9b09c }
+
+.kit .draw { width: 100%; margin-top: 0.5rem }
 
 .settings { display: grid; gap: 0.55rem; font-size: 0.85rem }
 .desk .settings h2 { margin-bottom: 0 }

@@ -1,31 +1,12 @@
 import test_tabs { css, open_tab }
 import ../kit/figures { Figure }
-import ../reading { middle_of, open_with, placed_figures, stars_of }
+import ../reading { distortion_of, open_with, placed_figures, stars_of }
 import ../rules/helpers { cramped_atlas }
-import ../rules/plane { Point, point }
 
 with test_tabs
 
 fn on_card(figure: Figure, part: Str, text: Str? = none) -> Text {
   css(".constellations [data-figure={figure.slug()}] {part}", text: text)
-}
-
-// Distortion by another route than the rules take: what's left once the correlation between the two
-// shapes is taken out. A drawing may face either way.
-fn distortion_of(keys: [Point], stars: [Point]) -> F64 {
-  (from, to) = (keys.map(at => at - middle_of(keys)), stars.map(at => at - middle_of(stars)))
-  sizes = from.sum(at => at.length_squared()) * to.sum(at => at.length_squared())
-  matches = [1.0, -1.0].map(facing => {
-    var sum = point(0.0, 0.0)
-    for i, at in from {
-      faced = point(at.x * facing, at.y)
-      sum += point(faced.dot(to[i]), faced.cross(to[i]))
-    }
-
-    sum.length_squared() / sizes
-  })
-
-  100.0 * (1.0 - max(matches[0], matches[1])).sqrt()
 }
 
 test "each card gives the distortion that can be measured on the chart, which is within the limit" {

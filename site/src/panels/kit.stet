@@ -1,6 +1,7 @@
 // The tray of figures to choose from.
 import icons { Icon }
 import ../chart/emblem { Emblem }
+import ../drafting
 import ../kit/figures { Figure }
 import ../telling
 import ../workshop
@@ -19,6 +20,9 @@ pub view Kit() {
         }
       }
     </div>
+    <button class="draw" on.click={drafting.open_blank()}>
+      <Icon name={icons.pencil}/>"Draw a figure"
+    </button>
   </section>
 }
 
@@ -27,6 +31,14 @@ view OwnTile(id: Int) {
 
   <div class="own-tile">
     <Tile figure={:own(id)} name={name}/>
+    <button
+      class="ghost icon"
+      aria-label="Redraw {name}"
+      data-tip="Redraw"
+      on.click={drafting.reopen(id)}
+    >
+      <Icon name={icons.pencil}/>
+    </button>
     <button
       class="ghost icon"
       aria-label="Delete {name}"

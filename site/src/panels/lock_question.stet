@@ -1,5 +1,6 @@
 // The question that's asked before a change costs a lock, or deletes a figure of her own.
 import widgets/dialog
+import ../drafting
 import ../rules/proposal { Proposal }
 import ../telling
 import ../wording { in_prose }
@@ -49,4 +50,7 @@ fn names(proposal: Proposal) -> Text {
 }
 
 // This is private, and app.stet lets nothing else agree.
-fn agree() { workshop.agree() }
+fn agree() {
+  workshop.agree()
+  drafting.close_if_saved()
+}

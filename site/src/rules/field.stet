@@ -1,12 +1,15 @@
 // The fields that she writes in, and how much of what's typed or pasted each can take.
 import unicode
+import ../kit/drawing { longest_text }
 import ./tale { longest_name, longest_title }
 
-pub table Field | most_letters: Int | has_lines: Bool {
+pub table Field | most_letters: Int | has_lines: Bool | noun: Str = name {
   legend        | 2000              | true
   name          | longest_name      | false
   title         | longest_title     | false
   seed          | 40                | false
+  latin         | longest_text      | false           | "Latin name"
+  part          | longest_text      | false           | "key point’s name"
 }
 
 // What a browser would put in the field, if it had no limit.
