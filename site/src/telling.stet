@@ -36,7 +36,7 @@ pub fn set_legend(figure: Figure, legend: Str) { @saved.change(it => it.legends[
 pub fn follow(before: Folio, after: Folio, kept: Tale) {
   var next = copy @tale
   next.follow(before, after, kept)
-  if next != @tale { @saved.change(it => it.follow(before, after, kept)) }
+  if next != @tale { @saved.set(next) }
 }
 
 pub fn take_over(tale: Tale) { @saved.set(tale) }

@@ -2,7 +2,7 @@
 import ../kit/drawing { Drawing }
 import ../kit/figures { Figure }
 import ../kit/trace { traced_points }
-import ./atlas { Atlas }
+import ./atlas { Atlas, stands_in }
 import ./finding { touches_only }
 import ./fit { Fit }
 import ./footprint { footprint_of }
@@ -19,6 +19,10 @@ pub spec fn stays_put(figure: Figure, before: Atlas, after: Atlas) -> Bool {
   }
 }
 
+spec fn could_stay(atlas: Atlas, fit: Fit) -> Bool {
+  stands_in(fit, atlas.sky) and fit.distortion() <= atlas.limit * 10 and has_room(fit, atlas.fits)
+}
+
 // Saves a new figure, or a new drawing of an old one.
 pub fn save(edit atlas: Atlas, id: Int, drawing: Frozen<Drawing>, variation: Int) {
   proved require atlas.folio.accepts(id, drawing.value)
@@ -31,6 +35,13 @@ pub fn save(edit atlas: Atlas, id: Int, drawing: Frozen<Drawing>, variation: Int
 
   // A lock never passes to stars that she didn't lock.
   claim if atlas.locked.has(:own(id)) { stays_put(:own(id), old atlas, atlas) }
+
+  // It isn't searched for afresh if it could stay.
+  claim every fit in old atlas.fits {
+    if fit.figure == :own(id) and could_stay(old atlas, Fit { ..fit, drawing }) {
+      stays_put(:own(id), old atlas, atlas)
+    }
+  }
 
   figure = Figure.own(id)
   is_new = not atlas.folio.drawings.has(id)
@@ -59,6 +70,7 @@ fn facing_in_place(
   is_reshaped: Bool,
 ) -> Bool? {
   claim if result is some(is_mirrored) { atlas.would_bear(Fit { ..former, drawing, is_mirrored }) }
+  claim if could_stay(atlas, Fit { ..former, drawing }) { result == former.is_mirrored }
 
   var fit = Fit { ..former, drawing }
   for is_mirrored in [former.is_mirrored, not former.is_mirrored] {

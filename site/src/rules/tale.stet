@@ -65,21 +65,20 @@ pub fn Tale.legend_of(self, figure: Figure) -> Text {
 // When her figures change, the words of one that comes or goes are taken from the `kept` tale, and
 // so is the name of one that was renamed on the board. All other words stay as they are.
 pub fn Tale.follow(edit self, before: Folio, after: Folio, kept: Tale) {
-  claim every figure: Figure {
-    @legends.get(figure)
-      == (if before.offers(figure) == after.offers(figure) {
-        old @legends
+  claim every figure: Figure { @has_followed(figure, old self, before, after, kept) }
+  claim identical(self, Tale { ..old self, names: @names, legends: @legends })
+
+  figures = before.kit() + after.kit()
+  for at, figure in figures {
+    invariant every other: Figure {
+      if figures[..at].has(other) {
+        @has_followed(other, old self, before, after, kept)
       } else {
-        kept.legends
-      }).get(figure)
-  }
+        @legends.get(other) == (old @legends).get(other)
+          and @names.get(other) == (old @names).get(other)
+      }
+    }
 
-  claim every figure: Figure {
-    @names.get(figure)
-      == (if is_named_alike(figure, before, after) { old @names } else { kept.names }).get(figure)
-  }
-
-  for figure in before.kit() + after.kit() {
     if before.offers(figure) != after.offers(figure) {
       set(edit @legends, figure, kept.legends.get(figure))
     }
@@ -90,11 +89,34 @@ pub fn Tale.follow(edit self, before: Folio, after: Folio, kept: Tale) {
   }
 }
 
+spec fn Tale.has_followed(
+  self,
+  figure: Figure,
+  former: Tale,
+  before: Folio,
+  after: Folio,
+  kept: Tale,
+) -> Bool {
+  legends = if before.offers(figure) == after.offers(figure) {
+    former.legends
+  } else {
+    kept.legends
+  }
+
+  names = if is_named_alike(figure, before, after) { former.names } else { kept.names }
+  @legends.get(figure) == legends.get(figure) and @names.get(figure) == names.get(figure)
+}
+
 fn is_named_alike(figure: Figure, a: Folio, b: Folio) -> Bool {
   a.drawing_of(figure)?.name == b.drawing_of(figure)?.name
 }
 
 fn set(edit words: Map<Figure, Text>, figure: Figure, text: Str?) {
+  claim words.get(figure) == text
+  claim every other: Figure {
+    other == figure or words.get(other) == (old words).get(other)
+  }
+
   if text is some(it) { words[figure] = it } else { _ = words.swap_remove(figure) }
 }
 
