@@ -33,7 +33,7 @@
 
 .constellation .corner { position: absolute; top: 0.6rem; right: 0.6rem }
 .constellation input { width: calc(100% - 2.25rem); height: auto; color: var(--brass); font: 1.25rem var(--serif) }
-.constellation .facts { color: var(--muted-foreground); font-size: 0.78rem; line-height: 1.5 }
+.constellation .facts { color: var(--muted-foreground); font-size: 0.78rem; line-height: 1.5; overflow-wrap: anywhere }
 .constellation .distortion { display: flex; align-items: center; gap: 0.5rem }
 .constellation meter { width: 4.5rem; height: 0.4rem }
 .constellation footer { display: flex; flex-wrap: wrap; gap: 0.4rem; margin-top: 0.35rem }

@@ -44,10 +44,10 @@
   /* Keeping the first chapter whole could leave the heading alone on a sheet. */
   header + .chapter { break-inside: auto }
 
-  .preface { display: grid; grid-template-columns: 30mm 1fr; align-content: start; gap: 1mm 2mm }
+  .preface { display: grid; grid-template-columns: 30mm minmax(0, 1fr); align-content: start; gap: 1mm 2mm }
   .preface p { grid-column: 1 / -1; overflow-wrap: anywhere }
   .preface .portrait { width: 30mm; height: 30mm }
-  .preface ul { align-self: center; font-size: 7.5pt }
+  .preface ul { align-self: center; font-size: 7.5pt; overflow-wrap: anywhere }
   .preface b { color: var(--red); font-weight: 400 }
 
   .chapter .legend { font-size: 10pt; font-style: italic; white-space: pre-line; overflow-wrap: anywhere }

@@ -23,7 +23,31 @@ function longestLegend(figure, wordsInParagraph) {
   return `${legend}${figure}`.padEnd(2000, "z");
 }
 
+// As much as a figure of her own can hold: 60 shapes that cross the board 200 times, and its texts.
+function scribble(id) {
+  let state = id + 1;
+  const place = () => (state = (state * 48271) % 2147483647) % 1001;
+  const shape = () => ({ tint: "rust", marks: Array.from({ length: 200 }, () => [place(), place()]) });
+  const keys = [[50, 300], [280, 150], [950, 600], [500, 850], [500, 500]];
+  return {
+    name: `Scribble ${id}`,
+    latin: `Chaos${id}`.padEnd(28, "m"),
+    strokes: Array.from({ length: 60 }, shape),
+    keys: keys.map((at, i) => ({ at, part: `part${id}of${i}`.padEnd(28, "m") })),
+  };
+}
+
 const suites = {
+  drawings: [
+    {
+      from: opening,
+      density: 1400,
+      chosen: ["duck", ...Array.from({ length: 8 }, (_, own) => ({ own }))],
+      drawings: Array.from({ length: 8 }, (_, id) => scribble(id)),
+      papers: ["A4"],
+    },
+  ],
+
   // The fewer the figures, the longer their chapters.
   stars: [
     { density: 600, chosen: [] },
@@ -62,9 +86,10 @@ const suites = {
 
 const title = "Proof Sheet";
 
-function linkTo({ from = saved, density, chosen, legends = {}, prints_faint_stars = true }) {
+function linkTo({ from = saved, density, chosen, drawings = [], legends = {}, prints_faint_stars = true }) {
   const tale = { title, prints_faint_stars, legends: Object.entries(legends) };
   const record = { ...from, recipe: { ...from.recipe, density }, chosen };
+  if (drawings.length > 0) record.folio = { drawings: [...drawings.entries()] };
   return "/#" + Buffer.from(JSON.stringify({ record, tale })).toString("base64url");
 }
 
@@ -104,13 +129,15 @@ function* faultsOfTheDuck(sheets, { rows }, legend) {
 await withBrowser(process.env.SITE, async (visit) => {
   for (const atlas of suites[process.argv[2]]) {
     const page = await visit(linkTo(atlas), title);
+    if (atlas.drawings) await page.evaluate(`document.querySelector(".toolbar .primary").click()`);
     const chapters = await chaptersOf(page);
     const rows = chapters.flatMap((chapter) => chapter.rows);
     const fewest = atlas.prints_faint_stars === false ? atlas.density / 4 : atlas.density;
     if (rows.length < fewest) throw new Error(`the index has only ${rows.length} rows`);
     const words = Object.values(atlas.legends ?? {}).flatMap((legend) => legend.split(/\s+/));
-    for (const [name, paper] of Object.entries(papers)) {
-      const sheets = sheetsOf(await page.print(paper));
+    for (const { keys } of atlas.drawings ?? []) words.push(...keys.map((key) => key.part));
+    for (const name of atlas.papers ?? Object.keys(papers)) {
+      const sheets = sheetsOf(await page.print(papers[name]));
       const faults = [...faultsIn(sheets, chapters, words)];
       if (atlas.duck_shares_a_sheet_on?.includes(name)) {
         faults.push(...faultsOfTheDuck(sheets, chapters[0], atlas.legends.duck));

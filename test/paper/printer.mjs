@@ -69,7 +69,7 @@ async function visit(send, url, text) {
     return Buffer.from((await send("Page.printToPDF", settings, sessionId)).data, "base64");
   }
 
-  return { texts, print };
+  return { evaluate, texts, print };
 }
 
 export async function withBrowser(site, use) {

@@ -1,6 +1,6 @@
 // The figures' names and the stars' numbers.
 import ../drawing/glyphs { glyph_radius }
-import ../drawing/labels { Label, leading, place_labels }
+import ../drawing/labels { Label, leading, place_labels, width_in_ems }
 import ../rules/catalog { Entry }
 import ../rules/index { designation }
 import ../rules/plane { Point, distance, point, polar }
@@ -99,12 +99,16 @@ view Number(entry: Entry, clearance: F64) {
 // Rings the star that was asked for in the index.
 pub view Pointer(entry: Entry) {
   at = entry.star.point()
+  name = designation(entry, workshop.folio)
+
+  // A long Latin name is drawn toward the pole, or it would run off the plate.
+  room = max(0.0, 550.0 - 10.0 * width_in_ems(name))
 
   <g id="spotlit" class="pointer" transform="translate({at.x.round_to(1)} {at.y.round_to(1)})">
     <circle class="ripple" r="22"/>
     <circle r="22"/>
-    <text y={if at.y > 0.0 { -34 } else { 54 }}>
-      {designation(entry, workshop.folio)}
+    <text x={(at.x.clamp(-room, room) - at.x).round()} y={if at.y > 0.0 { -34 } else { 54 }}>
+      {name}
     </text>
   </g>
 }

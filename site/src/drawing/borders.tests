@@ -1,6 +1,6 @@
 import ../kit/drawing { Drawing }
 import ../kit/figures { kit_figures }
-import ../kit/samples { key_at, raven, staff, stroke_through }
+import ../kit/samples { doodle, key_at, raven, staff, stroke_through }
 import ../reading { encloses, nearly_encloses, runs_of }
 import ../rules/atlas { Atlas }
 import ../rules/catalog { catalog }
@@ -73,6 +73,24 @@ test "her own figures keep inside their borders too, and so do their stars" {
   expect atlas.fits.size >= company.fits.size + 2
   expect_drawings_at_home(atlas)
   for hemisphere in Hemisphere.all { expect_stars_at_home(atlas, hemisphere) }
+}
+
+test "so do any doodles, of which most find a place" {
+  set_time_limit(3m)
+  var placed = 0
+  for seed in 0..60 {
+    company = atlas_of(kit_figures[..seed % 10], limit: [18, 30][seed % 2])
+    atlas = with_own(company, List.filled_by(4, i => doodle(4 * seed + i)))
+    placed += atlas.fits.size - company.fits.size
+    expect_drawings_at_home(atlas)
+    for hemisphere in Hemisphere.all {
+      if atlas.fits.any(fit => fit.hemisphere() == hemisphere) {
+        expect_stars_at_home(atlas, hemisphere)
+      }
+    }
+  }
+
+  expect placed > 220
 }
 
 fn expect_drawings_at_home(atlas: Atlas) {

@@ -1,6 +1,6 @@
 // Drawings for the tests. Their places are given in hundredths of the board's width.
 import random
-import ./drawing { Drawing, Key, Mark, PenStroke }
+import ./drawing { Drawing, Key, Mark, PenStroke, squared_distance }
 import ./sketch { Tint }
 
 pub fn mark(x: Int, y: Int) -> Mark { (10 * x, 10 * y) }
@@ -43,6 +43,25 @@ pub fn shrunk(drawing: Drawing) -> Drawing {
 }
 
 fn third(at: Mark) -> Mark { (at.0 / 3, at.1 / 3) }
+
+// A few strokes and key points anywhere on the board, or in a band across it.
+pub fn doodle(seed: Int) -> Drawing {
+  var rng = random.new(seed)
+  height = [1001, 1001, 200, 1][rng.below(4)]
+  strokes = List.filled_by(1 + rng.below(6), _ => PenStroke {
+    marks: List.filled_by(1 + rng.below(6), _ => (rng.below(1001), rng.below(height))),
+    tint: if rng.chance(0.5) { :teal } else { none },
+  })
+
+  var keys = List<Key>()
+  count = 4 + rng.below(5)
+  while keys.size < count {
+    at: Mark = (rng.below(1001), rng.below(height))
+    if keys.all(key => squared_distance(key.at, at) >= 2500) { keys.push(Key { at }) }
+  }
+
+  Drawing { name: "Doodle {seed}", latin: "Nugae {seed}", strokes, keys }
+}
 
 // As much as a drawing can hold: 60 shapes, each of which crosses the board 200 times.
 pub fn scribble(seed: Int) -> Drawing {
