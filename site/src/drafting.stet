@@ -4,7 +4,6 @@ import unicode
 import widgets/dialog
 import widgets/toasts
 import ./kit/drawing { Drawing, Fault, Key, Mark, PenStroke, most_keys, most_strokes }
-import ./kit/figures { Figure }
 import ./kit/sketch { Tint }
 import ./telling
 import ./wording { fault_text }
@@ -80,22 +79,19 @@ pub fn save() {
 
 // A save that would cost a lock isn't made until she agrees, and the board stays open until then.
 pub fn close_if_saved() {
-  work = copy @sitting else return
-  figure = Figure.own(work.id)
-  if workshop.folio.drawing_of(figure)?.value != finished(work) { return }
-  if is_renamed(work) { telling.forget_name(figure) }
-  @sitting = none
+  work = @sitting else return
+  if workshop.folio.drawing_of(:own(work.id))?.value == finished(work) { @sitting = none }
 }
 
-fn is_renamed(work: Sitting) -> Bool { unicode.trim(@drawing.name) != work.opened.name }
-
-// A name from the figure's card stays with the tale, where Undo leaves it alone.
 fn finished(work: Sitting) -> Drawing {
   var done = copy @drawing
   done.name = unicode.trim(@drawing.name)
   done.latin = unicode.trim(@drawing.latin)
-  if not is_renamed(work) and workshop.folio.drawing_of(:own(work.id)) is some(saved) {
-    done.name = saved.name
+  if done.name != work.opened.name {
+    done.naming = work.opened.naming +% 1
+  } else if workshop.folio.drawing_of(:own(work.id)) is some(saved) {
+    // A name from the figure's card stays with the tale, where Undo leaves it alone.
+    (done.name, done.naming) = (saved.name, saved.naming)
   }
 
   done

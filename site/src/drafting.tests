@@ -1,6 +1,6 @@
 // Her own figure from the board to the sky and back, as she would go about it.
 import test_tabs { BrowserTab, css, open_tab, wait }
-import ./kit/figures { kit_figures }
+import ./kit/figures { Figure, kit_figures }
 import ./kit/samples { mark, raven, shrunk, staff }
 import ./kit/sketching
 import ./panels/hand { Hand, is_board_open }
@@ -183,6 +183,8 @@ test "the board has the name from the card, and Undo takes back only a name from
   tab.type("Name", "The Raven")
   tab.click("Save")
   expect tab.texts(label) == ["The Raven"]
+  tab.click("Undo")
+  expect tab.texts(label) == ["Rook"] and is_locked(tab, hers)
 }
 
 test "a straight line and a small drawing are both found, each inside its own borders" {

@@ -25,11 +25,6 @@ pub fn set_prints_faint_stars(prints: Bool) { @saved.change(it => it.prints_fain
 
 pub fn set_name(figure: Figure, name: Str) { @saved.change(it => it.names[figure] = name) }
 
-// It goes back to the name that it has in the kit.
-pub fn forget_name(figure: Figure) {
-  if @tale.names.has(figure) { @saved.change(it => _ = it.names.swap_remove(figure)) }
-}
-
 pub fn set_legend(figure: Figure, legend: Str) { @saved.change(it => it.legends[figure] = legend) }
 
 // Keeps the words in step with her figures. The tale isn't saved unless that changes it.

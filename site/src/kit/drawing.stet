@@ -26,6 +26,10 @@ pub data Drawing {
   latin: Text = "",
   strokes: List<PenStroke> = [],
   keys: List<Key> = [],
+
+  // This changes whenever she renames it on the board. It makes that a step of Undo even if she
+  // only went back to this `name` from one on its card.
+  naming: u8 = 0,
 }
 
 pub Drawing is Json

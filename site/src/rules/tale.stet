@@ -108,7 +108,8 @@ spec fn Tale.has_followed(
 }
 
 fn is_named_alike(figure: Figure, a: Folio, b: Folio) -> Bool {
-  a.drawing_of(figure)?.name == b.drawing_of(figure)?.name
+  (first, second) = (a.drawing_of(figure), b.drawing_of(figure))
+  first?.name == second?.name and first?.naming == second?.naming
 }
 
 fn set(edit words: Map<Figure, Text>, figure: Figure, text: Str?) {
