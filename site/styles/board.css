@@ -56,3 +56,13 @@
   .board { --above: 0px; width: 100vw; height: 100dvh; margin: 0; border: 0; border-radius: 0 }
   .board-body { flex: 1; grid-template-columns: minmax(0, min(100%, max(20rem, 100dvh - 17rem))); align-content: start; justify-content: center }
 }
+
+/* On one that's held sideways, the square stays in view while all the rest scrolls beside it. */
+@media screen and (height < 34rem) and (orientation: landscape) {
+  .board { --above: 0px; width: 100vw; height: 100dvh; margin: 0; border: 0; border-radius: 0 }
+  .board > :is(header, footer) { padding-block: 0.25rem }
+  .board-body { flex: 1; grid-template-columns: calc(100dvh - 7rem) minmax(0, 1fr); padding-block: 0 }
+  .workspace { display: contents }
+  .workspace > *, .words { grid-column: 2 }
+  .workspace > .slate { position: sticky; top: 0; grid-area: 1 / 1 / 5; align-self: start }
+}

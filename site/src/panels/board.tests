@@ -180,3 +180,39 @@ test "closing the board asks first, but only if there's unsaved work on it" {
   tab.click("Draw a figure")
   expect tab.value("Latin name") == "" and tab.count(css(".key-point")) == 0
 }
+
+test "no run of Escapes loses her work" {
+  set_time_limit(2m)
+  tab = open_raven()
+  Hand.mouse.trace(tab, [mark(10, 90), mark(20, 90)])
+  for _ in 0..5 { tab.press("escape") }
+  tab.click("Keep drawing")
+  expect tab.is_visible("2 of 60 strokes")
+  tab.click("Save")
+  expect kept_drawings(tab)[0].strokes.size == 2
+}
+
+test "the browser asks before a reload loses her work" {
+  tab = open_raven()
+  tab.reload()
+  tab.click("Redraw The Raven")
+  tab.type("Latin name", "Corax")
+  expect tab.browser_messages() == []
+  tab.reload()
+  expect tab.browser_messages() == ["Leave site?"]
+}
+
+test "the whole square and the Save button are in view on any screen" {
+  set_time_limit(2m)
+  tab = open_raven()
+  for (width, height) in [
+    (320, 568), (390, 760), (667, 375), (740, 360), (800, 1100), (1280, 620),
+  ] {
+    tab.resize(width, height)
+    (slate, save) = (tab.bounding_box(css(".slate")), tab.bounding_box("Save"))
+    expect slate.width > 240.0 and slate.width.is_near(slate.height, 0.5)
+    expect slate.x >= 0.0 and slate.y + slate.height <= tab.bounding_box(css(".board > footer")).y
+    expect save.x + save.width <= F64(width) and save.y + save.height <= F64(height)
+    expect not tab.overflows_horizontally(css(".board-body"))
+  }
+}
