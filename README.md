@@ -32,8 +32,8 @@ tried only in Chromium.
 
 ## Using it
 
-1. **Choose figures** from the kit of twenty. Type a seed or roll the dice, set the density, and
-   tilt the milky band.
+1. **Choose figures** from the kit of twenty, or draw your own. Type a seed or roll the dice, set
+   the density, and tilt the milky band.
 2. **Lock the happy finds** with the padlock beside each name, and **search again** for the rest.
    Click a territory to see its card and the numbers of all its stars, or to move just that figure.
    Tab brings each padlock into view at any zoom, and closes a card that would hide it.
@@ -41,14 +41,16 @@ tried only in Chromium.
    The star index is there too, and a click on a star rings it on the chart.
 4. **Print** the two hemispheres and the index, or **copy a link** that holds the whole atlas.
 
-Your work is kept in the browser. Undo covers the sky, the figures and the locks, but not the words.
+Your work is kept in the browser. Undo covers the sky, the figures, the locks and whatever is saved
+from the board, but not the words that are written below the chart.
 
 ## Figures of your own
 
 **Draw a figure,** in the kit, opens a square board for a mouse or a finger. Draw lines and closed
 shapes, each shape in any of the kit's tints. A tap makes a dot. Recolor gives a shape another tint,
 and Rub out takes away a stroke. Tap to mark a key point, drag it to move it, and name or remove it
-in the list. Closing the board on unsaved work asks first.
+in the list. Closing the board or the page on unsaved work asks first. The pencil below a figure's
+tile reopens it, and the bin deletes it.
 
 - **To be saved,** a figure needs a stroke, a name, a Latin name, and four to eight key points, no
   two closer than a twentieth of the board's width. No other stars may go by its Latin name, in any
@@ -58,16 +60,20 @@ in the list. Closing the board on unsaved work asks first.
   28 letters to each text. The page says when one is reached. A stroke takes a point only where it
   bends, so a circle that fills the board needs about 40.
 - **In the sky** it's a figure like any other, after the kit's twenty. Its size on the board and its
-  place there don't matter. Its key stars are joined in the order that you marked them.
+  place there don't matter. Its key stars are joined in the order that you marked them. A dense
+  scribble, whose strokes would cross it over a hundred times, is shaded more coarsely.
 - **Redrawing** only its words or tints changes no place, lock, border or number. After any other
   change it keeps its stars and its lock if it has as many key points, they pass the limit on those
   stars in order, facing either way, and the drawing stays inside the rim and off the others.
   Otherwise it's searched for afresh, and if it was locked the page asks first. One that's put away
-  stays put away.
+  stays put away. "Off the others" means that a border can still run between them, crossing neither,
+  and that it doesn't surround one. So a stroke that reaches deep into a hollow of a kit figure, as
+  between its legs, counts as on it.
 - **Deleting** always asks, and takes the figure's words too. Saving and deleting are each one step
   of Undo, and undoing a deletion brings back its words, its place and its lock.
 - **They're kept,** chosen or not, through a reload, between tabs and in a link. A link with a
-  figure that the board would refuse is damaged.
+  figure that the board would refuse is damaged. With eight figures at every limit, a link is over a
+  megabyte long. If another tab deletes the figure that's on the board, a save puts it back.
 
 These always hold:
 
@@ -86,20 +92,24 @@ workshop.stet, have claims too, and those at the top of app.stet cover every han
 | Every star belongs to exactly one territory. | The catalog has each of the sky's stars exactly once, with one territory. That belongs to a figure that's in the sky, in the star's own hemisphere, and is uncharted only if that hemisphere has no figure. The stars that a figure stands on are in its own. The index has one chapter for each territory that has stars, with just those stars. | That it's the nearest figure's, and the one whose border is drawn round the star. That the index has every chapter on the screen, and every star just once on five sizes of paper, under its territory's name. |
 | A territory's stars are numbered from brightest to faintest. | They're numbered 1, 2, 3 and so on, with no gap or repeat, and none is numbered ahead of a brighter one. | That the chart, the index and the printout show those numbers, how ties are broken, and that no two stars share a name. |
 | A figure is placed only if its fit passes the distortion limit. | No atlas holds a figure whose measured distortion is over its limit, even one from a link or a saved file. The atlas accepts every fit of a chosen figure that passes, has proper stars and clashes with no other. | The measure itself, and that the search finds fits. It may miss one that exists. |
-| Stars are never moved to improve a match. | Searching, choosing, putting away and locking leave the sky exactly as it was. The density and the band change which stars are seen, and never where they are or how bright. A new sky is made only for a setting, a link or what was saved. A figure has a bright star of its sky for each key point, all in one hemisphere, and shares none with another figure. | That each star is drawn in its place, and that the drawings are bent onto them. |
-| A lock holds. | No search moves a locked figure. Locking, choosing or putting away one figure leaves the others' places and locks alone. After a change of sky or limit, every figure that still has its stars and passes the limit is where it was, and locked if it was. Turning the band, adding stars and easing the limit cost no place and no lock. | That each button acts on its own figure. |
+| Stars are never moved to improve a match. | Searching, choosing, putting away and locking leave the sky exactly as it was. The density and the band change which stars are seen, and never where they are or how bright. A new sky is made only for a link, for what was saved, or when the settings ask for one, which no other part of the page can do. A figure has a bright star of its sky for each key point, all in one hemisphere, and shares none with another figure. | That each star is drawn in its place, and that the drawings are bent onto them. |
+| A lock holds. | No search moves a locked figure. Locking, choosing or putting away one figure leaves the others' places and locks alone. Only a figure of her own can be redrawn while it's locked, and it stays locked only on the same stars. After a change of sky or limit, every figure that still has its stars and passes the limit is where it was, and locked if it was. Turning the band, adding stars and easing the limit cost no place and no lock. | That each button acts on its own figure. |
 | No setting or click in the kit costs a lock unless she agrees. | Such a change is made at once if it costs no lock. Otherwise the atlas and its Undo are left alone, nothing is saved, and the change waits with a list of just the locks that it would cost. Agreeing makes that very change, and only to the atlas that it was worked out for. No other part of the page can agree for her. | That the question shows that list by her names, and which of its buttons agrees. That Cancel and Escape put the control back, and that another tab's change or a link drops the question. |
 | A search never takes a figure out of the sky. | After Search again or Look elsewhere, every figure that had a place has one. | That a search moves any figure at all, that one which has to stay doesn't hold the others back, and that the drawings stay clear of each other. |
 | A chosen figure stays chosen. | A search, a lock or a change of sky or limit leaves the same figures chosen, and only those can be in the sky. After a change of sky or limit, each is in the sky or has been searched for. | That Search again takes in every figure that isn't locked, and that one with no place is marked. |
-| What's saved comes back. | Any atlas's record gives back the same sky, limit, chosen figures, places and locks. A record reads back from its JSON as it was written, and so does a link, with its tale. A search, a lock, a choice, a setting, Undo or Redo calls for a save if it changes the atlas. | That a save writes the record, and the browser keeps it through a reload and between tabs. That a link asks before it replaces your work. That the first edition's saved atlases and links, and its opening atlas, still open as they did. |
+| What's saved comes back. | Any atlas's record gives back the same sky, limit, drawings, chosen figures, places and locks. A record reads back from its JSON as it was written, and so does a link, with its tale. A search, a lock, a choice, a setting, Undo or Redo calls for a save if it changes the atlas. | That a save writes the record, and the browser keeps it through a reload and between tabs. That a link asks before it replaces your work. That the first edition's saved atlases and links, and its opening atlas, still open as they did. |
+| No figure of hers is in the sky unless its present key points pass the limit. | In every atlas, the drawing whose fit was measured is the one that the figure has now, and it has a star for each key point. | How the key points are read from the drawing, and that the card gives that measure. |
+| Drawing, redrawing or deleting moves no star or other figure, and costs no lock unless she agrees. | Saving or deleting leaves the sky and the limit as they were, and every other figure's drawing, place, lock and choice. A save that would cost its own lock waits for an answer, and a deletion always does. It keeps its stars and its lock if it passes the limit on them, facing as it did, and is judged to have room. | The judging of room. That new words or tints move nothing, that it may face the other way, and that Cancel returns to the board. |
+| The kit holds only figures that the board would accept. | Every atlas has at most eight. Each has 1 to 60 strokes, two names that aren't blank, four to eight key points that are far enough apart, and no text over 28 letters. No two Latin names read alike, and none reads like a reserved one. A save is refused just when it would break one of these. | Which names read alike and which are reserved, that a link which breaks a rule is called damaged, and that the board gives the right reason. That it saves what she drew. |
+| A figure's words come and go with it. | When the tale follows a change to her figures, it takes the words of one that came or went, and the name of one that was renamed, from the tale that it's given. All other words are left alone. | That a deletion gives it a blank tale, and Undo and Redo the right one. |
 | A step that changes nothing costs no Undo or Redo. | A search that leaves every figure on the same stars gives back the very same atlas. | That the page then records no step, and the same for links, settings and words. |
 | A title or a name is never too long for the chart. | Whatever a link holds, the title that's given to the views has 1 to 44 letters, and a name 1 to 28. One that fits is given whole, apart from the spaces round it. | That it fits where it's drawn, and how a long name is broken and sized. |
 | A field says when it can't take it all. | The page reckons that something is left out just when the text would be over the limit, and that what's taken is as much of its start as fits. | That the browser takes just that much, and that the page then says so. That the longest legend is saved, fits its card on a phone and prints whole. |
 
 Where the proofs stop:
 
-- They're about calls that return. They don't rule out a panic, and assume that measuring a fit and
-  scattering a sky finish.
+- They're about calls that return. They don't rule out a panic, and assume that measuring a fit,
+  judging room, comparing names and scattering a sky finish.
 - An action's claims are about the atlas that it puts in place, up to the moment of saving, and rest
   on Stet's experimental model of a page. No claim covers what the page draws.
 - Undo, Redo and another tab's change replace the whole atlas. What they bring keeps the rules about
@@ -108,7 +118,8 @@ Where the proofs stop:
   to give the same bits everywhere.
 
 It's also only tested that drawings keep inside their borders, that names keep clear of each other,
-that a padlock with the focus is in view, and that the plate prints on one sheet.
+that a padlock with the focus is in view, that the plate prints on one sheet, and that the Duck's
+longest legend shares a sheet with its stars.
 The ranges of the settings are checked at run time, as they come in.
 
 ## What the brief left open
@@ -131,13 +142,14 @@ The ranges of the settings are checked at run time, as they come in.
 | In site/src | |
 |-|-|
 | rules/ | The sky, the search, the atlas that accepts or refuses each find, the territories and the catalog |
-| kit/ | The sketches. A new figure needs one, a row in figures.stet and a line in legends.stet |
+| kit/ | The sketches. A new one needs three entries in figures.stet and a line in legends.stet. Her own drawings are here too, with the folio that holds them, and a Model stands for either kind |
 | drawing/ | Path data for the engraving, the borders, the band and the names |
 | chart/, panels/ | The views of the plate, and of everything round it |
-| workshop, telling, spotlight, sharing | The page's state: the atlas, its words, what's picked, and links |
+| workshop, telling, drafting, spotlight, sharing | The page's state: the atlas, its words, what's on the board, what's picked, and links |
 | typing | Holds each field to its limit |
 
 The page uses Stet's look, zoomable, data_table, undo, tabs, dialog, toasts, tooltips, shortcuts and
 icons. The printed index isn't a data_table, since it has to flow down six columns beside each
 figure, and has nothing to sort or page. extra/panes is left out because the side panel has one
-natural width.
+natural width, and extra/gestures because it's for panning and zooming, and holds back the start of a
+stroke in case that's a tap.
