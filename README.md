@@ -35,14 +35,40 @@ tried only in Chromium.
 1. **Choose figures** from the kit of twenty, or draw your own. Type a seed or roll the dice, set
    the density, and tilt the milky band.
 2. **Lock the happy finds** with the padlock beside each name, and **search again** for the rest.
-   Click a territory to see its card and the numbers of all its stars, or to move just that figure.
+   Click a territory to see its card and the numbers of all its stars, to move just that figure, or
+   to choose the star for one of its key points.
    Tab brings each padlock into view at any zoom, and closes a card that would hide it.
 3. **Tell the tale.** Below the chart, title the atlas, rename the figures and write their legends.
    The star index is there too, and a click on a star rings it on the chart.
 4. **Print** the two hemispheres and the index, or **copy a link** that holds the whole atlas.
 
-Your work is kept in the browser. Undo covers the sky, the figures, the locks and whatever is saved
-from the board, but not the words that are written below the chart.
+Your work is kept in the browser. Undo covers the sky, the figures, their stars, the locks and
+whatever is saved from the board, but not the words that are written below the chart.
+
+## Choosing a star
+
+Pick a figure, and click or tap one of its ringed stars. The page marks it, names the part on the
+card, and waits. Click the bright star that you'd rather have, and that key point moves there, as
+one step of Undo. The figure faces as it did. One of your own keeps its drawing on the board.
+
+- **A click means** the nearest bright star within 20 pixels on the screen, at any zoom. That goes
+  for the click that marks a key star too. A click on a padlock is the padlock's, unless the star is
+  nearer to it than the padlock's middle is.
+- **The other rules still hold,** so the page says why, and goes on waiting, if the figure is
+  locked, or the star is in the other hemisphere or already bears a key point, or the figure would
+  be bent past the limit, cross the rim or not be "off the others", as that's meant below.
+- **You can pan and zoom** while it waits. A double click only zooms, so a star is taken about a
+  third of a second after it's clicked.
+- **The wait ends** on Escape, Cancel or a second click on the marked star, which leave the figure
+  picked. It also ends when the card closes or shows another figure, and at any change to the atlas,
+  even another tab's. Writing its words doesn't end it. It's never saved, printed or undone.
+- **A chosen star isn't a lock.** A search may move the whole figure, until you lock it. It places
+  the others clear of the drawing as you've bent it.
+
+These always hold:
+
+- Choosing a star moves no star, no other figure and none of this figure's other key points.
+- The star that you chose comes back after a reload, in another tab and from a link.
 
 ## Figures of your own
 
