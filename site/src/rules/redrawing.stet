@@ -1,14 +1,10 @@
 // What saving a drawing, or deleting one, does to an atlas.
 import ../kit/drawing { Drawing }
 import ../kit/figures { Figure }
-import ../kit/trace { traced_points }
 import ./atlas { Atlas, stands_in }
 import ./finding { touches_only }
 import ./fit { Fit }
-import ./footprint { footprint_of }
-import ./plane { Point }
-import ./star { chart_radius }
-import ./territory { landmark_points }
+import ./room { has_room }
 
 // It's on the stars that it had, in their order, and is locked if it was.
 pub spec fn stays_put(figure: Figure, before: Atlas, after: Atlas) -> Bool {
@@ -81,33 +77,6 @@ fn facing_in_place(
   }
 
   none
-}
-
-// Whether a drawing is inside the rim and off the others. A search also leaves a gap round it, but
-// here it's enough that the border can still run between them.
-fn has_room(fit: Fit, placed: [Fit]) -> Bool {
-  (ink, landmarks, footprint) = (ink_of(fit), landmark_points(fit), footprint_of(fit))
-  neighbors = placed.filter(it => it.figure != fit.figure and it.hemisphere() == fit.hemisphere())
-  ink.all(at => at.length() < chart_radius) and neighbors.all(neighbor => {
-    theirs = landmark_points(neighbor)
-    is_surrounded = neighbor.points().all(at => footprint.distance_to(at) < 0.0)
-    not is_surrounded
-      and is_nearer(ink, landmarks, theirs)
-      and is_nearer(ink_of(neighbor), theirs, landmarks)
-  })
-}
-
-fn ink_of(fit: Fit) -> List<Point> { fit.bend(traced_points(fit.model().sketch())) }
-
-// Whether all of a drawing is nearer to its own landmarks than to a rival's.
-fn is_nearer(ink: [Point], own: [Point], rival: [Point]) -> Bool {
-  ink.all(at => least_squared_distance(at, own) < least_squared_distance(at, rival))
-}
-
-fn least_squared_distance(at: Point, others: [Point]) -> F64 {
-  var least = F64.infinity()
-  for other in others { least = min(least, (other - at).length_squared()) }
-  least
 }
 
 // The figure leaves the sky and the kit.

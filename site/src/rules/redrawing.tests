@@ -3,7 +3,8 @@ import ./catalog { catalog }
 import ./helpers { atlas_of, nearest_bright, rough_fit, with_own }
 import ./opening { opening_atlas }
 import ./plane { point, polar }
-import ./star { Hemisphere }
+import ./room { ink_of, least_squared_distance, obstacle_to }
+import ./star { Hemisphere, chart_radius }
 import ./territory { landmarks_of }
 
 const hers = Figure.own(1)
@@ -118,6 +119,7 @@ test "a new stroke keeps the lock if it's well clear, and not if it meets the ri
       }
 
       expect is_kept(before, saved(before, with_quill(x, y))) == (outcome == "clear")
+      expect (obstacle_to(fit, before.fits) == :rim) == (outcome == "rim")
       _ = outcomes.add(outcome)
     }
   }
@@ -132,7 +134,8 @@ test "a shape that's drawn right round a neighbor isn't off it" {
   stars = [45.0, 135.0, 225.0, 315.0].map(angle => nearest_bright(sky, polar(330.0, angle)))
   drawing = Frozen.of(Drawing { ..raven, strokes: [ring], keys })
   fit = Fit { figure: hers, drawing, is_mirrored: false, stars }
-  expect has_room(fit, []) and not has_room(fit, [rough_fit(sky, :duck, point(-150.0, -150.0))])
+  expect has_room(fit, [])
+  expect obstacle_to(fit, [rough_fit(sky, :duck, point(-150.0, -150.0))]) == :neighbor(:duck)
 }
 
 test "a figure that's put away stays so when it's redrawn" {
