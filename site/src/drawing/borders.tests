@@ -5,7 +5,7 @@ import ../reading { encloses, nearly_encloses, runs_of }
 import ../rules/atlas { Atlas }
 import ../rules/catalog { catalog }
 import ../rules/footprint { Footprint }
-import ../rules/helpers { atlas_of, full_atlas, usual_recipe, with_own }
+import ../rules/helpers { atlas_of, bent_by_hand, full_atlas, usual_recipe, with_own }
 import ../rules/sky { Recipe }
 import ../rules/star { Hemisphere }
 import ../rules/territory { landmarks_of }
@@ -91,6 +91,16 @@ test "so do any doodles, of which most find a place" {
   }
 
   expect placed > 220
+}
+
+test "so do drawings whose stars she has chosen, however many she moves" {
+  set_time_limit(3m)
+  recipe = Recipe { ..usual_recipe, seed: "by hand {each(0..6)}" }
+  found = with_own(atlas_of(kit_figures[..each(4, 16)], recipe: recipe, limit: 30), [staff, raven])
+  atlas = bent_by_hand(found, 300)
+  expect atlas.fits.count(fit => found.fits.has(fit)) <= 2
+  expect_drawings_at_home(atlas)
+  for hemisphere in Hemisphere.all { expect_stars_at_home(atlas, hemisphere) }
 }
 
 fn expect_drawings_at_home(atlas: Atlas) {

@@ -3,7 +3,7 @@ import ../kit/drawing { Drawing }
 import ../kit/samples { raven, staff }
 import ../kit/figures { kit_figures }
 import ../rules/fit { Limit }
-import ../rules/helpers { atlas_of, full_atlas, usual_recipe, with_own }
+import ../rules/helpers { atlas_of, bent_by_hand, full_atlas, usual_recipe, with_own }
 import ../rules/opening { opening_atlas }
 import ../rules/sky { Density, Recipe }
 import ../rules/star { Hemisphere }
@@ -62,6 +62,13 @@ test "so do her own figures', with the longest Latin names" {
   atlas = with_own(atlas_of(kit_figures[..8], recipe: recipe, limit: 30), drawings)
   expect atlas.fits.size > 12
   expect_clear_names(atlas.fits, _ => "Crow")
+}
+
+test "so do those of figures whose stars she has chosen" {
+  set_time_limit(3m)
+  recipe = Recipe { ..usual_recipe, seed: "by hand {each(0..6)}" }
+  found = with_own(atlas_of(kit_figures[..12], recipe: recipe, limit: 30), [staff, raven])
+  expect_clear_names(bent_by_hand(found, 300).fits, _ => "The Tortoise")
 }
 
 fn expect_clear_names(all: [Fit], name_of: fn(Figure) -> Text) {

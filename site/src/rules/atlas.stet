@@ -166,7 +166,7 @@ pub fn Atlas.draw(edit self, id: Int, drawing: Frozen<Drawing>) {
   @folio.put(id, drawing)
 }
 
-// Whether a figure's new drawing could stand on its old stars.
+// Whether a figure could stand on these stars, if no other were in the way.
 pub fn Atlas.would_bear(self, fit: Fit) -> Bool {
   stands_in(fit, @sky) and fit.distortion() <= @limit * 10
 }
@@ -184,6 +184,19 @@ pub fn Atlas.redraw(edit self, at: Int, id: Int, drawing: Frozen<Drawing>, is_mi
   @folio.put(id, drawing)
   @fits[at].drawing = drawing
   @fits[at].is_mirrored = is_mirrored
+}
+
+// Moves one key point of the figure that's at this position in `fits`. The figure keeps that
+// position, since the names are set out in that order.
+pub fn Atlas.move_key(edit self, at: Int, from: Star, to: Star) {
+  proved require 0 <= at < @fits.size and not @locked.has(@fits[at].figure)
+  proved require every fit in @fits { not fit.stars.has(to) }
+  proved require @would_bear(@fits[at].with_star(from, to))
+  claim @fits.size == old @fits.size and @fits[at] == (old @fits[at]).with_star(from, to)
+  claim every i, fit in old @fits { i == at or @fits[i] == fit }
+  claim identical(self, Atlas { ..old self, fits: @fits })
+
+  @fits[at] = @fits[at].with_star(from, to)
 }
 
 // Takes a figure of hers out of the kit, once it has been put away.

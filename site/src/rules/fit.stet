@@ -30,6 +30,11 @@ pub fn Fit.hemisphere(self) -> Hemisphere { @stars[0].hemisphere() }
 
 pub fn Fit.points(self) -> List<Point> { @stars.map(star => star.point()) }
 
+// The same fit, with the key point that was on one star moved to another.
+pub fn Fit.with_star(self, from: Star, to: Star) -> Fit {
+  Fit { ..self, stars: @stars.map(star => if star == from { to } else { star }) }
+}
+
 pub fn Fit.distortion(self) -> Distortion {
   to_distortion(pose.misfit(key_points(@model(), @is_mirrored), @points()))
 }

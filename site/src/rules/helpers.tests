@@ -1,14 +1,18 @@
 // Skies and fits for the tests of the rules.
+import random
 import ../kit/drawing { Drawing }
 import ../kit/figures { Figure, kit_figures }
 import ../kit/model { Model }
 import ./atlas { Atlas }
 import ./band { Band }
+import ./catalog { catalog }
 import ./finding
 import ./fit { Fit, Limit, key_points }
+import ./index { designation }
 import ./plane { Point, distance }
 import ./sky { Recipe, Sky }
 import ./star { Star }
+import ./star_choice
 
 pub const usual_recipe = Recipe {
   seed: "first light",
@@ -49,6 +53,27 @@ pub fn with_own(take atlas: Atlas, drawings: [Drawing], variation: Int = 0) -> A
     expect atlas.folio.faults(i + 1, drawing) == []
     atlas.draw(i + 1, Frozen.of(drawing))
     finding.choose(edit atlas, :own(i + 1), variation)
+  }
+
+  atlas
+}
+
+// The star that the index gives this name.
+pub fn star_named(atlas: Atlas, name: Str) -> Star {
+  catalog(atlas).first_where(entry => designation(entry, atlas.folio) == name)?.star
+    else panic("the index has it")
+}
+
+// Tries to move key points at random, each to one of the few bright stars that are nearest to it.
+pub fn bent_by_hand(take atlas: Atlas, tries: Int, seed: Int = 0) -> Atlas {
+  var rng = random.new(seed)
+  bright = atlas.sky.stars.filter(star => star.is_bright())
+  for _ in 0..tries {
+    keys = atlas.fits.flat_map(fit => fit.stars)
+    from = keys[rng.below(keys.size)]
+    near = bright.filter(star => star.hemisphere() == from.hemisphere())
+    to = near.sorted_by(star => distance(star.point(), from.point()))[1 + rng.below(6)]
+    _ = star_choice.choose(edit atlas, from, to)
   }
 
   atlas
