@@ -4,10 +4,13 @@ import ../kit/samples { doodle, key_at, raven, staff, stroke_through }
 import ../reading { encloses, nearly_encloses, runs_of }
 import ../rules/atlas { Atlas }
 import ../rules/catalog { catalog }
+import ../rules/finding
 import ../rules/footprint { Footprint }
 import ../rules/helpers { atlas_of, bent_by_hand, full_atlas, usual_recipe, with_own }
+import ../rules/opening { opening_atlas }
 import ../rules/sky { Recipe }
 import ../rules/star { Hemisphere }
+import ../rules/star_choice
 import ../rules/territory { landmarks_of }
 import ./engraving { engrave_fit }
 
@@ -101,6 +104,31 @@ test "so do drawings whose stars she has chosen, however many she moves" {
   expect atlas.fits.count(fit => found.fits.has(fit)) <= 2
   expect_drawings_at_home(atlas)
   for hemisphere in Hemisphere.all { expect_stars_at_home(atlas, hemisphere) }
+}
+
+test "a search sets no border through a drawing that she has bent, locked or not" {
+  set_time_limit(3m)
+  seed = each(0..16)
+  (density, count) = [(1400, 8), (600, 20)][seed % 2]
+  recipe = Recipe { ..usual_recipe, seed: "by hand {seed}", density }
+  found = with_own(atlas_of(kit_figures[..count], recipe: recipe, limit: 30), [staff, raven])
+  var bent = bent_by_hand(found, 300)
+  for fit in copy bent.fits[..bent.fits.size / 2] { bent.lock(fit.figure) }
+  for variation in 0..4 {
+    var atlas = copy bent
+    finding.search_again(edit atlas, atlas.folio.kit(), variation)
+    expect atlas.fits != bent.fits
+    expect_drawings_at_home(atlas)
+  }
+}
+
+test "nor through the opening atlas's Moth, once its wing bows far out" {
+  var atlas = opening_atlas()
+  moth = copy atlas.fit_of(:moth) else panic("there's a moth")
+  expect star_choice.choose(edit atlas, moth.stars[0], atlas.sky.stars[1303]) is none
+  atlas.lock(:moth)
+  finding.search_again(edit atlas, kit_figures, each(0..8))
+  expect_drawings_at_home(atlas)
 }
 
 fn expect_drawings_at_home(atlas: Atlas) {

@@ -223,6 +223,7 @@ fn place_missing(edit atlas: Atlas, figures: [Figure], former: [Fit], variation:
   // with the fewest key points go last, since they're the easiest to find in a small gap.
   rng.shuffle(edit missing)
   missing.sort_by(figure => -atlas.folio.model_of(figure).key_count())
+  older = atlas.fits + former
   for figure in missing {
     request = Request {
       figure,
@@ -230,6 +231,7 @@ fn place_missing(edit atlas: Atlas, figures: [Figure], former: [Fit], variation:
       limit: atlas.limit,
       company: atlas.chosen.size,
       former: former.first_where(fit => fit.figure == figure),
+      older: copy older,
     }
 
     if search.find(atlas.sky, atlas.fits, request, edit rng) is some(fit) { atlas.place(fit) }

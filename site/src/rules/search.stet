@@ -7,11 +7,11 @@ import random
 import ../kit/drawing { Drawing }
 import ../kit/figures { Figure }
 import ../kit/model { Model }
-import ../kit/trace { traced_points }
 import ./fit { Fit, Limit, key_points, to_distortion }
 import ./footprint { Footprint, footprint_of, footprint_within, outline_of, silhouette }
 import ./plane { Point, distance, point }
 import ./pose { Pose, misfit }
+import ./room { ink_of }
 import ./sky { Sky }
 import ./star { Hemisphere, chart_radius }
 import ./star_grid { Spot, StarGrid }
@@ -45,13 +45,15 @@ const attempts = [
 ]
 
 // `company` is the number of figures that will share the sky. If the figure has just left a
-// `former` place, it goes back there only when nothing else turns up.
+// `former` place, it goes back there only when nothing else turns up. Only a fit that's `older`
+// than this search can have stars that she chose.
 pub data Request {
   figure: Figure,
   drawing: Frozen<Drawing>? = none,
   limit: Limit,
   company: Int,
   former: Fit? = none,
+  older: List<Fit> = [],
 }
 
 fn Request.model(self) -> Model { Model { figure: @figure, drawing: @drawing } }
@@ -67,13 +69,15 @@ pub fn find(sky: Sky, placed: [Fit], request: Request, edit rng: random.Rng) -> 
   rooms.sort_by(room => room.taken.size)
   outline = outline_of(request.model())
   scale = ideal_scale(silhouette(request.model()), request.company)
+  older = placed.filter(fit => request.older.has(fit))
   for attempt in attempts {
     for room in rooms {
       for candidate in candidates(room, request, scale, attempt, edit rng) {
         if is_near_former(candidate.fit, request) { continue }
         if room.has_space_for(candidate.fit, outline)
             and leaves_room_for_name(candidate.fit, outline)
-            and stays_at_home(candidate.fit) {
+            and stays_at_home(candidate.fit)
+            and older.all(other => spares(candidate.fit, other)) {
           return candidate.fit
         }
       }
@@ -81,7 +85,9 @@ pub fn find(sky: Sky, placed: [Fit], request: Request, edit rng: random.Rng) -> 
   }
 
   former = try request.former
-  if room_in(former.hemisphere(), sky, placed).has_space_for(former, outline) {
+  if room_in(former.hemisphere(), sky, placed).has_space_for(former, outline)
+      and older.all(other => spares(former, other))
+      and placed.all(other => spares(other, former)) {
     former
   } else {
     none
@@ -115,9 +121,20 @@ fn leaves_room_for_name(fit: Fit, outline: [Point]) -> Bool {
 // still in its own territory, however close to it a neighbor's landmarks may be set.
 fn stays_at_home(fit: Fit) -> Bool {
   (footprint, landmarks) = (footprint_of(fit), landmark_points(fit))
-  fit.bend(traced_points(fit.model().sketch())).all(at => {
+  ink_of(fit).all(at => {
     to_neighbor = gap - footprint.distance_to(at)
     at.length() < chart_radius and landmarks.any(landmark => distance(landmark, at) < to_neighbor)
+  })
+}
+
+// A figure whose stars she chose may bow out too far to stay at home beside just any neighbor. This
+// asks that it does beside this one. Her own drawings don't bow, as their landmarks follow the ink.
+fn spares(neighbor: Fit, fit: Fit) -> Bool {
+  if fit.drawing is not none or fit.hemisphere() != neighbor.hemisphere() { return true }
+  (footprint, landmarks) = (footprint_of(neighbor), landmark_points(fit))
+  ink_of(fit).all(at => {
+    to_neighbor = footprint.distance_to(at)
+    landmarks.any(landmark => distance(landmark, at) < to_neighbor)
   })
 }
 
