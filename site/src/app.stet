@@ -4,6 +4,7 @@ import widgets/dialog
 import widgets/shortcuts
 import widgets/toasts
 import widgets/tooltips
+import ./marking
 import ./panels/board { Board }
 import ./panels/easel { Easel }
 import ./panels/kit { Kit }
@@ -41,6 +42,10 @@ claim never uses Atlas.draw except [workshop.save_drawing]
 claim never uses Atlas.redraw except [workshop.save_drawing]
 claim never uses Atlas.erase except [workshop.ask_to_delete]
 claim never uses workshop.go_to except [workshop.change_to, workshop.undo, workshop.redo]
+
+// A key point leaves the rest of its figure only when she chooses a star for it.
+claim never uses Atlas.move_key except [workshop.choose_star]
+claim never uses workshop.choose_star except [marking.try_star]
 
 // A change has to be proposed, unless it's a search or the press of a padlock.
 claim never uses workshop.change_to except [

@@ -1,5 +1,6 @@
 // What the storyteller is looking at. None of this is saved, printed or undone.
 import ./kit/figures { Figure }
+import ./marking
 import ./rules/star { Star }
 import ./workshop
 
@@ -18,10 +19,10 @@ pub live star = workshop.entries.first_where(entry => @subject == :star(entry.st
 pub fn is_on(figure: Figure) -> Bool { @subject == :figure(figure) }
 
 pub fn toggle(figure: Figure) {
-  @subject = if is_on(figure) { :nothing } else { :figure(figure) }
+  turn_to(if is_on(figure) { :nothing } else { :figure(figure) })
 }
 
-pub fn clear() { @subject = :nothing }
+pub fn clear() { turn_to(:nothing) }
 
 pub fn visit_figure(figure: Figure) { visit(:figure(figure)) }
 
@@ -30,6 +31,11 @@ pub fn visit_star(id: Int) {
 }
 
 fn visit(subject: Subject) {
-  @subject = subject
+  turn_to(subject)
   @visits += 1
+}
+
+fn turn_to(subject: Subject) {
+  if subject != @subject { marking.stop() }
+  @subject = subject
 }

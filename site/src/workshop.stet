@@ -3,6 +3,7 @@ import storage
 import extra/undo { History }
 import ./kit/drawing { Drawing }
 import ./kit/figures { Figure }
+import ./marking
 import ./rules/atlas { Atlas }
 import ./rules/band { Band }
 import ./rules/catalog { catalog }
@@ -14,6 +15,8 @@ import ./rules/proposal { Proposal, moves_no_lock }
 import ./rules/record { Record, are_alike, is_record_of, record_of }
 import ./rules/redrawing
 import ./rules/sky { Recipe, Sky }
+import ./rules/star { Star }
+import ./rules/star_choice { Refusal }
 import ./rules/tale { Tale }
 import ./telling
 
@@ -98,6 +101,28 @@ pub fn toggle_chosen(figure: Figure) {
   }
 
   propose(next)
+}
+
+// Moves the key point that's on one star to another, or else says why it can't.
+pub fn choose_star(from: Star, to: Star) -> Refusal? {
+  claim every fit in old @atlas.fits {
+    if fit.stars.has(from) {
+      (result is none) == star_choice.may_move(old @atlas, fit, from, to)
+    }
+  }
+
+  claim if result is none {
+    change_to called
+  } else {
+    save never called and identical(@atlas, old @atlas) and identical(@history, old @history)
+  }
+
+  claim before change_to(next) { star_choice.moves_only(from, to, old @atlas, next) }
+
+  var next = copy @atlas
+  refusal = star_choice.choose(edit next, from, to)
+  if refusal is none { propose(next) }
+  refusal
 }
 
 // Returns false, and changes nothing, for a drawing that has faults.
@@ -234,9 +259,8 @@ fn change_to(take next: Atlas, may_unlock: [Figure] = []) {
   go_to(Step { atlas: next, tale: Tale {} })
 }
 
-// A question that's still waiting was about the atlas as it used to be.
 fn save() {
-  @proposal = none
+  drop_questions()
   @saved.set(record_of(@atlas))
 }
 
@@ -245,8 +269,14 @@ fn saved_atlas() -> Atlas { @saved.value?.restore() else opening_atlas() }
 // The history is dropped, or Undo would erase the other tab's work.
 fn follow_other_tab() {
   @atlas = saved_atlas()
-  @proposal = none
+  drop_questions()
   @history.clear()
+}
+
+// Whatever the page is still waiting for was about the atlas as it used to be.
+fn drop_questions() {
+  @proposal = none
+  marking.stop()
 }
 
 fn fresh_variation() -> Int { Random.below(1_000_000_000) }

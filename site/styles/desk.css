@@ -54,3 +54,14 @@
   box-shadow: 0 0.5rem 1.5rem #0008;
   translate: -50%;
 }
+
+/* A taller card would hide stars, so the hint goes under the portrait, and while the page waits for
+   a star, the prompt takes the legend's place. */
+.inspector .star-hint { grid-area: 4 / 1; align-self: center; color: var(--muted-foreground); font-size: 0.72rem; line-height: 1.25 }
+.inspector .likeness { grid-row: 1 / 4; min-height: 5.5rem }
+.inspector :is(.star-prompt, textarea) { grid-area: 3 / 2 }
+.inspector footer { grid-area: 4 / 2 }
+.star-prompt { display: grid; grid-template-columns: minmax(0, 1fr) auto; align-content: start; align-items: center; gap: 0 0.5rem; overflow-wrap: anywhere }
+.star-prompt .request { color: var(--brass); font: 600 1rem / 1.15 var(--serif) }
+.star-prompt .refusal { grid-column: 1 / -1; color: #ffd479; font-size: 0.8rem; line-height: 1.3 }
+.star-prompt:has(.request) + textarea { display: none }

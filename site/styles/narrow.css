@@ -60,4 +60,7 @@
   .constellation { grid-template-columns: 5.5rem minmax(0, 1fr) }
   .constellation .likeness { grid-row: 1 / 3; min-height: 5.5rem }
   .constellation :is(textarea, footer) { grid-column: 1 / -1 }
+  .inspector .likeness { grid-row: 1 / 3 }
+  .inspector :is(.star-prompt, textarea) { grid-column: 1 / -1 }
+  .inspector .star-hint { grid-area: 5 / 1 / auto / -1 }
 }

@@ -61,6 +61,8 @@
 .numbers.faint text { font-size: 8px }
 .pointer circle { fill: none; stroke: var(--red); stroke-width: 4 }
 .pointer text { fill: var(--red); font-size: 30px; font-weight: 600; stroke: var(--night); stroke-width: 9; paint-order: stroke }
+.plate.waiting, .plate.waiting .territory { cursor: crosshair }
+.mark { fill: var(--night); fill-opacity: 0.7; stroke: var(--red); stroke-width: 4 }
 #spotlit { scroll-margin: 100dvh 0 2rem }
 
 /* The chart jumps to a padlock that has the focus, so that the page can scroll to where it ends up. */
@@ -71,7 +73,7 @@
 .easel { scroll-margin-top: 5rem }
 
 @media screen {
-  .territory:hover .wash { fill-opacity: 0.16 }
+  .plate:not(.waiting) .territory:not(.spotlit):hover .wash { fill-opacity: 0.16 }
   .territory.spotlit .wash { fill-opacity: 0.22; stroke: var(--red); stroke-width: 9; stroke-opacity: 0.85 }
 }
 

@@ -1,11 +1,12 @@
 // One half of the sky, drawn round its pole.
 import ../drawing/glyphs { glyphs_of }
 import ../drawing/milky_band { draw_band }
+import ../marking
 import ../rules/star { Hemisphere }
 import ../spotlight
 import ../workshop
 import ./figure { PlacedFigure }
-import ./lettering { Names, Numbers, Pointer }
+import ./lettering { Mark, Names, Numbers, Pointer }
 import ./rim { Graticule, Rim, rim_radius }
 import ./territories { Territories }
 
@@ -22,6 +23,10 @@ pub view HemisphereChart(hemisphere: Hemisphere) {
       <PlacedFigure fit={fit}/>
     }
     <Rim hemisphere={hemisphere}/>
+    // The mark lies under the stars, since the one that she wants may be right beside it.
+    if marking.wait is some(wait) and wait.marked.hemisphere() == hemisphere {
+      <Mark star={wait.marked}/>
+    }
     <Stars hemisphere={hemisphere}/>
     <Numbers hemisphere={hemisphere}/>
     <Names hemisphere={hemisphere}/>

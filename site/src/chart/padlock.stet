@@ -1,5 +1,6 @@
 // The button beside a figure's name that locks it in place.
 import ../kit/figures { Figure }
+import ../marking
 import ../rules/plane { Point }
 import ../workshop
 
@@ -17,7 +18,7 @@ pub view Padlock(figure: Figure, name: Str, at: Point, room: F64) {
     aria-label="Lock {name}"
     aria-pressed={is_locked}
     data-tip={if is_locked { "Unlock" } else { "Lock in place" }}
-    on.click={workshop.toggle_lock(figure)}
+    on.click={if not marking.takes(event, is_on_button: true) { workshop.toggle_lock(figure) }}
     on.keydown.enter={workshop.toggle_lock(figure)}
     on.keydown.space.prevent={workshop.toggle_lock(figure)}
   >

@@ -1,6 +1,7 @@
 // The whole engraved sheet. The style sheet lays it out, with the hemispheres side by side, or on a
 // narrow screen one above the other. So it has a backdrop and a frame for each of those shapes.
 import ../kit/ornaments
+import ../marking
 import ../rules/star { chart_radius }
 import ./hemisphere { HemisphereChart }
 import ./ornament { Backdrop, Cartouche, Frame, MagnitudeKey, Ornament }
@@ -8,13 +9,14 @@ import ./ornament { Backdrop, Cartouche, Frame, MagnitudeKey, Ornament }
 pub view Plate() {
   <svg
     class="plate"
+    class.waiting={marking.wait is not none}
     viewBox="0 0 2140 1340"
     preserveAspectRatio="xMinYMin meet"
     role="group"
     aria-label="The two hemispheres"
   >
     <clipPath id="inside-rim"><circle r={chart_radius}/></clipPath>
-    <g class="sheet">
+    <g class="sheet" role="presentation" on.click={marking.takes(event)}>
       <Backdrop class="when-wide" width={2140} height={1340}/>
       <Backdrop class="when-tall" width={1130} height={2760}/>
       <Heavens/>

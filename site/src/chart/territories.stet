@@ -1,5 +1,6 @@
 // The territories of one hemisphere, each with a wash of its figure's color along its border.
 import ../drawing/borders { regions }
+import ../marking
 import ../rules/star { Hemisphere }
 import ../rules/territory { landmarks_of }
 import ../spotlight
@@ -15,7 +16,7 @@ pub view Territories(hemisphere: Hemisphere) {
       role="presentation"
       class.spotlit={spotlight.is_on(region.figure)}
       data-figure={region.figure.slug()}
-      on.click={spotlight.toggle(region.figure)}
+      on.click={if not marking.takes(event) { spotlight.toggle(region.figure) }}
       style.color={workshop.folio.model_of(region.figure).boldest_tint().color}
     >
       <clipPath id="territory-{number}"><path d={region.outline}/></clipPath>

@@ -11,6 +11,7 @@ import ../telling
 import ../typing
 import ../wording { percent }
 import ../workshop
+import ./star_prompt { StarPrompt }
 
 pub view Constellations() {
   if workshop.chosen.is_empty() {
@@ -34,7 +35,7 @@ pub view Constellations() {
 }
 
 // The children go in the card's top corner.
-pub view Constellation(figure: Figure, children: view()) {
+pub view Constellation(figure: Figure, children: view(), is_picked: Bool = false) {
   live fit = workshop.atlas.fit_of(figure)
   live model = workshop.folio.model_of(figure)
 
@@ -57,6 +58,7 @@ pub view Constellation(figure: Figure, children: view()) {
     />
     if @fit is some(fit) {
       <Facts fit={fit}/>
+      if is_picked { <StarPrompt fit={fit}/> }
     } else {
       <p class="facts">
         "Not in the sky. No free stars were found that fit it within {workshop.atlas.limit}%."

@@ -51,7 +51,7 @@ pub view Easel() {
     </Zoomable>
     if spotlight.fit is some(fit) {
       <aside class="inspector" aria-label="Picked figure">
-        <Constellation key={fit.figure} figure={fit.figure}>
+        <Constellation key={fit.figure} figure={fit.figure} is_picked={true}>
           <button class="icon small" aria-label="Close" on.click={spotlight.clear()}>
             <Icon name={icons.x}/>
           </button>

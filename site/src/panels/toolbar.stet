@@ -1,6 +1,7 @@
 // The buttons along the top of the page, and the page's keys.
 import icons { Icon }
 import widgets/shortcuts { Command }
+import ../marking
 import ../sharing
 import ../spotlight
 import ../workshop
@@ -10,14 +11,18 @@ pub type Tool = undo | redo | look_away
 pub const commands: List<Command<Tool>> = [
   Command { id: Tool.undo, label: "Undo", keys: "mod+z" },
   Command { id: Tool.redo, label: "Redo", keys: "mod+shift+z" },
-  Command { id: Tool.look_away, label: "Close the picked figure", keys: "escape" },
+  Command {
+    id: Tool.look_away,
+    label: "Stop choosing a star, or close the picked figure",
+    keys: "escape",
+  },
 ]
 
 pub fn run(tool: Tool) {
   match tool {
     :undo => workshop.undo()
     :redo => workshop.redo()
-    :look_away => spotlight.clear()
+    :look_away => if marking.wait is none { spotlight.clear() } else { marking.stop() }
   }
 }
 

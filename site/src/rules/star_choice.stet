@@ -1,5 +1,4 @@
 // Moving one key point of a figure to a star that she has chosen.
-import ../kit/figures { Figure }
 import ./atlas { Atlas, stands_in }
 import ./fit { Distortion, Fit }
 import ./room { Obstacle, has_room, obstacle_to }

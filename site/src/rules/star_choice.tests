@@ -1,4 +1,5 @@
 import ../kit/drawing { Drawing }
+import ../kit/figures { Figure }
 import ../kit/samples { raven, staff }
 import ../reading { distortion_of }
 import ./catalog { catalog }
