@@ -45,7 +45,7 @@ claim never uses workshop.go_to except [workshop.change_to, workshop.undo, works
 
 // A key point leaves the rest of its figure only when she chooses a star for it.
 claim never uses Atlas.move_key except [workshop.choose_star]
-claim never uses workshop.choose_star except [marking.try_star]
+claim never uses workshop.choose_star except [marking.settle]
 
 // A change has to be proposed, unless it's a search or the press of a padlock.
 claim never uses workshop.change_to except [

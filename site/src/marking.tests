@@ -221,3 +221,55 @@ test "case 6: putting another figure away ends the wait" {
   click_stars(tab, ["6 Anatis"])
   expect stars_of(tab, :duck) == duck
 }
+
+test "a double click zooms, wherever it falls, and leaves the wait as it was" {
+  set_time_limit(2m)
+  tab = waiting_for_bill()
+  for name in ["6 Anatis", "15 Anatis", "24 Anatis"] {
+    zoom_in_on(tab, name)
+    expect prompt(tab) == [asks_for_bill] and tab.is_disabled("Undo")
+    tab.click("Show all")
+    wait(1s)
+  }
+
+  tab.press("escape")
+  zoom_in_on(tab, "15 Anatis")
+  expect not is_waiting(tab) and tab.value(css(".inspector input")) == "The Duck"
+}
+
+test "a star is taken only once it's too late for the frame to hear a double click" {
+  var pair = gestures.Taps.new()
+  _ = pair.is_double(PointerEvent { time_stamp: 1000.0 })
+  expect not pair.is_double(PointerEvent { time_stamp: 1001.0 + F64(double_click_time.ms()) })
+}
+
+test "a click that's hard on the heels of a choice doesn't lose it" {
+  set_time_limit(2m)
+  tab = waiting_for_bill()
+  for name in ["6 Anatis", "24 Anatis"] {
+    at = place_of(tab, star(name))
+    tab.point_at(css(".easel"), at.x, at.y)
+    tab.pointer_down()
+    tab.pointer_up()
+  }
+
+  wait(1s)
+  expect is_on(tab, :duck, "6 Anatis") and prompt(tab) == ["Choose a star for the tip of the tail."]
+}
+
+test "she can pan while the page waits, and a drag that ends on a star doesn't choose it" {
+  set_time_limit(2m)
+  tab = waiting_for_bill()
+  zoom_in_on(tab, "15 Anatis")
+  from = place_of(tab, star("6 Anatis"))
+  tab.point_at(css(".easel"), from.x, from.y)
+  tab.pointer_down()
+  tab.point_at(css(".easel"), from.x + 30.0, from.y + 90.0)
+  wait(500ms)
+  tab.pointer_up()
+  wait(1s)
+  expect distance(place_of(tab, star("6 Anatis")), from) > 80.0
+  expect prompt(tab) == [asks_for_bill] and tab.is_disabled("Undo")
+  click_stars(tab, ["6 Anatis"])
+  expect is_on(tab, :duck, "6 Anatis")
+}

@@ -63,6 +63,7 @@
 .pointer text { fill: var(--red); font-size: 30px; font-weight: 600; stroke: var(--night); stroke-width: 9; paint-order: stroke }
 .plate.waiting, .plate.waiting .territory { cursor: crosshair }
 .mark { fill: var(--night); fill-opacity: 0.7; stroke: var(--red); stroke-width: 4 }
+.tried { fill: none; stroke: var(--red); stroke-width: 2.5; stroke-dasharray: 4 4 }
 #spotlit { scroll-margin: 100dvh 0 2rem }
 
 /* The chart jumps to a padlock that has the focus, so that the page can scroll to where it ends up. */

@@ -24,9 +24,7 @@ pub view HemisphereChart(hemisphere: Hemisphere) {
     }
     <Rim hemisphere={hemisphere}/>
     // The mark lies under the stars, since the one that she wants may be right beside it.
-    if marking.wait is some(wait) and wait.marked.hemisphere() == hemisphere {
-      <Mark star={wait.marked}/>
-    }
+    if marking.wait is some(wait) { <Mark wait={wait} hemisphere={hemisphere}/> }
     <Stars hemisphere={hemisphere}/>
     <Numbers hemisphere={hemisphere}/>
     <Names hemisphere={hemisphere}/>

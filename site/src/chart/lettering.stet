@@ -1,11 +1,12 @@
 // The figures' names and the stars' numbers.
 import ../drawing/glyphs { glyph_radius }
 import ../drawing/labels { Label, leading, place_labels, width_in_ems }
-import ../drawing/paths { spokes }
+import ../drawing/paths { coordinates, spokes }
+import ../marking { Wait }
 import ../rules/catalog { Entry }
 import ../rules/index { designation }
 import ../rules/plane { Point, distance, point, polar }
-import ../rules/star { Hemisphere, Star, chart_radius }
+import ../rules/star { Hemisphere, chart_radius }
 import ../spotlight
 import ../telling
 import ../workshop
@@ -97,14 +98,17 @@ view Number(entry: Entry, clearance: F64) {
   <text x={at.x.round_to(1)} y={at.y.round_to(1)}>"{entry.number}"</text>
 }
 
-// Marks the key star that she's choosing another for.
-pub view Mark(star: Star) {
-  at = star.point()
-
-  <g class="mark" transform="translate({at.x.round_to(1)} {at.y.round_to(1)})">
-    <circle r="18"/>
-    <path d={spokes(18.0, 32.0, 90)}/>
-  </g>
+// Marks the key star that she's choosing another for, and shows which one her last click meant.
+pub view Mark(wait: Wait, hemisphere: Hemisphere) {
+  if wait.marked.hemisphere() == hemisphere {
+    <g class="mark" transform="translate({coordinates(wait.marked.point())})">
+      <circle r="18"/>
+      <path d={spokes(18.0, 32.0, 90)}/>
+    </g>
+  }
+  if wait.tried is some(star) and star.hemisphere() == hemisphere {
+    <circle class="tried" r="14" transform="translate({coordinates(star.point())})"/>
+  }
 }
 
 // Rings the star that was asked for in the index.
