@@ -1,9 +1,12 @@
+import json
 import test_tabs { BrowserTab, css, open_blank_tab, open_tab, wait }
-import ./kit/figures { Figure, kit_figures }
+import ./kit/figures { Figure }
+import ./kit/samples { raven }
 import ./panels/hand { Hand }
 import ./reading { drawn_runs, kept_atlas, kept_drawings, link_from, open_with, stars_of }
-import ./rules/helpers { atlas_of, bent_by_hand, star_named, with_own }
+import ./rules/helpers { atlas_of, star_named, with_own }
 import ./rules/opening { opening_atlas }
+import ./rules/record { record_of }
 import ./rules/star { Hemisphere }
 
 with test_tabs
@@ -74,8 +77,8 @@ fn zoom_in_on(tab: BrowserTab, name: Str, hand: Hand = :mouse) {
 fn prompt(tab: BrowserTab) -> List<Text> { tab.texts(css(".star-prompt p")) }
 
 fn is_waiting(tab: BrowserTab) -> Bool {
-  expect tab.count(css(".mark")) == min(1, prompt(tab).size)
-  tab.count(css(".mark")) == 1
+  expect tab.count(css(".marked")) == min(1, prompt(tab).size)
+  tab.count(css(".marked")) == 1
 }
 
 fn facts(tab: BrowserTab, figure: Figure) -> List<Text> {
@@ -109,7 +112,7 @@ fn move_the_head(tab: BrowserTab) {
   click_stars(tab, ["26 Anguis"])
   expect prompt(tab) == ["Choose a star for the head."]
   at = star("26 Anguis").point()
-  expect tab.attribute(css(".south .mark"), "transform")
+  expect tab.attribute(css(".south .marked"), "transform")
     == "translate({at.x.round_to(1)} {at.y.round_to(1)})"
   click_stars(tab, ["1 Anguis"])
 }
@@ -272,4 +275,155 @@ test "she can pan while the page waits, and a drag that ends on a star doesn't c
   expect prompt(tab) == [asks_for_bill] and tab.is_disabled("Undo")
   click_stars(tab, ["6 Anatis"])
   expect is_on(tab, :duck, "6 Anatis")
+}
+
+test "each star that can't be taken is refused with its reason, and the page goes on waiting" {
+  set_time_limit(2m)
+  tab = open_wide()
+  tab.type("Name for The Egg", "Humpty")
+  pick(tab, "The Serpent")
+  click_stars(tab, ["26 Anguis"])
+  for (name, reason) in [
+    ("1 Ovi", "would take it too near Humpty."),
+    ("48 Vulpis", "would bend it 93.8%, and the limit is 18%."),
+    ("6 Anatis", "is in the other hemisphere."),
+    ("15 Anatis", "is already the tip of the bill of The Duck."),
+    ("9 Anguis", "is already the second coil of The Serpent."),
+  ] {
+    click_stars(tab, [name])
+    expect prompt(tab) == ["Choose a star for the head.", "{name} {reason}"]
+  }
+
+  pick(tab, "The Key")
+  click_stars(tab, ["3 Clavis", "7 Clavis"])
+  expect prompt(tab)[1] == "7 Clavis would take it over the rim." and tab.is_disabled("Undo")
+}
+
+test "the card says that she can choose, but a locked figure keeps its stars until it's unlocked" {
+  set_time_limit(2m)
+  tab = open_wide()
+  pick(tab, "The Duck")
+  expect tab.texts(css(".star-hint")) == ["Click or tap a ringed star to choose another."]
+  tab.click("Lock The Duck")
+  expect tab.texts(css(".star-hint")) == ["Unlock it to choose its stars."]
+  for name in ["15 Anatis", "6 Anatis"] {
+    click_stars(tab, [name])
+    expect prompt(tab) == [asks_for_bill, "The Duck is locked. Unlock it first."]
+  }
+
+  expect is_on(tab, :duck, "15 Anatis") and kept_atlas(tab).locked.has(:duck)
+  tab.click(css(".inspector .lock"))
+  click_stars(tab, ["15 Anatis", "6 Anatis"])
+  expect is_on(tab, :duck, "6 Anatis")
+}
+
+test "the wait ends for good when the card closes or the atlas changes, here or in another tab" {
+  set_time_limit(3m)
+  tab = waiting_for_bill()
+  other = open_tab("/")
+  for step in ["Close", "Show The Fox on the chart", "Lock The Egg", "Undo", "Redo", "Harp"] {
+    (if step == "Harp" { other } else { tab }).click(step)
+    wait(1s)
+    expect not is_waiting(tab)
+    pick(tab, "The Duck")
+    expect not is_waiting(tab)
+    click_stars(tab, ["15 Anatis"])
+    expect is_waiting(tab)
+  }
+
+  tab.type("Title", "Duck Soup")
+  expect is_waiting(tab)
+  tab.press("escape")
+  expect not is_waiting(tab) and tab.is_visible(css(".inspector"))
+}
+
+test "a star that's about to be taken is dropped if another tab changes the atlas first" {
+  set_time_limit(2m)
+  tab = waiting_for_bill()
+  at = place_of(tab, star("6 Anatis"))
+  tab.point_at(css(".easel"), at.x, at.y)
+  tab.pointer_down()
+  tab.pointer_up()
+  tab.store(:local, "atlas", json.encode(record_of(atlas_of([:duck]))))
+  wait(1s)
+  expect not is_waiting(tab) and kept_atlas(tab) == atlas_of([:duck])
+}
+
+test "neither the mark nor the prompt is printed" {
+  set_time_limit(2m)
+  tab = waiting_for_bill()
+  click_stars(tab, ["1 Anguis"])
+  parts = [".marked", ".tried", ".request", ".refusal"]
+  expect parts.all(part => tab.is_visible(css(part)))
+  tab.set_printing(true)
+  expect not parts.any(part => tab.is_visible(css(part)))
+}
+
+test "other clicks pick a figure, or close its card, as they did" {
+  set_time_limit(2m)
+  tab = open_wide()
+  for (name, picked) in [
+    ("15 Anatis", "duck"),
+    ("26 Anguis", "serpent"),
+    ("1 Anguis", ""),
+    ("6 Anatis", "duck"),
+  ] {
+    click_stars(tab, [name])
+    expect not is_waiting(tab) and tab.count(css(".inspector")) == min(1, picked.size)
+    expect picked.is_empty() or tab.attribute(css(".spotlit"), "data-figure") == picked
+  }
+}
+
+test "a click reaches a star from 20 pixels away, at any zoom, and from off the sky" {
+  set_time_limit(2m)
+  tab = waiting_for_bill()
+  bright = opening_atlas().sky.stars.filter(it => it.is_bright() and 1500 < it.longitude < 2100)
+  edgemost = bright.min_by(it => if it.latitude < 0 { 900 } else { it.latitude })
+    else panic("there are stars")
+  for is_zoomed in [false, true] {
+    if is_zoomed {
+      at = place_of(tab, edgemost)
+      tab.point_at(css(".easel"), at.x, at.y)
+      tab.double_click(css(".easel"))
+      wait(1s)
+    }
+
+    for (pixels, is_reached) in [(18.0, true), (22.0, false)] {
+      press_at(tab, place_of(tab, edgemost) + edgemost.point() * pixels / edgemost.point().length())
+      expect (prompt(tab)[1] != "There’s no bright star near that spot.") == is_reached
+    }
+  }
+}
+
+test "on a phone, a star that's in a padlock's reach can be had, and so can the padlock" {
+  set_time_limit(2m)
+  tab = open_tab("/")
+  tab.resize(390, 844)
+  click_stars(tab, ["15 Noctuae"], hand: :finger)
+  expect tab.attribute("Lock The Owl", "aria-pressed") == "true"
+  tab.click("Undo")
+  click_stars(tab, ["12 Noctuae", "15 Noctuae"], hand: :finger)
+  expect is_waiting(tab)
+  tab.tap("Lock The Owl")
+  expect tab.attribute("Lock The Owl", "aria-pressed") == "true" and not is_waiting(tab)
+}
+
+test "a point of her own figure moves too, and its drawing on the board is as it was" {
+  set_time_limit(2m)
+  atlas = with_own(atlas_of([]), [raven])
+  from = atlas.fits[0].stars[4]
+  to = atlas.sky.stars.first_where(it => {
+    var trial = copy atlas
+    star_choice.choose(edit trial, from, it) is none
+  }) else panic("some star will do")
+
+  tab = open_with(atlas)
+  tab.resize(1440, 900)
+  pick(tab, "The Raven")
+  press_at(tab, place_of(tab, from))
+  expect prompt(tab) == ["Choose a star for point 5."]
+  press_at(tab, place_of(tab, to))
+  tab.reload()
+  expect kept_atlas(tab).fits[0].stars == atlas.fits[0].stars[..4] + [to]
+  expect distance(stars_of(tab, :own(1))[4], to.point()) < 0.1 and kept_drawings(tab) == [raven]
 }

@@ -62,7 +62,7 @@
 .pointer circle { fill: none; stroke: var(--red); stroke-width: 4 }
 .pointer text { fill: var(--red); font-size: 30px; font-weight: 600; stroke: var(--night); stroke-width: 9; paint-order: stroke }
 .plate.waiting, .plate.waiting .territory { cursor: crosshair }
-.mark { fill: var(--night); fill-opacity: 0.7; stroke: var(--red); stroke-width: 4 }
+.marked { fill: var(--night); fill-opacity: 0.7; stroke: var(--red); stroke-width: 4 }
 .tried { fill: none; stroke: var(--red); stroke-width: 2.5; stroke-dasharray: 4 4 }
 #spotlit { scroll-margin: 100dvh 0 2rem }
 

@@ -8,7 +8,7 @@
   .desk { display: block; min-height: 0; background: none }
   .desk > main { padding: 0 }
   .masthead, .instruments, .leaves, .inspector, .toasts, .floating-panel, .easel button { display: none }
-  .padlock, .pointer, .mark, .tried, .numbers.faint { visibility: hidden }
+  .padlock, .pointer, .marked, .tried, .numbers.faint { visibility: hidden }
   .label .latin { translate: none }
 
   /* On long paper, it's the sheet's height that limits the plate. */

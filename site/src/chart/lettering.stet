@@ -101,7 +101,7 @@ view Number(entry: Entry, clearance: F64) {
 // Marks the key star that she's choosing another for, and shows which one her last click meant.
 pub view Mark(wait: Wait, hemisphere: Hemisphere) {
   if wait.marked.hemisphere() == hemisphere {
-    <g class="mark" transform="translate({coordinates(wait.marked.point())})">
+    <g class="marked" transform="translate({coordinates(wait.marked.point())})">
       <circle r="18"/>
       <path d={spokes(18.0, 32.0, 90)}/>
     </g>
