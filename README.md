@@ -58,7 +58,8 @@ one step of Undo. The figure faces as it did. One of your own keeps its drawing 
   locked, or the star is in the other hemisphere or already bears a key point, or the figure would
   be bent past the limit, cross the rim or not be "off the others", as that's meant below.
 - **You can pan and zoom** while it waits. A double click only zooms, so a star is taken about a
-  third of a second after it's clicked.
+  third of a second after it's clicked. During the wait the card puts its legend aside, and the chart
+  leaves out the numbers of stars that are too faint to choose.
 - **The wait ends** on Escape, Cancel or a second click on the marked star, which leave the figure
   picked. It also ends when the card closes or shows another figure, and at any change to the atlas,
   even another tab's. Writing its words doesn't end it. It's never saved, printed or undone.

@@ -4,6 +4,7 @@ import ./kit/figures { Figure }
 import ./kit/samples { raven }
 import ./panels/hand { Hand }
 import ./reading { drawn_runs, kept_atlas, kept_drawings, link_from, open_with, stars_of }
+import ./rules/catalog { catalog }
 import ./rules/helpers { atlas_of, star_named, with_own }
 import ./rules/opening { opening_atlas }
 import ./rules/record { record_of }
@@ -347,6 +348,16 @@ test "a star that's about to be taken is dropped if another tab changes the atla
   tab.store(:local, "atlas", json.encode(record_of(atlas_of([:duck]))))
   wait(1s)
   expect not is_waiting(tab) and kept_atlas(tab) == atlas_of([:duck])
+}
+
+test "while the page waits, the picked territory numbers just the stars that are bright enough" {
+  set_time_limit(2m)
+  tab = waiting_for_bill()
+  ducks = catalog(opening_atlas()).filter(entry => entry.territory == :figure(:duck))
+  expect tab.texts(css(".numbers.faint text")).last()
+    == "{ducks.count(entry => entry.star.magnitude < 450)}"
+  tab.press("escape")
+  expect tab.texts(css(".numbers.faint text")).last() == "118"
 }
 
 test "neither the mark nor the prompt is printed" {

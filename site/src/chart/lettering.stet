@@ -67,12 +67,13 @@ view Name(label: Label, room: F64) {
 }
 
 // Numbering every star would bury the drawings, so the faint ones go without unless their territory
-// has been picked.
+// has been picked. While she's choosing a star, those too faint to choose would bury the mark.
 pub view Numbers(hemisphere: Hemisphere) {
   live key_stars = Set.of(workshop.fits.flat_map(fit => fit.stars))
   live entries = workshop.entries.filter(entry => entry.star.hemisphere() == hemisphere)
   live bright = @entries.filter(entry => is_always_numbered(entry))
   live picked = @entries.filter(entry => is_picked(entry) and not is_always_numbered(entry))
+  live shown = @picked.filter(entry => marking.wait is none or entry.star.is_bright())
 
   fn is_always_numbered(entry: Entry) -> Bool {
     entry.star.class() <= 3 or @key_stars.has(entry.star)
@@ -84,7 +85,7 @@ pub view Numbers(hemisphere: Hemisphere) {
     }
   </g>
   <g class="numbers faint">
-    for entry in @picked key entry.star.id { <Number entry={entry} clearance={3.0}/> }
+    for entry in @shown key entry.star.id { <Number entry={entry} clearance={3.0}/> }
   </g>
 }
 
