@@ -1,4 +1,4 @@
-// Serves the built site, and has Chromium print it to a PDF.
+// Serves the built site, and has Chromium open it, use it and print it to a PDF.
 import { spawn } from "node:child_process";
 import { once } from "node:events";
 import { mkdtemp, readFile, rm } from "node:fs/promises";
@@ -12,6 +12,7 @@ const contentTypes = { ".html": "text/html", ".css": "text/css", ".js": "text/ja
 async function serve(site) {
   const server = createServer(async (request, response) => {
     const { pathname } = new URL(request.url, "http://site");
+    if (pathname === "/stall") return server.emit("stall", response);
     const file = join(site, pathname === "/" ? "index.html" : pathname);
     const body = await readFile(file).catch(() => null);
     response.writeHead(body ? 200 : 404, { "content-type": contentTypes[extname(file)] ?? "" });
@@ -48,13 +49,15 @@ function launch(profile) {
   return { send, closed: once(chromium, "close") };
 }
 
-// Opens an address as a first visit would, and waits until the page has drawn this text.
-async function visit(send, url, text) {
-  const context = await send("Target.createBrowserContext");
+// Opens an address, and waits until the page has drawn this text. It's a first visit, unless it
+// shares another tab's `context`.
+async function visit(send, server, url, text, context) {
+  context ??= await send("Target.createBrowserContext");
   const { targetId } = await send("Target.createTarget", { url, ...context });
   const { sessionId } = await send("Target.attachToTarget", { targetId, flatten: true });
+  const command = (method, params) => send(method, params, sessionId);
   const evaluate = async (expression) =>
-    (await send("Runtime.evaluate", { expression, returnByValue: true }, sessionId)).result.value;
+    (await command("Runtime.evaluate", { expression, returnByValue: true, awaitPromise: true })).result.value;
   const texts = (selector) =>
     evaluate(`[...document.querySelectorAll("${selector}")].map(it => it.textContent)`);
 
@@ -66,10 +69,25 @@ async function visit(send, url, text) {
   // A paper's sides are in inches.
   async function print([paperWidth, paperHeight]) {
     const settings = { paperWidth, paperHeight, landscape: true };
-    return Buffer.from((await send("Page.printToPDF", settings, sessionId)).data, "base64");
+    return Buffer.from((await command("Page.printToPDF", settings)).data, "base64");
   }
 
-  return { evaluate, texts, print };
+  // Runs a script as if it were so slow that the page could hear nothing until `meanwhile` was done.
+  async function stall(script, meanwhile) {
+    const stalled = once(server, "stall");
+    const ran = evaluate(`{
+      const request = new XMLHttpRequest();
+      request.open("GET", "/stall", false);
+      request.send();
+      ${script};
+    }`);
+    const [response] = await stalled;
+    await meanwhile().finally(() => response.end());
+    await ran;
+  }
+
+  const openAnother = () => visit(send, server, url.split("#")[0], text, context);
+  return { command, evaluate, texts, print, stall, openAnother };
 }
 
 export async function withBrowser(site, use) {
@@ -77,7 +95,7 @@ export async function withBrowser(site, use) {
   const profile = await mkdtemp(join(tmpdir(), "atlas-"));
   const { send, closed } = launch(profile);
   try {
-    await use((path, text) => visit(send, `http://127.0.0.1:${server.address().port}${path}`, text));
+    await use((path, text) => visit(send, server, `http://127.0.0.1:${server.address().port}${path}`, text));
   } finally {
     await send("Browser.close");
     await closed;

@@ -33,6 +33,21 @@ pub const staff = Drawing {
   keys: [key_at(50, 5), key_at(50, 95), key_at(50, 35), key_at(50, 65)],
 }
 
+// A square whose middle is blacked in by zigzag lines.
+pub fn well(lines: Int = 48) -> Drawing {
+  corners: List<(Int, Int)> = [(5, 5), (95, 5), (95, 95), (5, 95)]
+  shading = List.filled_by(lines, line => PenStroke {
+    marks: List.filled_by(200, i => (350 + 300 * (i % 2), 350 + (14 * i + 5) / 10 + line % 20)),
+  })
+
+  Drawing {
+    name: "The Well",
+    latin: "Puteus",
+    strokes: [stroke_through(corners, tint: :indigo)] + shading,
+    keys: corners.map(((x, y)) => key_at(x, y)),
+  }
+}
+
 // The same drawing at a third of its size, in the board's top left corner.
 pub fn shrunk(drawing: Drawing) -> Drawing {
   Drawing {

@@ -1,0 +1,36 @@
+// Two real tabs, of which the first is busy. A page test's tabs take turns, so they can't show this.
+import assert from "node:assert/strict";
+import { withBrowser } from "../paper/printer.mjs";
+import { click, draw, open, opening, raven, reload, saveBoard, tile, until, well } from "./page.mjs";
+
+const isSaved = (page, words) =>
+  page.evaluate(`Object.values(localStorage).some(text => text.includes('${words}'))`);
+
+const hasSaidSo = async (page) => (await page.texts(".toasts")).join().includes("wasn’t made");
+
+async function sightOf(page) {
+  return {
+    own: await page.texts(".own-tile .tile[aria-pressed=true]"),
+    locked: await page.texts(".tile:has(.locked)"),
+  };
+}
+
+await withBrowser(process.env.SITE, async (visit) => {
+  const first = await open(visit, opening, [well()]);
+  await until("the link was saved", () => isSaved(first, "Puteus"));
+  const second = await first.openAnother();
+  await draw(second, raven);
+  await first.stall(click(tile("own-0")), async () => {
+    await saveBoard(second);
+    await second.evaluate(click(".label[data-figure=duck] .padlock"));
+    await until("the lock was saved", () => isSaved(second, `"is_locked":true`));
+  });
+
+  await until("the first tab was at rest", async () => (await hasSaidSo(first)) || !(await isSaved(first, "Corvus")));
+  assert.ok(await isSaved(first, "Corvus"), "the Raven was erased");
+  for (const page of [first, second]) {
+    assert.deepEqual(await sightOf(page), { own: ["Raven"], locked: ["Duck"] });
+    await reload(page);
+    assert.deepEqual(await sightOf(page), { own: ["Raven"], locked: ["Duck"] });
+  }
+});
