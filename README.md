@@ -16,6 +16,13 @@ tried only in Chromium.
   and the question is dropped if another tab or a link changes the atlas. No message follows it.
   Unlock, Undo and Redo don't ask. Undo ends at a reload, at another tab's change to the atlas, or
   after 100 steps.
+- **A search in one tab never erases what you save in another.** If another tab changed the atlas
+  while this one was busy, this one drops its own change, and says so until you dismiss that. A
+  drawing whose save was dropped stays on the board, which says so, to be saved again. Words that
+  are written in both tabs are kept, and the later ones win only in the same field. A browser has no
+  lock on its storage, so two saves can be too close to tell apart, and then the later one wins.
+  That's within the time that it takes to write one: a few thousandths of a second, or about a tenth
+  with eight figures at every limit.
 - **A search never takes a figure out of the sky.** After Search again or Look elsewhere, each
   figure that had a place has a new one, or else its old one, with the other drawings clear of it.
   One that has to stay doesn't stop the others from moving. In a tight sky they trade places a few
@@ -177,6 +184,7 @@ The ranges of the settings are checked at run time, as they come in.
 | drawing/ | Path data for the engraving, the borders, the band and the names |
 | chart/, panels/ | The views of the plate, and of everything round it |
 | workshop, telling, drafting, spotlight, marking, sharing | The page's state: the atlas, its words, what's on the board, what's picked, the star that's marked, and links |
+| keeping | Saves the atlas and its words, once the tab has heard from the others |
 | typing | Holds each field to its limit |
 
 The page uses Stet's look, zoomable, data_table, undo, tabs, dialog, toasts, tooltips, shortcuts and

@@ -4,6 +4,7 @@ import widgets/dialog
 import widgets/shortcuts
 import widgets/toasts
 import widgets/tooltips
+import ./keeping
 import ./marking
 import ./panels/board { Board }
 import ./panels/easel { Easel }
@@ -54,6 +55,10 @@ claim never uses workshop.change_to except [
   workshop.search_again,
   workshop.toggle_lock,
 ]
+
+// Nothing is written until the tab has caught up with the others, or is being left.
+claim never uses Storage.set except [keeping.write]
+claim never uses keeping.write except [keeping.catch_up, keeping.write_before_leaving]
 
 view Page() {
   var keys = shortcuts.Listener()

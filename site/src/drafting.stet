@@ -15,7 +15,7 @@ pub data Sitting { id: Int, opened: Drawing }
 pub var sitting: Sitting? = none
 pub var drawing = Drawing {}
 
-// The limit that her last move ran into, if it did.
+// The limit that her last move ran into, or why her last save wasn't made.
 pub var notice = ""
 
 // Once a save has been refused, the board lists what's still wrong as she mends it.
@@ -77,8 +77,12 @@ pub fn save() {
   close_if_saved()
 }
 
-// A save that would cost a lock isn't made until she agrees, and the board stays open until then.
-pub fn close_if_saved() {
+// A save that would cost a lock isn't made until she agrees, and another tab's save can undo one that
+// hasn't been written yet. The board stays open through both.
+pub action close_if_saved() {
+  restart if running
+
+  await until not workshop.is_unsaved
   work = @sitting else return
   if workshop.folio.drawing_of(:own(work.id))?.value == finished(work) { @sitting = none }
 }

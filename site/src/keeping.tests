@@ -41,7 +41,7 @@ fn save_legend_unheard(tab: BrowserTab) {
 fn open_at_work() -> BrowserTab {
   tab = open_with(our_atlas())
   tab.type("Name for The Staff", "Rod")
-  for button in ["Lock The Egg", "Harp", "Undo"] { tab.click(button) }
+  for button in [css("[data-figure=egg] .lock"), "Harp", "Undo"] { tab.click(button) }
   tab
 }
 
@@ -81,7 +81,7 @@ fn make(tab: BrowserTab, change: Change, meanwhile: fn()) {
   match change {
     :search => tab.click("Search again")
     :look_elsewhere => tab.click(css("[data-figure=duck] button", text: "Look elsewhere"))
-    :lock => tab.click("Lock Rod")
+    :lock => tab.click(css("[data-figure=duck] .lock"))
     :choose => tab.click("Owl")
     :put_away => tab.click("Duck")
     :tilt => tab.type("Tilt of the milky band", "10")

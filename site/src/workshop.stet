@@ -1,6 +1,7 @@
 // The atlas that's being worked on. The views read it here, and change it through these functions.
 import storage
 import extra/undo { History }
+import ./keeping
 import ./kit/drawing { Drawing }
 import ./kit/figures { Figure }
 import ./marking
@@ -23,6 +24,9 @@ import ./telling
 live saved = storage.slot<Record?>("atlas", none, on.outside_change: follow_other_tab())
 
 pub var atlas = saved_atlas()
+
+// The atlas has changed, and is waiting to be written.
+pub var is_unsaved = false
 
 // Undo leaves the words alone, but a step keeps them for any figure that it has to bring back.
 data Step { atlas: Atlas, tale: Tale }
@@ -48,7 +52,7 @@ pub live chosen = @kit.filter(figure => @atlas.chosen.has(figure))
 pub live unplaced = @chosen.filter(figure => @atlas.fit_of(figure) is none)
 pub live unlocked = @chosen.filter(figure => not is_locked(figure))
 
-pub live has_saved = @saved.found is not none
+pub live has_saved = @saved.found is not none or @is_unsaved
 pub live can_undo = @history.can_undo()
 pub live can_redo = @history.can_redo()
 
@@ -191,7 +195,9 @@ fn propose(take next: Atlas) {
   }
 
   change = Proposal(@atlas, next)
-  if change.lost_locks.is_empty() { change_to(next) } else { @proposal = change }
+  if change.lost_locks.is_empty() { return change_to(next) }
+  keeping.catch_up()
+  @proposal = change
 }
 
 pub fn agree() {
@@ -261,14 +267,28 @@ fn change_to(take next: Atlas, may_unlock: [Figure] = []) {
 
 fn save() {
   drop_questions()
-  @saved.set(record_of(@atlas))
+  @is_unsaved = true
+  keeping.catch_up()
+}
+
+pub fn write() {
+  @saved.read_again()
+  if @is_unsaved { @saved.set(record_of(@atlas)) }
+  @is_unsaved = false
 }
 
 fn saved_atlas() -> Atlas { @saved.value?.restore() else opening_atlas() }
 
-// The history is dropped, or Undo would erase the other tab's work.
+// The history is dropped, or Undo would erase the other tab's work. So is a change that was worked
+// out before this tab had heard of it, even one that has only just led to a question.
 fn follow_other_tab() {
+  if @is_unsaved or (@proposal is not none and keeping.is_catching_up) {
+    telling.forget_atlas_edits()
+    keeping.say_change_was_dropped()
+  }
+
   @atlas = saved_atlas()
+  @is_unsaved = false
   drop_questions()
   @history.clear()
 }

@@ -1,7 +1,7 @@
 // Two real tabs, of which the first is busy. A page test's tabs take turns, so they can't show this.
 import assert from "node:assert/strict";
 import { withBrowser } from "../paper/printer.mjs";
-import { click, draw, open, opening, raven, reload, saveBoard, tile, until, well } from "./page.mjs";
+import { click, draw, open, opening, raven, reload, saveBoard, tile, type, until, well } from "./page.mjs";
 
 const isSaved = (page, words) =>
   page.evaluate(`Object.values(localStorage).some(text => text.includes('${words}'))`);
@@ -33,4 +33,18 @@ await withBrowser(process.env.SITE, async (visit) => {
     await reload(page);
     assert.deepEqual(await sightOf(page), { own: ["Raven"], locked: ["Duck"] });
   }
+
+  // Keys that were pressed during a search are heard before the other tab is.
+  await first.stall(type("[data-figure=egg] textarea", "It cracked."), async () => {
+    await second.evaluate(type("[data-figure=duck] textarea", "She sneezed."));
+    await until("the Duck's legend was saved", () => isSaved(second, "She sneezed."));
+  });
+
+  await until("the Egg's legend was saved", () => isSaved(second, "It cracked."));
+  assert.ok(await isSaved(second, "She sneezed."), "the Duck's legend was erased");
+
+  // A save waits its turn, but not if the page is left first.
+  await first.evaluate(`window.setTimeout = () => 0`);
+  await reload(first, click(tile("own-0")));
+  assert.deepEqual(await sightOf(first), { own: ["Well", "Raven"], locked: ["Duck"] });
 });
