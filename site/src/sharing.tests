@@ -1,7 +1,8 @@
 import codec
-import test_tabs { BrowserTab, css, open_tab }
+import test_tabs { BrowserTab, css, open_tab, wait }
 import ./kit/drawing { Drawing }
-import ./kit/samples { raven, stroke_through }
+import ./kit/samples { mark, raven, stroke_through, well }
+import ./panels/hand { Hand }
 import ./reading { kept_atlas, link_from, open_with, stars_of }
 import ./rules/helpers { atlas_of, with_own }
 import ./rules/opening { opening_atlas }
@@ -87,6 +88,41 @@ test "a link with a title far longer than can be typed doesn't hang the page, th
   tab = open_tab("/#{Parcel { record: record_of(atlas_of([:duck])), tale }.pack()}")
   tab.reload()
   expect tab.texts(css(".cartouche .title")) == ["a a a a a a a a a a a", "a a a a a a a a a a a"]
+}
+
+fn question(tab: BrowserTab) -> Text { tab.texts(css(".confirm p")).join(" ") }
+
+test "the question names her figures that a link would delete, by her names, chosen or not" {
+  set_time_limit(2m)
+  link = link_from(open_tab("/", browser: "friend"))
+  tab = open_with(with_own(opening_atlas(), [raven, well()]))
+  tab.type("Name for The Raven", "Old Thief")
+  tab.click("Well")
+  before = kept_atlas(tab)
+  tab.visit(link)
+  expect question(tab).contains("Old Thief and The Well will be lost for good.")
+  tab.click("Cancel")
+  expect kept_atlas(tab) == before and tab.texts(css(".own-tile .tile")) == ["Old Thief", "Well"]
+  tab.visit(link)
+  tab.click("Replace mine")
+  expect kept_atlas(tab) == opening_atlas() and tab.is_visible("14 of 20 chosen")
+}
+
+test "it says nothing of a figure that the link holds, until she adds a stroke to it" {
+  set_time_limit(2m)
+  tab = open_with(with_own(opening_atlas(), [raven]))
+  link = link_from(tab)
+  tab.click("Lock The Duck")
+  tab.visit(link)
+  expect question(tab)
+    == "It will take the place of your own atlas, with its names and legends. "
+      + "To keep yours, cancel and copy a link to it first."
+  wait(10s)  // The notice about the copied link would cover Save.
+  for button in ["Cancel", "Redraw The Raven"] { tab.click(button) }
+  Hand.mouse.trace(tab, [mark(40, 50), mark(70, 60)])
+  tab.click("Save")
+  tab.visit(link)
+  expect question(tab).contains("The Raven will be lost for good.")
 }
 
 // Eight figures of 60 strokes each, no two alike.
