@@ -1,9 +1,10 @@
 import codec
+import random
 import test_tabs { BrowserTab, css, open_tab, wait }
 import ./kit/drawing { Drawing }
-import ./kit/samples { mark, raven, stroke_through, well }
+import ./kit/samples { doodle, mark, raven, stroke_through, well }
 import ./panels/hand { Hand }
-import ./reading { kept_atlas, link_from, open_with, stars_of }
+import ./reading { kept_atlas, kept_drawings, link_from, open_with, stars_of }
 import ./rules/helpers { atlas_of, with_own }
 import ./rules/opening { opening_atlas }
 import ./rules/tale { Tale }
@@ -123,6 +124,42 @@ test "it says nothing of a figure that the link holds, until she adds a stroke t
   tab.click("Save")
   tab.visit(link)
   expect question(tab).contains("The Raven will be lost for good.")
+}
+
+type Difference = same | naming | missing | stroke | tint | key | part | name | latin
+
+fn altered(take drawing: Drawing, difference: Difference) -> Drawing? {
+  match difference {
+    :same => {}
+    :naming => drawing.naming = 1
+    :missing => return none
+    :stroke => drawing.strokes[0].marks.push(mark(1, 1))
+    :tint => drawing.strokes[0].tint = :plum
+    :key => drawing.keys.swap(0, 1)
+    :part => drawing.keys[0].part = "the nose"
+    :name => drawing.name += "a"
+    :latin => drawing.latin += "a"
+  }
+
+  drawing
+}
+
+// The link's figures are in another order, so an id that's in both may be for different drawings.
+test "whatever a link holds, the question names just the drawings that Replace mine takes away" {
+  set_time_limit(2m)
+  var rng = random.new(each(0..4))
+  hers = List.filled_by(8, _ => doodle(100 + rng.below(900)))
+  var differences = Difference.all.map(it => it)
+  rng.shuffle(edit differences)
+  var theirs = List.filled_by(8, i => altered(hers[i], differences[i])).filter_map(it => it)
+  rng.shuffle(edit theirs)
+  tab = open_with(with_own(atlas_of([:duck]), hers))
+  record = record_of(with_own(atlas_of([]), theirs))
+  tab.visit("/#{Parcel { record, tale: Tale {} }.pack()}")
+  named = hers.filter(drawing => question(tab).contains(drawing.name))
+  tab.click("Replace mine")
+  left = kept_drawings(tab).map(drawing => Drawing { ..drawing, naming: 0 })
+  expect named.map(it => it.name) == hers.filter(it => not left.has(it)).map(it => it.name)
 }
 
 // Eight figures of 60 strokes each, no two alike.
