@@ -16,6 +16,9 @@ tried only in Chromium.
   and the question is dropped if another tab or a link changes the atlas. No message follows it.
   Unlock, Undo and Redo don't ask. Undo ends at a reload, at another tab's change to the atlas, or
   after 100 steps.
+- **A link asks before it replaces your work,** and names each figure of your own, chosen or not,
+  that would be lost for good. That's any that it doesn't hold just as you last saved it from the
+  board, with the same strokes, tints, key points and words.
 - **A search in one tab never erases what you save in another.** If another tab changed the atlas
   while this one was busy, this one drops its own change, and says so until you dismiss that. A
   drawing whose save was dropped stays on the board, which says so, to be saved again. Words that

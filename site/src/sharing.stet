@@ -6,6 +6,7 @@ import widgets/toasts
 import ./rules/parcel { Parcel, unpack }
 import ./rules/record { record_of }
 import ./telling
+import ./wording { in_prose }
 import ./workshop
 
 pub action copy_link() {
@@ -54,11 +55,18 @@ fn accept(parcel: Parcel) {
 // This isn't `dialog.confirm`, which takes a link that's pasted into an open tab for a refusal.
 pub view Offer() {
   parcel = @offered else return
+  lost = workshop.folio.missing_from(parcel.record.folio).map(figure => telling.name_of(figure))
 
   <dialog.AlertDialog class="confirm" aria-labelledby="offer" on.close={@offered = none}>
     <h2 id="offer">"Open “{parcel.tale.shown_title()}”?"</h2>
     <p>
       "It will take the place of your own atlas, with its names and legends. "
+      if not lost.is_empty() {
+        <strong>
+          if lost.size == 1 { "Your drawing of " } else { "Your drawings of " }
+          "{in_prose(lost)} will be lost for good. "
+        </strong>
+      }
       "To keep yours, cancel and copy a link to it first."
     </p>
     <div class="confirm-buttons">

@@ -68,6 +68,20 @@ pub spec fn Folio.accepts(self, id: Int, drawing: Drawing) -> Bool {
 
 pub fn Folio.is_full(self) -> Bool { @drawings.size >= most_drawings }
 
+// Her figures that the other folio doesn't hold just as she drew them, under any id.
+pub fn Folio.missing_from(self, other: Folio) -> List<Figure> {
+  claim every figure: Figure {
+    result.has(figure) == (@drawing_of(figure) is some(hers) and not other.holds(hers.value))
+  }
+
+  @kit().filter(figure => @drawing_of(figure) is some(hers) and not other.holds(hers.value))
+}
+
+// How often a figure has been renamed is no part of what she drew.
+fn Folio.holds(self, drawing: Drawing) -> Bool {
+  @drawings.any((_, held) => held.value == Drawing { ..drawing, naming: held.naming })
+}
+
 pub spec fn Folio.differs_only_at(self, id: Int, before: Folio) -> Bool {
   every other: Int {
     other == id or @drawings.get(other) == before.drawings.get(other)
