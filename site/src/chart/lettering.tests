@@ -1,4 +1,12 @@
 import test_tabs { BrowserTab, css, open_tab, wait }
+import ../kit/figures { kit_figures }
+import ../reading { open_with }
+import ../rules/atlas { Atlas }
+import ../rules/catalog { catalog }
+import ../rules/finding
+import ../rules/helpers { atlas_of, usual_recipe }
+import ../rules/opening { opening_atlas }
+import ../rules/sky { Recipe, Sky }
 
 with test_tabs
 
@@ -30,4 +38,53 @@ test "the opening atlas has its 226 numbers, and none is on another, at any zoom
 
   wait(1s)
   expect tab.texts(css(".numbers text")).size == 226 and clashes(tab) == []
+}
+
+// Each number that's shown is beside a star that has it, and each key star has its own.
+fn expect_numbers_by_their_stars(tab: BrowserTab, atlas: Atlas, side: Hemisphere) {
+  // The parallel of 15° has a radius of 375.
+  ring = tab.bounding_box(css(".{side.name} .graticule circle:first-child"))
+  (numbers, scale) = (css(".{side.name} .numbers text"), ring.width / 750.0)
+  entries = catalog(atlas).filter(entry => entry.star.hemisphere() == side)
+  var numbered = List<Entry>()
+  texts = tab.texts(numbers)
+  for i, box in tab.bounding_boxes(numbers) {
+    owners = entries.filter(entry => {
+      at = point(ring.x, ring.y) + (entry.star.point() + 375.0) * scale
+      nearest = point(at.x.clamp(box.x, box.x + box.width), at.y.clamp(box.y, box.y + box.height))
+      entry.number == texts[i].to_int() and distance(at, nearest) < 11.5 * scale
+    })
+
+    expect not owners.is_empty()
+    numbered.extend(owners)
+  }
+
+  keys = entries.filter(entry => atlas.fits.any(fit => fit.stars.has(entry.star)))
+  expect keys.all(entry => numbered.has(entry))
+}
+
+fn expect_legible(atlas: Atlas, picked: Str) {
+  tab = open_with(atlas)
+  tab.click("Show {picked} on the chart")
+  wait(1s)
+  expect clashes(tab) == [] and tab.count(css(".numbers.faint text")) > 20
+  for side in Hemisphere.all { expect_numbers_by_their_stars(tab, atlas, side) }
+  tab.set_printing(true)
+  expect clashes(tab) == []
+}
+
+test "nor with the Serpent or the Tree picked, or at a density of 2,400" {
+  set_time_limit(2m)
+  (picked, density) = each(("The Serpent", 1400), ("The Tree", 1400), ("The Serpent", 2400))
+  opening = opening_atlas()
+  sky = Sky(Recipe { ..opening.sky.recipe, density })
+  expect_legible(finding.carried_to(opening, sky, opening.limit, 0), picked)
+}
+
+test "in any sky, no two numbers meet, each is by its star, and each key star has one" {
+  set_time_limit(2m)
+  (density, count) = each((600, 20), (1800, 8), (2400, 20), (2400, 2))
+  recipe = Recipe { ..usual_recipe, seed: "numbers {density} {count}", density }
+  atlas = atlas_of(kit_figures[..count], recipe: recipe, limit: 30)
+  expect_legible(atlas, atlas.fits[0].figure.title)
 }
