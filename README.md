@@ -45,7 +45,7 @@ tried only in Chromium.
 1. **Choose figures** from the kit of twenty, or draw your own. Type a seed or roll the dice, set
    the density, and tilt the milky band.
 2. **Lock the happy finds** with the padlock beside each name, and **search again** for the rest.
-   Click a territory to see its card and the numbers of all its stars, to move just that figure, or
+   Click a territory to see its card and the numbers of its fainter stars, to move just that figure, or
    to choose the star for one of its key points.
    Tab brings each padlock into view at any zoom, and closes a card that would hide it.
 3. **Tell the tale.** Below the chart, title the atlas, rename the figures and write their legends.
@@ -54,6 +54,14 @@ tried only in Chromium.
 
 Your work is kept in the browser. Undo covers the sky, the figures, their stars, the locks and
 whatever is saved from the board, but not the words that are written below the chart.
+
+## Numbers on the chart
+
+The chart numbers every key star and every star of the first three magnitudes, and on the screen,
+the rest of a picked territory too. **No two numbers overlap or run together,** at any zoom or in
+print. A number stands at its star's upper right, or on another side if that one is taken or is
+nearer to another numbered star. Where no side has room, the fainter star's number is left out. A key
+star's never is, so a brighter star's may give way to it. The index has every star's number.
 
 ## Choosing a star
 

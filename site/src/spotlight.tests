@@ -46,7 +46,7 @@ test "the card goes if its figure is put away" {
   expect not tab.is_visible(css(".inspector"))
 }
 
-test "in a picked territory every star has its number beside it, in order of brightness" {
+test "in a picked territory the faint stars have their numbers beside them, in order of brightness" {
   tab = open_tab("/")
   tab.click("Show The Ladle on the chart")
   atlas = opening_atlas()

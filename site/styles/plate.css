@@ -38,7 +38,7 @@
 
 /* Lettering is edged with the ground's color, so that it can be read over anything. */
 :is(.numbers, .label) text { stroke: var(--night); stroke-opacity: 0.8; paint-order: stroke }
-.numbers text { fill: var(--red); font-size: 10.5px; stroke-width: 2; text-anchor: start }
+.numbers text { fill: var(--red); stroke-width: 2 }
 .label text { stroke-width: 4.5 }
 .label .name { font-weight: 600; letter-spacing: 0.08em; text-transform: uppercase }
 .label .latin { translate: -14px; fill: var(--red); font-style: italic }
@@ -58,7 +58,6 @@
 /* A click anywhere in a territory picks it, whatever is drawn there. */
 .hemisphere { pointer-events: none }
 .territory, .padlock { pointer-events: auto; cursor: pointer }
-.numbers.faint text { font-size: 8px }
 .pointer circle { fill: none; stroke: var(--red); stroke-width: 4 }
 .pointer text { fill: var(--red); font-size: 30px; font-weight: 600; stroke: var(--night); stroke-width: 9; paint-order: stroke }
 .plate.waiting, .plate.waiting .territory { cursor: crosshair }

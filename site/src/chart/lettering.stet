@@ -1,11 +1,11 @@
 // The figures' names and the stars' numbers.
-import ../drawing/glyphs { glyph_radius }
 import ../drawing/labels { Label, leading, place_labels, width_in_ems }
+import ../drawing/numbering { Numeral, Weight, number_stars }
 import ../drawing/paths { coordinates, spokes }
 import ../marking { Wait }
 import ../rules/catalog { Entry }
 import ../rules/index { designation }
-import ../rules/plane { Point, distance, point, polar }
+import ../rules/plane { Point, distance, point }
 import ../rules/star { Hemisphere, chart_radius }
 import ../spotlight
 import ../telling
@@ -71,32 +71,30 @@ view Name(label: Label, room: F64) {
 pub view Numbers(hemisphere: Hemisphere) {
   live key_stars = Set.of(workshop.fits.flat_map(fit => fit.stars))
   live entries = workshop.entries.filter(entry => entry.star.hemisphere() == hemisphere)
-  live bright = @entries.filter(entry => is_always_numbered(entry))
-  live picked = @entries.filter(entry => is_picked(entry) and not is_always_numbered(entry))
-  live shown = @picked.filter(entry => marking.wait is none or entry.star.is_bright())
+  live keys = @entries.filter(entry => @key_stars.has(entry.star))
+  live others = @entries.filter(entry => not @key_stars.has(entry.star))
+  live standing = @others.filter(entry => entry.star.class() <= 3)
+  live picked = @others.filter(entry => entry.star.class() > 3 and is_picked(entry))
+  live numerals = number_stars(@keys, @standing, @picked).numerals
+    .sorted_by(numeral => { (numeral.entry.star.magnitude, numeral.entry.star.id) })
 
-  fn is_always_numbered(entry: Entry) -> Bool {
-    entry.star.class() <= 3 or @key_stars.has(entry.star)
+  for weight in Weight.all {
+    <g class="numbers {weight.name}" font-size={weight.font_size}>
+      for numeral in @numerals if numeral.weight == weight key numeral.entry.star.id {
+        if marking.wait is none or numeral.entry.star.is_bright() { <Number numeral={numeral}/> }
+      }
+    </g>
   }
-
-  <g class="numbers">
-    for entry in @bright key entry.star.id {
-      <Number entry={entry} clearance={max(glyph_radius(entry.star.class()), 8.0)}/>
-    }
-  </g>
-  <g class="numbers faint">
-    for entry in @shown key entry.star.id { <Number entry={entry} clearance={3.0}/> }
-  </g>
 }
 
 fn is_picked(entry: Entry) -> Bool {
   entry.territory is :figure(figure) and spotlight.is_on(figure)
 }
 
-view Number(entry: Entry, clearance: F64) {
-  at = entry.star.point() + polar(clearance, -45.0)
-
-  <text x={at.x.round_to(1)} y={at.y.round_to(1)}>"{entry.number}"</text>
+view Number(numeral: Numeral) {
+  <text x={numeral.at.x} y={numeral.at.y} dy={numeral.drop} text-anchor={numeral.anchor.name}>
+    "{numeral.entry.number}"
+  </text>
 }
 
 // Marks the key star that she's choosing another for, and shows which one her last click meant.
