@@ -77,8 +77,8 @@ pub fn save() {
   close_if_saved()
 }
 
-// A save that would cost a lock isn't made until she agrees, and another tab's save can undo one that
-// hasn't been written yet. The board stays open through both.
+// A save that would cost a lock isn't made until she agrees, and another tab's save can undo one
+// that hasn't been written yet. The board stays open through both.
 pub action close_if_saved() {
   restart if running
 

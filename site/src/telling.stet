@@ -54,7 +54,9 @@ fn make(change: Edit) {
   keeping.catch_up()
 }
 
-pub fn forget_atlas_edits() { @unsaved.retain(change => change is not :follow(..) | :take_over(_)) }
+pub fn forget_atlas_edits() {
+  @unsaved.retain(change => change is not :follow(..) | :take_over(_))
+}
 
 pub fn write() {
   changes = replace(edit @unsaved, [])

@@ -79,7 +79,7 @@ pub fn Folio.missing_from(self, other: Folio) -> List<Figure> {
 
 // How often a figure has been renamed is no part of what she drew.
 fn Folio.holds(self, drawing: Drawing) -> Bool {
-  @drawings.any((_, held) => held.value == Drawing { ..drawing, naming: held.naming })
+  @drawings.any((_, held) => held.value == Drawing { ..copy drawing, naming: held.naming })
 }
 
 pub spec fn Folio.differs_only_at(self, id: Int, before: Folio) -> Bool {
