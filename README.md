@@ -106,7 +106,9 @@ tile reopens it, and the bin deletes it.
   bends, so a circle that fills the board needs about 40.
 - **In the sky** it's a figure like any other, after the kit's twenty. Its size on the board and its
   place there don't matter. Its key stars are joined in the order that you marked them. A dense
-  scribble, whose strokes would cross it over a hundred times, is shaded more coarsely.
+  scribble, whose strokes would cross it over a hundred times, is shaded more coarsely, and may
+  be found at a smaller size. Saving or choosing any figure places it, or marks it as having no
+  place, within five seconds.
 - **Redrawing** only its words or tints changes no place, lock, border or number. After any other
   change it keeps its stars and its lock if it has as many key points, they pass the limit on those
   stars in order, facing either way, and the drawing stays inside the rim and off the others.
@@ -168,7 +170,8 @@ Where the proofs stop:
 It's also only tested that drawings keep inside their borders, that names keep clear of each other,
 that a padlock with the focus is in view, that the plate prints on one sheet, and that the Duck's
 longest legend shares a sheet with its stars. A heavily shaded figure of her own can cross its
-border, or hold up a search for minutes, as REVIEWS.md shows.
+border, as REVIEWS.md shows. The five seconds are only timed, in Chromium, on the Well of REVIEWS.md
+and two dozen other shaded drawings, each of which takes about a second or less.
 The ranges of the settings are checked at run time, as they come in.
 
 ## What the brief left open

@@ -40,8 +40,11 @@ pub fn Fit.distortion(self) -> Distortion {
 }
 
 // Carries points of the figure's sketch onto the chart, so that each key point lands on its star.
-pub fn Fit.bend(self, points: [Point]) -> List<Point> {
-  (keys, stars) = (key_points(@model(), @is_mirrored), @points())
+pub fn Fit.bend(self, points: [Point]) -> List<Point> { @bend_by(@model().key_places(), points) }
+
+// This is for a caller that has the key places already, since a large drawing's are slow to get.
+pub fn Fit.bend_by(self, key_places: [Point], points: [Point]) -> List<Point> {
+  (keys, stars) = (key_places.map(at => faced(at, @is_mirrored)), @points())
   points.map(at => pose.bend(faced(at, @is_mirrored), keys, stars))
 }
 

@@ -76,9 +76,6 @@ pub fn outline_of(model: Model) -> List<Point> {
   if model.drawing is some(drawing) { contour_of(drawing.value) } else { silhouette(model) }
 }
 
-pub fn footprint_of(fit: Fit) -> Footprint { footprint_within(fit, outline_of(fit.model())) }
-
-// This is for a caller that has the outline already.
-pub fn footprint_within(fit: Fit, outline: [Point]) -> Footprint {
-  Footprint(fit.points() + fit.bend(outline))
+pub fn footprint_of(fit: Fit) -> Footprint {
+  Footprint(fit.points() + fit.bend(outline_of(fit.model())))
 }

@@ -7,15 +7,16 @@ import random
 import ../kit/drawing { Drawing }
 import ../kit/figures { Figure }
 import ../kit/model { Model }
+import ../kit/trace { traced_points }
 import ./fit { Fit, Limit, key_points, to_distortion }
-import ./footprint { Footprint, footprint_of, footprint_within, outline_of, silhouette }
+import ./footprint { Footprint, footprint_of, outline_of, silhouette }
 import ./plane { Point, distance, point }
 import ./pose { Pose, misfit }
 import ./room { ink_of }
 import ./sky { Sky }
 import ./star { Hemisphere, chart_radius }
 import ./star_grid { Spot, StarGrid }
-import ./territory { landmark_points }
+import ./territory { landmark_points, landmarks_along }
 
 // The least room between two footprints, and between a footprint and the equator.
 const gap = 15.0
@@ -32,7 +33,12 @@ const whim = 5.0
 
 // `size` is a share of the ideal one, and `lean` is the most degrees from upright. Each pair of
 // stars has only a `chance` of being tried, which saves time while there are plenty of fits.
-data Attempt { size: F64, lean: F64, chance: F64 }
+data Attempt { size: F64, lean: F64, chance: F64, is_last_resort: Bool = false }
+
+// A heavily shaded figure of her own has few landmarks, and strays from them unless it's small.
+// Finding that out is slow. So after this many refusals at one size, only smaller ones are tried,
+// down to a last resort that no other figure is given.
+const patience = 16
 
 // The search grows less choosy as it goes on.
 const attempts = [
@@ -42,6 +48,7 @@ const attempts = [
   Attempt { size: 0.6, lean: 180.0, chance: 1.0 },
   Attempt { size: 0.46, lean: 180.0, chance: 1.0 },
   Attempt { size: 1.1, lean: 180.0, chance: 1.0 },
+  Attempt { size: 0.33, lean: 180.0, chance: 1.0, is_last_resort: true },
 ]
 
 // `company` is the number of figures that will share the sky. If the figure has just left a
@@ -61,31 +68,55 @@ fn Request.model(self) -> Model { Model { figure: @figure, drawing: @drawing } }
 // What's left of a hemisphere, around the figures that it has.
 data Room { taken: List<Footprint>, free: StarGrid, density: Int }
 
+// The points of a sketch by which each fit is judged. They're too slow to work out for every one.
+// The ink is in short runs, so that a fit can be turned down before all of it has been bent.
+data Shape {
+  keys: List<Point>,
+  silhouette: List<Point>,
+  outline: List<Point>,
+  ink: List<List<Point>>,
+}
+
+fn shape_of(model: Model) -> Shape {
+  Shape {
+    keys: model.key_places(),
+    silhouette: silhouette(model),
+    outline: outline_of(model),
+    ink: traced_points(model.sketch()).chunks(64).map(run => run.map(at => at)),
+  }
+}
+
 data Candidate { fit: Fit, cost: F64 }
 
 pub fn find(sky: Sky, placed: [Fit], request: Request, edit rng: random.Rng) -> Fit? {
   var rooms = Hemisphere.all.map(hemisphere => room_in(hemisphere, sky, placed))
   rng.shuffle(edit rooms)
   rooms.sort_by(room => room.taken.size)
-  outline = outline_of(request.model())
-  scale = ideal_scale(silhouette(request.model()), request.company)
+  var shape = shape_of(request.model())
+  scale = ideal_scale(shape.silhouette, request.company)
   older = placed.filter(fit => request.older.has(fit))
+  var too_large = F64.infinity()
   for attempt in attempts {
+    if attempt.is_last_resort and too_large == F64.infinity() { continue }
     for room in rooms {
+      if attempt.size >= too_large { break }
+      var refusals = 0
       for candidate in candidates(room, request, scale, attempt, edit rng) {
-        if is_near_former(candidate.fit, request) { continue }
-        if room.has_space_for(candidate.fit, outline)
-            and leaves_room_for_name(candidate.fit, outline)
-            and stays_at_home(candidate.fit)
-            and older.all(other => spares(candidate.fit, other)) {
-          return candidate.fit
+        fit = candidate.fit
+        if is_near_former(fit, request) or not room.has_space_for(fit, shape) { continue }
+        if not leaves_room_for_name(fit, shape) { continue }
+        if stays_at_home(fit, edit shape) and older.all(other => spares(fit, other)) { return fit }
+        refusals += 1
+        if request.drawing is not none and refusals == patience {
+          too_large = attempt.size
+          break
         }
       }
     }
   }
 
   former = try request.former
-  if room_in(former.hemisphere(), sky, placed).has_space_for(former, outline)
+  if room_in(former.hemisphere(), sky, placed).has_space_for(former, shape)
       and older.all(other => spares(former, other))
       and placed.all(other => spares(other, former)) {
     former
@@ -107,24 +138,38 @@ fn room_in(hemisphere: Hemisphere, sky: Sky, placed: [Fit]) -> Room {
   Room { taken, free: StarGrid(free), density: sky.recipe.density }
 }
 
-fn Room.has_space_for(self, fit: Fit, outline: [Point]) -> Bool {
-  footprint = footprint_within(fit, outline)
+// The silhouette is a few of the outline's points, which are enough to turn most fits down.
+fn Room.has_space_for(self, fit: Fit, shape: Shape) -> Bool {
+  @holds(fit.points() + fit.bend_by(shape.keys, shape.silhouette))
+    and @holds(fit.points() + fit.bend_by(shape.keys, shape.outline))
+}
+
+fn Room.holds(self, points: [Point]) -> Bool {
+  footprint = Footprint(points)
   footprint.reach <= chart_radius - margin and @taken.all(it => it.is_clear_of(footprint, gap))
 }
 
 // A thin figure of her own could lie along the rim, where its name would have nowhere to go.
-fn leaves_room_for_name(fit: Fit, outline: [Point]) -> Bool {
-  fit.drawing is none or fit.bend(outline).any(at => at.length() <= chart_radius - name_room)
+fn leaves_room_for_name(fit: Fit, shape: Shape) -> Bool {
+  fit.drawing is none
+    or fit.bend_by(shape.keys, shape.outline).any(at => at.length() <= chart_radius - name_room)
 }
 
 // A long side can bow out of a figure's footprint. This asks that every point of the drawing is
-// still in its own territory, however close to it a neighbor's landmarks may be set.
-fn stays_at_home(fit: Fit) -> Bool {
-  (footprint, landmarks) = (footprint_of(fit), landmark_points(fit))
-  ink_of(fit).all(at => {
-    to_neighbor = gap - footprint.distance_to(at)
-    at.length() < chart_radius and landmarks.any(landmark => distance(landmark, at) < to_neighbor)
+// still in its own territory, however close to it a neighbor's landmarks may be set. The next fit
+// is likely to stray where this one did, so that run is moved to the front of the ink.
+fn stays_at_home(fit: Fit, edit shape: Shape) -> Bool {
+  edge = fit.bend_by(shape.keys, shape.outline)
+  (footprint, landmarks) = (Footprint(fit.points() + edge), landmarks_along(fit, edge))
+  stray = shape.ink.find_where(run => {
+    not fit.bend_by(shape.keys, run).all(at => {
+      to_neighbor = gap - footprint.distance_to(at)
+      at.length() < chart_radius and landmarks.any(landmark => distance(landmark, at) < to_neighbor)
+    })
   })
+
+  if stray is some(index) { shape.ink[..=index].rotate_right(1) }
+  stray is none
 }
 
 // A figure whose stars she chose may bow out too far to stay at home beside just any neighbor. This

@@ -1,3 +1,4 @@
+import ../kit/samples { well }
 import ./atlas { Atlas }
 import ./helpers { usual_recipe }
 import ./sky { Density, Recipe, min_density }
@@ -23,4 +24,14 @@ test "a figure that has just left a place is found somewhere else" {
   expect find_duck(sky, 15) == first
   expect find_duck(sky, 15, former: first) is some(second)
     and second.stars.count(star => first.stars.has(star)) <= 1
+}
+
+test "a heavily shaded figure is found at a size where it keeps to its landmarks" {
+  set_time_limit(2m)
+  var rng = random.new(1)
+  drawing = Frozen.of(well(lines: each(40, 47, 48, 59)))
+  request = Request { figure: :own(1), drawing, limit: 18, company: 1 }
+  var shape = shape_of(request.model())
+  expect find(Sky(usual_recipe), [], request, edit rng) is some(fit)
+    and stays_at_home(fit, edit shape)
 }

@@ -32,8 +32,11 @@ pub fn landmarks_of(fits: [Fit], hemisphere: Hemisphere) -> List<Landmark> {
 
 // They all lie within the figure's footprint.
 pub fn landmark_points(fit: Fit) -> List<Point> {
-  edge = fit.bend(outline_of(fit.model()))
+  landmarks_along(fit, fit.bend(outline_of(fit.model())))
+}
 
+// This is for a caller that has bent the outline already.
+pub fn landmarks_along(fit: Fit, edge: [Point]) -> List<Point> {
   // The contour of her own drawing is closely set already.
   fit.points() + if fit.drawing is none { spaced_out(edge) } else { edge }
 }
