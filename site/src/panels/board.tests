@@ -1,8 +1,12 @@
+import codec
+import json
 import test_tabs { BrowserTab, css, open_tab }
 import ../kit/drawing { Drawing, Mark, squared_distance }
 import ../kit/samples { key_at, mark, raven, staff, stroke_through }
-import ../reading { kept_drawings, open_with }
+import ../reading { kept_drawings, open_with, stars_of }
 import ../rules/helpers { atlas_of, with_own }
+import ../rules/plane { distance }
+import ../rules/record { record_of }
 import ./hand { Hand, is_board_open, refusals }
 
 with test_tabs
@@ -99,6 +103,65 @@ test "a refusal gives its reason and keeps her work, and the atlas and Undo are 
   expect tab.count(css(".slate .body")) == drawing.strokes.size
   expect tab.stored(:local, "atlas") is none
     and tab.count(css(".toolbar [aria-label=Undo]:disabled")) == 1
+}
+
+test "characters that print nothing don't make a name new, or fill a blank one" {
+  set_time_limit(2m)
+  tab = open_with(atlas_of([]))
+  Hand.mouse.draw(tab, raven)
+  for (name, latin, reason) in [
+    ("The Raven", "Ana\u{ad}tis", taken),
+    ("The Raven", "Ana\u{200b}tis", taken),
+    ("The Raven", "\u{200b}", "Give it a Latin name. Any word will do."),
+    ("\u{200b}", "Corvus", "Give it a name."),
+  ] {
+    tab.type("Name", name)
+    tab.type("Latin name", latin)
+    tab.click("Save")
+    expect refusals(tab) == [reason] and kept_drawings(tab) == []
+    expect tab.count(css(".key-point")) == 5 and tab.count(css(".slate .body")) == 1
+  }
+
+  tab.type("Name", "The Raven")
+  tab.type("Latin name", "Cor\u{ad}vus")
+  tab.click("Save")
+  Hand.mouse.draw(tab, Drawing { ..staff, latin: "Corvus" })
+  tab.click("Save")
+  expect refusals(tab) == [taken] and kept_drawings(tab).map(it => it.latin) == ["Cor\u{ad}vus"]
+}
+
+// Opens an atlas or a link from before such names were refused, with one of the Raven's replaced.
+fn open_old_raven(is_link: Bool, name: Str, replacement: Str) -> BrowserTab {
+  atlas = with_own(atlas_of([:duck]), [raven])
+  record = json.encode(record_of(atlas)).replace(name, replacement)
+  link = codec.base64_url(`{"tale":{},"record":` + record + "}")
+  tab = open_tab(if is_link { "/#{link}" } else { "/" })
+  if not is_link { tab.store(:local, "atlas", record) }
+  tab.reload()
+  stars = atlas.fit_of(:own(1))?.points() else panic("there's a raven")
+  expect every i, star in stars { distance(stars_of(tab, :own(1))[i], star) < 0.1 }
+  tab
+}
+
+test "an older atlas or link with such a Latin name opens, and the board asks for another" {
+  set_time_limit(2m)
+  tab = open_old_raven(each(true, false), "Corvus", "Ana\u{ad}tis")
+  for button in ["Redraw The Raven", "Save"] { tab.click(button) }
+  expect refusals(tab) == [taken]
+  tab.type("Latin name", "Corvus")
+  tab.click("Save")
+  expect not is_board_open(tab) and kept_drawings(tab) == [raven]
+}
+
+test "an older figure whose name prints nothing can be saved under the name from its card" {
+  set_time_limit(2m)
+  tab = open_old_raven(false, "The Raven", "\u{200b}")
+  for button in [css(".own-tile .ghost:nth-of-type(2)"), "Save"] { tab.click(button) }
+  expect refusals(tab) == ["Give it a name."]
+  tab.click("Close the board")
+  tab.type(css("[data-figure=own-1] input.name"), "Old Thief")
+  for button in ["Redraw Old Thief", "Save"] { tab.click(button) }
+  expect not is_board_open(tab) and kept_drawings(tab)[0].name == "Old Thief"
 }
 
 test "a sixth key point that's far enough off is accepted, and a ninth is turned down" {
