@@ -1,3 +1,4 @@
+import ../rules/tale { Tale, first_title }
 import ./drawing { Key, PenStroke }
 import ./samples { key_at, raven, staff }
 
@@ -64,6 +65,57 @@ test "two of her figures can't share a Latin name, however it's typed, but one c
   expect folio_of([first]).faults(1, second) == [:latin_taken]
     and read_back([first, second]) is none
   expect folio_of([first]).faults(0, second) == []
+}
+
+// All that Unicode calls invisible and has assigned, and some others that a browser leaves out.
+fn unprinted() -> List<Text> {
+  codes = List.filled_by(0x1_0000, code => code) + List.filled_by(0x1000, i => 0xE_0000 + i)
+  invisible = codes.filter_map(code => Char.of(code)).filter(letter => {
+    unicode.is_default_ignorable(letter) and unicode.category(letter) != :unassigned
+  })
+
+  invisible.map(letter => "{letter}") + ["\u{1}", "\u{7f}", "\u{9c}", "\u{fff9}", "\u{fffc}"]
+}
+
+test "no character that prints nothing makes a Latin name another, wherever it's put" {
+  set_time_limit(2m)
+  folio = folio_of([Drawing { ..raven, latin: "Corvī Magni" }])
+  for it in unprinted() {
+    for latin in ["{it}Anatis", "Ana{it}tis", "Anatis {it}", "Corvi{it}\u{304} {it} Magni"] {
+      expect folio.faults(1, Drawing { ..staff, latin }) == [:latin_taken]
+    }
+
+    // Nor does it make two names one.
+    hers = Drawing { ..staff, latin: "Corvī{it}Magni" }
+    expect folio.faults(1, hers) == [] and folio.faults(0, hers) == []
+    expect folio_of([hers]).faults(1, Drawing { ..raven, latin: "corvīmagni" }) == [:latin_taken]
+  }
+}
+
+test "nor does one fill a blank, on the board or below the chart" {
+  set_time_limit(2m)
+  for it in unprinted() + ["\u{2800}"] {
+    blank = "{it} {it}"
+    expect Folio().faults(0, Drawing { ..raven, name: blank, latin: blank })
+      == [:no_name, :no_latin]
+    var tale = Tale { title: blank }
+    tale.names[:duck] = blank
+    expect tale.shown_title() == first_title and tale.name_of(:duck, Folio()) == "The Duck"
+    expect folio_of([with_key(key_at(90, 90, blank))]).model_of(:own(0)).part(5) == "point 6"
+  }
+}
+
+test "whatever was saved with such a character can still be read" {
+  set_time_limit(2m)
+  for it in unprinted().filter(it => it != "\u{feff}") {
+    drawings =
+      [it, "Ana{it}tis", "Corvus", "Cor{it}vus"].map(latin => Drawing { ..raven, name: it, latin })
+    expect read_back(drawings)?.drawings.values().map(drawing => drawing.value) == drawings
+  }
+}
+
+test "letters of other alphabets that only look alike are allowed" {
+  expect Folio().faults(0, Drawing { ..raven, latin: "\u{391}n\u{430}tis" }) == []
 }
 
 test "a ninth figure has no room, though any of the eight can be redrawn" {

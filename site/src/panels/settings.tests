@@ -22,7 +22,7 @@ test "a typed seed scatters its own sky, and typing the old one brings the old s
 
 test "a blank seed is turned down" {
   tab = open_tab("/")
-  tab.type("Seed", "  ")
+  tab.type("Seed", each("  ", "\u{200b}"))
   tab.press("enter")
   expect tab.value("Seed") == "first light" and tab.is_disabled("Undo")
 }
