@@ -101,6 +101,10 @@ tile reopens it, and the bin deletes it.
   two closer than a twentieth of the board's width. No other stars may go by its Latin name, in any
   letter case: those of the kit ("Anatis", though "Anas" is free), of your other figures, chosen or
   not, or of an uncharted hemisphere. Otherwise the board says why, and keeps your work.
+- **Characters that print nothing,** such as a soft hyphen or a zero-width space, don't count when
+  Latin names are compared, or when a name, a title, a seed or a key point's words are judged blank.
+  An older atlas or link with such a name still opens, and the board asks for another when that
+  figure is next saved. Letters of other alphabets that merely look alike are allowed.
 - **The limits** are eight figures to an atlas, 60 strokes to a figure, 200 points to a stroke and
   28 letters to each text. The page says when one is reached. A stroke takes a point only where it
   bends, so a circle that fills the board needs about 40.
@@ -119,8 +123,9 @@ tile reopens it, and the bin deletes it.
 - **Deleting** always asks, and takes the figure's words too. Saving and deleting are each one step
   of Undo, and undoing a deletion brings back its words, its place and its lock.
 - **They're kept,** chosen or not, through a reload, between tabs and in a link. A link with a
-  figure that the board would refuse is damaged. With eight figures at every limit, a link is over a
-  megabyte long. If another tab deletes the figure that's on the board, a save puts it back.
+  figure that the board would refuse for any other reason than those characters is damaged. With
+  eight figures at every limit, a link is over a megabyte long. If another tab deletes the figure
+  that's on the board, a save puts it back.
 
 These always hold:
 

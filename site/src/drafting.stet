@@ -5,6 +5,7 @@ import widgets/dialog
 import widgets/toasts
 import ./kit/drawing { Drawing, Fault, Key, Mark, PenStroke, most_keys, most_strokes }
 import ./kit/sketch { Tint }
+import ./kit/words { is_blank }
 import ./telling
 import ./wording { fault_text }
 import ./workshop
@@ -74,7 +75,7 @@ pub fn save() {
   work = @sitting else return
   @notice = ""
   @was_refused = not workshop.save_drawing(work.id, finished(work))
-  close_if_saved()
+  if not @was_refused { close_if_saved() }
 }
 
 // A save that would cost a lock isn't made until she agrees, and another tab's save can undo one
@@ -93,8 +94,9 @@ fn finished(work: Sitting) -> Drawing {
   done.latin = unicode.trim(@drawing.latin)
   if done.name != work.opened.name {
     done.naming = work.opened.naming +% 1
-  } else if workshop.folio.drawing_of(:own(work.id)) is some(saved) {
-    // A name from the figure's card stays with the tale, where Undo leaves it alone.
+  } else if workshop.folio.drawing_of(:own(work.id)) is some(saved) and not is_blank(saved.name) {
+    // A name from the figure's card stays with the tale, where Undo leaves it alone. An older
+    // figure whose own name prints nothing has to take it, or it couldn't be saved.
     (done.name, done.naming) = (saved.name, saved.naming)
   }
 

@@ -2,6 +2,7 @@
 import json { Json }
 import unicode
 import ./sketch { Tint }
+import ./words { is_blank }
 
 // Places on the board are whole numbers, so that a drawing is saved exactly.
 pub const board_width = 1000
@@ -47,7 +48,7 @@ pub type Fault =
 
 // The faults that a drawing has by itself, whatever else is in the kit.
 pub fn Drawing.faults(self) -> List<Fault> {
-  claim result.is_empty() == @is_sound()
+  claim result.is_empty() == (@is_sound() and not is_blank(@name) and not is_blank(@latin))
 
   var found = List<Fault>()
   if @strokes.is_empty() { found.push(:no_stroke) }
@@ -59,7 +60,7 @@ pub fn Drawing.faults(self) -> List<Fault> {
   found
 }
 
-// This is the rule that `faults` explains.
+// This holds of any drawing that has been saved, even an older one whose names print nothing.
 pub fn Drawing.is_sound(self) -> Bool {
   1 <= @strokes.size <= 60
     and @strokes.all(stroke => 1 <= stroke.marks.size <= 200)
@@ -89,8 +90,6 @@ pub fn Drawing.has_shape_of(self, other: Drawing) -> Bool {
         and (stroke.tint is none) == (other.strokes[i].tint is none)
     }
 }
-
-fn is_blank(text: Str) -> Bool { unicode.trim(text).is_empty() }
 
 fn Drawing.is_within_limits(self) -> Bool {
   @strokes.size <= most_strokes

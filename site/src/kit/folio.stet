@@ -1,11 +1,13 @@
 // The figures that she has drawn, in the order that they joined the kit. Its claims are also tested
-// whenever one is read, so a link that breaks any of them can't be.
+// whenever one is read, so a link that breaks any of them can't be. They ask less of a name than
+// `accepts` does, since an older atlas may have one that differs only by what doesn't print.
 import json { Json }
 import unicode
 import ../rules/star { Hemisphere }
 import ./drawing { Drawing, Fault }
 import ./figures { Figure, kit_figures }
 import ./model { Model }
+import ./words { is_blank, read_alike }
 
 pub const most_drawings = 8
 
@@ -13,12 +15,12 @@ pub const most_drawings = 8
 pub type Folio { pub readonly drawings: Map<Int, Frozen<Drawing>> = Map() }
   claim @drawings.size <= 8
   claim every _, drawing in @drawings {
-    drawing.value.is_sound() and not is_reserved(drawing.latin)
+    drawing.value.is_sound() and not reserved_names.any(name => is_plain_copy(drawing.latin, name))
   }
   // allow(slow-guard): there are at most eight, which is tested first.
   claim every id, drawing in @drawings {
     every other_id, other in @drawings {
-      id == other_id or not read_alike(drawing.latin, other.latin)
+      id == other_id or not is_plain_copy(drawing.latin, other.latin)
     }
   }
 
@@ -59,6 +61,8 @@ pub fn Folio.faults(self, id: Int, drawing: Drawing) -> List<Fault> {
 
 pub spec fn Folio.accepts(self, id: Int, drawing: Drawing) -> Bool {
   drawing.is_sound()
+    and not is_blank(drawing.name)
+    and not is_blank(drawing.latin)
     and (@drawings.has(id) or @drawings.size < 8)
     and not is_reserved(drawing.latin)
     and every other_id, other in @drawings {
@@ -109,7 +113,7 @@ const reserved_names: List<Text> =
 
 fn is_reserved(latin: Str) -> Bool { reserved_names.any(name => read_alike(latin, name)) }
 
-fn read_alike(a: Str, b: Str) -> Bool { as_read(a) == as_read(b) }
+// The two read alike, and would even if every character were counted.
+fn is_plain_copy(a: Str, b: Str) -> Bool { as_typed(a) == as_typed(b) and read_alike(a, b) }
 
-// A page shows any run of spaces as one.
-fn as_read(name: Str) -> Text { unicode.words(unicode.name_key(name)).join(" ") }
+fn as_typed(name: Str) -> Text { unicode.words(unicode.name_key(name)).join(" ") }

@@ -4,6 +4,7 @@ import ../rules/plane { Point, distance, point }
 import ./drawing { Drawing, Mark, PenStroke, board_width }
 import ./motifs { circle, through }
 import ./sketch { KeyPoint, Pen, Sketch, Stroke, Tint }
+import ./words { is_blank }
 
 // Which part of the board a sketch shows, and how much it's enlarged.
 pub data Framing { middle: Point, scale: F64 }
@@ -55,7 +56,7 @@ pub fn sketch_of(drawing: Drawing) -> Sketch {
 
 pub fn part_of(drawing: Drawing, index: Int) -> Text {
   words = unicode.trim(drawing.keys[index].part)
-  if words.is_empty() { "point {index + 1}" } else { words }
+  if is_blank(words) { "point {index + 1}" } else { words }
 }
 
 const dot_radius = 1.5

@@ -1,6 +1,7 @@
 // The settings that make the sky, and the distortion limit.
 import icons { Icon }
 import unicode
+import ../kit/words { is_blank }
 import ../rules/band { Band }
 import ../rules/field { Field }
 import ../rules/fit { Limit, max_limit, min_limit }
@@ -86,7 +87,7 @@ view Seed() {
 // A blank seed is turned down, and the field goes back to the one that it had.
 fn sow(typed: Str) {
   seed = unicode.trim(typed)
-  if not seed.is_empty() { change_sky(Recipe { ..workshop.recipe, seed }) }
+  if not is_blank(seed) { change_sky(Recipe { ..workshop.recipe, seed }) }
 }
 
 const seed_moods =

@@ -5,6 +5,7 @@ import unicode
 import ../kit/figures { Figure }
 import ../kit/folio { Folio }
 import ../kit/legends { first_legend }
+import ../kit/words { is_blank }
 import ./territory { Territory }
 
 pub const first_title = "An Atlas of New Heavens"
@@ -34,7 +35,8 @@ pub Tale is Json
 // Whatever a link holds, what's shown isn't too long, and words that fit are shown whole.
 spec fn is_shown(text: Str, typed: Str, most: Int) -> Bool {
   words = unicode.trim(typed)
-  1 <= text.char_count() <= most and if 1 <= words.char_count() <= most { text == words }
+  1 <= text.char_count() <= most
+    and if words.char_count() <= most and not is_blank(words) { text == words }
 }
 
 // The chart can't do without a title or a name, so a blank one gives way to the usual one.
@@ -122,6 +124,6 @@ fn set(edit words: Map<Figure, Text>, figure: Figure, text: Str?) {
 }
 
 fn shown(typed: Str, usual: Str, most: Int) -> Text {
-  trimmed = unicode.trim(typed)
-  if trimmed.is_empty() { usual } else { trimmed.first_chars(most) }
+  words = unicode.trim(typed).first_chars(most)
+  if is_blank(words) { usual } else { words }
 }
