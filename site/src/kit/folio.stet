@@ -15,12 +15,14 @@ pub const most_drawings = 8
 pub type Folio { pub readonly drawings: Map<Int, Frozen<Drawing>> = Map() }
   claim @drawings.size <= 8
   claim every _, drawing in @drawings {
-    drawing.value.is_sound() and not reserved_names.any(name => is_plain_copy(drawing.latin, name))
+    drawing.value.is_sound()
+      and not (is_reserved(drawing.latin) and is_typed_as_reserved(drawing.latin))
   }
   // allow(slow-guard): there are at most eight, which is tested first.
   claim every id, drawing in @drawings {
     every other_id, other in @drawings {
-      id == other_id or not is_plain_copy(drawing.latin, other.latin)
+      id == other_id
+        or not (read_alike(drawing.latin, other.latin) and typed_alike(drawing.latin, other.latin))
     }
   }
 
@@ -113,7 +115,9 @@ const reserved_names: List<Text> =
 
 fn is_reserved(latin: Str) -> Bool { reserved_names.any(name => read_alike(latin, name)) }
 
-// The two read alike, and would even if every character were counted.
-fn is_plain_copy(a: Str, b: Str) -> Bool { as_typed(a) == as_typed(b) and read_alike(a, b) }
+// These compare names with every character counted, whether or not it prints.
+fn is_typed_as_reserved(latin: Str) -> Bool { reserved_names.any(name => typed_alike(latin, name)) }
+
+fn typed_alike(a: Str, b: Str) -> Bool { as_typed(a) == as_typed(b) }
 
 fn as_typed(name: Str) -> Text { unicode.words(unicode.name_key(name)).join(" ") }
