@@ -14,8 +14,9 @@ const slow_turn = 20ms
 const most_turns = 24
 
 // Hears what the other tabs have saved, and then saves whatever is still waiting.
-pub action catch_up() {
-  restart if running
+task catch_up {
+  run while workshop.is_unsaved or workshop.is_question_new or telling.is_unsaved
+  restart on workshop.atlas
 
   var quick_turns = 0
   for _ in 0..most_turns {
@@ -27,8 +28,6 @@ pub action catch_up() {
 
   write()
 }
-
-pub live is_catching_up = catch_up.running
 
 // A page that's being left gets no more turns.
 task write_before_leaving {

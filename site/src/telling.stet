@@ -1,6 +1,5 @@
 // The tale that's being told, which is saved as it's typed.
 import storage
-import ./keeping
 import ./kit/figures { Figure }
 import ./kit/folio { Folio }
 import ./rules/tale { Coloring, Tale }
@@ -23,7 +22,8 @@ type Edit =
 var unsaved = List<Edit>()
 
 pub live tale = edited(@saved.value, @unsaved)
-pub live has_saved = @saved.found is not none or not @unsaved.is_empty()
+pub live is_unsaved = not @unsaved.is_empty()
+pub live has_saved = @saved.found is not none or @is_unsaved
 
 pub fn name_of(figure: Figure) -> Text { @tale.name_of(figure, workshop.folio) }
 
@@ -31,28 +31,23 @@ pub fn territory_name(territory: Territory) -> Text {
   @tale.territory_name(territory, workshop.folio)
 }
 
-pub fn set_title(title: Str) { make(:title(title)) }
+pub fn set_title(title: Str) { @unsaved.push(:title(title)) }
 
-pub fn set_coloring(coloring: Coloring) { make(:coloring(coloring)) }
+pub fn set_coloring(coloring: Coloring) { @unsaved.push(:coloring(coloring)) }
 
-pub fn set_prints_faint_stars(prints: Bool) { make(:prints_faint_stars(prints)) }
+pub fn set_prints_faint_stars(prints: Bool) { @unsaved.push(:prints_faint_stars(prints)) }
 
-pub fn set_name(figure: Figure, name: Str) { make(:name(figure, name)) }
+pub fn set_name(figure: Figure, name: Str) { @unsaved.push(:name(figure, name)) }
 
-pub fn set_legend(figure: Figure, legend: Str) { make(:legend(figure, legend)) }
+pub fn set_legend(figure: Figure, legend: Str) { @unsaved.push(:legend(figure, legend)) }
 
 // Keeps the words in step with her figures. The tale isn't saved unless that changes it.
 pub fn follow(before: Folio, after: Folio, kept: Tale) {
   change = Edit.follow(before, after, kept)
-  if edited(@tale, [change]) != @tale { make(change) }
+  if edited(@tale, [change]) != @tale { @unsaved.push(change) }
 }
 
-pub fn take_over(tale: Tale) { make(:take_over(tale)) }
-
-fn make(change: Edit) {
-  @unsaved.push(change)
-  keeping.catch_up()
-}
+pub fn take_over(tale: Tale) { @unsaved.push(:take_over(tale)) }
 
 pub fn forget_atlas_edits() {
   @unsaved.retain(change => change is not :follow(..) | :take_over(_))

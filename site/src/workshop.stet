@@ -25,8 +25,10 @@ live saved = storage.slot<Record?>("atlas", none, on.outside_change: follow_othe
 
 pub var atlas = saved_atlas()
 
-// The atlas has changed, and is waiting to be written.
+// Since this tab last caught up with the others, the atlas has changed, or a search has led to a
+// question.
 pub var is_unsaved = false
+pub var is_question_new = false
 
 // Undo leaves the words alone, but a step keeps them for any figure that it has to bring back.
 data Step { atlas: Atlas, tale: Tale }
@@ -196,8 +198,7 @@ fn propose(take next: Atlas) {
 
   change = Proposal(@atlas, next)
   if change.lost_locks.is_empty() { return change_to(next) }
-  keeping.catch_up()
-  @proposal = change
+  (@proposal, @is_question_new) = (change, true)
 }
 
 pub fn agree() {
@@ -268,13 +269,12 @@ fn change_to(take next: Atlas, may_unlock: [Figure] = []) {
 fn save() {
   drop_questions()
   @is_unsaved = true
-  keeping.catch_up()
 }
 
 pub fn write() {
   @saved.read_again()
   if @is_unsaved { @saved.set(record_of(@atlas)) }
-  @is_unsaved = false
+  (@is_unsaved, @is_question_new) = (false, false)
 }
 
 fn saved_atlas() -> Atlas { @saved.value?.restore() else opening_atlas() }
@@ -282,13 +282,13 @@ fn saved_atlas() -> Atlas { @saved.value?.restore() else opening_atlas() }
 // The history is dropped, or Undo would erase the other tab's work. So is a change that was worked
 // out before this tab had heard of it, even one that has only just led to a question.
 fn follow_other_tab() {
-  if @is_unsaved or (@proposal is not none and keeping.is_catching_up) {
+  if @is_unsaved or @is_question_new {
     telling.forget_atlas_edits()
     keeping.say_change_was_dropped()
   }
 
   @atlas = saved_atlas()
-  @is_unsaved = false
+  (@is_unsaved, @is_question_new) = (false, false)
   drop_questions()
   @history.clear()
 }
