@@ -5,7 +5,7 @@ them as an old celestial chart. It's written in Stet, whose pages are experiment
 tried only in Chromium.
 
     stet run --watch    # serves it at http://127.0.0.1:8080, and needs Node 22.15 or later
-    stet test --scripts # the scripts print to PDF, with the chromium that's on the PATH
+    stet test --scripts # the scripts use the built page, in the chromium that's on the PATH
     stet prove
 
 ## Nothing is lost by accident
@@ -13,9 +13,9 @@ tried only in Chromium.
 - **The page asks before a lock is lost.** If a seed, a density, a limit or putting a figure away
   would cost locks, it names just those figures, by your names for them, and nothing is changed or
   saved until you agree. That's then one step of Undo. Cancel or Escape leaves everything as it was,
-  and the question is dropped if another tab or a link changes the atlas. No message follows it.
-  Unlock, Undo and Redo don't ask. Undo ends at a reload, at another tab's change to the atlas, or
-  after 100 steps.
+  and the question is dropped if another tab or a link changes the atlas. No message follows it,
+  unless that happened during the search, before you could see it. Unlock, Undo and Redo don't ask.
+  Undo ends at a reload, at another tab's change to the atlas, or after 100 steps.
 - **A link asks before it replaces your work,** and names each figure of your own, chosen or not,
   that would be lost for good. That's any that it doesn't hold just as you last saved it from the
   board, with the same strokes, tints, key points and words.
@@ -24,8 +24,7 @@ tried only in Chromium.
   drawing whose save was dropped stays on the board, which says so, to be saved again. Words that
   are written in both tabs are kept, and the later ones win only in the same field. A browser has no
   lock on its storage, so two saves can be too close to tell apart, and then the later one wins.
-  That's within the time that it takes to write one: a few thousandths of a second, or about a tenth
-  with eight figures at every limit.
+  That's within about a hundredth of a second, or longer on a slow machine.
 - **A search never takes a figure out of the sky.** After Search again or Look elsewhere, each
   figure that had a place has a new one, or else its old one, with the other drawings clear of it.
   One that has to stay doesn't stop the others from moving. In a tight sky they trade places a few
@@ -143,6 +142,7 @@ workshop.stet, have claims too, and those at the top of app.stet cover every han
 |-|-|-|
 | Every star belongs to exactly one territory. | The catalog has each of the sky's stars exactly once, with one territory. That belongs to a figure that's in the sky, in the star's own hemisphere, and is uncharted only if that hemisphere has no figure. The stars that a figure stands on are in its own. The index has one chapter for each territory that has stars, with just those stars. | That it's the nearest figure's, and the one whose border is drawn round the star. That the index has every chapter on the screen, and every star just once on five sizes of paper, under its territory's name. |
 | A territory's stars are numbered from brightest to faintest. | They're numbered 1, 2, 3 and so on, with no gap or repeat, and none is numbered ahead of a brighter one. | That the chart, the index and the printout show those numbers, how ties are broken, and that no two stars share a name. |
+| No two star numbers are written over each other. | The rooms that are set aside for a hemisphere's numbers never overlap, and every key star that's handed to the numbering gets one. | That each number fits its room, with a space to spare, as Chromium sets it in one font, on the screen and in print. That it's beside its star, that the chart hands over every key star, and which numbers are left out. |
 | A figure is placed only if its fit passes the distortion limit. | No atlas holds a figure whose measured distortion is over its limit, even one from a link or a saved file. The atlas accepts any fit of a chosen figure that has no place yet, if it passes and is on free bright stars of one hemisphere. | The measure itself, and that the search finds fits. It may miss one that exists. |
 | Stars are never moved to improve a match. | Searching, choosing a figure or a star, putting away and locking leave the sky exactly as it was. The density and the band change which stars are seen, and never where they are or how bright. A new sky is made only when the page opens an atlas, or when a setting is changed. A figure has a bright star of its sky for each key point, all in one hemisphere, and shares none with another figure. | That each star is drawn in its place, and that the drawings are bent onto them. |
 | A lock holds. | No search or choice of a star moves a locked figure. Locking, choosing or putting away one figure leaves the others' places and locks alone. Only a figure of her own can be redrawn while it's locked, and it stays locked only on the same stars. After a change of sky or limit, every figure that still has its stars and passes the limit is where it was, and locked if it was. Turning the band, adding stars and easing the limit cost no place and no lock. | That each button acts on its own figure. |
@@ -150,20 +150,22 @@ workshop.stet, have claims too, and those at the top of app.stet cover every han
 | A search never takes a figure out of the sky. | After Search again or Look elsewhere, every figure that had a place has one. | That a search moves any figure at all, that one which has to stay doesn't hold the others back, and that the drawings stay clear of each other. |
 | A chosen figure stays chosen. | A search, a lock or a change of sky or limit leaves the same figures chosen, and only those can be in the sky. After a change of sky or limit, each is in the sky or has been searched for. | That Search again takes in every figure that isn't locked, and that one with no place is marked. |
 | What's saved comes back. | The record that's made of an atlas gives back the same sky, limit, drawings, chosen figures, locks and key stars, including any that she chose. A record reads back as it was written, and so does a link, with its tale. A search, a lock, a choice of figure or of star, a setting, Undo or Redo calls for a save if it changes the atlas. | That a save writes the record, and that a reload or another tab opens it. That her words are saved at all. That Copy link packs the present atlas and tale, and that a link asks before it replaces your work. That the first edition's saved atlases and links, and its opening atlas, still open as they did. |
+| A search in one tab never erases what another has saved. | Nothing is written to the browser's storage except by the task that waits for the other tabs' news, or as the page is left. | That the wait is long enough, in two real tabs. That a change which comes too late is dropped whole and reported, that her drawing stays on the board, and that both tabs' words are kept. |
+| A link's question names the drawings that would be lost. | The list has just those figures of hers that the link is judged not to hold. | That judging, and that the question shows the list by her names. |
 | No figure of hers is in the sky unless its present key points pass the limit. | In every atlas, the drawing whose fit was measured is the one that the figure has now, and it has a star for each key point. | How the key points are read from the drawing, and that the card gives that measure. |
 | Drawing, redrawing or deleting moves no star or other figure, and costs no lock unless she agrees. | Saving or deleting leaves the sky and the limit as they were, and every other figure's drawing, place, lock and choice. A save that would cost its own lock waits for an answer, and a deletion always does. It keeps its stars and its lock if it passes the limit on them, facing as it did, and is judged to have room. | The judging of room. That new words or tints move nothing, that it may face the other way, and that Cancel returns to the board. |
 | Choosing a star moves no star, no other figure and none of this figure's other key points. | The key point that was on the one star is on the other. The sky, the limit, her drawings, the chosen figures, the locks, the way that each figure faces and every other key point are as they were. A star is refused just when the figure is locked, the star bears a key point, isn't a bright one of that hemisphere, or would bend it past the limit, or the drawing is judged to have no room. Then the atlas and its Undo are left alone, and nothing is saved. | Which two stars her clicks mean, the judging of room, and that the page gives the right reason. When the wait begins and ends, that it's one step of Undo, and that the mark isn't printed. That a later search keeps clear of the bent drawing. |
-| The kit holds only figures that the board would accept. | Every atlas has at most eight. Each has 1 to 60 strokes of at most 200 points, two names that aren't blank, four to eight key points that are far enough apart, and no text over 28 letters. No two Latin names read alike, and none reads like a reserved one. A save is refused just when it would break one of these. | Which names read alike and which are reserved, that a link which breaks a rule is called damaged, and that the board gives the right reason. That it saves what she drew. |
+| The board saves only a figure that keeps the rules. | Every atlas has at most eight. Each has 1 to 60 strokes of at most 200 points, two names that aren't just spaces, four to eight key points that are far enough apart, and no text over 28 letters. A save is refused just when it would break one of these, a name is blank, or its Latin name reads like a reserved one or another of hers. | Which names are blank, which read alike and which are reserved. That an older atlas or link still opens, that a link which breaks a rule is called damaged, and that the board gives the right reason. That it saves what she drew. |
 | A figure's words come and go with it. | Adding or deleting a figure of hers leaves the title and the other figures' legends alone. A name changes only if its figure is judged to have been added, deleted or renamed. | That judging, and so that the other figures keep their names. That a deletion takes the figure's words, and that Undo and Redo bring back the right ones. |
 | A step that changes nothing costs no Undo or Redo. | A search that's judged to have moved nothing gives back the very same atlas. | That judging, that the page then records no step, and the same for links, settings and words. |
-| A title or a name is never too long for the chart. | Whatever a link holds, the title that's given to the views has 1 to 44 letters, and a name 1 to 28. One that fits is given whole, apart from the spaces round it. | That it fits where it's drawn, and how a long name is broken and sized. |
+| A title or a name is never too long for the chart. | Whatever a link holds, the title that's given to the views has 1 to 44 letters, and a name 1 to 28. One that fits and isn't blank is given whole, apart from the spaces round it. | That it fits where it's drawn, and how a long name is broken and sized. |
 | A field says when it can't take it all. | The page reckons that something is left out just when the text would be over the limit, and that what's taken is as much of its start as fits. | That the browser takes just that much, and that the page then says so. That the longest legend is saved, fits its card on a phone and prints whole. |
 
 Where the proofs stop:
 
 - They don't rule out a panic or a long wait. They assume that measuring a fit, judging room,
-  comparing names and scattering a sky finish.
-- They follow an action up to the moment of saving, and rest on Stet's experimental model of a page.
+  comparing names, finding room for a key star's number and scattering a sky finish.
+- They follow an action up to the moment that it calls for a save, and rest on Stet's experimental model of a page.
   No claim covers what the page draws.
 - Some are about a rule, and it's only tested that the page uses that rule: that a redrawn figure
   stays if it can, that a new sky or limit sets off a search, and that words follow their figure.
@@ -200,7 +202,7 @@ The ranges of the settings are checked at run time, as they come in.
 |-|-|
 | rules/ | The sky, the search, the atlas that accepts or refuses each find, the territories and the catalog |
 | kit/ | The sketches. A new one needs three entries in figures.stet and a line in legends.stet. Her own drawings are here too, with the folio that holds them, and a Model stands for either kind |
-| drawing/ | Path data for the engraving, the borders, the band and the names |
+| drawing/ | Path data for the engraving, the borders, the band and the names, and where each number goes |
 | chart/, panels/ | The views of the plate, and of everything round it |
 | workshop, telling, drafting, spotlight, marking, sharing | The page's state: the atlas, its words, what's on the board, what's picked, the star that's marked, and links |
 | keeping | Saves the atlas and its words, once the tab has heard from the others |
