@@ -44,8 +44,8 @@ tried only in Chromium.
 1. **Choose figures** from the kit of twenty, or draw your own. Type a seed or roll the dice, set
    the density, and tilt the milky band.
 2. **Lock the happy finds** with the padlock beside each name, and **search again** for the rest.
-   Click a territory to see its card and the numbers of its fainter stars, to move just that figure, or
-   to choose the star for one of its key points.
+   Click a territory to see its card and the numbers of its fainter stars, to move just that
+   figure, or to choose the star for one of its key points.
    Tab brings each padlock into view at any zoom, and closes a card that would hide it.
 3. **Tell the tale.** Below the chart, title the atlas, rename the figures and write their legends.
    The star index is there too, and a click on a star rings it on the chart.
@@ -59,8 +59,9 @@ whatever is saved from the board, but not the words that are written below the c
 The chart numbers every key star and every star of the first three magnitudes, and on the screen,
 the rest of a picked territory too. **No two numbers overlap or run together,** at any zoom or in
 print. A number stands at its star's upper right, or on another side if that one is taken or is
-nearer to another numbered star. Where no side has room, the fainter star's number is left out. A key
-star's never is, so a brighter star's may give way to it. The index has every star's number.
+nearer to another numbered star. Where no side has room, the fainter star's number is left out. A
+key star's never is, so a brighter star's may give way to it. The index has every star's number. A
+figure's name, or the caption of a star that's ringed from the index, can still cover a number.
 
 ## Choosing a star
 
@@ -165,8 +166,8 @@ Where the proofs stop:
 
 - They don't rule out a panic or a long wait. They assume that measuring a fit, judging room,
   comparing names, finding room for a key star's number and scattering a sky finish.
-- They follow an action up to the moment that it calls for a save, and rest on Stet's experimental model of a page.
-  No claim covers what the page draws.
+- They follow an action up to the moment that it calls for a save, and rest on Stet's experimental
+  model of a page. No claim covers what the page draws.
 - Some are about a rule, and it's only tested that the page uses that rule: that a redrawn figure
   stays if it can, that a new sky or limit sets off a search, and that words follow their figure.
 - Undo, Redo and another tab's change replace the whole atlas. What they bring keeps the rules about
