@@ -24,7 +24,6 @@ tried only in Chromium.
   drawing whose save was dropped stays on the board, which says so, to be saved again. Words that
   are written in both tabs are kept, and the later ones win only in the same field. A browser has no
   lock on its storage, so two saves can be too close to tell apart, and then the later one wins.
-  That's within about a hundredth of a second, or longer on a slow machine.
 - **A search never takes a figure out of the sky.** After Search again or Look elsewhere, each
   figure that had a place has a new one, or else its old one, with the other drawings clear of it.
   One that has to stay doesn't stop the others from moving. In a tight sky they trade places a few
@@ -177,10 +176,20 @@ Where the proofs stop:
 
 It's also only tested that drawings keep inside their borders, that names keep clear of each other,
 that a padlock with the focus is in view, that the plate prints on one sheet, and that the Duck's
-longest legend shares a sheet with its stars. A heavily shaded figure of her own can cross its
-border, as REVIEWS.md shows. The five seconds are only timed, in Chromium, on the Well of REVIEWS.md
-and two dozen other shaded drawings, each of which takes about a second or less.
+longest legend shares a sheet with its stars. The five seconds are only timed, in Chromium, on two
+dozen or so shaded drawings, each of which takes about a second or less.
 The ranges of the settings are checked at run time, as they come in.
+
+## Known limits
+
+- A border can cut a heavily shaded figure.
+- A seed with two spaces in a row is printed with one, which names another sky.
+- The browser's Print gives blank sheets while a dialog is open.
+- A double click whose second click strays can zoom and also move a key point.
+- A finger's tap on a star very near a padlock can press the padlock.
+- A name can cover a star's number.
+- A large drawing whose key points are huddled together may find no place. Spreading them helps.
+- Two tabs' saves within a few hundredths of a second can clash, and nothing is said.
 
 ## What the brief left open
 
