@@ -1,4 +1,5 @@
 import test_tabs { css, open_tab }
+import ./kit/figures { Figure }
 import ./reading { drawn_runs, open_with, placed_figures, stars_of }
 import ./rules/helpers { atlas_of }
 
@@ -76,6 +77,17 @@ test "a figure that has no place is marked and isn't printed, and searching agai
   expect tab.has_text(css(".printout"), "The Egg")
 }
 
+test "the advice names up to three figures that have no place, and counts any more" {
+  set_time_limit(2m)
+  var atlas = atlas_of([:fox])
+  for figure in [Figure.duck, :egg, :ladle] { atlas.choose(figure) }
+  advice = "Search again, add stars or allow more distortion."
+  expect open_with(atlas).texts(css(".advice"))
+    == ["No place was found for The Duck, The Egg and The Ladle. {advice}"]
+  atlas.choose(:owl)
+  expect open_with(atlas).texts(css(".advice")) == ["No place was found for 4 figures. {advice}"]
+}
+
 test "with everything locked there's nothing to search for" {
   set_time_limit(2m)
   tab = open_tab("/")
@@ -90,6 +102,9 @@ test "with nothing chosen, both hemispheres are uncharted" {
   for figure in placed_figures(tab) { tab.click(css(".tile[data-figure={figure.slug()}]")) }
   expect tab.texts(css(".uncharted")) == ["The Uncharted North", "The Uncharted South"]
   expect tab.is_visible("Choose a figure from the kit, and it will be looked for.")
+  expect tab.texts(css(".tally")) == ["0 figures among 1,947 stars, 0 locked"]
+  expect tab.is_visible("Your tale has no figures yet. Choose some from the kit.")
+  expect tab.is_disabled("Search again")
 }
 
 test "on a phone the hemispheres are stacked, and nothing runs off the side" {

@@ -1,6 +1,6 @@
 // A busy tab hasn't yet heard what another has saved, so these tests save behind its back.
 import json
-import test_tabs { BrowserTab, css }
+import test_tabs { BrowserTab, css, wait }
 import ./kit/samples { mark, raven, staff }
 import ./panels/hand { Hand, is_board_open }
 import ./reading { kept_atlas, kept_drawings, link_from, open_with }
@@ -109,6 +109,18 @@ test "whatever a busy tab changes, another's atlas stays, and the change is drop
   expect tab.texts(css(".own-tile .tile")) == ["Rod", "Raven"]
   expect tab.texts(css(".tile:has(.locked)")) == ["Duck"] and tab.count(css(".confirm")) == 0
   expect tab.count(css(".toolbar .ghost:disabled")) == 2
+}
+
+test "the notice of a dropped change stays until she dismisses it" {
+  set_time_limit(2m)
+  tab = open_with(our_atlas())
+  save_atlas_unheard(tab)
+  tab.click("Search again")
+  wait(1m)
+  expect tab.is_visible(dropped)
+  tab.click(css(".toast button"))
+  wait(1s)
+  expect not tab.is_visible(dropped) and tab.texts(css(".tile:has(.locked)")) == ["Duck"]
 }
 
 test "if the other tab only wrote words, they stay and the change is made too" {

@@ -109,6 +109,29 @@ test "the question names her figures that a link would delete, by her names, cho
   expect kept_atlas(tab) == opening_atlas() and tab.is_visible("14 of 20 chosen")
 }
 
+test "it's headed by the link's title, and speaks of one drawing or of several" {
+  set_time_limit(2m)
+  sender = open_tab("/", browser: "friend")
+  sender.type("Title", "Duck Soup")
+  link = link_from(sender)
+  expect sender.is_visible("Copied a link that holds this whole atlas.")
+  tab = open_tab("/")
+  Hand.mouse.draw(tab, raven)
+  tab.click("Save")
+  tab.visit(link)
+  expect tab.texts(css(".confirm h2")) == ["Open “Duck Soup”?"]
+  expect question(tab).contains("Your drawing of The Raven will be lost for good.")
+  tab.click("Cancel")
+  for (name, latin) in [("The Rook", "Frugilegus"), ("The Jay", "Garrulus")] {
+    Hand.mouse.draw(tab, Drawing { ..raven, name, latin })
+    tab.click("Save")
+  }
+
+  tab.visit(link)
+  expect question(tab)
+    .contains("Your drawings of The Raven, The Rook and The Jay will be lost for good.")
+}
+
 test "it says nothing of a figure that the link holds, until she adds a stroke to it" {
   set_time_limit(2m)
   tab = open_with(with_own(opening_atlas(), [raven]))

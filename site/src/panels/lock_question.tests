@@ -47,6 +47,16 @@ test "a thinner sky asks about just the locks that it would cost, and a refusal 
   expect tab.stored(:local, "atlas") == saved
 }
 
+test "the question's heading counts the locks that would be lost" {
+  set_time_limit(2m)
+  tab = open_all_locked()
+  tab.type("Density", "1300")
+  expect tab.texts(css(".confirm h2")) == ["Lose 3 locks?"]
+  tab.click("Cancel")
+  tab.type("Distortion limit", "15")
+  expect tab.texts(css(".confirm h2")) == ["Lose 1 lock?"]
+}
+
 test "a stricter limit asks by her own name for the figure, and agreeing is one step of Undo" {
   set_time_limit(2m)
   tab = open_all_locked()

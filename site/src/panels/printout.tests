@@ -99,6 +99,29 @@ test "the faint stars can be left out, and a chapter has the storyteller's own w
   expect in_red.sorted() == duck.stars.map(printed).sorted()
 }
 
+test "a legend of six lines stands beside its stars, and a longer one follows them across the sheet" {
+  set_time_limit(2m)
+  tab = open_with(atlas_of([:duck]))
+  for (legend, is_beside) in [
+    ("Quack ".repeat(44) + "quack.", true),
+    ("Quack ".repeat(44) + "quacks.", false),
+    (List.filled(6, "Quack.").join("\n"), true),
+    (List.filled(7, "Quack.").join("\n"), false),
+  ] {
+    tab.type("Legend of The Duck", legend)
+    tab.set_printing(true)
+    words = tab.bounding_box(css(".chapter[data-figure=duck] .legend"))
+    stars = tab.bounding_box(css(".chapter[data-figure=duck] ol"))
+    if is_beside {
+      expect words.x + words.width <= stars.x and words.y < stars.y + stars.height
+    } else {
+      expect words.y >= stars.y + stars.height and words.width > stars.width
+    }
+
+    tab.set_printing(false)
+  }
+}
+
 test "a printout has the whole plate and none of the controls, even from a zoomed chart" {
   set_time_limit(2m)
   tab = open_tab("/")
