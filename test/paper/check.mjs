@@ -1,7 +1,8 @@
 // Prints atlases and reads the paper back. A page test sees the print styles, but not the sheets.
 import { readFileSync } from "node:fs";
+import { withBrowser } from "../common/browser.mjs";
+import { linkTo, opening } from "../common/links.mjs";
 import { sheetsOf, squeezed } from "./pdf.mjs";
-import { withBrowser } from "./printer.mjs";
 
 const papers = {
   A4: [8.27, 11.69],
@@ -12,7 +13,6 @@ const papers = {
 };
 
 const saved = JSON.parse(readFileSync("site/src/rules/first_edition.json"));
-const opening = JSON.parse(readFileSync("test/paper/opening.json"));
 
 // A legend of 2,000 letters, whose words are all different, so that each can be looked for.
 function longestLegend(figure, wordsInParagraph) {
@@ -86,11 +86,16 @@ const suites = {
 
 const title = "Proof Sheet";
 
-function linkTo({ from = saved, density, chosen, drawings = [], legends = {}, prints_faint_stars = true }) {
+function open(visit, { from = saved, density, chosen, drawings = [], legends = {}, prints_faint_stars = true }) {
   const tale = { title, prints_faint_stars, legends: Object.entries(legends) };
   const record = { ...from, recipe: { ...from.recipe, density }, chosen };
-  if (drawings.length > 0) record.folio = { drawings: [...drawings.entries()] };
-  return "/#" + Buffer.from(JSON.stringify({ record, tale })).toString("base64url");
+  return visit(linkTo(record, drawings, tale), title);
+}
+
+// A paper's sides are in inches.
+async function print(page, [paperWidth, paperHeight]) {
+  const settings = { paperWidth, paperHeight, landscape: true };
+  return Buffer.from((await page.command("Page.printToPDF", settings)).data, "base64");
 }
 
 async function chaptersOf(page) {
@@ -128,7 +133,7 @@ function* faultsOfTheDuck(sheets, { rows }, legend) {
 
 await withBrowser(process.env.SITE, async (visit) => {
   for (const atlas of suites[process.argv[2]]) {
-    const page = await visit(linkTo(atlas), title);
+    const page = await open(visit, atlas);
     if (atlas.drawings) await page.evaluate(`document.querySelector(".toolbar .primary").click()`);
     const chapters = await chaptersOf(page);
     const rows = chapters.flatMap((chapter) => chapter.rows);
@@ -137,7 +142,7 @@ await withBrowser(process.env.SITE, async (visit) => {
     const words = Object.values(atlas.legends ?? {}).flatMap((legend) => legend.split(/\s+/));
     for (const { keys } of atlas.drawings ?? []) words.push(...keys.map((key) => key.part));
     for (const name of atlas.papers ?? Object.keys(papers)) {
-      const sheets = sheetsOf(await page.print(papers[name]));
+      const sheets = sheetsOf(await print(page, papers[name]));
       const faults = [...faultsIn(sheets, chapters, words)];
       if (atlas.duck_shares_a_sheet_on?.includes(name)) {
         faults.push(...faultsOfTheDuck(sheets, chapters[0], atlas.legends.duck));

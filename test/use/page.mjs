@@ -1,8 +1,6 @@
-// Drawings, links and steps for the scripts that use the built page as she would.
-import { readFileSync } from "node:fs";
+// Drawings and steps for the scripts that use the built page as she would.
 import { setTimeout as sleep } from "node:timers/promises";
-
-export const opening = JSON.parse(readFileSync("test/paper/opening.json"));
+import { linkTo } from "../common/links.mjs";
 
 export const raven = {
   name: "The Raven",
@@ -25,11 +23,7 @@ export function well(lines = 48) {
   };
 }
 
-// Her drawings have the ids 0, 1 and so on.
-export function open(visit, record, drawings) {
-  const parcel = { record: { ...record, folio: { drawings: [...drawings.entries()] } }, tale: { title: "Trial" } };
-  return visit("/#" + Buffer.from(JSON.stringify(parcel)).toString("base64url"), "Trial");
-}
+export const open = (visit, record, drawings) => visit(linkTo(record, drawings, { title: "Trial" }), "Trial");
 
 // A script that clicks an element.
 export const click = (selector) =>

@@ -1,6 +1,7 @@
 // Times the built page's searches for drawings that are hard to place.
-import { withBrowser } from "../paper/printer.mjs";
-import { click, open, opening, tile, well } from "./page.mjs";
+import { withBrowser } from "../common/browser.mjs";
+import { opening } from "../common/links.mjs";
+import { click, open, tile, well } from "./page.mjs";
 
 const most_ms = 5000;
 

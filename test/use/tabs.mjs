@@ -1,7 +1,8 @@
 // Two real tabs, of which the first is busy. A page test's tabs take turns, so they can't show this.
 import assert from "node:assert/strict";
-import { withBrowser } from "../paper/printer.mjs";
-import { click, draw, open, opening, raven, reload, saveBoard, tile, type, until, well } from "./page.mjs";
+import { withBrowser } from "../common/browser.mjs";
+import { opening } from "../common/links.mjs";
+import { click, draw, open, raven, reload, saveBoard, tile, type, until, well } from "./page.mjs";
 
 const isSaved = (page, words) =>
   page.evaluate(`Object.values(localStorage).some(text => text.includes('${words}'))`);

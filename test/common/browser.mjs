@@ -1,4 +1,4 @@
-// Serves the built site, and has Chromium open it, use it and print it to a PDF.
+// Serves the built site, and has Chromium open it and run scripts in it.
 import { spawn } from "node:child_process";
 import { once } from "node:events";
 import { mkdtemp, readFile, rm } from "node:fs/promises";
@@ -66,12 +66,6 @@ async function visit(send, server, url, text, context) {
     await sleep(100);
   }
 
-  // A paper's sides are in inches.
-  async function print([paperWidth, paperHeight]) {
-    const settings = { paperWidth, paperHeight, landscape: true };
-    return Buffer.from((await command("Page.printToPDF", settings)).data, "base64");
-  }
-
   // Runs a script as if it were so slow that the page could hear nothing until `meanwhile` was done.
   async function stall(script, meanwhile) {
     const stalled = once(server, "stall");
@@ -87,7 +81,7 @@ async function visit(send, server, url, text, context) {
   }
 
   const openAnother = () => visit(send, server, url.split("#")[0], text, context);
-  return { command, evaluate, texts, print, stall, openAnother };
+  return { command, evaluate, texts, stall, openAnother };
 }
 
 export async function withBrowser(site, use) {
