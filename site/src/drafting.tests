@@ -5,16 +5,14 @@ import ./kit/samples { mark, raven, shrunk, staff }
 import ./kit/sketching
 import ./panels/hand { Hand, is_board_open }
 import ./reading {
-  drawn_runs, encloses, kept_atlas, kept_drawings, distortion_of, open_with, stars_of,
+  asked, drawn_runs, encloses, kept_atlas, kept_drawings, distortion_of, open_with, stars_of,
 }
 import ./rules/finding
-import ./rules/helpers { with_own }
+import ./rules/helpers { hers, with_own }
 import ./rules/opening { opening_atlas }
 import ./rules/plane { Point, distance }
 
 with test_tabs
-
-const hers = Figure.own(1)
 
 fn open_locked_raven() -> BrowserTab {
   tab = open_with(with_own(opening_atlas(), [raven]))
@@ -29,8 +27,6 @@ fn newest(tab: BrowserTab) -> Figure {
 fn is_locked(tab: BrowserTab, figure: Figure) -> Bool {
   tab.count(css(".tile[data-figure={figure.slug()}] .locked")) == 1
 }
-
-fn asked(tab: BrowserTab) -> Text? { tab.texts(css("#lock-cost")).first() }
 
 fn bent(tab: BrowserTab, figure: Figure) -> F64 {
   text = tab.texts(css(".constellation[data-figure={figure.slug()}] .distortion"))[0]

@@ -1,5 +1,6 @@
 import json
 import test_tabs { BrowserTab, css, open_blank_tab, open_tab, wait }
+import ./chart/pointing { as_drawn, click_easel, on_easel }
 import ./kit/figures { Figure }
 import ./kit/samples { raven }
 import ./panels/hand { Hand }
@@ -26,26 +27,16 @@ fn pick(tab: BrowserTab, name: Str) {
   wait(1s)
 }
 
-// Where a place in the sky is drawn, in pixels from the easel's corner. This goes by the parallel
-// of 15°, whose radius is 375.
-fn on_easel(tab: BrowserTab, side: Hemisphere, at: Point) -> Point {
-  ring = tab.bounding_box(css(".{side.name} .graticule circle:first-child"))
-  easel = tab.bounding_box(css(".easel"))
-  point(ring.x - easel.x, ring.y - easel.y) + (at + 375.0) * (ring.width / 750.0)
+// Where a place in the sky is drawn, in pixels from the easel's corner.
+fn place_in(tab: BrowserTab, side: Hemisphere, at: Point) -> Point {
+  on_easel(tab, as_drawn(tab, side).in_window(at))
 }
 
-fn place_of(tab: BrowserTab, star: Star) -> Point { on_easel(tab, star.hemisphere(), star.point()) }
+fn place_of(tab: BrowserTab, star: Star) -> Point { place_in(tab, star.hemisphere(), star.point()) }
 
+// Clicks, and waits until it's too late for a double click.
 fn press_at(tab: BrowserTab, at: Point, hand: Hand = :mouse) {
-  if hand == :finger {
-    tab.finger_down(css(".easel"), at.x, at.y)
-    tab.finger_up()
-  } else {
-    tab.point_at(css(".easel"), at.x, at.y)
-    tab.pointer_down()
-    tab.pointer_up()
-  }
-
+  click_easel(tab, at, hand: hand)
   wait(500ms)
 }
 
@@ -118,7 +109,7 @@ fn move_the_head(tab: BrowserTab) {
   click_stars(tab, ["1 Anguis"])
 }
 
-test "case 1: the Serpent's head moves to the great star, and the card and the index follow" {
+test "the Serpent's head moves to the great star, and the card and the index follow" {
   set_time_limit(2m)
   tab = open_wide()
   others = opening_atlas().fits.map(fit => fit.figure).filter(figure => figure != :serpent)
@@ -146,7 +137,7 @@ fn southern_sky(tab: BrowserTab) -> (List<Point>, List<List<Point>>, List<Text>)
   (stars_of(tab, :serpent), drawn_runs(tab, ".south .frontiers"), printed(tab, ".chapter li"))
 }
 
-test "case 2: it's one step of Undo, and comes back in a reload, another tab and a link" {
+test "choosing a star is one step of Undo, and comes back in a reload, another tab and a link" {
   set_time_limit(2m)
   (tab, already_open) = (open_wide(), open_tab("/"))
   before = southern_sky(tab)
@@ -164,7 +155,7 @@ test "case 2: it's one step of Undo, and comes back in a reload, another tab and
   }
 }
 
-test "case 3: the Duck's bill and then its tail move, and Undo takes back only the tail" {
+test "the Duck's bill and then its tail move, and Undo takes back only the tail" {
   set_time_limit(2m)
   tab = waiting_for_bill()
   click_stars(tab, ["6 Anatis"])
@@ -180,7 +171,7 @@ test "case 3: the Duck's bill and then its tail move, and Undo takes back only t
   expect is_on(tab, :duck, "6 Anatis") and is_on(tab, :duck, "24 Anatis")
 }
 
-test "case 4: on a phone, the Owl's ear moves by touch, and no star's number changes" {
+test "on a phone, the Owl's ear moves by touch, and no star's number changes" {
   set_time_limit(2m)
   tab = open_blank_tab()
   tab.add_touch_screen()
@@ -199,10 +190,10 @@ test "case 4: on a phone, the Owl's ear moves by touch, and no star's number cha
   expect printed(tab, ".chapter ol li") == numbers
 }
 
-test "case 5: bare sky goes on waiting, and Escape, Cancel or the marked star ends the wait" {
+test "bare sky goes on waiting, and Escape, Cancel or the marked star ends the wait" {
   set_time_limit(2m)
   tab = waiting_for_bill()
-  press_at(tab, on_easel(tab, :north, Hemisphere.north.project(259.0, 2.2)))
+  press_at(tab, place_in(tab, :north, Hemisphere.north.project(259.0, 2.2)))
   expect prompt(tab) == [asks_for_bill, "There’s no bright star near that spot."]
   match each("escape", "cancel", "star") {
     "escape" => tab.press("escape")
@@ -216,7 +207,7 @@ test "case 5: bare sky goes on waiting, and Escape, Cancel or the marked star en
   expect tab.count(css(".inspector")) == 0
 }
 
-test "case 6: putting another figure away ends the wait" {
+test "putting another figure away ends the wait" {
   set_time_limit(2m)
   tab = waiting_for_bill()
   duck = stars_of(tab, :duck)
@@ -250,13 +241,7 @@ test "a star is taken only once it's too late for the frame to hear a double cli
 test "a click that's hard on the heels of a choice doesn't lose it" {
   set_time_limit(2m)
   tab = waiting_for_bill()
-  for name in ["6 Anatis", "24 Anatis"] {
-    at = place_of(tab, star(name))
-    tab.point_at(css(".easel"), at.x, at.y)
-    tab.pointer_down()
-    tab.pointer_up()
-  }
-
+  for name in ["6 Anatis", "24 Anatis"] { click_easel(tab, place_of(tab, star(name))) }
   wait(1s)
   expect is_on(tab, :duck, "6 Anatis") and prompt(tab) == ["Choose a star for the tip of the tail."]
 }
@@ -341,10 +326,7 @@ test "the wait ends for good when the card closes or the atlas changes, here or 
 test "a star that's about to be taken is dropped if another tab changes the atlas first" {
   set_time_limit(2m)
   tab = waiting_for_bill()
-  at = place_of(tab, star("6 Anatis"))
-  tab.point_at(css(".easel"), at.x, at.y)
-  tab.pointer_down()
-  tab.pointer_up()
+  click_easel(tab, place_of(tab, star("6 Anatis")))
   tab.store(:local, "atlas", json.encode(record_of(atlas_of([:duck]))))
   wait(1s)
   expect not is_waiting(tab) and kept_atlas(tab) == atlas_of([:duck])

@@ -19,6 +19,9 @@ pub fn link_from(tab: BrowserTab) -> Text {
   "/#{tab.copied()?.cut('#').1 else ""}"
 }
 
+// What the question about a lock or a deletion says, if it's open.
+pub fn asked(tab: BrowserTab) -> Text? { tab.texts(css("#lock-cost")).first() }
+
 pub fn placed_figures(tab: BrowserTab) -> List<Figure> {
   kit_figures.filter(figure => tab.count(css(".plate .figure[data-figure={figure.slug()}]")) == 1)
 }

@@ -1,5 +1,6 @@
 import json
 import test_tabs { BrowserTab, css, open_tab, wait }
+import ./chart/pointing { click_easel, middle, on_easel }
 import ./reading { drawn_runs, nearly_encloses, open_with }
 import ./rules/helpers { atlas_of }
 import ./rules/opening { opening_atlas }
@@ -10,11 +11,8 @@ with test_tabs
 
 // Clicks in the middle of a figure's drawing.
 fn click_drawing(tab: BrowserTab, figure: Str) {
-  (box, frame) =
-    (tab.bounding_box(css(".plate .figure[data-figure={figure}]")), tab.bounding_box(css(".easel")))
-  tab.point_at(css(".easel"), box.x + box.width / 2.0 - frame.x, box.y + box.height / 2.0 - frame.y)
-  tab.pointer_down()
-  tab.pointer_up()
+  box = tab.bounding_box(css(".plate .figure[data-figure={figure}]"))
+  click_easel(tab, on_easel(tab, middle(box)))
 }
 
 test "a click on a drawing opens its card, which follows it through a search and closes on Escape" {

@@ -7,6 +7,7 @@ import ../rules/finding
 import ../rules/helpers { atlas_of, usual_recipe }
 import ../rules/opening { opening_atlas }
 import ../rules/sky { Recipe, Sky }
+import ./pointing { as_drawn }
 
 with test_tabs
 
@@ -42,17 +43,15 @@ test "the opening atlas has its 226 numbers, and none is on another, at any zoom
 
 // Each number that's shown is beside a star that has it, and each key star has its own.
 fn expect_numbers_by_their_stars(tab: BrowserTab, atlas: Atlas, side: Hemisphere) {
-  // The parallel of 15° has a radius of 375.
-  ring = tab.bounding_box(css(".{side.name} .graticule circle:first-child"))
-  (numbers, scale) = (css(".{side.name} .numbers text"), ring.width / 750.0)
+  (numbers, drawn) = (css(".{side.name} .numbers text"), as_drawn(tab, side))
   entries = catalog(atlas).filter(entry => entry.star.hemisphere() == side)
   var numbered = List<Entry>()
   texts = tab.texts(numbers)
   for i, box in tab.bounding_boxes(numbers) {
     owners = entries.filter(entry => {
-      at = point(ring.x, ring.y) + (entry.star.point() + 375.0) * scale
+      at = drawn.in_window(entry.star.point())
       nearest = point(at.x.clamp(box.x, box.x + box.width), at.y.clamp(box.y, box.y + box.height))
-      entry.number == texts[i].to_int() and distance(at, nearest) < 11.5 * scale
+      entry.number == texts[i].to_int() and distance(at, nearest) < 11.5 * drawn.scale
     })
 
     expect not owners.is_empty()

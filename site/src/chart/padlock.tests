@@ -2,8 +2,9 @@ import test_tabs { BoundingBox, BrowserTab, css, open_tab, wait }
 import ../kit/figures { kit_figures }
 import ../reading { open_with }
 import ../rules/helpers { atlas_of, usual_recipe }
-import ../rules/plane { Point, distance, point }
+import ../rules/plane { distance, point }
 import ../rules/sky { Recipe }
+import ./pointing { click_easel, middle, on_easel }
 
 with test_tabs
 
@@ -18,11 +19,7 @@ test "on a phone, a press on the edge of a padlock locks its own figure and not 
   tab.resize(390, 1400)
   (figure, share) = (each(Figure.cockerel, Figure.tortoise), each(0.1, 0.9))
   seal = tab.bounding_box(css(".label[data-figure={figure.slug()}] .seal"))
-  easel = tab.bounding_box(css(".easel"))
-  (x, y) = (seal.x + seal.width / 2.0, seal.y + seal.height * share)
-  tab.point_at(css(".easel"), x - easel.x, y - easel.y)
-  tab.pointer_down()
-  tab.pointer_up()
+  click_easel(tab, on_easel(tab, point(middle(seal).x, seal.y + seal.height * share)))
   expect tab.texts(css(".tile:has(.locked)")).map(name => "The {name}") == [figure.title]
 }
 
@@ -41,8 +38,6 @@ test "no two padlocks' targets overlap, and each covers its own padlock, on any 
     }
   }
 }
-
-fn middle(box: BoundingBox) -> Point { point(box.x + box.width / 2.0, box.y + box.height / 2.0) }
 
 fn is_inside(box: BoundingBox, frame: BoundingBox) -> Bool {
   frame.x <= box.x

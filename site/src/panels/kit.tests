@@ -1,13 +1,10 @@
 import test_tabs { BrowserTab, css, open_tab }
 import ../kit/drawing { Drawing }
-import ../kit/figures { Figure }
 import ../kit/samples { raven, staff }
 import ../reading { drawn_runs, link_from, open_with, stars_of }
-import ../rules/helpers { atlas_of, with_own }
+import ../rules/helpers { atlas_of, hers, with_own }
 
 with test_tabs
-
-const hers = Figure.own(1)
 
 test "her figures follow the twenty, and one that's put away stays in the kit" {
   set_time_limit(2m)

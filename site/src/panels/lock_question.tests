@@ -1,6 +1,6 @@
 import test_tabs { BrowserTab, css, open_tab }
 import ../kit/figures { Figure, kit_figures }
-import ../reading { link_from, open_with, placed_figures, stars_of }
+import ../reading { asked, link_from, open_with, placed_figures, stars_of }
 import ../rules/helpers { atlas_of }
 import ../rules/opening { opening_atlas }
 import ../rules/plane { Point }
@@ -18,9 +18,6 @@ fn open_locked_duck() -> BrowserTab {
   tab.click("Lock The Duck")
   tab
 }
-
-// What the open question says, if there is one.
-fn asked(tab: BrowserTab) -> Text? { tab.texts(css("#lock-cost")).first() }
 
 fn locked_places(tab: BrowserTab) -> List<(Figure, List<Point>)> {
   locked = kit_figures.filter(it => tab.count(css(".tile[data-figure={it.slug()}] .locked")) == 1)

@@ -47,6 +47,9 @@ pub fn atlas_of(figures: [Figure], recipe: Recipe = usual_recipe, limit: Limit =
   atlas
 }
 
+// The first figure that `with_own` adds.
+pub const hers = Figure.own(1)
+
 // Adds these figures of her own, with the ids 1, 2 and so on, and searches for each.
 pub fn with_own(take atlas: Atlas, drawings: [Drawing], variation: Int = 0) -> Atlas {
   for i, drawing in drawings {

@@ -1,13 +1,11 @@
 import ../kit/samples { key_at, mark, raven, staff, stroke_through }
 import ./catalog { catalog }
-import ./helpers { atlas_of, nearest_bright, rough_fit, with_own }
+import ./helpers { atlas_of, hers, nearest_bright, rough_fit, with_own }
 import ./opening { opening_atlas }
 import ./plane { point, polar }
 import ./room { ink_of, least_squared_distance, obstacle_to }
 import ./star { Hemisphere, chart_radius }
 import ./territory { landmarks_of }
-
-const hers = Figure.own(1)
 
 // The opening atlas with the Raven locked in it, and the limit eased to 30%.
 fn locked_raven(variation: Int = 0) -> Atlas {
