@@ -1,11 +1,11 @@
 // A placed figure by itself, with its own stars.
 import ../drawing/glyphs { glyphs_of }
 import ../rules/fit { Fit }
-import ../rules/footprint { outline_of }
+import ../rules/footprint { edge_of }
 import ./figure { PlacedFigure }
 
 pub view Portrait(fit: Fit) {
-  live outline = fit.bend(outline_of(fit.model()))
+  live outline = edge_of(fit)
 
   (xs, ys) = (@outline.map(at => at.x), @outline.map(at => at.y))
   (left, top) = ((xs.min() else 0.0) - 14.0, (ys.min() else 0.0) - 14.0)

@@ -9,7 +9,10 @@ import ./paths { line_through, segment }
 pub data Cut { pen: Pen, tint: Tint?, outline: Text, hatching: Text }
 
 // The figure as it's drawn on the chart, bent so that each key point lies on its star.
-pub fn engrave_fit(fit: Fit) -> List<Cut> { engrave(fit.model().sketch(), run => fit.bend(run)) }
+pub fn engrave_fit(fit: Fit) -> List<Cut> {
+  bend = fit.bend()
+  engrave(fit.model().sketch(), run => bend.apply(run))
+}
 
 // The shading is worked out after the points are placed, so the light falls on every figure alike.
 pub fn engrave(sketch: Sketch, place: fn([Point]) -> List<Point>) -> List<Cut> {

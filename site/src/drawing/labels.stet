@@ -157,7 +157,7 @@ pub fn width_in_ems(text: Str) -> F64 {
 
 // The middles of the boxes that touch the figure's outermost points, on each side.
 fn spots_round(fit: Fit, half: Point) -> List<Point> {
-  outermost = fit.bend(silhouette(fit.model()))
+  outermost = fit.bend().apply(silhouette(fit.model()))
   outermost.flat_map(at => box_points(at, half + 4.0) + box_points(at, half + 20.0))
 }
 
@@ -166,7 +166,7 @@ fn spots_round(fit: Fit, half: Point) -> List<Point> {
 fn ink_of(fit: Fit) -> List<Point> {
   points = traced_points(fit.model().sketch())
   stars = fit.points().flat_map(at => box_points(at + point(5.0, -5.0), point(11.0, 11.0)))
-  stars + fit.bend(points.chunks(4).map(four => four[0]))
+  stars + fit.bend().apply(points.chunks(4).map(four => four[0]))
 }
 
 fn Label.covers(self, at: Point) -> Bool {

@@ -39,13 +39,19 @@ pub fn Fit.distortion(self) -> Distortion {
   to_distortion(pose.misfit(key_points(@model(), @is_mirrored), @points()))
 }
 
-// Carries points of the figure's sketch onto the chart, so that each key point lands on its star.
-pub fn Fit.bend(self, points: [Point]) -> List<Point> { @bend_by(@model().key_places(), points) }
+// Carries points of a figure's sketch onto the chart, so that each key point lands on its star.
+pub type Bend { keys: List<Point>, stars: List<Point>, is_mirrored: Bool }
 
-// This is for a caller that has the key places already, since a large drawing's are slow to get.
-pub fn Fit.bend_by(self, key_places: [Point], points: [Point]) -> List<Point> {
-  (keys, stars) = (key_places.map(at => faced(at, @is_mirrored)), @points())
-  points.map(at => pose.bend(faced(at, @is_mirrored), keys, stars))
+// A large drawing's key places are slow to get, so the search gets them once for all its fits.
+pub fn Bend.new(fit: Fit, key_places: [Point]) -> Bend {
+  keys = key_places.map(at => faced(at, fit.is_mirrored))
+  Bend { keys, stars: fit.points(), is_mirrored: fit.is_mirrored }
+}
+
+pub fn Fit.bend(self) -> Bend { Bend(self, @model().key_places()) }
+
+pub fn Bend.apply(self, points: [Point]) -> List<Point> {
+  points.map(at => pose.bend(faced(at, @is_mirrored), @keys, @stars))
 }
 
 // This rounds up, so that rounding never lets a fit under the limit.

@@ -76,6 +76,7 @@ pub fn outline_of(model: Model) -> List<Point> {
   if model.drawing is some(drawing) { contour_of(drawing.value) } else { silhouette(model) }
 }
 
-pub fn footprint_of(fit: Fit) -> Footprint {
-  Footprint(fit.points() + fit.bend(outline_of(fit.model())))
-}
+// A figure's outline, as it lies on the chart.
+pub fn edge_of(fit: Fit) -> List<Point> { fit.bend().apply(outline_of(fit.model())) }
+
+pub fn footprint_of(fit: Fit) -> Footprint { Footprint(fit.points() + edge_of(fit)) }

@@ -2,7 +2,7 @@
 import ../kit/figures { Figure }
 import ../kit/trace { traced_points }
 import ./fit { Fit }
-import ./footprint { footprint_of }
+import ./footprint { Footprint, edge_of }
 import ./plane { Point }
 import ./star { chart_radius }
 import ./territory { landmark_points }
@@ -14,11 +14,12 @@ pub fn has_room(fit: Fit, placed: [Fit]) -> Bool { obstacle_to(fit, placed) is n
 // It's none if a drawing is inside the rim and off the others. A search also leaves a gap round it,
 // but here it's enough that the border can still run between them.
 pub fn obstacle_to(fit: Fit, placed: [Fit]) -> Obstacle? {
-  (ink, landmarks, footprint) = (ink_of(fit), landmark_points(fit), footprint_of(fit))
+  (ink, edge) = (ink_of(fit), edge_of(fit))
+  (landmarks, footprint) = (landmark_points(fit, edge), Footprint(fit.points() + edge))
   if not ink.all(at => at.length() < chart_radius) { return :rim }
   neighbors = placed.filter(it => it.figure != fit.figure and it.hemisphere() == fit.hemisphere())
   met = try neighbors.first_where(neighbor => {
-    theirs = landmark_points(neighbor)
+    theirs = landmark_points(neighbor, edge_of(neighbor))
     is_surrounded = neighbor.points().all(at => footprint.distance_to(at) < 0.0)
     is_surrounded
       or not is_nearer(ink, landmarks, theirs)
@@ -28,7 +29,7 @@ pub fn obstacle_to(fit: Fit, placed: [Fit]) -> Obstacle? {
   :neighbor(met.figure)
 }
 
-pub fn ink_of(fit: Fit) -> List<Point> { fit.bend(traced_points(fit.model().sketch())) }
+pub fn ink_of(fit: Fit) -> List<Point> { fit.bend().apply(traced_points(fit.model().sketch())) }
 
 // Whether all of a drawing is nearer to its own landmarks than to a rival's.
 fn is_nearer(ink: [Point], own: [Point], rival: [Point]) -> Bool {

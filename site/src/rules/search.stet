@@ -8,15 +8,15 @@ import ../kit/drawing { Drawing }
 import ../kit/figures { Figure }
 import ../kit/model { Model }
 import ../kit/trace { traced_points }
-import ./fit { Fit, Limit, key_points, to_distortion }
-import ./footprint { Footprint, footprint_of, outline_of, silhouette }
+import ./fit { Bend, Fit, Limit, key_points, to_distortion }
+import ./footprint { Footprint, edge_of, footprint_of, outline_of, silhouette }
 import ./plane { Point, distance, point }
 import ./pose { Pose, misfit }
 import ./room { ink_of }
 import ./sky { Sky }
 import ./star { Hemisphere, chart_radius }
 import ./star_grid { Spot, StarGrid }
-import ./territory { landmark_points, landmarks_along }
+import ./territory { landmark_points }
 
 // The least room between two footprints, and between a footprint and the equator.
 const gap = 15.0
@@ -140,8 +140,9 @@ fn room_in(hemisphere: Hemisphere, sky: Sky, placed: [Fit]) -> Room {
 
 // The silhouette is a few of the outline's points, which are enough to turn most fits down.
 fn Room.has_space_for(self, fit: Fit, shape: Shape) -> Bool {
-  @holds(fit.points() + fit.bend_by(shape.keys, shape.silhouette))
-    and @holds(fit.points() + fit.bend_by(shape.keys, shape.outline))
+  bend = Bend(fit, shape.keys)
+  @holds(fit.points() + bend.apply(shape.silhouette))
+    and @holds(fit.points() + bend.apply(shape.outline))
 }
 
 fn Room.holds(self, points: [Point]) -> Bool {
@@ -152,17 +153,18 @@ fn Room.holds(self, points: [Point]) -> Bool {
 // A thin figure of her own could lie along the rim, where its name would have nowhere to go.
 fn leaves_room_for_name(fit: Fit, shape: Shape) -> Bool {
   fit.drawing is none
-    or fit.bend_by(shape.keys, shape.outline).any(at => at.length() <= chart_radius - name_room)
+    or Bend(fit, shape.keys).apply(shape.outline).any(at => at.length() <= chart_radius - name_room)
 }
 
 // A long side can bow out of a figure's footprint. This asks that every point of the drawing is
 // still in its own territory, however close to it a neighbor's landmarks may be set. The next fit
 // is likely to stray where this one did, so that run is moved to the front of the ink.
 fn stays_at_home(fit: Fit, edit shape: Shape) -> Bool {
-  edge = fit.bend_by(shape.keys, shape.outline)
-  (footprint, landmarks) = (Footprint(fit.points() + edge), landmarks_along(fit, edge))
+  bend = Bend(fit, shape.keys)
+  edge = bend.apply(shape.outline)
+  (footprint, landmarks) = (Footprint(fit.points() + edge), landmark_points(fit, edge))
   stray = shape.ink.find_where(run => {
-    not fit.bend_by(shape.keys, run).all(at => {
+    not bend.apply(run).all(at => {
       to_neighbor = gap - footprint.distance_to(at)
       at.length() < chart_radius and landmarks.any(landmark => distance(landmark, at) < to_neighbor)
     })
@@ -176,7 +178,7 @@ fn stays_at_home(fit: Fit, edit shape: Shape) -> Bool {
 // asks that it does beside this one. Her own drawings don't bow, as their landmarks follow the ink.
 fn spares(neighbor: Fit, fit: Fit) -> Bool {
   if fit.drawing is not none or fit.hemisphere() != neighbor.hemisphere() { return true }
-  (footprint, landmarks) = (footprint_of(neighbor), landmark_points(fit))
+  (footprint, landmarks) = (footprint_of(neighbor), landmark_points(fit, edge_of(fit)))
   ink_of(fit).all(at => {
     to_neighbor = footprint.distance_to(at)
     landmarks.any(landmark => distance(landmark, at) < to_neighbor)

@@ -2,7 +2,7 @@
 // hemisphere goes to the figure whose landmark is nearest.
 import ../kit/figures { Figure }
 import ./fit { Fit }
-import ./footprint { outline_of }
+import ./footprint { edge_of }
 import ./plane { Point, distance }
 import ./star { Hemisphere, Star }
 
@@ -26,17 +26,12 @@ pub fn landmarks_of(fits: [Fit], hemisphere: Hemisphere) -> List<Landmark> {
   }
 
   fits.filter(fit => fit.hemisphere() == hemisphere).flat_map(fit => {
-    landmark_points(fit).map(at => Landmark { figure: fit.figure, at })
+    landmark_points(fit, edge_of(fit)).map(at => Landmark { figure: fit.figure, at })
   })
 }
 
-// They all lie within the figure's footprint.
-pub fn landmark_points(fit: Fit) -> List<Point> {
-  landmarks_along(fit, fit.bend(outline_of(fit.model())))
-}
-
-// This is for a caller that has bent the outline already.
-pub fn landmarks_along(fit: Fit, edge: [Point]) -> List<Point> {
+// They're the figure's stars and some points along its `edge`, so they all lie within its footprint.
+pub fn landmark_points(fit: Fit, edge: [Point]) -> List<Point> {
   // The contour of her own drawing is closely set already.
   fit.points() + if fit.drawing is none { spaced_out(edge) } else { edge }
 }
