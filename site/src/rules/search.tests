@@ -31,7 +31,7 @@ test "a heavily shaded figure is found at a size where it keeps to its landmarks
   var rng = random.new(1)
   drawing = Frozen.of(well(lines: each(40, 47, 48, 59)))
   request = Request { figure: :own(1), drawing, limit: 18, company: 1 }
-  var shape = shape_of(request.model())
-  expect find(Sky(usual_recipe), [], request, edit rng) is some(fit)
-    and stays_at_home(fit, edit shape)
+  sky = Sky(usual_recipe)
+  expect find(sky, [], request, edit rng) is some(fit)
+    and Clearing(fit.hemisphere(), sky, [], []).judge(fit, Shape(request.model())) == :has_room
 }
