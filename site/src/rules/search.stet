@@ -24,12 +24,7 @@ const whim = 5.0
 
 // `size` is a share of the ideal one, and `lean` is the most degrees from upright. Each pair of
 // stars has only a `chance` of being tried, which saves time while there are plenty of fits.
-data Attempt { size: F64, lean: F64, chance: F64, is_last_resort: Bool = false }
-
-// A heavily shaded figure of her own has few landmarks, and strays from them unless it's small.
-// Finding that out is slow. So after this many refusals at one size, only smaller ones are tried,
-// down to a last resort that no other figure is given.
-const patience = 16
+data Attempt { size: F64, lean: F64, chance: F64 }
 
 // The search grows less choosy as it goes on.
 const attempts = [
@@ -39,8 +34,20 @@ const attempts = [
   Attempt { size: 0.6, lean: 180.0, chance: 1.0 },
   Attempt { size: 0.46, lean: 180.0, chance: 1.0 },
   Attempt { size: 1.1, lean: 180.0, chance: 1.0 },
-  Attempt { size: 0.33, lean: 180.0, chance: 1.0, is_last_resort: true },
 ]
+
+// A heavily shaded figure of her own has few landmarks, and strays from them unless it's small.
+// Finding that out is slow, so after this many such refusals a size is given up as too large.
+const patience = 16
+
+// Only a figure that has proved too large is ever tried so small.
+const last_resort = Attempt { size: 0.33, lean: 180.0, chance: 1.0 }
+
+// The attempts that are still worth making, once a figure has proved too large at this size. If it
+// has done so before, the last resort is among the `untried` already.
+fn smaller_than(size: F64, untried: [Attempt]) -> List<Attempt> {
+  (untried.filter(it => it != last_resort) + [last_resort]).filter(it => it.size < size)
+}
 
 // `company` is the number of figures that will share the sky. If the figure has just left a
 // `former` place, it goes back there only when nothing else turns up. Only a fit that's `older`
@@ -56,42 +63,70 @@ pub data Request {
 
 fn Request.model(self) -> Model { Model { figure: @figure, drawing: @drawing } }
 
+// What stays the same from one attempt to the next. The emptier hemisphere's clearing is first.
+data Search { request: Request, clearings: List<Clearing>, scale: F64, thrift: F64 }
+
 data Candidate { fit: Fit, cost: F64 }
+
+type Outcome = found(Fit) | no_fit | too_large
 
 pub fn find(sky: Sky, placed: [Fit], request: Request, edit rng: random.Rng) -> Fit? {
   var clearings = Hemisphere.all.map(side => Clearing(side, sky, placed, request.older))
   rng.shuffle(edit clearings)
   clearings.sort_by(clearing => clearing.neighbors.size)
   var shape = Shape(request.model())
-  scale = ideal_scale(shape.silhouette, request.company)
-  slack_cost = thrift(request.company, sky.recipe.density)
-  var too_large = F64.infinity()
-  for attempt in attempts {
-    if attempt.is_last_resort and too_large == F64.infinity() { continue }
-    for clearing in clearings {
-      if attempt.size >= too_large { break }
-      var refusals = 0
-      for candidate in candidates(clearing, request, scale, slack_cost, attempt, edit rng) {
-        fit = candidate.fit
-        if is_near_former(fit, request) { continue }
-        match clearing.judge(fit, shape) {
-          :has_room => return fit
-          :cramped => continue
-          :strays(run) => shape.look_first_at(run)
-          :crowds_a_neighbor => {}
-        }
+  search = Search {
+    request,
+    clearings,
+    scale: ideal_scale(shape.silhouette, request.company),
+    thrift: thrift(request.company, sky.recipe.density),
+  }
 
-        refusals += 1
-        if request.drawing is not none and refusals == patience {
-          too_large = attempt.size
-          break
+  search.new_place(attempts, edit shape, edit rng) else search.former_place()
+}
+
+fn Search.new_place(self, untried: [Attempt], edit shape: Shape, edit rng: random.Rng) -> Fit? {
+  for at, attempt in untried {
+    for clearing in @clearings {
+      match @first_with_room(@candidates(clearing, attempt, edit rng), clearing, edit shape) {
+        :found(fit) => return fit
+        :no_fit => {}
+        :too_large => {
+          return @new_place(smaller_than(attempt.size, untried[at + 1..]), edit shape, edit rng)
         }
       }
     }
   }
 
-  former = try request.former
-  if clearings.any(clearing => clearing.takes_back(former)) { former } else { none }
+  none
+}
+
+fn Search.former_place(self) -> Fit? {
+  former = try @request.former
+  if @clearings.any(clearing => clearing.takes_back(former)) { former } else { none }
+}
+
+fn Search.first_with_room(
+  self,
+  candidates: [Candidate],
+  clearing: Clearing,
+  edit shape: Shape,
+) -> Outcome {
+  var slow_refusals = 0
+  for candidate in candidates {
+    if is_near_former(candidate.fit, @request) { continue }
+    match clearing.judge(candidate.fit, shape) {
+      :has_room => return :found(candidate.fit)
+      :cramped => continue
+      :strays(run) => shape.look_first_at(run)
+      :crowds_a_neighbor => {}
+    }
+
+    slow_refusals += 1
+    if @request.drawing is not none and slow_refusals == patience { return :too_large }
+  }
+
+  :no_fit
 }
 
 fn is_near_former(fit: Fit, request: Request) -> Bool {
@@ -110,30 +145,28 @@ fn ideal_scale(outline: [Point], company: Int) -> F64 {
 }
 
 // The fits that pass the limit, with the most pleasing first.
-fn candidates(
+fn Search.candidates(
+  self,
   clearing: Clearing,
-  request: Request,
-  scale: F64,
-  slack_cost: F64,
   attempt: Attempt,
   edit rng: random.Rng,
 ) -> List<Candidate> {
   var found = List<Candidate>()
   for is_mirrored in [false, true] {
-    keys = key_points(request.model(), is_mirrored)
-    for pose in poses(clearing.free, keys, scale * attempt.size, attempt.lean) {
+    keys = key_points(@request.model(), is_mirrored)
+    for pose in poses(clearing.free, keys, @scale * attempt.size, attempt.lean) {
       if not rng.chance(attempt.chance) { continue }
-      spots = snap(clearing.free, keys, pose, request.limit) else continue
+      spots = snap(clearing.free, keys, pose, @request.limit) else continue
       missed = misfit(keys, spots.map(spot => spot.at))
-      if to_distortion(missed) > request.limit * 10 { continue }
+      if to_distortion(missed) > @request.limit * 10 { continue }
       fit = Fit {
-        figure: request.figure,
-        drawing: request.drawing,
+        figure: @request.figure,
+        drawing: @request.drawing,
         is_mirrored,
         stars: spots.map(spot => spot.star),
       }
 
-      waste = clearing.slack_at(pose.apply(point(50.0, 50.0))) * slack_cost
+      waste = clearing.slack_at(pose.apply(point(50.0, 50.0))) * @thrift
       found.push(Candidate { fit, cost: ugliness(fit, missed, pose) + waste + whim * rng.float() })
     }
   }

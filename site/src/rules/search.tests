@@ -35,3 +35,10 @@ test "a heavily shaded figure is found at a size where it keeps to its landmarks
   expect find(sky, [], request, edit rng) is some(fit)
     and Clearing(fit.hemisphere(), sky, [], []).judge(fit, Shape(request.model())) == :has_room
 }
+
+test "a figure that has proved too large is tried only smaller, and just once at the last resort" {
+  after_first = smaller_than(1.0, attempts[1..])
+  expect after_first.map(attempt => attempt.size) == [0.8, 0.8, 0.6, 0.46, 0.33]
+  expect smaller_than(0.8, after_first[1..]).map(attempt => attempt.size) == [0.6, 0.46, 0.33]
+  expect smaller_than(1.1, []) == [last_resort] and smaller_than(0.33, []) == []
+}
