@@ -1,8 +1,6 @@
-// When the page's changes are saved. A busy tab hears nothing from the others, and even a fresh
-// read of its storage is out of date. So a change shows at once, and is saved once the tab has
+// When the page's changes are written. A busy tab hears nothing from the others, and even a fresh
+// read of its storage is out of date. So a change shows at once, and is written once the tab has
 // caught up.
-import widgets/toasts
-import ./drafting
 import ./telling
 import ./workshop
 
@@ -15,7 +13,7 @@ const most_turns = 24
 
 // Hears what the other tabs have saved, and then saves whatever is still waiting.
 task catch_up {
-  run while workshop.is_unsaved or workshop.is_question_new or telling.is_unsaved
+  run while workshop.is_pending or telling.is_unsaved
   restart on workshop.atlas
 
   var quick_turns = 0
@@ -41,15 +39,4 @@ task write_before_leaving {
 fn write() {
   workshop.write()
   telling.write()
-}
-
-// The notice stays, since she may be in the other tab for a long while yet. A toast would hide the
-// board's Save button.
-pub fn say_change_was_dropped() {
-  words = "Another tab changed the atlas while this one was busy, so your change here wasn’t made."
-  if drafting.sitting is none {
-    toasts.show(words, kind: :warning, duration: 0s)
-  } else {
-    drafting.say(words)
-  }
 }

@@ -1,7 +1,8 @@
 // The atlas that's being worked on. The views read it here, and change it through these functions.
 import storage
 import extra/undo { History }
-import ./keeping
+import widgets/toasts
+import ./drafting
 import ./kit/drawing { Drawing }
 import ./kit/figures { Figure }
 import ./marking
@@ -25,10 +26,11 @@ live saved = storage.slot<Record?>("atlas", none, on.outside_change: follow_othe
 
 pub var atlas = saved_atlas()
 
-// Since this tab last caught up with the others, the atlas has changed, or a search has led to a
-// question.
-pub var is_unsaved = false
-pub var is_question_new = false
+// What this tab has worked out since it last caught up with the others, which keeping.stet sees to.
+// A question has nothing to write, but the search that led to it may have kept the tab busy.
+type Pending = nothing | question | change
+
+var pending = Pending.nothing
 
 // Undo leaves the words alone, but a step keeps them for any figure that it has to bring back.
 data Step { atlas: Atlas, tale: Tale }
@@ -54,6 +56,8 @@ pub live chosen = @kit.filter(figure => @atlas.chosen.has(figure))
 pub live unplaced = @chosen.filter(figure => @atlas.fit_of(figure) is none)
 pub live unlocked = @chosen.filter(figure => not is_locked(figure))
 
+pub live is_pending = @pending != :nothing
+pub live is_unsaved = @pending == :change
 pub live has_saved = @saved.found is not none or @is_unsaved
 pub live can_undo = @history.can_undo()
 pub live can_redo = @history.can_redo()
@@ -120,7 +124,9 @@ pub fn choose_star(from: Star, to: Star) -> Refusal? {
   claim if result is none {
     change_to called
   } else {
-    save never called and identical(@atlas, old @atlas) and identical(@history, old @history)
+    mark_unsaved never called
+      and identical(@atlas, old @atlas)
+      and identical(@history, old @history)
   }
 
   claim before change_to(next) { star_choice.moves_only(from, to, old @atlas, next) }
@@ -149,7 +155,7 @@ pub fn save_drawing(id: Int, drawing: Drawing) -> Bool {
 
 // A deletion waits for an answer, whether or not it would cost a lock.
 pub fn ask_to_delete(id: Int) {
-  claim save never called and identical(@atlas, old @atlas)
+  claim mark_unsaved never called and identical(@atlas, old @atlas)
   claim @proposal is some(asked)
     and identical(asked.before, @atlas)
     and finding.touches_only(:own(id), @atlas, asked.after)
@@ -188,7 +194,7 @@ fn propose(take next: Atlas) {
   claim if keeps_locks(old @atlas, next) {
     change_to called
   } else {
-    save never called
+    mark_unsaved never called
       and identical(@atlas, old @atlas)
       and identical(@history, old @history)
       and @proposal is some(asked)
@@ -198,7 +204,8 @@ fn propose(take next: Atlas) {
 
   change = Proposal(@atlas, next)
   if change.lost_locks.is_empty() { return change_to(next) }
-  (@proposal, @is_question_new) = (change, true)
+  @proposal = change
+  if @pending == :nothing { @pending = :question }
 }
 
 pub fn agree() {
@@ -217,29 +224,35 @@ pub fn agree() {
 
 pub fn decline() { @proposal = none }
 
-// The history is dropped, since Undo couldn't bring back the tale that went with it.
 pub fn take_over(record: Record) {
-  claim save called
-  claim before save() {
+  claim mark_unsaved called
+  claim before mark_unsaved() {
     every sent: Atlas {
       if is_record_of(record, sent) { are_alike(@atlas, sent) }
     }
   }
 
-  @atlas = record.restore()
+  start_over(record.restore())
+  mark_unsaved()
+}
+
+// For an atlas from a link or another tab. The history is dropped, since Undo couldn't bring back
+// the tale that a link replaces, and would erase another tab's work.
+fn start_over(take next: Atlas) {
+  @atlas = next
   @history.clear()
-  save()
+  drop_questions()
 }
 
 pub fn undo() {
-  claim save called or @atlas == old @atlas
+  claim mark_unsaved called or @atlas == old @atlas
 
   var step = present_step()
   if @history.undo(edit step) { go_to(step) }
 }
 
 pub fn redo() {
-  claim save called or @atlas == old @atlas
+  claim mark_unsaved called or @atlas == old @atlas
 
   var step = present_step()
   if @history.redo(edit step) { go_to(step) }
@@ -249,7 +262,8 @@ fn present_step() -> Step { Step { atlas: @atlas, tale: telling.tale } }
 
 fn go_to(step: Step) {
   former = replace(edit @atlas, step.atlas)
-  save()
+  drop_questions()
+  mark_unsaved()
   telling.follow(former.folio, step.atlas.folio, step.tale)
 }
 
@@ -258,39 +272,15 @@ fn change_to(take next: Atlas, may_unlock: [Figure] = []) {
   proved require moves_no_lock(@atlas, next)
   proved require every figure in @atlas.locked { next.locked.has(figure) or may_unlock.has(figure) }
 
-  claim save called or next == old @atlas
-  claim before save() { identical(@atlas, next) }
+  claim mark_unsaved called or next == old @atlas
+  claim before mark_unsaved() { identical(@atlas, next) }
 
   if next == @atlas { return }
   @history.record(present_step())
+
+  // Only Undo and Redo have words to bring back. Here a figure that's added or deleted is left with
+  // none, and one that's renamed on the board gives up the name from its card.
   go_to(Step { atlas: next, tale: Tale {} })
-}
-
-fn save() {
-  drop_questions()
-  @is_unsaved = true
-}
-
-pub fn write() {
-  @saved.read_again()
-  if @is_unsaved { @saved.set(record_of(@atlas)) }
-  (@is_unsaved, @is_question_new) = (false, false)
-}
-
-fn saved_atlas() -> Atlas { @saved.value?.restore() else opening_atlas() }
-
-// The history is dropped, or Undo would erase the other tab's work. So is a change that was worked
-// out before this tab had heard of it, even one that has only just led to a question.
-fn follow_other_tab() {
-  if @is_unsaved or @is_question_new {
-    telling.forget_atlas_edits()
-    keeping.say_change_was_dropped()
-  }
-
-  @atlas = saved_atlas()
-  (@is_unsaved, @is_question_new) = (false, false)
-  drop_questions()
-  @history.clear()
 }
 
 // Whatever the page is still waiting for was about the atlas as it used to be.
@@ -300,3 +290,37 @@ fn drop_questions() {
 }
 
 fn fresh_variation() -> Int { Random.below(1_000_000_000) }
+
+// A change is marked, and then it's either written or dropped.
+fn mark_unsaved() { @pending = :change }
+
+pub fn write() {
+  // If another tab has saved meanwhile, this calls `follow_other_tab`, which leaves nothing
+  // pending.
+  @saved.read_again()
+  if @is_unsaved { @saved.set(record_of(@atlas)) }
+  @pending = :nothing
+}
+
+fn saved_atlas() -> Atlas { @saved.value?.restore() else opening_atlas() }
+
+fn follow_other_tab() {
+  if @is_pending { drop_pending() }
+  start_over(saved_atlas())
+}
+
+// It was worked out from an atlas that's gone. The words that came with it go too, but not those
+// that she typed below the chart.
+fn drop_pending() {
+  @pending = :nothing
+  telling.forget_atlas_edits()
+
+  // The notice stays, since she may be in the other tab for a long while yet. A toast would hide
+  // the board's Save button.
+  words = "Another tab changed the atlas while this one was busy, so your change here wasn’t made."
+  if drafting.sitting is none {
+    toasts.show(words, kind: :warning, duration: 0s)
+  } else {
+    drafting.say(words)
+  }
+}
