@@ -295,8 +295,7 @@ fn fresh_variation() -> Int { Random.below(1_000_000_000) }
 fn mark_unsaved() { @pending = :change }
 
 pub fn write() {
-  // If another tab has saved meanwhile, this calls `follow_other_tab`, which leaves nothing
-  // pending.
+  // If another tab has saved, this calls `follow_other_tab`, which leaves nothing pending.
   @saved.read_again()
   if @is_unsaved { @saved.set(record_of(@atlas)) }
   @pending = :nothing

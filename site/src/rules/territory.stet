@@ -30,7 +30,7 @@ pub fn landmarks_of(fits: [Fit], hemisphere: Hemisphere) -> List<Landmark> {
   })
 }
 
-// They're the figure's stars and some points along its `edge`, so they all lie within its footprint.
+// They're its stars and some points along its `edge`, so they all lie within its footprint.
 pub fn landmark_points(fit: Fit, edge: [Point]) -> List<Point> {
   // The contour of her own drawing is closely set already.
   fit.points() + if fit.drawing is none { spaced_out(edge) } else { edge }
