@@ -1,6 +1,5 @@
 // A figure that she has drawn herself, just as it was on the board.
 import json { Json }
-import unicode
 import ./sketch { Tint }
 import ./words { is_blank }
 
@@ -21,7 +20,7 @@ pub data PenStroke { marks: List<Mark>, tint: Tint? = none }
 // A key point, with her words for it, which may be blank.
 pub data Key { at: Mark, part: Text = "" }
 
-// Any work in progress is a Drawing. A Folio takes only one that has no faults.
+// Any work in progress is a Drawing. folio.stet says which can be saved, and which can be read.
 pub data Drawing {
   name: Text = "",
   latin: Text = "",
@@ -60,12 +59,10 @@ pub fn Drawing.faults(self) -> List<Fault> {
   found
 }
 
-// This holds of any drawing that has been saved, even an older one whose names print nothing.
+// The rules that are the same for the board and for any older save. folio.stet has the others.
 pub fn Drawing.is_sound(self) -> Bool {
   1 <= @strokes.size <= 60
     and @strokes.all(stroke => 1 <= stroke.marks.size <= 200)
-    and not unicode.trim(@name).is_empty()
-    and not unicode.trim(@latin).is_empty()
     and @name.char_count() <= 28
     and @latin.char_count() <= 28
     and 4 <= @keys.size <= 8

@@ -1,3 +1,4 @@
+import unicode
 import ../rules/tale { Tale, first_title }
 import ./drawing { Key, PenStroke }
 import ./samples { key_at, raven, staff }
@@ -112,6 +113,16 @@ test "whatever was saved with such a character can still be read" {
       [it, "Ana{it}tis", "Corvus", "Cor{it}vus"].map(latin => Drawing { ..raven, name: it, latin })
     expect read_back(drawings)?.drawings.values().map(drawing => drawing.value) == drawings
   }
+}
+
+test "no save may hold a name that both the older board and today's would refuse" {
+  expect read_back([Drawing { ..raven, name: " " }]) is none
+  expect read_back([Drawing { ..raven, latin: " " }]) is none
+  expect read_back([raven, Drawing { ..staff, latin: "corvus" }]) is none
+
+  // Only the older board took this for a space.
+  pair = [Drawing { ..raven, latin: "Cor vus" }, Drawing { ..staff, latin: "Cor\u{feff}vus" }]
+  expect read_back(pair) == folio_of(pair)
 }
 
 test "letters of other alphabets that only look alike are allowed" {

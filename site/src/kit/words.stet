@@ -1,14 +1,21 @@
-// Her words as a reader sees them, without the characters that print nothing.
+// Her words as a reader sees them, without the characters that print nothing. The page once counted
+// those too, so an older save may have names that the board would now refuse.
 import unicode
 
-pub fn read_alike(a: Str, b: Str) -> Bool { as_read(a) == as_read(b) }
+pub fn read_alike(a: Str, b: Str) -> Bool { key_of(as_printed(a)) == key_of(as_printed(b)) }
 
+pub fn alike_in_older_saves(a: Str, b: Str) -> Bool { key_of(a) == key_of(b) }
+
+// The first test changes no answer. It lets the prover see that a name which the board takes isn't
+// blank to a Folio either.
 pub fn is_blank(text: Str) -> Bool {
-  unicode.trim(text).is_empty() or unicode.trim(as_printed(text)).is_empty()
+  is_blank_in_older_saves(text) or unicode.trim(as_printed(text)).is_empty()
 }
 
+pub fn is_blank_in_older_saves(text: Str) -> Bool { unicode.trim(text).is_empty() }
+
 // A page shows any run of spaces as one.
-fn as_read(name: Str) -> Text { unicode.words(unicode.name_key(as_printed(name))).join(" ") }
+fn key_of(name: Str) -> Text { unicode.words(unicode.name_key(name)).join(" ") }
 
 fn as_printed(text: Str) -> Text {
   var printed = ""
