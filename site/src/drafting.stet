@@ -88,19 +88,26 @@ pub action close_if_saved() {
   if workshop.folio.drawing_of(:own(work.id))?.value == finished(work) { @sitting = none }
 }
 
+// What's on the board, as it would be saved.
 fn finished(work: Sitting) -> Drawing {
-  var done = copy @drawing
-  done.name = unicode.trim(@drawing.name)
-  done.latin = unicode.trim(@drawing.latin)
-  if done.name != work.opened.name {
-    done.naming = work.opened.naming +% 1
-  } else if workshop.folio.drawing_of(:own(work.id)) is some(saved) and not is_blank(saved.name) {
-    // A name from the figure's card stays with the tale, where Undo leaves it alone. An older
-    // figure whose own name prints nothing has to take it, or it couldn't be saved.
-    (done.name, done.naming) = (saved.name, saved.naming)
-  }
+  done = trimmed(@drawing)
+  if done.name == work.opened.name { with_saved_name(done, work.id) } else { renamed(done) }
+}
 
-  done
+fn trimmed(draft: Drawing) -> Drawing {
+  Drawing { ..draft, name: unicode.trim(draft.name), latin: unicode.trim(draft.latin) }
+}
+
+fn renamed(take draft: Drawing) -> Drawing { Drawing { ..draft, naming: draft.naming +% 1 } }
+
+// The board may have opened with a name from the figure's card. That one stays with the tale, where
+// Undo leaves it alone, and the drawing keeps its own.
+fn with_saved_name(take draft: Drawing, id: Int) -> Drawing {
+  saved = workshop.folio.drawing_of(:own(id)) else return draft
+
+  // An older figure whose own name prints nothing has to take the card's, or it couldn't be saved.
+  if is_blank(saved.name) { return draft }
+  Drawing { ..draft, name: saved.name, naming: saved.naming }
 }
 
 pub fn say(words: Str) { @notice = words }
