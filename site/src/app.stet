@@ -10,7 +10,7 @@ import ./panels/board { Board }
 import ./panels/easel { Easel }
 import ./panels/kit { Kit }
 import ./panels/leaves { Leaves }
-import ./panels/lock_question { LockQuestion }
+import ./panels/loss_question { LossQuestion }
 import ./panels/printout { Printout }
 import ./panels/report { Report }
 import ./panels/settings { Settings }
@@ -28,7 +28,7 @@ import ./workshop
 claim never uses Sky.new except [workshop.resettle, workshop.take_over, workshop.saved_atlas]
 claim never uses Atlas.new except [workshop.resettle, workshop.take_over, workshop.saved_atlas]
 claim never uses workshop.resettle except [settings.change_sky, settings.change_limit]
-claim never uses workshop.agree except [lock_question.agree]
+claim never uses workshop.agree except [loss_question.agree]
 claim never uses workshop.take_over except [sharing.accept]
 
 claim never uses Atlas.unlock except [
@@ -82,7 +82,7 @@ view Page() {
     <tooltips.Tooltips/>
     <Board/>
     <dialog.ConfirmDialog/>
-    <LockQuestion/>
+    <LossQuestion/>
     <Offer/>
   </div>
 }

@@ -38,7 +38,7 @@ fn borders_and_numbers(tab: BrowserTab) -> (List<Text?>, List<Text>) {
   (borders, tab.texts(css(".numbers text")))
 }
 
-fn ink_of(tab: BrowserTab, figure: Figure) -> List<Point> {
+fn drawn_ink(tab: BrowserTab, figure: Figure) -> List<Point> {
   path = ".plate .figure[data-figure={figure.slug()}] :is(.body, .line):not(.body ~ *)"
   drawn_runs(tab, path).flat_map(run => run)
 }
@@ -74,12 +74,13 @@ test "a new tint and Latin name change only those, and an eye and a nudge keep i
   set_time_limit(3m)
   tab = open_locked_raven()
   tab.type("Distortion limit", "30")
-  (stars, ink, chart) = (stars_of(tab, hers), ink_of(tab, hers), borders_and_numbers(tab))
+  (stars, ink, chart) = (stars_of(tab, hers), drawn_ink(tab, hers), borders_and_numbers(tab))
   for button in ["Redraw The Raven", "Recolor", "rust"] { tab.click(button) }
   Hand.mouse.trace(tab, [mark(60, 60)])
   tab.type("Latin name", "Corax")
   tab.click("Save")
-  expect (stars_of(tab, hers), ink_of(tab, hers), borders_and_numbers(tab)) == (stars, ink, chart)
+  expect (stars_of(tab, hers), drawn_ink(tab, hers), borders_and_numbers(tab))
+    == (stars, ink, chart)
   expect tab.attribute(css(".plate .figure[data-figure=own-1] .body"), "style") is some(style)
     and style.contains(Tint.rust.color)
   expect tab.texts(css(".label[data-figure=own-1] .latin")) == ["Corax"] and is_locked(tab, hers)
@@ -108,7 +109,7 @@ test "a new tint and Latin name change only those, and an eye and a nudge keep i
 test "a key point that can't keep its star asks about the lock, and Cancel returns to the board" {
   set_time_limit(3m)
   tab = open_locked_raven()
-  (stars, ink, before) = (stars_of(tab, hers), ink_of(tab, hers), kept_atlas(tab))
+  (stars, ink, before) = (stars_of(tab, hers), drawn_ink(tab, hers), kept_atlas(tab))
   for button in ["Redraw The Raven", "Key points"] { tab.click(button) }
   Hand.mouse.trace(
     tab,
@@ -126,7 +127,7 @@ test "a key point that can't keep its star asks about the lock, and Cancel retur
   expect tab.texts(css(".tile:has(.unplaced)")) == ["Raven"] or bent(tab, hers) <= 18.0
   expect kept_atlas(tab).fits[..14] == opening_atlas().fits
   tab.click("Undo")
-  expect kept_atlas(tab) == before and (stars_of(tab, hers), ink_of(tab, hers)) == (stars, ink)
+  expect kept_atlas(tab) == before and (stars_of(tab, hers), drawn_ink(tab, hers)) == (stars, ink)
   expect is_locked(tab, hers)
 }
 
@@ -195,7 +196,7 @@ test "a straight line and a small drawing are both found, each inside its own bo
 
   for figure in kept_atlas(tab).folio.kit()[20..] {
     border = drawn_runs(tab, ".territory[data-figure={figure.slug()}] .wash")
-    expect ink_of(tab, figure).all(at => encloses(border, at) and at.length() < 450.0)
+    expect drawn_ink(tab, figure).all(at => encloses(border, at) and at.length() < 450.0)
   }
 
   stars = stars_of(tab, newest(tab))

@@ -20,7 +20,7 @@ pub fn link_from(tab: BrowserTab) -> Text {
 }
 
 // What the question about a lock or a deletion says, if it's open.
-pub fn asked(tab: BrowserTab) -> Text? { tab.texts(css("#lock-cost")).first() }
+pub fn asked(tab: BrowserTab) -> Text? { tab.texts(css("#loss-cost")).first() }
 
 pub fn placed_figures(tab: BrowserTab) -> List<Figure> {
   kit_figures.filter(figure => tab.count(css(".plate .figure[data-figure={figure.slug()}]")) == 1)

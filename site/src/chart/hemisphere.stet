@@ -6,8 +6,9 @@ import ../rules/star { Hemisphere }
 import ../spotlight
 import ../workshop
 import ./figure { PlacedFigure }
-import ./lettering { Mark, Names, Numbers, Pointer }
+import ./lettering { Names, Numbers }
 import ./rim { Graticule, Rim, rim_radius }
+import ./rings { MarkedStar, SpotlitStar }
 import ./territories { Territories }
 
 pub view HemisphereChart(hemisphere: Hemisphere) {
@@ -24,12 +25,12 @@ pub view HemisphereChart(hemisphere: Hemisphere) {
     }
     <Rim hemisphere={hemisphere}/>
     // The mark lies under the stars, since the one that she wants may be right beside it.
-    if marking.wait is some(wait) { <Mark wait={wait} hemisphere={hemisphere}/> }
+    if marking.wait is some(wait) { <MarkedStar wait={wait} hemisphere={hemisphere}/> }
     <Stars hemisphere={hemisphere}/>
     <Numbers hemisphere={hemisphere}/>
     <Names hemisphere={hemisphere}/>
     if spotlight.star is some(entry) and entry.star.hemisphere() == hemisphere {
-      <Pointer entry={entry}/>
+      <SpotlitStar entry={entry}/>
     }
   </g>
 }

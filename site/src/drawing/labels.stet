@@ -51,20 +51,20 @@ pub fn place_labels(fits: [Fit], names: [Text]) -> List<Label> {
 }
 
 fn place(label: Label, fit: Fit, neighbors: [Footprint], placed: [Label]) -> Label {
-  (own, ink) = (footprint_of(fit), ink_of(fit))
+  (own, sample) = (footprint_of(fit), sample_with_stars(fit))
   spots = spots_round(fit, label.half)
-  best = cheapest(label, spots, own, ink, neighbors, placed) else label
+  best = cheapest(label, spots, own, sample, neighbors, placed) else label
   if is_legible(best, own, neighbors, placed) { return best }
 
   // A long name in a crowd is better laid over its own drawing than over the rim, on another
   // name or beside the wrong figure.
   var trial = copy label
-  legible = (spots + ink).filter(middle => {
+  legible = (spots + sample).filter(middle => {
     trial.middle = middle
     is_legible(trial, own, neighbors, placed)
   })
 
-  cheapest(label, legible, own, ink, neighbors, placed) else best
+  cheapest(label, legible, own, sample, neighbors, placed) else best
 }
 
 fn is_legible(label: Label, own: Footprint, neighbors: [Footprint], placed: [Label]) -> Bool {
@@ -77,14 +77,14 @@ fn cheapest(
   label: Label,
   spots: [Point],
   own: Footprint,
-  ink: [Point],
+  sample: [Point],
   neighbors: [Footprint],
   placed: [Label],
 ) -> Label? {
   var best: Label? = none, least = F64.infinity()
   for middle in spots {
     option = Label { ..label, middle }
-    at_home = cost_at_home(option, own, ink)
+    at_home = cost_at_home(option, own, sample)
 
     // Most spots are ruled out already, and looking at the neighbors is the slow part.
     if at_home >= least { continue }
@@ -163,7 +163,7 @@ fn spots_round(fit: Fit, half: Point) -> List<Point> {
 
 // A sample of the points on a figure's lines. Much of its footprint is empty, and can take a name.
 // Its stars and their numbers matter more than any line, so each counts as a whole patch of points.
-fn ink_of(fit: Fit) -> List<Point> {
+fn sample_with_stars(fit: Fit) -> List<Point> {
   points = traced_points(fit.model().sketch())
   stars = fit.points().flat_map(at => box_points(at + point(5.0, -5.0), point(11.0, 11.0)))
   stars + fit.bend().apply(points.chunks(4).map(four => four[0]))
@@ -184,13 +184,13 @@ fn box_points(middle: Point, half: Point) -> List<Point> {
 }
 
 // A name should be on the chart, off its own drawing, and close beside that.
-fn cost_at_home(label: Label, own: Footprint, ink: [Point]) -> F64 {
+fn cost_at_home(label: Label, own: Footprint, sample: [Point]) -> F64 {
   intrusion = box_points(label.middle, label.half).sum(at => {
     20.0 * max(0.0, at.length() + 6.0 - chart_radius) + 0.8 * max(0.0, 5.0 - own.distance_to(at))
   })
 
   intrusion
-    + 6.0 * F64(ink.count(at => label.covers(at)))
+    + 6.0 * F64(sample.count(at => label.covers(at)))
     + 0.4 * own.distance_to(label.middle).abs()
 }
 

@@ -19,12 +19,19 @@ pub table Anchor | share_before: F64 {
 }
 
 // Its baseline is `drop` below the point that it's `at`.
-pub data Numeral { entry: Entry, weight: Weight, at: Point, anchor: Anchor, drop: F64, room: Room }
+pub data Numeral {
+  entry: Entry,
+  weight: Weight,
+  at: Point,
+  anchor: Anchor,
+  drop: F64,
+  bounds: Bounds,
+}
 
-// The room that a number takes, with half of the space that keeps it from running into the next.
-pub data Room { left: F64, top: F64, right: F64, bottom: F64 }
+// The box round a number, with half of the space that keeps it from running into the next.
+pub data Bounds { left: F64, top: F64, right: F64, bottom: F64 }
 
-// These are in ems. The room is enough for the widest figures of the page's fonts.
+// These are in ems. The box is large enough for the widest figures of the page's fonts.
 const digit_width = 0.64
 const digit_height = 0.7
 const ascent = 0.92
@@ -46,10 +53,12 @@ table Side    | angle: F64 | anchor: Anchor | drop: F64 {
 pub type Numbering { pub readonly numerals: List<Numeral> = [] }
   // No number is written over another.
   claim every later in 0..@numerals.size {
-    every earlier in 0..later { are_apart(@numerals[earlier].room, @numerals[later].room) }
+    every earlier in 0..later {
+      are_apart(@numerals[earlier].bounds, @numerals[later].bounds)
+    }
   }
 
-fn are_apart(a: Room, b: Room) -> Bool {
+fn are_apart(a: Bounds, b: Bounds) -> Bool {
   a.right <= b.left or b.right <= a.left or a.bottom <= b.top or b.bottom <= a.top
 }
 
@@ -84,7 +93,7 @@ fn usual_clearance(star: Star) -> F64 { max(glyph_radius(star.class()), 8.0) }
 // Takes the first of these that has room, or returns false if none has.
 fn Numbering.put(edit self, places: [Numeral]) -> ignorable Bool {
   for place in places {
-    if @numerals.all(other => are_apart(other.room, place.room)) {
+    if @numerals.all(other => are_apart(other.bounds, place.bounds)) {
       @numerals.push(place)
       return true
     }
@@ -99,10 +108,10 @@ fn places_round(entry: Entry, weight: Weight, clearance: F64, rivals: [Point]) -
 
   star = entry.star.point()
   places = Side.all.map(side => place_on(side, entry, weight, clearance))
-  reach = places.map(place => (place.room.middle() - star).length_squared()).max() else 0.0
+  reach = places.map(place => (place.bounds.middle() - star).length_squared()).max() else 0.0
   near = rivals.filter(rival => (rival - star).length_squared() < 4.0 * reach)
   places.sorted_by(place => {
-    middle = place.room.middle()
+    middle = place.bounds.middle()
     near.any(rival => (rival - middle).length_squared() < (star - middle).length_squared())
   })
 }
@@ -113,14 +122,14 @@ fn place_on(side: Side, entry: Entry, weight: Weight, clearance: F64) -> Numeral
   drop = (side.drop * em).round_to(1)
   width = F64("{entry.number}".size) * digit_width * em
   left = at.x - side.anchor.share_before * width
-  room = Room {
+  bounds = Bounds {
     left: left - half_space * em,
     top: at.y + drop - ascent * em,
     right: left + width + half_space * em,
     bottom: at.y + drop + descent * em,
   }
 
-  Numeral { entry, weight, at, anchor: side.anchor, drop, room }
+  Numeral { entry, weight, at, anchor: side.anchor, drop, bounds }
 }
 
-fn Room.middle(self) -> Point { point(@left + @right, @top + @bottom) / 2.0 }
+fn Bounds.middle(self) -> Point { point(@left + @right, @top + @bottom) / 2.0 }

@@ -38,7 +38,7 @@ test "a number is left out only if key stars and brighter ones fill every side" 
   for entry in others.filter(entry => numerals.all(numeral => numeral.entry != entry)) {
     betters = numerals.filter(it => keys.has(it.entry) or it.entry.number < entry.number)
     for place in places_round(entry, :standing, usual_clearance(entry.star), []) {
-      expect betters.any(better => not are_apart(better.room, place.room))
+      expect betters.any(better => not are_apart(better.bounds, place.bounds))
     }
   }
 }
@@ -55,6 +55,7 @@ test "by the Serpent's head and the Tree's root, each number is nearest to its o
     each(["1 Anguis", "4 Anguis"], ["10 Arboris", "41 Arboris"]).map(it => star_named(atlas, it))
   entries = catalog(atlas).filter(entry => close.has(entry.star))
   for numeral in number_stars(entries, [], []).numerals {
-    expect close.min_by(star => distance(star.point(), numeral.room.middle())) == numeral.entry.star
+    expect close.min_by(star => distance(star.point(), numeral.bounds.middle()))
+      == numeral.entry.star
   }
 }

@@ -7,25 +7,25 @@ import ../wording { in_prose }
 import ../workshop
 
 // This isn't `dialog.confirm`, since its names have to follow another tab's.
-pub view LockQuestion() {
+pub view LossQuestion() {
   proposal = workshop.proposal else return
   is_deletion = proposal.deleted() is not none
 
   <dialog.AlertDialog
     class="confirm"
-    aria-labelledby="lock-question"
-    aria-describedby="lock-cost"
+    aria-labelledby="loss-question"
+    aria-describedby="loss-cost"
     on.close={workshop.decline()}
   >
     if proposal.deleted() is some(figure) {
-      <h2 id="lock-question">"Delete {telling.name_of(figure)}?"</h2>
-      <p id="lock-cost">
+      <h2 id="loss-question">"Delete {telling.name_of(figure)}?"</h2>
+      <p id="loss-cost">
         "Its drawing, its name and its legend would go"
         if proposal.lost_locks.has(figure) { ", and so would its lock." } else { "." }
       </p>
     } else {
-      <h2 id="lock-question">"Lose {proposal.lost_locks.size.with_noun("lock", "locks")}?"</h2>
-      <p id="lock-cost">"{cause(proposal)} would unlock {names(proposal)}."</p>
+      <h2 id="loss-question">"Lose {proposal.lost_locks.size.with_noun("lock", "locks")}?"</h2>
+      <p id="loss-cost">"{cause(proposal)} would unlock {names(proposal)}."</p>
     }
     <div class="confirm-buttons">
       <button on.click={workshop.decline()}>"Cancel"</button>
