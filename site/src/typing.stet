@@ -4,9 +4,31 @@ import browser
 import widgets/toasts
 import ./rules/field { Field }
 
-// For a field's `on.beforeinput` and `on.paste`, when `text` is what it holds before the edit. A
-// page test's paste sends only the second, and a browser's sends both, which does no harm.
-pub fn hold_to_limit(field: Field, text: Str, event: TextEvent) {
+// Every field that has a limit is one of these two. It's given its `text`, and any other attribute
+// or handler is passed on.
+pub view LimitedInput(field: Field, text: Str, ...input) {
+  <input
+    maxlength={field.most_letters}
+    value={text}
+    on.beforeinput={hold_to_limit(field, value, event)}
+    on.paste={hold_to_limit(field, value, event)}
+    ...
+  />
+}
+
+pub view LimitedTextArea(field: Field, text: Str, ...textarea) {
+  <textarea
+    maxlength={field.most_letters}
+    value={text}
+    on.beforeinput={hold_to_limit(field, value, event)}
+    on.paste={hold_to_limit(field, value, event)}
+    ...
+  ></textarea>
+}
+
+// `text` is what the field holds before the edit. A page test's paste sends only `on.paste`, and a
+// browser's sends `on.beforeinput` too, which does no harm.
+fn hold_to_limit(field: Field, text: Str, event: TextEvent) {
   (from, to) = event.selection else (text.size, text.size)
   staying = "{text[..from]}{text[to..]}"
   entered = field.as_entered(if event.input_type == "insertLineBreak" { "\n" } else { event.text })

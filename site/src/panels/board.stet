@@ -5,7 +5,7 @@ import ../drafting
 import ../kit/drawing { fewest_keys, most_keys, most_strokes }
 import ../kit/sketch { Tint }
 import ../rules/field { Field }
-import ../typing
+import ../typing { LimitedInput }
 import ../wording { fault_text }
 import ./slate { Slate, Tool }
 
@@ -81,11 +81,11 @@ view Words() {
   <div class="words">
     <label>
       "Name"
-      <Entry field={:name} text={drawing.name} on.write={drafting.set_name(value)}/>
+      <Entry field={:name} text={drawing.name} on.input={drafting.set_name(value)}/>
     </label>
     <label>
       "Latin name"
-      <Entry field={:latin} text={drawing.latin} on.write={drafting.set_latin(value)}/>
+      <Entry field={:latin} text={drawing.latin} on.input={drafting.set_latin(value)}/>
     </label>
     <p class="hint">"Any word will do. Its stars are called by it, as in “3\u{a0}Corvus”."</p>
     <h3>"Its key points"</h3>
@@ -101,7 +101,7 @@ view Words() {
             text={key.part}
             aria-label="What point {i + 1} is"
             placeholder="point {i + 1}"
-            on.write={drafting.set_part(i, value)}
+            on.input={drafting.set_part(i, value)}
           />
           <button
             class="ghost icon"
@@ -116,14 +116,6 @@ view Words() {
   </div>
 }
 
-view Entry(field: Field, text: Str, on.write: Text, ...input) {
-  <input
-    maxlength={field.most_letters}
-    autocomplete="off"
-    value={text}
-    on.beforeinput={typing.hold_to_limit(field, value, event)}
-    on.paste={typing.hold_to_limit(field, value, event)}
-    on.input={on.write(value)}
-    ...
-  />
+view Entry(field: Field, text: Str, ...LimitedInput) {
+  <LimitedInput field={field} text={text} autocomplete="off" .../>
 }

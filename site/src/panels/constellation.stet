@@ -4,11 +4,10 @@ import widgets/toasts
 import ../chart/emblem { Emblem }
 import ../chart/portrait { Portrait }
 import ../kit/figures { Figure }
-import ../rules/field { Field }
 import ../rules/fit { Fit }
 import ../spotlight
 import ../telling
-import ../typing
+import ../typing { LimitedInput, LimitedTextArea }
 import ../wording { percent }
 import ../workshop
 import ./star_prompt { StarPrompt }
@@ -46,14 +45,12 @@ pub view Constellation(figure: Figure, children: view(), is_picked: Bool = false
       if @fit is some(fit) { <Portrait fit={fit}/> } else { <Emblem model={@model}/> }
     </div>
     <div class="corner">children()</div>
-    <input
+    <LimitedInput
+      field={:name}
       class="name"
       aria-label="Name for {title}"
-      maxlength={Field.name.most_letters}
       placeholder={title}
-      value={telling.tale.names.get(figure) else title}
-      on.beforeinput={typing.hold_to_limit(:name, value, event)}
-      on.paste={typing.hold_to_limit(:name, value, event)}
+      text={telling.tale.names.get(figure) else title}
       on.input={telling.set_name(figure, value)}
     />
     if @fit is some(fit) {
@@ -64,15 +61,13 @@ pub view Constellation(figure: Figure, children: view(), is_picked: Bool = false
         "Not in the sky. No free stars were found that fit it within {workshop.atlas.limit}%."
       </p>
     }
-    <textarea
+    <LimitedTextArea
+      field={:legend}
       aria-label="Legend of {title}"
-      maxlength={Field.legend.most_letters}
       placeholder="How did it come to be in the sky?"
-      value={telling.tale.legend_of(figure)}
-      on.beforeinput={typing.hold_to_limit(:legend, value, event)}
-      on.paste={typing.hold_to_limit(:legend, value, event)}
+      text={telling.tale.legend_of(figure)}
       on.input={telling.set_legend(figure, value)}
-    ></textarea>
+    />
     <Actions figure={figure} is_placed={@fit is not none}/>
   </article>
 }

@@ -1,19 +1,16 @@
 // The atlas's title, and how it's to be colored and printed.
-import ../rules/field { Field }
 import ../rules/tale { Coloring, first_title }
 import ../telling
-import ../typing
+import ../typing { LimitedInput }
 
 pub view Frontispiece() {
   <div class="frontispiece">
     <label class="title-field">
       "Title"
-      <input
-        maxlength={Field.title.most_letters}
+      <LimitedInput
+        field={:title}
         placeholder={first_title}
-        value={telling.tale.title}
-        on.beforeinput={typing.hold_to_limit(:title, value, event)}
-        on.paste={typing.hold_to_limit(:title, value, event)}
+        text={telling.tale.title}
         on.input={telling.set_title(value)}
       />
     </label>

@@ -3,10 +3,9 @@ import icons { Icon }
 import unicode
 import ../kit/words { is_blank }
 import ../rules/band { Band }
-import ../rules/field { Field }
 import ../rules/fit { Limit, max_limit, min_limit }
 import ../rules/sky { Recipe, max_density, min_density }
-import ../typing
+import ../typing { LimitedInput }
 import ../workshop
 import ./slider { Slider }
 
@@ -63,14 +62,12 @@ view BandSliders(band: Band) {
 view Seed() {
   <div class="seed">
     <label for="seed">"Seed"</label>
-    <input
+    <LimitedInput
+      field={:seed}
       id="seed"
-      maxlength={Field.seed.most_letters}
       autocomplete="off"
       spellcheck="false"
-      value={workshop.recipe.seed}
-      on.beforeinput={typing.hold_to_limit(:seed, value, event)}
-      on.paste={typing.hold_to_limit(:seed, value, event)}
+      text={workshop.recipe.seed}
       on.change={sow(value)}
     />
     <button
