@@ -12,6 +12,23 @@ test "the page opens with a sky full of figures" {
   expect tab.is_visible("Lock the finds you love, then search again for the rest.")
 }
 
+test "the README's example goes as it says" {
+  set_time_limit(2m)
+  tab = open_tab("/")
+  (duck, egg) = (stars_of(tab, :duck), stars_of(tab, :egg))
+  expect tab.value("Seed") == "first light"
+  tab.click("Lock The Duck")
+  expect tab.texts(css(".tally")) == ["14 figures among 1,947 stars, 1 locked"]
+  tab.click("Search again")
+  expect stars_of(tab, :duck) == duck and stars_of(tab, :egg) != egg
+  tab.type("Title", "Duck Soup")
+  tab.type("Legend of The Duck", "She sneezed, and there were stars.")
+  tab.set_printing(true)
+  expect tab.texts(css(".cartouche .title")) == ["Duck Soup"]
+  expect tab.texts(css(".chapter:first-of-type :is(h3, .legend)"))
+    == ["The Duck", "She sneezed, and there were stars."]
+}
+
 test "searching again moves the figures that aren't locked, and never a star" {
   tab = open_tab("/")
   (duck, egg) = (stars_of(tab, :duck), stars_of(tab, :egg))
